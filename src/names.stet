@@ -1,0 +1,80 @@
+// Botanical names, and how a change to one name reaches the names below it.
+import unicode
+
+// A genus, or a genus followed by an epithet or a grex, and then any variety, form or cultivar.
+pub type Name { pub readonly words: List<Text> } where words.size > 0
+
+pub Name is Equal
+
+pub Name is Shown {
+  fn text(self) -> Text { @words.join(" ") }
+}
+
+pub fn is_cross_sign(word: Str) -> Bool { word is "×" | "x" | "X" }
+
+pub fn is_capitalized(word: Str) -> Bool {
+  word.char_list().first() is some(first) and unicode.is_upper(first)
+}
+
+pub fn is_genus(word: Str) -> Bool {
+  is_capitalized(word) and unicode.nfc(word).char_list().all(c => unicode.is_letter(c) or c == '-')
+}
+
+// An epithet begins a folder's name, so this also keeps out `..` and hidden folders.
+fn is_epithet(word: Str) -> Bool {
+  word.trim_prefix("×").char_list().first() is some(first)
+    and (unicode.is_letter(first) or is_quote(first))
+}
+
+fn is_quote(c: Char) -> Bool { c is '\'' | '‘' }
+
+fn is_plain_word(word: Str) -> Bool {
+  not is_cross_sign(word) and not word.char_list().any(c => c == '/' or c.is_unsafe_to_print())
+}
+
+pub fn Name.parse(text: Str) -> Name? {
+  var words = unicode.words(text).map(word => unicode.nfc(word))
+
+  // A natural hybrid with a name of its own, such as "Vanda × boumaniae", is one name.
+  if words.size > 2 and is_cross_sign(words[1]) {
+    words[2] = "×{words[2]}"
+    _ = words.remove(1)
+  }
+
+  if not is_genus(try words.first()) or not words.all(word => is_plain_word(word)) { return none }
+  if words.size > 1 and not is_epithet(words[1]) { return none }
+  Name { words }
+}
+
+pub fn Name.genus(self) -> Str { @words[0] }
+pub fn Name.is_genus(self) -> Bool { @words.size == 1 }
+
+// Returns all that follows the genus.
+pub fn Name.epithet(self) -> Text { @words[1..].join(" ") }
+
+// Names are compared without regard to case, since old books capitalize some epithets.
+pub fn Name.key(self) -> Text { unicode.name_key(@text()) }
+
+// Returns this name and those that include it, narrowest first: a variety, its species, its genus.
+pub fn Name.ranks(self) -> List<Name> {
+  var ranks = List<Name>()
+  for last in reverse 0..@words.size {
+    if @has_rank_of(last + 1) { ranks.push(Name { words: copy @words[..last + 1] }) }
+  }
+
+  ranks
+}
+
+// A grex's words belong together: Vanda Tan Chay Yan is no variety of a Vanda Tan.
+fn Name.has_rank_of(self, word_count: Size) -> Bool {
+  if word_count <= 1 or word_count >= @words.size { return true }
+  next = @words[word_count]
+  not is_capitalized(@words[1]) or next.ends_with(".") or is_quote(next.char_list()[0])
+}
+
+// Returns what this name becomes when `rank`, which is one of its ranks, is renamed.
+pub fn Name.with_rank_renamed(self, rank: Name, renamed: Name) -> Name {
+  require rank.words.size <= @words.size
+
+  Name { words: renamed.words + @words[rank.words.size..] }
+}
