@@ -1,0 +1,136 @@
+// Name changes, and the dated lists that they're written in. README.md describes the format.
+import time { Date }
+import unicode
+import ./names { Name }
+
+// What a label may say about a plant, such as "origin: Borneo".
+pub data Fact { field: Text, value: Text }
+
+// One of the names that a split leads to. A label points to it by having all the facts of any clue.
+pub data Branch { name: Name, clues: List<List<Fact>> = [] }
+
+// A lump is several renames to the same name.
+pub type Outcome = rename(Name) | split(List<Branch>)
+
+pub data Change { date: Date, old_name: Name, outcome: Outcome }
+
+pub table Mistake | message: Str {
+  not_a_change    | "expected a date such as 2012-05-31, or OLD NAME -> NEW NAME"
+  undated         | "a change needs a date on a line above it"
+  bad_name        | "expected a name such as Vanda teres, in full and with no author"
+  mixed_ranks     | "a genus can only become a genus, and a species can't become one"
+  bad_clue        | "expected a clue such as [origin: Borneo]"
+  clue_on_rename  | "only a split can have clues; put | between its new names"
+  repeated_branch | "a split has the same new name twice"
+}
+
+pub data BadLine { number: Int, mistake: Mistake }
+
+// Reads "field: value". Case and spacing are dropped, so that facts can be compared as they are.
+pub fn Fact.parse(text: Str) -> Fact? {
+  (before, after) = text.cut(':')
+  fact = Fact { field: comparable(before), value: comparable(try after) }
+  if fact.field.is_empty() or fact.value.is_empty() { none } else { fact }
+}
+
+fn comparable(text: Str) -> Text { unicode.name_key(unicode.words(text).join(" ")) }
+
+pub fn parse_list(text: Str) -> List<Change> {
+  var changes = List<Change>(), date: Date? = none
+  for index, whole_line in text.trim_prefix("\u{feff}").lines() {
+    line = unicode.trim(whole_line.cut('#').0)
+    if Date.parse(line) is some(heading) {
+      date = heading
+    } else if not line.is_empty() {
+      changes += parse_line(line, date) catch mistake {
+        fail BadLine { number: index + 1, mistake }
+      }
+    }
+  }
+
+  changes
+}
+
+fn parse_line(line: Str, heading: Date?) -> List<Change> {
+  (old_names, some(new_names)) = line.cut_text("->") else fail Mistake.not_a_change
+  date = heading else fail Mistake.undated
+  outcome = parse_outcome(new_names)
+  old_names.split(',').map(text => {
+    old_name = parse_name(text)
+    if outcome.names().any(name => name.is_genus() != old_name.is_genus()) {
+      fail Mistake.mixed_ranks
+    }
+
+    Change { date, old_name, outcome }
+  })
+}
+
+fn parse_outcome(text: Str) -> Outcome {
+  branches = text.split('|').map(part => parse_branch(part))
+  if branches is [only] {
+    if not only.clues.is_empty() { fail Mistake.clue_on_rename }
+    return :rename(only.name)
+  }
+
+  if Set.of(branches.map(branch => branch.name.key())).size < branches.size {
+    fail Mistake.repeated_branch
+  }
+
+  // Sorting makes it the same split, in whichever order two lists give its names.
+  :split(branches.sorted_by(branch => branch.name.key()))
+}
+
+fn parse_branch(text: Str) -> Branch {
+  parts = text.split('[').list()
+  Branch { name: parse_name(parts[0]), clues: parts[1..].map(part => parse_clue(part)) }
+}
+
+// The text is what follows the opening bracket.
+fn parse_clue(text: Str) -> List<Fact> {
+  (facts, some(rest)) = text.cut(']') else fail Mistake.bad_clue
+  if not unicode.trim(rest).is_empty() { fail Mistake.bad_clue }
+  facts.split(';').map(fact => Fact.parse(fact) else fail Mistake.bad_clue)
+}
+
+// In a name, one of these is a mistyped separator or an author's citation.
+const punctuation = ascii_set(",;:|[]()<>=&")
+
+fn parse_name(text: Str) -> Name {
+  if text.find_in(punctuation) is not none { fail Mistake.bad_name }
+  Name.parse(text) else fail Mistake.bad_name
+}
+
+pub fn Outcome.names(self) -> List<Name> {
+  match self {
+    :rename(name) => [name]
+    :split(branches) => branches.map(branch => branch.name)
+  }
+}
+
+// Writes a list that `parse_list` reads back.
+pub fn format_list(changes: [Change]) -> Text {
+  var text = ""
+  for at, change in changes {
+    if at == 0 or change.date != changes[at - 1].date { text.add("\n{change.date}\n") }
+    text.add("{change.line()}\n")
+  }
+
+  text
+}
+
+pub fn Change.line(self) -> Text {
+  new_names = match @outcome {
+    :rename(name) => name.text()
+    :split(branches) => branches.map(branch => branch.text()).join(" | ")
+  }
+
+  "{@old_name} -> {new_names}"
+}
+
+fn Branch.text(self) -> Text {
+  @name.text() + @clues.map(clue => " [{format_facts(clue)}]").join("")
+}
+
+pub fn format_facts(facts: [Fact]) -> Text {
+  facts.map(fact => "{fact.field}: {fact.value}").join("; ")
+}
