@@ -1,7 +1,15 @@
 // Helpers that several modules' tests share.
 import time { Date }
+import ./changes
 import ./names { Name }
+import ./register { Register }
 
 pub fn name(text: Str) -> Name { Name.parse(text) else panic("not a name") }
 
 pub fn date(text: Str) -> Date { Date.parse(text) else panic("not a date") }
+
+pub fn register_of(list: Str) -> Register {
+  var register = Register.new()
+  for change in changes.parse_list(list) { register.add(change) }
+  register
+}

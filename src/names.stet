@@ -68,8 +68,9 @@ pub fn Name.ranks(self) -> List<Name> {
 // A grex's words belong together: Vanda Tan Chay Yan is no variety of a Vanda Tan.
 fn Name.has_rank_of(self, word_count: Size) -> Bool {
   if word_count <= 1 or word_count >= @words.size { return true }
-  next = @words[word_count]
-  not is_capitalized(@words[1]) or next.ends_with(".") or is_quote(next.char_list()[0])
+  rest = @words[word_count..]
+  is_cultivar = is_quote(rest[0].char_list()[0])
+  is_cultivar or not is_capitalized(@words[1]) or not rest.any(word => is_capitalized(word))
 }
 
 // Returns what this name becomes when `rank`, which is one of its ranks, is renamed.

@@ -1,0 +1,73 @@
+// All the changes that a collection has loaded. It's a set: nothing that it tells a caller depends
+// on which list a change came in, or when.
+import time { Date }
+import ./changes { Change }
+import ./names { Name }
+
+// The changes are filed under their old name's key, and then their date.
+pub type Register { by_name: Map<Text, Map<Date, Change>> }
+
+// One name was given two different fates on one day.
+pub data Conflict { held: Change, offered: Change }
+
+pub fn Register.new() -> Register { Register { by_name: Map() } }
+
+pub fn Register.change_on(self, date: Date, key: Str) -> Change? {
+  (try @by_name.get(key)).get(date)
+}
+
+pub fn Register.holds(self, change: Change) -> Bool {
+  @change_on(change.date, change.old_name.key()) == change
+}
+
+pub fn Register.add(edit self, change: Change) {
+  // A change is refused just when it contradicts one that's held, and it never displaces another.
+  claim fails
+    == ((old self).change_on(change.date, change.old_name.key()) is some(held) and held != change)
+  claim if succeeds {
+    every other: Change {
+      @holds(other) == (other == change or (old self).holds(other))
+    }
+  }
+
+  key = change.old_name.key()
+  if @change_on(change.date, key) is some(held) and held != change {
+    fail Conflict { held, offered: change }
+  }
+
+  @by_name.get_or_insert(key, Map())[change.date] = change
+}
+
+pub fn Register.changes(self) -> List<Change> {
+  @by_name.values()
+    .flat_map(dated => dated.values())
+    .sorted_by(change => (change.date, change.old_name.key()))
+}
+
+// Returns the changes to a name or to a rank above it, oldest first. On one day a species' own
+// change comes before its genus's, so that it can be an exception.
+pub fn Register.changes_to(self, name: Name) -> List<Change> {
+  name.ranks()
+    .flat_map(rank => @by_name.get(rank.key())?.values() else [])
+    .sorted_by(change => change.date)
+}
+
+// Finds a rename that the renames of its own day lead back to. Such a chain has no end.
+pub fn Register.find_circle(self) -> Change? {
+  @changes().first_where(change => @goes_in_circle(change.old_name, change.date))
+}
+
+fn Register.goes_in_circle(self, start: Name, date: Date) -> Bool {
+  var name = start, followed = List<Change>()
+  while @rename_on(date, name) is some(change) and change.outcome is :rename(renamed) {
+    if followed.has(change) { return true }
+    name = name.with_rank_renamed(change.old_name, renamed)
+    followed.push(change)
+  }
+
+  false
+}
+
+fn Register.rename_on(self, date: Date, name: Name) -> Change? {
+  @changes_to(name).first_where(change => change.date == date and change.outcome is :rename(_))
+}
