@@ -1,0 +1,79 @@
+// Decides which way a plant goes when its species is split.
+import ./changes { Branch, Fact }
+import ./names { Name }
+
+pub table Doubt  | reason: Str {
+  no_evidence    | "the label doesn't say which"
+  mixed_evidence | "the label points to more than one"
+}
+
+pub type Verdict = answered(Name) | labeled(Name, List<Fact>) | unsettled(Doubt)
+
+// Returns a split's branches as they apply to one plant's name, which may be a variety of the
+// species that was split.
+pub fn choices_for(name: Name, split_name: Name, branches: [Branch]) -> List<Branch> {
+  branches.map(branch => {
+    var choice = Branch { ..branch, name: name.with_rank_renamed(split_name, branch.name) }
+
+    // A label that has the old name may have been written before the split, so that's no clue.
+    if branch.name.key() != split_name.key() {
+      for named in [choice.name, branch.name] {
+        choice.clues.push([Fact { field: "name", value: named.key() }])
+      }
+    }
+
+    choice
+  })
+}
+
+spec fn points_to(facts: [Fact], choice: Branch) -> Bool {
+  any clue in choice.clues {
+    clue.size > 0 and every fact in clue { facts.has(fact) }
+  }
+}
+
+fn matching_clue(facts: [Fact], choice: Branch) -> List<Fact>? {
+  claim (result is not none) == points_to(facts, choice)
+
+  choice.clues.first_where(clue => not clue.is_empty() and clue.all(fact => facts.has(fact)))
+}
+
+pub fn settle(choices: [Branch], facts: [Fact], answer: Name?) -> Verdict {
+  // The owner's answer decides whenever it's one of the choices, and no answer is made up.
+  claim (result is :answered(_)) == any choice in choices { answer == choice.name }
+  claim if result is :answered(name) { answer == name }
+
+  // The label decides only if it points to that choice and to no other.
+  claim if result is :labeled(name, _) {
+    (any choice in choices { choice.name == name and points_to(facts, choice) })
+      and every choice in choices { choice.name == name or not points_to(facts, choice) }
+  }
+
+  // The owner is asked only if the label points to none of the choices, or to two.
+  claim if result is :unsettled(:no_evidence) {
+    every choice in choices { not points_to(facts, choice) }
+  }
+
+  claim if result is :unsettled(:mixed_evidence) {
+    any one in choices {
+      any other in choices {
+        one.name != other.name and points_to(facts, one) and points_to(facts, other)
+      }
+    }
+  }
+
+  // Whatever the list says, it can't move a plant that nobody has said anything about.
+  claim if facts.is_empty() and answer is none { result is :unsettled(_) }
+
+  if answer is some(name) and choices.any(choice => choice.name == name) { return :answered(name) }
+  for choice in choices {
+    clue = matching_clue(facts, choice) else continue
+    if choices.any(other => other.name != choice.name and matching_clue(facts, other) is not none) {
+      return :unsettled(:mixed_evidence)
+    }
+
+    return :labeled(choice.name, clue)
+  }
+
+  :unsettled(:no_evidence)
+}
