@@ -1,0 +1,103 @@
+// Follows one name through the changes, from the oldest to the newest.
+import time { Date }
+import ./changes { Branch, Change, Fact }
+import ./labels { Role }
+import ./names { Name }
+import ./register { Register }
+import ./splits { Doubt, Verdict }
+
+// The owner's choice at the split of `split_name` on `date`.
+pub data Answer { role: Role, date: Date, split_name: Name, choice: Name }
+
+// All that's known about one plant, or about one parent of a hybrid.
+pub data Evidence {
+  role: Role,
+  facts: List<Fact> = [],
+  answers: List<Answer> = [],
+  ignores_changes_before: Date? = none,
+}
+
+// A change, and the name that the plant had when it met it.
+pub data Event { name: Name, change: Change }
+
+pub type Reason = renamed | answered | labeled(List<Fact>)
+pub data Step { event: Event, new_name: Name, reason: Reason }
+pub data Question { event: Event, doubt: Doubt }
+
+// `name` is where the steps lead. If there's a question, later changes wait for its answer.
+pub data Lineage { role: Role, name: Name, steps: List<Step>, question: Question? }
+
+// Returns the names to choose among, which is none unless the change is a split.
+pub fn Event.choices(self) -> List<Branch> {
+  :split(branches) = @change.outcome else return []
+  splits.choices_for(@name, @change.old_name, branches)
+}
+
+pub fn Answer.is_about(self, role: Role, change: Change) -> Bool {
+  @role == role and @date == change.date and @split_name.key() == change.old_name.key()
+}
+
+fn Evidence.verdict_on(self, event: Event) -> Verdict {
+  answer = @answers.first_where(given => given.is_about(@role, event.change))
+  splits.settle(event.choices(), @facts, answer?.choice)
+}
+
+// A chain may go on within a day. Meeting each change only once is what ends it, since a split can
+// leave a plant under the name that was split.
+fn next_change(register: Register, name: Name, steps: [Step], cutoff: Date?) -> Change? {
+  earliest = steps.last()?.event.change.date else cutoff
+  register.changes_to(name).first_where(change => {
+    is_past = earliest is some(date) and change.date < date
+    not is_past and not steps.any(step => step.event.change == change)
+  })
+}
+
+spec fn is_justified(step: Step, evidence: Evidence) -> Bool {
+  step.event.change.outcome is :rename(_) or match evidence.verdict_on(step.event) {
+    :answered(chosen) | :labeled(chosen, _) => step.new_name == chosen
+    :unsettled(_) => false
+  }
+}
+
+spec fn name_after(first: Name, steps: [Step]) -> Name {
+  if steps.size == 0 { first } else { steps[steps.size - 1].new_name }
+}
+
+pub fn follow(register: Register, first: Name, evidence: Evidence) -> Lineage {
+  // The steps are an unbroken chain from the first name to the last.
+  claim every at in 0..result.steps.size {
+    result.steps[at].event.name == name_after(first, result.steps[..at])
+  }
+
+  claim result.name == name_after(first, result.steps)
+
+  // It passes a split only in the way that this plant's evidence settles.
+  claim every step in result.steps { is_justified(step, evidence) }
+
+  var name = first, steps = List<Step>()
+  while next_change(register, name, steps, evidence.ignores_changes_before) is some(change) {
+    event = Event { name, change }
+    step = match change.outcome {
+      :rename(renamed) => Step {
+        event,
+        new_name: name.with_rank_renamed(change.old_name, renamed),
+        reason: :renamed,
+      }
+      :split(_) => match evidence.verdict_on(event) {
+        :answered(new_name) => Step { event, new_name, reason: :answered }
+        :labeled(new_name, clue) => Step { event, new_name, reason: :labeled(clue) }
+        :unsettled(doubt) => return Lineage {
+          role: evidence.role,
+          name,
+          steps,
+          question: Question { event, doubt },
+        }
+      }
+    }
+
+    name = step.new_name
+    steps.push(step)
+  }
+
+  Lineage { role: evidence.role, name, steps, question: none }
+}
