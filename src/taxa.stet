@@ -1,0 +1,105 @@
+// What a species folder's name means, and how it's spelled once its names have changed.
+import unicode
+import ./labels { Role }
+import ./names { Name }
+
+// A name in a folder's name, where the genus may be left out.
+pub data Mention { name: Name, shows_genus: Bool }
+
+// `genus` is the folder that the hybrid is filed in. It follows the parent that has that genus, and
+// if neither has, as with Aranda, it's the plant's own.
+pub data Hybrid { genus: Name, genus_owner: Role, seed: Mention, sign: Text, pollen: Mention }
+
+pub type Taxon = species(Mention) | hybrid(Hybrid)
+
+// `genera` are those that the changes mention. They tell Arachnis Maggie Oei, which begins with a
+// genus, from Tan Chay Yan, which doesn't.
+pub fn Taxon.parse(genus_folder: Str, species_folder: Str, genera: Set<Text>) -> Taxon? {
+  if not names.is_genus(genus_folder) { return none }
+  genus = try Name.parse(genus_folder)
+  spaced = species_folder.replace("×", " × ")
+  words = unicode.words(spaced)
+  for at, word in words {
+    if names.is_cross_sign(word) and parse_hybrid(genus, words, at, genera) is some(hybrid) {
+      return :hybrid(hybrid)
+    }
+  }
+
+  :species(try parse_in_genus(words, genus.genus()))
+}
+
+fn parse_hybrid(genus: Name, words: [Str], sign_at: Size, genera: Set<Text>) -> Hybrid? {
+  seed = try parse_parent(words[..sign_at], genus.genus(), genera)
+  pollen = try parse_parent(words[sign_at + 1..], seed.name.genus(), genera)
+  genus_owner: Role = if seed.name.genus() == genus.genus() {
+    :seed
+  } else if pollen.name.genus() == genus.genus() {
+    :pollen
+  } else {
+    :plant
+  }
+
+  Hybrid { genus, genus_owner, seed, sign: words[sign_at], pollen }
+}
+
+fn parse_parent(words: [Str], implied_genus: Str, genera: Set<Text>) -> Mention? {
+  if words is [first, second, ..]
+      and names.is_genus(first)
+      and (genera.has(first) or unicode.is_lower(second.char_list()[0]) or second == "×") {
+    return Mention { name: try Name.parse(words.join(" ")), shows_genus: true }
+  }
+
+  parse_in_genus(words, implied_genus)
+}
+
+// The genus may be repeated, abbreviated or left out. An abbreviation of any other isn't guessed
+// at.
+fn parse_in_genus(words: [Str], genus: Str) -> Mention? {
+  first = try words.first()
+  is_abbreviation = names.is_capitalized(first) and first.ends_with(".")
+  shows_genus = first == genus or (is_abbreviation and genus.starts_with(first.trim_suffix(".")))
+  if shows_genus {
+    if words.size == 1 { return none }
+    return Mention { name: try Name.parse("{genus} {words[1..].join(" ")}"), shows_genus }
+  }
+
+  // A grex may begin with a title, as in Dr. Anek.
+  if is_abbreviation and not names.is_capitalized(try words.get(1)) { return none }
+  Mention { name: try Name.parse("{genus} {words.join(" ")}"), shows_genus }
+}
+
+// Returns the taxon with each of its names replaced by what `rename` makes of it.
+pub fn Taxon.renamed(self, rename: fn(Role, Name) -> Name) -> Taxon {
+  var taxon = self
+  match edit taxon {
+    :species(species) => species.name = rename(:plant, species.name)
+    :hybrid(hybrid) => {
+      hybrid.seed.name = rename(:seed, hybrid.seed.name)
+      hybrid.pollen.name = rename(:pollen, hybrid.pollen.name)
+      if hybrid.genus_owner is :plant { hybrid.genus = rename(:plant, hybrid.genus) }
+    }
+  }
+
+  taxon
+}
+
+// Returns the names of the genus folder and the species folder.
+pub fn Taxon.folders(self) -> (Text, Text) {
+  match self {
+    :species(species) => (species.name.genus(), species.spelled_in(species.name.genus()))
+    :hybrid(hybrid) => {
+      genus = match hybrid.genus_owner {
+        :plant => hybrid.genus.genus()
+        :seed => hybrid.seed.name.genus()
+        :pollen => hybrid.pollen.name.genus()
+      }
+
+      pollen = hybrid.pollen.spelled_in(hybrid.seed.name.genus())
+      (genus, "{hybrid.seed.spelled_in(genus)} {hybrid.sign} {pollen}")
+    }
+  }
+}
+
+fn Mention.spelled_in(self, implied_genus: Str) -> Text {
+  if @shows_genus or @name.genus() != implied_genus { @name.text() } else { @name.epithet() }
+}

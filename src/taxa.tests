@@ -1,0 +1,52 @@
+import ./helpers { name }
+
+// Respells a folder for Vanda teres and Arachnis Maggie Oei moving to Papilionanthe.
+fn respelled(path: Str) -> Text? {
+  (genus, species) = path.cut('/')
+  taxon = try Taxon.parse(genus, try species, Set.of(["Arachnis"]))
+  (new_genus, new_species) = taxon
+    .renamed((_, old_name) => {
+      is_moved = old_name.text() is "Vanda teres" | "Arachnis Maggie Oei"
+      if is_moved { name("Papilionanthe {old_name.epithet()}") } else { old_name }
+    })
+    .folders()
+  "{new_genus}/{new_species}"
+}
+
+test "a species' folder keeps its style" {
+  expect respelled("Vanda/teres") == "Papilionanthe/teres"
+  expect respelled("Vanda/Vanda teres") == "Papilionanthe/Papilionanthe teres"
+}
+
+test "a hybrid goes with its seed parent, and names the other's genus if that differs" {
+  expect respelled("Vanda/teres × dearei") == "Papilionanthe/teres × Vanda dearei"
+  expect respelled("Vanda/teres×dearei") == "Papilionanthe/teres × Vanda dearei"
+  expect respelled("Vanda/dearei x teres") == "Vanda/dearei x Papilionanthe teres"
+  expect respelled("Vanda/teres X teres") == "Papilionanthe/teres X teres"
+  expect respelled("Vanda/V. teres x V. dearei")
+    == "Papilionanthe/Papilionanthe teres x Vanda dearei"
+}
+
+test "a hybrid may be filed under its pollen parent's genus, or one of its own" {
+  expect respelled("Vanda/Aerides rosea × Vanda teres")
+    == "Papilionanthe/Aerides rosea × Papilionanthe teres"
+  expect respelled("Aranda/Arachnis hookeriana × Vanda teres")
+    == "Aranda/Arachnis hookeriana × Papilionanthe teres"
+}
+
+test "a parent may be a grex or a natural hybrid" {
+  expect respelled("Vanda/teres × Dr. Anek") == "Papilionanthe/teres × Vanda Dr. Anek"
+  expect respelled("Vanda/dearei × Arachnis Maggie Oei")
+    == "Vanda/dearei × Papilionanthe Maggie Oei"
+  expect respelled("Vanda/x boumaniae x teres") == "Vanda/×boumaniae x Papilionanthe teres"
+  expect respelled("Vanda/Vanda x boumaniae") == "Vanda/Vanda ×boumaniae"
+}
+
+test "a name that merely begins like a changed one is left as it is" {
+  expect respelled("Vanda/teresae × dearei") == "Vanda/teresae × dearei"
+}
+
+test "what can't be read isn't guessed at" {
+  folder = each("teres x dearei x tricolor", "teres x", "teres x A. rosea", "2019", "Vanda", " ")
+  expect respelled("Vanda/{folder}") is none
+}
