@@ -2,6 +2,7 @@
 import time { Date }
 import ./changes
 import ./names { Name }
+import ./places { Place }
 import ./register { Register }
 
 pub fn name(text: Str) -> Name { Name.parse(text) else panic("not a name") }
@@ -13,3 +14,5 @@ pub fn register_of(list: Str) -> Register {
   for change in changes.parse_list(list) { register.add(change) }
   register
 }
+
+pub fn place(path: Str) -> Place { Place.parse(path) else panic("not a plant's path") }
