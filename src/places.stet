@@ -1,7 +1,10 @@
 // Gives every plant a folder of its own.
+import json { Json }
 
 // The path of a plant's folder in the collection.
 pub data Place { genus: Text, species: Text, plant: Text }
+
+pub Place is Json
 
 pub Place is Shown {
   fn text(self) -> Text { "{@genus}/{@species}/{@plant}" }
@@ -25,7 +28,7 @@ fn Wish.alternative(self, attempt: Int) -> Place {
   Place { ..@place, plant: "{remarked.first_bytes(max_folder_name_bytes - number.size)}{number}" }
 }
 
-fn Wish.first_free(self, taken: Set<Place>) -> Place {
+pub fn Wish.first_free(self, taken: Set<Place>) -> Place {
   claim not taken.has(result)
   claim result.genus == @place.genus and result.species == @place.species
   claim result == @place or taken.has(@place)

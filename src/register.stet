@@ -44,6 +44,11 @@ pub fn Register.changes(self) -> List<Change> {
     .sorted_by(change => (change.date, change.old_name.key()))
 }
 
+pub fn Register.genera(self) -> Set<Text> {
+  mentioned = @changes().flat_map(change => change.outcome.names() + [change.old_name])
+  Set.of(mentioned.map(name => copy name.genus()))
+}
+
 // Returns the changes to a name or to a rank above it, oldest first. On one day a species' own
 // change comes before its genus's, so that it can be an exception.
 pub fn Register.changes_to(self, name: Name) -> List<Change> {

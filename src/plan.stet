@@ -1,0 +1,119 @@
+// Works out where every plant belongs, without touching the disk.
+import ./labels { Label }
+import ./lineage { Evidence, Lineage }
+import ./places { Place, Wish }
+import ./records { Record, Serials }
+import ./register { Register }
+import ./taxa { Taxon }
+
+// A plant's folder, as it was found.
+pub data Found { place: Place, record: Record? = none, label: Label = Label {} }
+
+pub data Plant {
+  found: Found,
+  record: Record,
+  lineages: List<Lineage>,
+  destination: Place,
+  // Where it steps aside to, if another plant needs its folder's name.
+  waiting_room: Place? = none,
+}
+
+// `strangers` are in a species folder whose name couldn't be read, and are left alone.
+pub data Plan { plants: List<Plant>, strangers: List<Place> }
+
+pub fn Plant.moves(self) -> Bool { @destination != @found.place }
+
+// No two plants are bound for the same folder.
+spec fn are_apart(plants: [Plant]) -> Bool {
+  every later in 0..plants.size {
+    every earlier in 0..later { plants[earlier].destination != plants[later].destination }
+  }
+}
+
+// `files` are the things beside the plants' folders, whose names a plant can't have.
+pub fn Plan.new(register: Register, all_found: [Found], files: [Place] = []) -> Plan {
+  claim are_apart(result.plants)
+
+  genera = register.genera()
+  var serials = Serials.after(all_found.filter_map(found => found.record))
+  var plants = List<Plant>(), strangers = List<Place>()
+  for found in all_found {
+    record = records.recognize(found.record, found.place, edit serials)
+    match identify(register, genera, found, record) {
+      some(plant) => plants.push(plant)
+      none => strangers.push(found.place)
+    }
+  }
+
+  plants.sort_by(plant => plant.seniority())
+  occupied = Set.of(strangers + files)
+  separate(edit plants, occupied)
+  find_waiting_rooms(edit plants, occupied)
+  Plan { plants, strangers }
+}
+
+// The destination that this gives may be another plant's too.
+fn identify(register: Register, genera: Set<Text>, found: Found, record: Record) -> Plant? {
+  filed_as = record.filed_as
+  taxon = try Taxon.parse(filed_as.genus, filed_as.species, genera)
+  var lineages = List<Lineage>()
+  renamed = taxon.renamed((role, name) => {
+    evidence = Evidence {
+      role,
+      facts: found.label.facts_about(role),
+      ignores_changes_before: found.label.ignores_changes_before,
+    }
+
+    followed = lineage.follow(register, name, evidence)
+    lineages.push(followed)
+    followed.name
+  })
+
+  // A name that hasn't changed keeps the owner's spelling.
+  (genus, species) = if renamed == taxon {
+    (filed_as.genus, filed_as.species)
+  } else {
+    renamed.folders()
+  }
+
+  Plant { found, record, lineages, destination: Place { genus, species, plant: filed_as.plant } }
+}
+
+// The plant that has had its name longest keeps a folder name that's contested. Where the plant is
+// now mustn't count, since that depends on which lists were loaded first.
+fn Plant.seniority(self) -> (Int, Text, Int) {
+  renamings = @lineages.flat_map(followed => {
+    followed.steps.filter_map(step => {
+      if step.new_name != step.event.name { Int(step.event.change.date.day_number()) } else { none }
+    })
+  })
+
+  (renamings.max() else Int.min_value(), @record.filed_as.text(), @record.serial)
+}
+
+fn separate(edit plants: List<Plant>, occupied: Set<Place>) {
+  claim are_apart(plants)
+
+  wishes = plants.map(plant => {
+    filed_as = plant.record.filed_as
+    Wish { place: plant.destination, remark: "was {filed_as.genus} {filed_as.species}" }
+  })
+
+  destinations = places.allot(wishes, occupied)
+  for at in 0..plants.size { plants[at].destination = destinations[at] }
+}
+
+// Once the plants that are in the way have stepped aside, the moves work in any order, even if two
+// plants trade places.
+fn find_waiting_rooms(edit plants: List<Plant>, occupied: Set<Place>) {
+  wanted = Set.of(plants.map(plant => plant.destination))
+  var taken = occupied.union(wanted)
+  taken.extend(plants.map(plant => plant.found.place))
+  for edit plant in plants {
+    if plant.moves() and wanted.has(plant.found.place) {
+      room = Wish { place: plant.found.place, remark: "being moved" }.first_free(taken)
+      _ = taken.add(room)
+      plant.waiting_room = room
+    }
+  }
+}
