@@ -1,0 +1,79 @@
+// Carries out a plan. Each plant moves by one rename of its whole folder, so it's always in the
+// tree and in one piece. Its record lists every place on its way before it sets out, so a run
+// that's stopped at any point needs no journal: the next run recognizes the plant, and plans again.
+import io { Folder }
+import json
+import ./places { Place }
+import ./plan { Plan, Plant }
+import ./records { Record }
+import ./refusal { Refusal }
+
+// Refuses a plan that would be sure to stop halfway.
+pub fn check(root: Folder, plan: Plan) {
+  for plant in plan.plants {
+    if not plant.moves() { continue }
+    to = plant.destination
+    if max(to.genus.size, to.species.size) > places.max_folder_name_bytes {
+      fail Refusal { message: "{to.species_path()} is too long a name for a folder" }
+    }
+
+    for path in [to.genus, to.species_path()] {
+      if root.stat(path) is some(stat) and stat.kind is not :folder {
+        fail Refusal { message: "{plant.found.place} can't move, because {path} isn't a folder" }
+      }
+    }
+  }
+}
+
+pub fn carry_out(root: Folder, plan: Plan) {
+  for plant in plan.plants { announce(root, plant) }
+  for plant in plan.plants {
+    if plant.waiting_room is some(room) { root.rename_new(plant.found.place.text(), room.text()) }
+  }
+
+  for plant in plan.plants {
+    if plant.moves() {
+      from = plant.waiting_room else plant.found.place
+      root.make_folders(plant.destination.species_path())
+      root.rename_new(from.text(), plant.destination.text())
+    }
+
+    settle_in(root, plant)
+  }
+}
+
+// Returns every place on the plant's way, including those from a run that was stopped.
+fn itinerary(plant: Plant) -> List<Place> {
+  var stops = plant.record.whereabouts
+  if plant.waiting_room is some(room) { stops.push_unique(room) }
+  stops.push_unique(plant.destination)
+  stops
+}
+
+fn announce(root: Folder, plant: Plant) {
+  record = Record { ..plant.record, whereabouts: itinerary(plant) }
+
+  // Before a move it's saved even if it reads the same, since a stopped run may not have synced it.
+  if plant.moves() or plant.found.record != record { save_record(root, plant.found.place, record) }
+}
+
+fn settle_in(root: Folder, plant: Plant) {
+  stops = itinerary(plant)
+  if stops.size == 1 { return }
+  for stop in stops { tidy_folders_above(root, stop) }
+  save_record(root, plant.destination, Record { ..plant.record, whereabouts: [plant.destination] })
+}
+
+// Removes the folders that a move has emptied. The others are synced, so that a move by a run that
+// was killed is durable before the record forgets it.
+fn tidy_folders_above(root: Folder, place: Place) {
+  for path in [place.species_path(), place.genus] {
+    if root.stat(path)?.kind == :folder and not root.remove_folder_if_empty(path) {
+      root.sync(path)
+    }
+  }
+}
+
+fn save_record(root: Folder, place: Place, record: Record) {
+  root.save("{place}/{records.file_name}", "{json.encode(record)}\n")
+}
