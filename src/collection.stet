@@ -1,0 +1,80 @@
+// An open collection: its lock, its plants and the changes that it has loaded.
+import io { Folder }
+import ./changes { Change }
+import ./moving
+import ./plan { Plan }
+import ./refusal { Refusal }
+import ./register { Register }
+import ./survey { Survey }
+
+const register_file = "loaded-name-changes.txt"
+const register_heading = "# The name changes that refile has loaded. It rewrites this file.\n"
+
+pub type Collection {
+  root: Folder,
+  _lock: io.Lock,
+  saved_register: Text?,
+  register: Register,
+  pub readonly survey: Survey,
+}
+
+// Waits for any other run to finish.
+pub fn Collection.open(path: Path, is_dry_run: Bool) -> Collection {
+  root = if is_dry_run { Folder.open_to_read(path) } else { Folder.open_to_edit(path) }
+  lock = root.lock(shared: is_dry_run)
+  found = Survey.of(root)
+  saved_register: Text? = root.read_text(register_file) catch io.Error { reason: :missing, .. } {
+    // Going on would send every plant back to its first name.
+    if found.plants.any(plant => plant.record is not none) {
+      fail Refusal {
+        message: "{register_file} is missing. Restore it, or make an empty one to undo every change",
+      }
+    }
+
+    none
+  }
+
+  var collection = Collection {
+    root,
+    _lock: lock,
+    saved_register,
+    register: Register(),
+    survey: found,
+  }
+
+  if saved_register is some(text) { collection.load(parse_list(register_file, text)) }
+  collection
+}
+
+pub fn parse_list(file_name: Str, text: Str) -> List<Change> {
+  changes.parse_list(text) catch bad {
+    fail Refusal { message: "{file_name}:{bad.number}: {bad.mistake.message}" }
+  }
+}
+
+pub fn Collection.load(edit self, list: [Change]) {
+  for change in list {
+    @register.add(change) catch conflict {
+      fail Refusal {
+        message: "on {change.date}, \"{change.line()}\" contradicts \"{conflict.held.line()}\"",
+      }
+    }
+  }
+}
+
+pub fn Collection.plan(self) -> Plan {
+  if @register.find_circle() is some(change) {
+    fail Refusal { message: "on {change.date}, \"{change.line()}\" leads round in a circle" }
+  }
+
+  plan = Plan(@register, @survey.plants, @survey.files)
+  moving.check(@root, plan)
+  plan
+}
+
+pub fn Collection.carry_out(self, plan: Plan) {
+  // The changes are durable before anything moves, so that any later run finishes this one's work.
+  text = register_heading + changes.format_list(@register.changes())
+  if @saved_register == text { @root.sync() } else { @root.save(register_file, text) }
+  moving.carry_out(@root, plan)
+}

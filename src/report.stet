@@ -1,0 +1,42 @@
+// What a run tells the owner.
+import ./lineage { Question }
+import ./labels { Role }
+import ./plan { Plan }
+
+pub fn question_lines(role: Role, question: Question) -> List<Text> {
+  event = question.event
+  var lines: List<Text> = [
+    "  {role.prefix}{event.name} was split on {event.change.date}, and {question.doubt.reason}:",
+  ]
+  for at, choice in event.choices() { lines.push("    {at + 1}. {choice.name}") }
+  lines
+}
+
+pub fn lines(plan: Plan, remarks: [Text], is_dry_run: Bool) -> List<Text> {
+  verb = if is_dry_run { "would move" } else { "moved" }
+  plants = plan.plants.sorted_by(plant => plant.found.place.text())
+  var report = plants
+    .filter(plant => plant.moves())
+    .map(plant => "{verb} {plant.found.place} -> {plant.destination}")
+  move_count = report.size
+  for remark in remarks { report.push("left alone: {remark}") }
+  for place in plan.strangers {
+    report.push("left alone: {place} isn't under a species, or a cross of two that can be read")
+  }
+
+  var question_count = 0
+  for plant in plants {
+    for followed in plant.lineages {
+      question = followed.question else continue
+      question_count += 1
+      report.push("question about {plant.destination}")
+      report += question_lines(followed.role, question)
+    }
+  }
+
+  report.push(
+    "{verb} {move_count} of {plants.size.with_noun("plant", "plants")}; "
+      + question_count.with_noun("open question", "open questions")
+  )
+  report
+}
