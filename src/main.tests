@@ -98,3 +98,32 @@ test "a reader that goes away ends the tool with 141, once the work is done" wit
     expect read_file("c/Bus/a/1/photo.jpg") == "Aus/a/1"
   })
 }
+
+fn history_of(plant: Str) -> List<Text> {
+  text = read_file("c/{plant}/name-history.txt") else panic("no history")
+  text.cut_text("\n\n---").0.lines().map(line => copy line)
+}
+
+test "every plant is left a history of its names" with scenarios {
+  with_plants(["Aus/a/1", "Aus/c x a/1", "Aus/z/1"], () => {
+    for plant in ["Aus/a/1", "Aus/c x a/1"] { write_file("c/{plant}/label.txt", "origin: Borneo") }
+    _ = output_of("load c move split lump")
+    expect history_of("Aus/z/1") == ["Filed under Aus/z", "Kept under Aus/z"]
+    expect history_of("Bus/c/1") == [
+      "Filed under Aus/a",
+      "2000-01-01  Aus a became Bus a",
+      "2005-01-01  Bus a was split: it's Bus b, by the label (origin: borneo)",
+      "2010-01-01  Bus b became Bus c",
+      "Kept under Bus/c",
+    ]
+
+    // Where a hybrid came from says nothing about its parents.
+    expect history_of("Bus/c x a/1") == [
+      "Filed under Aus/c x a",
+      "2000-01-01  pollen parent Aus a became Bus a",
+      "2005-01-01  pollen parent Bus a was split: is it Bus a or Bus b?",
+      "2010-01-01  seed parent Aus c became Bus c",
+      "Kept under Bus/c x a",
+    ]
+  })
+}

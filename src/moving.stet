@@ -3,10 +3,12 @@
 // that's stopped at any point needs no journal: the next run recognizes the plant, and plans again.
 import io { Folder }
 import json
+import ./history
 import ./places { Place }
 import ./plan { Plan, Plant }
 import ./records { Record }
 import ./refusal { Refusal }
+import ./survey
 
 // Refuses a plan that would be sure to stop halfway.
 pub fn check(root: Folder, plan: Plan) {
@@ -39,6 +41,7 @@ pub fn carry_out(root: Folder, plan: Plan) {
     }
 
     settle_in(root, plant)
+    write_history(root, plant)
   }
 }
 
@@ -72,6 +75,15 @@ fn tidy_folders_above(root: Folder, place: Place) {
       root.sync(path)
     }
   }
+}
+
+fn write_history(root: Folder, plant: Plant) {
+  lines = history.lines(plant.record, plant.lineages, plant.destination)
+  if history.updated(plant.found.history, lines) == plant.found.history { return }
+
+  // It's read again, in case the owner has added a note since the survey.
+  path = "{plant.destination}/{history.file_name}"
+  root.save(path, history.updated(survey.read_if_present(root, path) else [], lines))
 }
 
 fn save_record(root: Folder, place: Place, record: Record) {

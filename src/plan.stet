@@ -7,7 +7,12 @@ import ./register { Register }
 import ./taxa { Taxon }
 
 // A plant's folder, as it was found.
-pub data Found { place: Place, record: Record? = none, label: Label = Label {} }
+pub data Found {
+  place: Place,
+  record: Record? = none,
+  label: Label = Label {},
+  history: List<u8> = [],
+}
 
 pub data Plant {
   found: Found,

@@ -1,6 +1,7 @@
 // Reads the collection's tree. It follows no links, and never opens a photograph or a note.
 import io { Folder }
 import json
+import ./history
 import ./labels { Label }
 import ./names
 import ./places { Place }
@@ -56,7 +57,8 @@ fn Survey.remark_on_link(edit self, path: Str) { @remarks.push("{path} is a symb
 fn Survey.add_plant(edit self, root: Folder, place: Place) {
   label = @read_label(root, "{place}/{labels.file_name}")
   record = read_record(root, "{place}/{records.file_name}")
-  @plants.push(Found { place, record, label })
+  written = read_if_present(root, "{place}/{history.file_name}") else []
+  @plants.push(Found { place, record, label, history: written })
 }
 
 fn Survey.read_label(edit self, root: Folder, path: Str) -> Label {

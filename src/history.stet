@@ -1,0 +1,52 @@
+// The name history that's left in each plant's folder, for people to read.
+import printf
+import ./changes
+import ./lineage { Lineage, Step }
+import ./places { Place }
+import ./records { Record }
+
+pub const file_name = "name-history.txt"
+
+const divider = "--- refile rewrites what's above this line, and keeps what you write below it ---"
+
+// `existing` is what the file holds now. One that has no divider is all the owner's.
+pub fn updated(existing: [u8], lines: [Text]) -> List<u8> {
+  ours = lines.map(line => printf.replace_control_chars(line)).join("\n") + "\n\n{divider}"
+  match existing.cut_bytes(divider).1 {
+    some(notes) => concat([ours, notes])
+    none => concat([ours, "\n", existing])
+  }
+}
+
+pub fn lines(record: Record, lineages: [Lineage], destination: Place) -> List<Text> {
+  var told: List<Text> = ["Filed under {record.filed_as.species_path()}"]
+
+  // Each of these lines begins with its date.
+  told += lineages.flat_map(followed => dated_lines(followed)).sorted_by(line => line.cut(' ').0)
+  told.push("Kept under {destination.species_path()}")
+  told
+}
+
+fn dated_lines(followed: Lineage) -> List<Text> {
+  whose = followed.role.prefix
+  var told = followed.steps.map(step => "{step.event.change.date}  {whose}{describe(step)}")
+  if followed.question?.event is some(event) {
+    choices = event.choices().map(choice => choice.name.text()).join(" or ")
+    told.push("{event.change.date}  {whose}{event.name} was split: is it {choices}?")
+  }
+
+  told
+}
+
+fn describe(step: Step) -> Text {
+  match step.reason {
+    :renamed => "{step.event.name} became {step.new_name}"
+    :answered => "{step.event.name} was split: it's {step.new_name}, by the owner's answer"
+    :labeled(clue) => "{step.event.name} was split: it's {step.new_name}, by the label ({changes.format_facts(clue)})"
+  }
+}
+
+test "whatever the owner wrote survives each rewrite" (notes: List<u8>) {
+  mine = concat(["mine ", notes.replace(divider, "")])
+  expect updated(updated(mine, ["old"]), ["new"]) == concat(["new\n\n{divider}\n", mine])
+}
