@@ -1,7 +1,10 @@
 // An open collection: its lock, its plants and the changes that it has loaded.
 import io { Folder }
+import ./answers { Reply }
 import ./changes { Change }
+import ./lineage { Answer }
 import ./moving
+import ./places { Place }
 import ./plan { Plan }
 import ./refusal { Refusal }
 import ./register { Register }
@@ -15,6 +18,7 @@ pub type Collection {
   _lock: io.Lock,
   saved_register: Text?,
   register: Register,
+  new_answers: Map<Place, List<Answer>> = Map(),
   pub readonly survey: Survey,
 }
 
@@ -62,12 +66,19 @@ pub fn Collection.load(edit self, list: [Change]) {
   }
 }
 
+pub fn Collection.answer(edit self, path: Str, reply: Reply) {
+  plants = @plan().plants
+  plant = plants.first_where(candidate => candidate.found.place.text() == path)
+    else fail Refusal { message: "there's no plant at {path}" }
+  @new_answers.get_or_insert(plant.found.place, []).push(reply.resolve(plant.lineages))
+}
+
 pub fn Collection.plan(self) -> Plan {
   if @register.find_circle() is some(change) {
     fail Refusal { message: "on {change.date}, \"{change.line()}\" leads round in a circle" }
   }
 
-  plan = Plan(@register, @survey.plants, @survey.files)
+  plan = Plan(@register, @survey.plants, @survey.files, @new_answers)
   moving.check(@root, plan)
   plan
 }
@@ -76,5 +87,7 @@ pub fn Collection.carry_out(self, plan: Plan) {
   // The changes are durable before anything moves, so that any later run finishes this one's work.
   text = register_heading + changes.format_list(@register.changes())
   if @saved_register == text { @root.sync() } else { @root.save(register_file, text) }
-  moving.carry_out(@root, plan)
+  moving.carry_out(@root, plan) catch e {
+    fail Refusal { message: "{e}. The work isn't finished: put that right, and run refile tidy" }
+  }
 }

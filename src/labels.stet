@@ -1,4 +1,5 @@
 // A plant's label file, which the owner writes. Lines that aren't "field: value" are ignored.
+import json { Json }
 import time { Date }
 import ./changes { Fact }
 
@@ -11,6 +12,8 @@ pub table Role | prefix: Str {
   seed         | "seed parent "
   pollen       | "pollen parent "
 }
+
+pub Role is Json
 
 pub data Label { facts: List<Fact> = [], ignores_changes_before: Date? = none }
 

@@ -1,4 +1,5 @@
 // Follows one name through the changes, from the oldest to the newest.
+import json { Json }
 import time { Date }
 import ./changes { Branch, Change, Fact }
 import ./labels { Role }
@@ -8,6 +9,8 @@ import ./splits { Doubt, Verdict }
 
 // The owner's choice at the split of `split_name` on `date`.
 pub data Answer { role: Role, date: Date, split_name: Name, choice: Name }
+
+pub Answer is Json
 
 // All that's known about one plant, or about one parent of a hybrid.
 pub data Evidence {
@@ -33,12 +36,19 @@ pub fn Event.choices(self) -> List<Branch> {
   splits.choices_for(@name, @change.old_name, branches)
 }
 
-pub fn Answer.is_about(self, role: Role, change: Change) -> Bool {
-  @role == role and @date == change.date and @split_name.key() == change.old_name.key()
+pub fn Event.possible_answers(self, role: Role) -> List<Answer> {
+  @choices().map(choice => {
+    Answer { role, date: @change.date, split_name: @change.old_name, choice: choice.name }
+  })
+}
+
+pub fn Answer.is_about(self, role: Role, date: Date, split_name: Name) -> Bool {
+  @role == role and @date == date and @split_name.key() == split_name.key()
 }
 
 fn Evidence.verdict_on(self, event: Event) -> Verdict {
-  answer = @answers.first_where(given => given.is_about(@role, event.change))
+  change = event.change
+  answer = @answers.first_where(given => given.is_about(@role, change.date, change.old_name))
   splits.settle(event.choices(), @facts, answer?.choice)
 }
 

@@ -2,8 +2,12 @@
 import cli
 import io
 import printf
+import time { Date }
+import ./answers { Reply }
 import ./changes { Change }
 import ./collection { Collection, parse_list }
+import ./labels { Role }
+import ./places { Place }
 import ./refusal { Refusal }
 import ./report
 
@@ -16,15 +20,24 @@ data Options {
 type Command =
   // load dated lists of name changes, and move the plants
   | load(collection: cli.File, lists: Lists)
-  | tidy(collection: cli.File)  // catch up with new plants and labels, or finish a stopped run
+  // catch up with new plants and labels, or finish a run that was stopped
+  | tidy(collection: cli.File)
+  // settle a split for one plant, or correct an answer
+  | answer(collection: cli.File, plant: Text, name: Text, Which)
+
+data Which {
+  date: Date?,  // the date of the split, if there are several
+  role: Role?,  // the plant itself, or a hybrid's seed or pollen parent
+}
 
 type Lists = List<cli.File> where it.size > 0
 
 Options is cli.Cli { dry_run as "-n --dry-run", command as "COMMAND" }
+Which is cli.Cli { role as "--for" }
 
 fn Command.collection_path(self) -> Path {
   match self {
-    :load(folder, _) | :tidy(folder) => folder.path()
+    :load(folder, _) | :tidy(folder) | :answer(folder, _, _, _) => folder.path()
   }
 }
 
@@ -32,20 +45,27 @@ fn read_lists(files: [cli.File]) -> List<Change> {
   files.flat_map(file => parse_list(file.text(), io.read_text(file.path())))
 }
 
+// A shell completes a plant's path with the collection in front, and a slash behind.
+fn path_within(folder: cli.File, plant: Str) -> Text {
+  path = plant.trim_suffix("/")
+  if Place.parse(path) is not none { return path }
+  path.trim_prefix("{folder.text().trim_suffix("/")}/")
+}
+
 fn run(options: Options) {
   var collection = Collection.open(options.command.collection_path(), options.dry_run)
   match options.command {
     :load(_, lists) => collection.load(read_lists(lists))
     :tidy(_) => {}
+    :answer(folder, plant, name, which) => collection.answer(path_within(folder, plant), Reply {
+      name,
+      role: which.role,
+      date: which.date,
+    })
   }
 
   plan = collection.plan()
-  if not options.dry_run {
-    collection.carry_out(plan) catch e {
-      fail Refusal { message: "{e}. The work isn't finished: put that right, and run this again" }
-    }
-  }
-
+  if not options.dry_run { collection.carry_out(plan) }
   for line in report.lines(plan, collection.survey.remarks, options.dry_run) {
     Console.print(printf.replace_control_chars(line))
   }

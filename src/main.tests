@@ -127,3 +127,29 @@ test "every plant is left a history of its names" with scenarios {
     ]
   })
 }
+
+test "an answer moves one plant, lasts, and can be corrected" with scenarios {
+  with_plants(["Aus/a/1", "Aus/a/2"], () => {
+    _ = output_of("load c move split")
+    expect_refusal("answer c Aus/a/1 'Bus b'", "there's no plant at Aus/a/1")
+    expect_refusal("answer c Bus/a/1 'Bus z'", "no such split offers this plant the name Bus z")
+    expect output_of("answer c c/Bus/a/1/ 'Bus b'")
+      .starts_with("moved Bus/a/1 -> Bus/b/1\nquestion about Bus/a/2\n")
+    expect output_of("load c lump").starts_with("moved Bus/b/1 -> Bus/c/1\nquestion")
+    expect output_of("answer c Bus/c/1 'Bus a'").starts_with("moved Bus/c/1 -> Bus/a/1\nquestion")
+    expect history_of("Bus/a/1")[2..]
+      == ["2005-01-01  Bus a was split: it's Bus a, by the owner's answer", "Kept under Bus/a"]
+  })
+}
+
+test "an answer that could be about either parent has to say which" with scenarios {
+  with_plants(["Bus/a x a/1"], () => {
+    _ = output_of("load c split")
+    expect_refusal(
+      "answer c 'Bus/a x a/1' 'Bus b'",
+      "several splits offer Bus b, so add --date 2005-01-01 --for seed or --date 2005-01-01 --for pollen",
+    )
+    expect output_of("answer c 'Bus/a x a/1' 'Bus b' --for pollen")
+      .contains("question about Bus/a x b/1\n  seed parent Bus a")
+  })
+}

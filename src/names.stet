@@ -1,10 +1,12 @@
 // Botanical names, and how a change to one name reaches the names below it.
+import json { Json }
 import unicode
 
 // A genus, or a genus followed by an epithet or a grex, and then any variety, form or cultivar.
 pub type Name { pub readonly words: List<Text> } where words.size > 0
 
 pub Name is Equal
+pub Name is Json
 
 pub Name is Shown {
   fn text(self) -> Text { @words.join(" ") }

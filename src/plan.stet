@@ -1,6 +1,6 @@
 // Works out where every plant belongs, without touching the disk.
 import ./labels { Label }
-import ./lineage { Evidence, Lineage }
+import ./lineage { Answer, Evidence, Lineage }
 import ./places { Place, Wish }
 import ./records { Record, Serials }
 import ./register { Register }
@@ -36,14 +36,20 @@ spec fn are_apart(plants: [Plant]) -> Bool {
 }
 
 // `files` are the things beside the plants' folders, whose names a plant can't have.
-pub fn Plan.new(register: Register, all_found: [Found], files: [Place] = []) -> Plan {
+pub fn Plan.new(
+  register: Register,
+  all_found: [Found],
+  files: [Place] = [],
+  new_answers: Map<Place, List<Answer>> = Map(),
+) -> Plan {
   claim are_apart(result.plants)
 
   genera = register.genera()
   var serials = Serials.after(all_found.filter_map(found => found.record))
   var plants = List<Plant>(), strangers = List<Place>()
   for found in all_found {
-    record = records.recognize(found.record, found.place, edit serials)
+    var record = records.recognize(found.record, found.place, edit serials)
+    for answer in new_answers.get(found.place) else [] { record.add_answer(answer) }
     match identify(register, genera, found, record) {
       some(plant) => plants.push(plant)
       none => strangers.push(found.place)
@@ -66,6 +72,7 @@ fn identify(register: Register, genera: Set<Text>, found: Found, record: Record)
     evidence = Evidence {
       role,
       facts: found.label.facts_about(role),
+      answers: record.answers,
       ignores_changes_before: found.label.ignores_changes_before,
     }
 

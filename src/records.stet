@@ -1,5 +1,6 @@
 // What the program remembers about a plant. It's kept in the plant's folder, so it moves with it.
 import json { Json }
+import ./lineage { Answer }
 import ./places { Place }
 
 pub const file_name = ".refile.json"
@@ -14,9 +15,17 @@ pub data Record {
 
   // Where the program may have left the plant. There are several only while it's being moved.
   whereabouts: List<Place>,
+
+  answers: List<Answer> = [],
 }
 
 pub Record is Json { is_saved = true }
+
+// Replaces any earlier answer about the same split.
+pub fn Record.add_answer(edit self, answer: Answer) {
+  @answers.retain(earlier => not earlier.is_about(answer.role, answer.date, answer.split_name))
+  @answers.push(answer)
+}
 
 // The highest serial that has been given out at each path.
 pub type Serials { highest: Map<Place, Int> }
