@@ -5,7 +5,7 @@ import ./changes { Change }
 import ./lineage { Answer }
 import ./moving
 import ./places { Place }
-import ./plan { Plan }
+import ./plan { Plan, Plant }
 import ./refusal { Refusal }
 import ./register { Register }
 import ./survey { Survey }
@@ -70,7 +70,18 @@ pub fn Collection.answer(edit self, path: Str, reply: Reply) {
   plants = @plan().plants
   plant = plants.first_where(candidate => candidate.found.place.text() == path)
     else fail Refusal { message: "there's no plant at {path}" }
-  @new_answers.get_or_insert(plant.found.place, []).push(reply.resolve(plant.lineages))
+  @add_answer(plant, reply.resolve(plant.lineages))
+}
+
+pub fn Collection.add_answer(edit self, plant: Plant, answer: Answer) {
+  @new_answers.get_or_insert(plant.found.place, []).push(answer)
+}
+
+// Saves them ahead of the plant's move, so that Ctrl-C at a later question doesn't lose them.
+pub fn Collection.save_answers(self, plant: Plant) {
+  var record = plant.record
+  for answer in @new_answers.get(plant.found.place) else [] { record.add_answer(answer) }
+  moving.save_record(@root, plant.found.place, record)
 }
 
 pub fn Collection.plan(self) -> Plan {

@@ -4,6 +4,7 @@ import io
 import printf
 import time { Date }
 import ./answers { Reply }
+import ./asking
 import ./changes { Change }
 import ./collection { Collection, parse_list }
 import ./labels { Role }
@@ -22,6 +23,8 @@ type Command =
   | load(collection: cli.File, lists: Lists)
   // catch up with new plants and labels, or finish a run that was stopped
   | tidy(collection: cli.File)
+  // go through the open questions about splits, one at a time
+  | ask(collection: cli.File)
   // settle a split for one plant, or correct an answer
   | answer(collection: cli.File, plant: Text, name: Text, Which)
 
@@ -37,7 +40,7 @@ Which is cli.Cli { role as "--for" }
 
 fn Command.collection_path(self) -> Path {
   match self {
-    :load(folder, _) | :tidy(folder) | :answer(folder, _, _, _) => folder.path()
+    :load(folder, _) | :tidy(folder) | :ask(folder) | :answer(folder, _, _, _) => folder.path()
   }
 }
 
@@ -57,6 +60,7 @@ fn run(options: Options) {
   match options.command {
     :load(_, lists) => collection.load(read_lists(lists))
     :tidy(_) => {}
+    :ask(_) => asking.ask_all(edit collection, options.dry_run)
     :answer(folder, plant, name, which) => collection.answer(path_within(folder, plant), Reply {
       name,
       role: which.role,

@@ -1,6 +1,7 @@
 // These tests run the real main on a simulated machine, whose collection is the folder c.
 import server/scenarios {
-  CommandResult, main_host, read_file, remove_file, run_command, start_command, write_file,
+  CommandResult, becomes_true, main_host, read_file, remove_file, run_command, start_command,
+  write_file,
 }
 
 // Runs a test on a collection of these plants. Each has a photograph that holds its first path.
@@ -151,5 +152,32 @@ test "an answer that could be about either parent has to say which" with scenari
     )
     expect output_of("answer c 'Bus/a x a/1' 'Bus b' --for pollen")
       .contains("question about Bus/a x b/1\n  seed parent Bus a")
+  })
+}
+
+test "ask goes on to later splits, repeats after a typo, and lets a question be skipped"
+    with scenarios {
+  with_plants(["Bus/a/1", "Bus/a/2"], () => {
+    write_file("again", "2020-01-01\nBus b -> Bus d | Bus e")
+    _ = output_of("load c split again")
+    before = tree()
+    _ = output_of("ask c", each("", "q\n2\n"))
+    expect output_of("ask c --dry-run", "2\n").contains("would move Bus/a/1 -> Bus/b/1")
+    expect tree() == before
+
+    output = output_of("ask c", "3\n2\n\n2\n")
+    expect output.count("Type 1 to 2") == 4
+    expect output.contains("moved Bus/a/1 -> Bus/e/1\nquestion about Bus/a/2\n")
+  })
+}
+
+test "an answer is kept if ask is killed at the next question" with scenarios {
+  with_plants(["Bus/a/1", "Bus/a/2"], () => {
+    _ = output_of("load c split")
+    process = start_command("ask c", has_terminal: true)
+    process.type_text("2\n")
+    expect becomes_true(1m, () => process.terminal_output().contains("question about Bus/a/2"))
+    process.signal(:kill)
+    expect output_of("tidy c").starts_with("moved Bus/a/1 -> Bus/b/1\n")
   })
 }

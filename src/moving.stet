@@ -86,6 +86,6 @@ fn write_history(root: Folder, plant: Plant) {
   root.save(path, history.updated(survey.read_if_present(root, path) else [], lines))
 }
 
-fn save_record(root: Folder, place: Place, record: Record) {
+pub fn save_record(root: Folder, place: Place, record: Record) {
   root.save("{place}/{records.file_name}", "{json.encode(record)}\n")
 }

@@ -1,11 +1,13 @@
 // What a run tells the owner.
 import ./lineage { Question }
 import ./labels { Role }
+import ./places { Place }
 import ./plan { Plan }
 
-pub fn question_lines(role: Role, question: Question) -> List<Text> {
+pub fn question_lines(place: Place, role: Role, question: Question) -> List<Text> {
   event = question.event
   var lines: List<Text> = [
+    "question about {place}",
     "  {role.prefix}{event.name} was split on {event.change.date}, and {question.doubt.reason}:",
   ]
   for at, choice in event.choices() { lines.push("    {at + 1}. {choice.name}") }
@@ -29,8 +31,7 @@ pub fn lines(plan: Plan, remarks: [Text], is_dry_run: Bool) -> List<Text> {
     for followed in plant.lineages {
       question = followed.question else continue
       question_count += 1
-      report.push("question about {plant.destination}")
-      report += question_lines(followed.role, question)
+      report += question_lines(plant.destination, followed.role, question)
     }
   }
 
