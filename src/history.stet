@@ -18,8 +18,15 @@ pub fn updated(existing: [u8], lines: [Text]) -> List<u8> {
   }
 }
 
+// Returns the lines that `updated` last wrote.
+pub fn lines_in(existing: [u8]) -> List<Text> {
+  (ours, some(_)) = existing.cut_bytes(divider) else return []
+  ours.trim().utf8_lossy().lines().map(line => copy line)
+}
+
 pub fn lines(record: Record, lineages: [Lineage], destination: Place) -> List<Text> {
-  var told: List<Text> = ["Filed under {record.filed_as.species_path()}"]
+  var told = record.earlier_history
+  told.push("Filed under {record.filed_as.species_path()}")
 
   // Each of these lines begins with its date.
   told += lineages.flat_map(followed => dated_lines(followed)).sorted_by(line => line.cut(' ').0)

@@ -181,3 +181,60 @@ test "an answer is kept if ask is killed at the next question" with scenarios {
     expect output_of("tidy c").starts_with("moved Bus/a/1 -> Bus/b/1\n")
   })
 }
+
+fn move_by_hand(from: Str, to: Str) {
+  main_host().run_function(() => {
+    {
+      root = io.Folder.open_to_edit("c")
+      root.make_folders(to.cut_last('/').0)
+      root.rename_new(from, to)
+    } catch _ {
+      panic("couldn't move the plant")
+    }
+  })
+}
+
+test "a folder that the owner renames keeps its new name, its answers and its history"
+    with scenarios {
+  with_plants(["Aus/a/1"], () => {
+    _ = output_of("load c move split")
+    _ = output_of("answer c Bus/a/1 'Bus b'")
+    move_by_hand("Bus/b/1", "Bus/b/big one")
+    expect output_of("load c lump").starts_with("moved Bus/b/big one -> Bus/c/big one\n")
+    expect history_of("Bus/c/big one").size == 5
+  })
+}
+
+test "a plant that the owner refiles stays put, and follows later changes" with scenarios {
+  with_plants(["Bus/b/1"], () => {
+    write_file("sink", "2001-01-01\nBus b -> Bus a")
+    _ = output_of("load c sink {each("", "split")}")
+    before = history_of("Bus/a/1")
+    move_by_hand("Bus/a/1", "Bus/b/1")
+    for _ in 0..2 {
+      expect output_of("tidy c") == "moved 0 of 1 plant; 0 open questions\n"
+    }
+
+    _ = output_of("load c lump")
+    expect history_of("Bus/c/1")
+      == before + ["Filed under Bus/b", "2010-01-01  Bus b became Bus c", "Kept under Bus/c"]
+  })
+}
+
+test "a plant that has lost its record keeps its history" with scenarios {
+  with_plants(["Aus/a/1"], () => {
+    _ = output_of("load c move")
+    before = history_of("Bus/a/1")
+    remove_file("c/Bus/a/1/.refile.json")
+    _ = output_of("tidy c")
+    expect history_of("Bus/a/1") == before + ["Filed under Bus/a", "Kept under Bus/a"]
+  })
+}
+
+test "a label can say that a plant's name is newer than some changes" with scenarios {
+  with_plants(["Aus/a/1"], () => {
+    _ = output_of("load c move")
+    write_file("c/Bus/a/1/label.txt", "ignore changes before: 2000-01-02")
+    expect output_of("tidy c").starts_with("moved Bus/a/1 -> Aus/a/1\n")
+  })
+}

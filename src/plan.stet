@@ -1,4 +1,5 @@
 // Works out where every plant belongs, without touching the disk.
+import time { Date }
 import ./labels { Label }
 import ./lineage { Answer, Evidence, Lineage }
 import ./places { Place, Wish }
@@ -48,7 +49,7 @@ pub fn Plan.new(
   var serials = Serials.after(all_found.filter_map(found => found.record))
   var plants = List<Plant>(), strangers = List<Place>()
   for found in all_found {
-    var record = records.recognize(found.record, found.place, edit serials)
+    var record = records.recognize(found.record, found.place, found.history, edit serials)
     for answer in new_answers.get(found.place) else [] { record.add_answer(answer) }
     match identify(register, genera, found, record) {
       some(plant) => plants.push(plant)
@@ -67,13 +68,16 @@ pub fn Plan.new(
 fn identify(register: Register, genera: Set<Text>, found: Found, record: Record) -> Plant? {
   filed_as = record.filed_as
   taxon = try Taxon.parse(filed_as.genus, filed_as.species, genera)
+  cutoff = [found.label.ignores_changes_before, record.ignores_changes_before]
+    .filter_map(date => date)
+    .max()
   var lineages = List<Lineage>()
   renamed = taxon.renamed((role, name) => {
     evidence = Evidence {
       role,
       facts: found.label.facts_about(role),
       answers: record.answers,
-      ignores_changes_before: found.label.ignores_changes_before,
+      ignores_changes_before: cutoff,
     }
 
     followed = lineage.follow(register, name, evidence)
@@ -88,7 +92,20 @@ fn identify(register: Register, genera: Set<Text>, found: Found, record: Record)
     renamed.folders()
   }
 
-  Plant { found, record, lineages, destination: Place { genus, species, plant: filed_as.plant } }
+  reached = day_reached(lineages) else record.ignores_changes_before
+  Plant {
+    found,
+    record: Record { ..record, reached },
+    lineages,
+    destination: Place { genus, species, plant: filed_as.plant },
+  }
+}
+
+// Returns the day of the first open question, or else the day after the last change.
+fn day_reached(lineages: [Lineage]) -> Date? {
+  first_question = lineages.filter_map(followed => followed.question?.event.change.date).min()
+  last_step = lineages.filter_map(followed => followed.steps.last()?.event.change.date).max()
+  first_question else last_step?.plus_days(1)
 }
 
 // The plant that has had its name longest keeps a folder name that's contested. Where the plant is

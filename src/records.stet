@@ -1,5 +1,7 @@
 // What the program remembers about a plant. It's kept in the plant's folder, so it moves with it.
 import json { Json }
+import time { Date }
+import ./history
 import ./lineage { Answer }
 import ./places { Place }
 
@@ -17,6 +19,14 @@ pub data Record {
   whereabouts: List<Place>,
 
   answers: List<Answer> = [],
+
+  // The plant has passed every change before this day. If the owner refiles it by hand, this
+  // becomes its cutoff, so that those changes don't carry it off again.
+  reached: Date? = none,
+  ignores_changes_before: Date? = none,
+
+  // What its history said when the owner last refiled it.
+  earlier_history: List<Text> = [],
 }
 
 pub Record is Json { is_saved = true }
@@ -45,8 +55,24 @@ fn Serials.next(edit self, place: Place) -> Int {
   @highest[place]
 }
 
-// Returns the record for a plant that was found at `place`.
-pub fn recognize(saved: Record?, place: Place, edit serials: Serials) -> Record {
-  if saved is some(record) and record.whereabouts.has(place) { return record }
-  Record { filed_as: place, serial: serials.next(place), whereabouts: [place] }
+// Returns the record for a plant that was found at `place`, with `written` in its history file.
+pub fn recognize(saved: Record?, place: Place, written: [u8], edit serials: Serials) -> Record {
+  if saved is some(record) {
+    if record.whereabouts.has(place) { return record }
+
+    // The owner has renamed or copied the folder within its species.
+    if record.whereabouts.any(known => known.species_path() == place.species_path()) {
+      filed_as = Place { ..record.filed_as, plant: place.plant }
+      return Record { ..record, filed_as, serial: serials.next(filed_as), whereabouts: [place] }
+    }
+  }
+
+  // It's new, or the owner has moved it to another species.
+  Record {
+    filed_as: place,
+    serial: serials.next(place),
+    whereabouts: [place],
+    ignores_changes_before: saved?.reached,
+    earlier_history: history.lines_in(written),
+  }
 }
