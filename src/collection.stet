@@ -66,6 +66,14 @@ pub fn Collection.load(edit self, list: [Change]) {
   }
 }
 
+pub fn Collection.withdraw(edit self, list: [Change]) {
+  if list.first_where(change => not @register.holds(change)) is some(unknown) {
+    fail Refusal { message: "on {unknown.date}, \"{unknown.line()}\" isn't in {register_file}" }
+  }
+
+  for change in list { @register.remove(change) }
+}
+
 pub fn Collection.answer(edit self, path: Str, reply: Reply) {
   plants = @plan().plants
   plant = plants.first_where(candidate => candidate.found.place.text() == path)

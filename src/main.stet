@@ -21,6 +21,8 @@ data Options {
 type Command =
   // load dated lists of name changes, and move the plants
   | load(collection: cli.File, lists: Lists)
+  // take back changes that were loaded by mistake
+  | withdraw(collection: cli.File, lists: Lists)
   // catch up with new plants and labels, or finish a run that was stopped
   | tidy(collection: cli.File)
   // go through the open questions about splits, one at a time
@@ -40,7 +42,8 @@ Which is cli.Cli { role as "--for" }
 
 fn Command.collection_path(self) -> Path {
   match self {
-    :load(folder, _) | :tidy(folder) | :ask(folder) | :answer(folder, _, _, _) => folder.path()
+    :load(folder, _) | :withdraw(folder, _) => folder.path()
+    :tidy(folder) | :ask(folder) | :answer(folder, _, _, _) => folder.path()
   }
 }
 
@@ -59,6 +62,7 @@ fn run(options: Options) {
   var collection = Collection.open(options.command.collection_path(), options.dry_run)
   match options.command {
     :load(_, lists) => collection.load(read_lists(lists))
+    :withdraw(_, lists) => collection.withdraw(read_lists(lists))
     :tidy(_) => {}
     :ask(_) => asking.ask_all(edit collection, options.dry_run)
     :answer(folder, plant, name, which) => collection.answer(path_within(folder, plant), Reply {

@@ -238,3 +238,18 @@ test "a label can say that a plant's name is newer than some changes" with scena
     expect output_of("tidy c").starts_with("moved Bus/a/1 -> Aus/a/1\n")
   })
 }
+
+test "withdrawing a list leaves the tree as if it had never been loaded" with scenarios {
+  with_plants(["Aus/a/1", "Aus/c/1", "Bus/c/1", "Aus/A. c×z/1"], () => {
+    _ = output_of("load c move")
+    before = tree()
+    _ = output_of("load c lump")
+    expect tree() != before
+    _ = output_of("withdraw c lump")
+    expect tree() == before
+    expect_refusal(
+      "withdraw c move lump",
+      `on 2010-01-01, "Bus b -> Bus c" isn't in loaded-name-changes.txt`,
+    )
+  })
+}

@@ -38,6 +38,14 @@ pub fn Register.add(edit self, change: Change) {
   @by_name.get_or_insert(key, Map())[change.date] = change
 }
 
+pub fn Register.remove(edit self, change: Change) {
+  claim every other: Change {
+    @holds(other) == (other != change and (old self).holds(other))
+  }
+
+  if @holds(change) { _ = @by_name[change.old_name.key()].swap_remove(change.date) }
+}
+
 pub fn Register.changes(self) -> List<Change> {
   @by_name.values()
     .flat_map(dated => dated.values())
