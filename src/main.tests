@@ -3,6 +3,7 @@ import server/scenarios {
   CommandResult, becomes_true, main_host, read_file, remove_file, run_command, start_command,
   write_file,
 }
+import ./model { Orchid, Revision }
 
 // Runs a test on a collection of these plants. Each has a photograph that holds its first path.
 fn with_plants(plants: [Str], scene: fn()) {
@@ -251,5 +252,69 @@ test "withdrawing a list leaves the tree as if it had never been loaded" with sc
       "withdraw c move lump",
       `on 2010-01-01, "Bus b -> Bus c" isn't in loaded-name-changes.txt`,
     )
+  })
+}
+
+// Most of the folders are called 1, so that they collide. Each photograph holds its orchid's index.
+fn plant_orchids(top: Str, orchids: [Orchid]) {
+  for index, orchid in orchids {
+    number = 1 + orchids[..index].count(other => other.species_path() == orchid.species_path())
+    write_file("{top}/{orchid.species_path()}/{number}/photo.jpg", "{index}")
+    write_file("{top}/{orchid.species_path()}/{number}/label.txt", orchid.label())
+  }
+}
+
+type Orchids = List<Orchid> where 1 <= it.size <= 6
+
+// With few dates, the lists come out of order and often share one.
+data Listed { revision: Revision, year: Year }
+type Year = Int where 2000 <= it <= 2004
+type Revisions = List<Listed> where it.size <= 6
+
+test "every plant ends up where a simple model puts it" (orchids: Orchids, drawn: Revisions)
+    with scenarios {
+  revisions = drawn.map(listed => listed.revision).filter(revision => revision.changes_something())
+  with_plants([], () => {
+    plant_orchids("c", orchids)
+    var list = ""
+    for at, revision in reverse revisions { list.add("{2000 + at}-01-01\n{revision.line()}\n") }
+    write_file("list", list)
+    _ = output_of("load c list")
+
+    photos = tree().filter(((path, _)) => path.ends_with("/photo.jpg"))
+    for index, orchid in orchids {
+      paths = photos.filter(((_, contents)) => contents == "{index}").map(((path, _)) => path)
+      expect paths.map(path => path.cut_last('/').0.cut_last('/').0)
+        == [orchid.after(revisions).species_path()]
+    }
+  })
+}
+
+test "together, or one at a time in any order, gives the same tree to the byte" (
+  orchids: Orchids,
+  drawn: Revisions,
+) with scenarios {
+  lists = drawn.filter(listed => listed.revision.changes_something())
+  with_plants([], () => {
+    for top in ["c", "d"] { plant_orchids(top, orchids) }
+    write_file("empty", "")
+    _ = output_of("load c empty")
+    var accepted = List<Text>()
+    for at, listed in lists {
+      write_file("list{at}", "{listed.year}-01-01\n{listed.revision.line()}")
+      if run_command("load c list{at}").exit_code == 0 {
+        accepted.push("list{at}")
+      } else {
+        // What's refused after the others is refused together with them too.
+        refusal = run_command("load d list{at} {accepted.join(" ")}").stderr
+        expect refusal.contains("contradicts") or refusal.contains("circle")
+      }
+    }
+
+    _ = output_of("load d empty {accepted.reversed().join(" ")}")
+    expect tree("c") == tree("d")
+
+    _ = output_of("tidy d")
+    expect tree("c") == tree("d")
   })
 }

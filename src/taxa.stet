@@ -3,8 +3,8 @@ import unicode
 import ./labels { Role }
 import ./names { Name }
 
-// A name in a folder's name, where the genus may be left out.
-pub data Mention { name: Name, shows_genus: Bool }
+// A name in a folder's name, and whether the owner writes its genus even where that's implied.
+pub data Mention { name: Name, repeats_genus: Bool }
 
 // `genus` is the folder that the hybrid is filed in. It follows the parent that has that genus, and
 // if neither has, as with Aranda, it's the plant's own.
@@ -30,7 +30,10 @@ pub fn Taxon.parse(genus_folder: Str, species_folder: Str, genera: Set<Text>) ->
 
 fn parse_hybrid(genus: Name, words: [Str], sign_at: Size, genera: Set<Text>) -> Hybrid? {
   seed = try parse_parent(words[..sign_at], genus.genus(), genera)
-  pollen = try parse_parent(words[sign_at + 1..], seed.name.genus(), genera)
+  var pollen = try parse_parent(words[sign_at + 1..], seed.name.genus(), genera)
+
+  // A genus that had to be written doesn't show her habit, so go by the other parent.
+  if pollen.name.genus() != seed.name.genus() { pollen.repeats_genus = seed.repeats_genus }
   genus_owner: Role = if seed.name.genus() == genus.genus() {
     :seed
   } else if pollen.name.genus() == genus.genus() {
@@ -46,7 +49,7 @@ fn parse_parent(words: [Str], implied_genus: Str, genera: Set<Text>) -> Mention?
   if words is [first, second, ..]
       and names.is_genus(first)
       and (genera.has(first) or unicode.is_lower(second.char_list()[0]) or second == "×") {
-    return Mention { name: try Name.parse(words.join(" ")), shows_genus: true }
+    return Mention { name: try Name.parse(words.join(" ")), repeats_genus: first == implied_genus }
   }
 
   parse_in_genus(words, implied_genus)
@@ -57,15 +60,15 @@ fn parse_parent(words: [Str], implied_genus: Str, genera: Set<Text>) -> Mention?
 fn parse_in_genus(words: [Str], genus: Str) -> Mention? {
   first = try words.first()
   is_abbreviation = names.is_capitalized(first) and first.ends_with(".")
-  shows_genus = first == genus or (is_abbreviation and genus.starts_with(first.trim_suffix(".")))
-  if shows_genus {
+  repeats_genus = first == genus or (is_abbreviation and genus.starts_with(first.trim_suffix(".")))
+  if repeats_genus {
     if words.size == 1 { return none }
-    return Mention { name: try Name.parse("{genus} {words[1..].join(" ")}"), shows_genus }
+    return Mention { name: try Name.parse("{genus} {words[1..].join(" ")}"), repeats_genus }
   }
 
   // A grex may begin with a title, as in Dr. Anek.
   if is_abbreviation and not names.is_capitalized(try words.get(1)) { return none }
-  Mention { name: try Name.parse("{genus} {words.join(" ")}"), shows_genus }
+  Mention { name: try Name.parse("{genus} {words.join(" ")}"), repeats_genus }
 }
 
 // Returns the taxon with each of its names replaced by what `rename` makes of it.
@@ -94,12 +97,18 @@ pub fn Taxon.folders(self) -> (Text, Text) {
         :pollen => hybrid.pollen.name.genus()
       }
 
-      pollen = hybrid.pollen.spelled_in(hybrid.seed.name.genus())
+      is_under_seed = genus == hybrid.seed.name.genus()
+      pollen = if is_under_seed {
+        hybrid.pollen.spelled_in(genus)
+      } else {
+        hybrid.pollen.name.text()
+      }
+
       (genus, "{hybrid.seed.spelled_in(genus)} {hybrid.sign} {pollen}")
     }
   }
 }
 
 fn Mention.spelled_in(self, implied_genus: Str) -> Text {
-  if @shows_genus or @name.genus() != implied_genus { @name.text() } else { @name.epithet() }
+  if @repeats_genus or @name.genus() != implied_genus { @name.text() } else { @name.epithet() }
 }

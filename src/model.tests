@@ -1,0 +1,84 @@
+// A small world of orchids, and a slow model of the spec that calls none of the program's code.
+
+pub table Genus | text: Str {
+  aus           | "Aus"
+  bus           | "Bus"
+}
+
+pub type Epithet = a | b
+pub data Species { genus: Genus, epithet: Epithet }
+
+// What a label says about one name's origin.
+pub data Origin { east: Bool, west: Bool }
+pub data Parent { species: Species, origin: Origin }
+
+// A plant with no pollen parent is of its seed parent's species.
+pub data Orchid { seed: Parent, pollen: Parent? }
+
+// A split divides a species into an eastern and a western one.
+pub type Revision =
+  | rename(Species, Species)
+  | transfer(Genus, Genus)
+  | split(Species, Species, Species)
+
+fn Species.written(self) -> Text { "{@genus.text} {@epithet.name}" }
+
+pub fn Revision.changes_something(self) -> Bool {
+  match self {
+    :rename(one, other) | :split(_, one, other) => one != other
+    :transfer(from, to) => from != to
+  }
+}
+
+pub fn Revision.line(self) -> Text {
+  match self {
+    :rename(from, to) => "{from.written()} -> {to.written()}"
+    :transfer(from, to) => "{from.text} -> {to.text}"
+    :split(from, east, west) =>
+      "{from.written()} -> {east.written()} [origin: east] | {west.written()} [origin: west]"
+  }
+}
+
+fn Origin.lines(self, field: Str) -> Text {
+  var text = ""
+  if @east { text.add("{field}: east\n") }
+  if @west { text.add("{field}: west\n") }
+  text
+}
+
+pub fn Orchid.label(self) -> Text {
+  pollen = @pollen else return @seed.origin.lines("origin")
+  @seed.origin.lines("seed parent origin") + pollen.origin.lines("pollen parent origin")
+}
+
+pub fn Orchid.species_path(self) -> Text {
+  seed = @seed.species
+  path = "{seed.genus.text}/{seed.epithet.name}"
+  pollen = @pollen?.species else return path
+  if pollen.genus == seed.genus {
+    "{path} x {pollen.epithet.name}"
+  } else {
+    "{path} x {pollen.written()}"
+  }
+}
+
+// The revisions are in order of date.
+fn Parent.after(self, revisions: [Revision]) -> Parent {
+  var species = @species
+  for revision in revisions {
+    match revision {
+      :rename(from, to) => if species == from { species = to }
+      :transfer(from, to) => if species.genus == from { species.genus = to }
+      :split(from, east, west) => if species == from {
+        if @origin.east == @origin.west { break }
+        species = if @origin.east { east } else { west }
+      }
+    }
+  }
+
+  Parent { ..self, species }
+}
+
+pub fn Orchid.after(self, revisions: [Revision]) -> Orchid {
+  Orchid { seed: @seed.after(revisions), pollen: @pollen?.after(revisions) }
+}
