@@ -318,3 +318,63 @@ test "together, or one at a time in any order, gives the same tree to the byte" 
     expect tree("c") == tree("d")
   })
 }
+
+// Two plants trade places, and a third is lumped in with one of them, which empties its genus.
+const shuffled: List<Text> = ["Aus/a/1", "Bus/a/1", "Dus/a/1"]
+const shuffle = "2000-01-01\nAus -> Cus\n2001-01-01\nBus, Dus -> Aus\n2002-01-01\nCus -> Bus"
+
+fn photographs() -> List<Text> {
+  tree()
+    .filter_map(((path, contents)) => if path.ends_with("/photo.jpg") { contents } else { none })
+    .sorted()
+}
+
+test "whatever fails during a load, no plant is lost, and a second run finishes it for good"
+    with scenarios {
+  with_plants(shuffled.map(plant => plant[..]), () => {
+    for plant in shuffled { write_file("d/{plant}/photo.jpg", plant) }
+    write_file("shuffle", shuffle)
+    _ = output_of("load d shuffle")
+    result = simulate(() => run_command("load c shuffle"))
+    expect photographs() == shuffled
+    if result.exit_code != 0 { _ = output_of("load c shuffle") }
+    scenarios.power_loss()
+    expect tree("c") == tree("d")
+  })
+}
+
+test "whatever fails during an answer, tidy leaves it given in full or not at all" with scenarios {
+  with_plants(["Bus/a/1"], () => {
+    write_file("d/Bus/a/1/photo.jpg", "Bus/a/1")
+    for top in ["c", "d"] { _ = output_of("load {top} split") }
+    _ = output_of("answer d Bus/a/1 'Bus b'")
+    before = tree()
+    result = simulate(() => run_command("answer c Bus/a/1 'Bus b'"))
+    _ = output_of("tidy c")
+    scenarios.power_loss()
+    if result.exit_code != 0 and read_file("c/Bus/a/1/photo.jpg") is not none {
+      // A save that's killed leaves a hidden draft, until that file is next saved.
+      expect tree().filter(((path, _)) => not path.ends_with(".saving~")) == before
+      _ = output_of("answer c Bus/a/1 'Bus b'")
+    }
+
+    expect tree() == tree("d")
+  })
+}
+
+table Concurrent | arguments: Str {
+  move           | "load c move"
+  lump           | "load c lump"
+  answer         | "answer c Bus/a/1 'Bus b'"
+  look           | "tidy c --dry-run"
+}
+
+test "two commands at once act as if one ran after the other" (
+  first: Concurrent,
+  second: Concurrent,
+) with scenarios {
+  with_plants(["Aus/a/1", "Bus/a/1"], () => {
+    _ = output_of("load c split")
+    scenarios.check_concurrent(first.arguments, second.arguments)
+  })
+}

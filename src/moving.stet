@@ -43,6 +43,9 @@ pub fn carry_out(root: Folder, plan: Plan) {
     settle_in(root, plant)
     write_history(root, plant)
   }
+
+  // A record or a history that needed no change may be one that a stopped run never synced.
+  root.sync_all(plan.plants.map(plant => plant.destination.text()))
 }
 
 // Returns every place on the plant's way, including those from a run that was stopped.
