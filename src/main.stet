@@ -12,6 +12,26 @@ import ./places { Place }
 import ./refusal { Refusal }
 import ./report
 
+// Nothing is deleted but an empty folder, and no rename replaces anything.
+claim never uses files except [
+  files.read,
+  io.Folder.open_to_edit,
+  io.Folder.lock,
+  io.Folder.sync,
+  io.Folder.sync_all,
+  io.Folder.make_folders,
+  io.Folder.rename_new,
+  io.Folder.remove_folder_if_empty,
+  io.Folder.save,
+]
+
+// The only files that are ever written are the program's own.
+claim before io.Folder.save(_, path, _, _, _) {
+  path == "loaded-name-changes.txt"
+    or path.ends_with("/name-history.txt")
+    or path.ends_with("/.refile.json")
+}
+
 // Refiles a collection of Genus/species/plant folders after their names have been revised.
 data Options {
   dry_run: Bool,  // say what would happen, and change nothing
@@ -59,6 +79,13 @@ fn path_within(folder: cli.File, plant: Str) -> Text {
 }
 
 fn run(options: Options) {
+  claim if options.dry_run {
+    io.Folder.save never called
+      and io.Folder.rename_new never called
+      and io.Folder.make_folders never called
+      and io.Folder.remove_folder_if_empty never called
+  }
+
   var collection = Collection.open(options.command.collection_path(), options.dry_run)
   match options.command {
     :load(_, lists) => collection.load(read_lists(lists))
