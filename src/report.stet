@@ -36,7 +36,7 @@ pub fn lines(plan: Plan, remarks: [Text], is_dry_run: Bool) -> List<Text> {
   }
 
   report.push(
-    "{verb} {move_count} of {plants.size.with_noun("plant", "plants")}; "
+    "{verb} {move_count.with_commas()} of {plants.size.with_noun("plant", "plants")}; "
       + question_count.with_noun("open question", "open questions")
   )
   report
