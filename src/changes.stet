@@ -1,10 +1,13 @@
 // Name changes, and the dated lists that they're written in. README.md describes the format.
+import json { Json }
 import time { Date }
 import unicode
 import ./names { Name }
 
 // What a label may say about a plant, such as "origin: Borneo".
 pub data Fact { field: Text, value: Text }
+
+pub Fact is Json
 
 // One of the names that a split leads to. A label points to it by having all the facts of any clue.
 pub data Branch { name: Name, clues: List<List<Fact>> = [] }

@@ -12,11 +12,17 @@ pub data Answer { role: Role, date: Date, split_name: Name, choice: Name }
 
 pub Answer is Json
 
+// The facts on a label that once settled a split, and the choice that they made.
+pub data Citation { choice: Answer, facts: List<Fact> }
+
+pub Citation is Json
+
 // All that's known about one plant, or about one parent of a hybrid.
 pub data Evidence {
   role: Role,
   facts: List<Fact> = [],
   answers: List<Answer> = [],
+  citations: List<Citation> = [],
   ignores_changes_before: Date? = none,
 }
 
@@ -36,20 +42,40 @@ pub fn Event.choices(self) -> List<Branch> {
   splits.choices_for(@name, @change.old_name, branches)
 }
 
-pub fn Event.possible_answers(self, role: Role) -> List<Answer> {
-  @choices().map(choice => {
-    Answer { role, date: @change.date, split_name: @change.old_name, choice: choice.name }
-  })
+fn Event.answer(self, role: Role, choice: Name) -> Answer {
+  Answer { role, date: @change.date, split_name: @change.old_name, choice }
 }
 
-pub fn Answer.is_about(self, role: Role, date: Date, split_name: Name) -> Bool {
+pub fn Event.possible_answers(self, role: Role) -> List<Answer> {
+  @choices().map(choice => @answer(role, choice.name))
+}
+
+pub fn Answer.is_about_same_split(self, other: Answer) -> Bool {
+  @is_about(other.role, other.date, other.split_name)
+}
+
+fn Answer.is_about(self, role: Role, date: Date, split_name: Name) -> Bool {
   @role == role and @date == date and @split_name.key() == split_name.key()
 }
 
 fn Evidence.verdict_on(self, event: Event) -> Verdict {
   change = event.change
   answer = @answers.first_where(given => given.is_about(@role, change.date, change.old_name))
-  splits.settle(event.choices(), @facts, answer?.choice)
+  verdict = splits.settle(event.choices(), @facts, answer?.choice)
+  if verdict is not :unsettled(:no_evidence) { return verdict }
+
+  // Bringing a label up to date, as with the plant's newest name, mustn't send the plant back.
+  citation = @citations.first_where(
+    cited => cited.choice.is_about(@role, change.date, change.old_name)
+  ) else return verdict
+  splits.settle(event.choices(), citation.facts, none)
+}
+
+pub fn Lineage.citations(self) -> List<Citation> {
+  @steps.filter_map(step => {
+    :labeled(facts) = step.reason else return none
+    Citation { choice: step.event.answer(@role, step.new_name), facts }
+  })
 }
 
 // A chain may go on within a day. Meeting each change only once is what ends it, since a split can
@@ -83,6 +109,13 @@ pub fn follow(register: Register, first: Name, evidence: Evidence) -> Lineage {
 
   // It passes a split only in the way that this plant's evidence settles.
   claim every step in result.steps { is_justified(step, evidence) }
+
+  // So a plant that nobody has said anything about passes no split at all.
+  claim if evidence.facts.is_empty()
+      and evidence.answers.is_empty()
+      and evidence.citations.is_empty() {
+    every step in result.steps { step.event.change.outcome is :rename(_) }
+  }
 
   var name = first, steps = List<Step>()
   while next_change(register, name, steps, evidence.ignores_changes_before) is some(change) {

@@ -232,6 +232,22 @@ test "a plant that has lost its record keeps its history" with scenarios {
   })
 }
 
+test "a rewritten label doesn't undo a split, unless it points another way" with scenarios {
+  with_plants(["Bus/a/1"], () => {
+    write_file("c/Bus/a/1/label.txt", "name: Bus b")
+    _ = output_of("load c split lump")
+    write_file("c/Bus/c/1/label.txt", "name: Bus c")
+    for _ in 0..2 {
+      expect output_of("tidy c") == "moved 0 of 1 plant; 0 open questions\n"
+    }
+
+    write_file("c/Bus/c/1/label.txt", "origin: Malaya")
+    expect output_of("tidy c") == "moved Bus/c/1 -> Bus/a/1\nmoved 1 of 1 plant; 0 open questions\n"
+    remove_file("c/Bus/a/1/label.txt")
+    expect output_of("tidy c") == "moved 0 of 1 plant; 0 open questions\n"
+  })
+}
+
 test "a label can say that a plant's name is newer than some changes" with scenarios {
   with_plants(["Aus/a/1"], () => {
     _ = output_of("load c move")

@@ -65,7 +65,7 @@ pub fn Plan.new(
 }
 
 // The destination that this gives may be another plant's too.
-fn identify(register: Register, genera: Set<Text>, found: Found, record: Record) -> Plant? {
+fn identify(register: Register, genera: Set<Text>, found: Found, take record: Record) -> Plant? {
   filed_as = record.filed_as
   taxon = try Taxon.parse(filed_as.genus, filed_as.species, genera)
   cutoff = [found.label.ignores_changes_before, record.ignores_changes_before]
@@ -77,6 +77,7 @@ fn identify(register: Register, genera: Set<Text>, found: Found, record: Record)
       role,
       facts: found.label.facts_about(role),
       answers: record.answers,
+      citations: record.citations,
       ignores_changes_before: cutoff,
     }
 
@@ -92,13 +93,9 @@ fn identify(register: Register, genera: Set<Text>, found: Found, record: Record)
     renamed.folders()
   }
 
-  reached = day_reached(lineages) else record.ignores_changes_before
-  Plant {
-    found,
-    record: Record { ..record, reached },
-    lineages,
-    destination: Place { genus, species, plant: filed_as.plant },
-  }
+  record.reached = day_reached(lineages) else record.ignores_changes_before
+  record.cite(lineages.flat_map(followed => followed.citations()), found.label)
+  Plant { found, record, lineages, destination: Place { genus, species, plant: filed_as.plant } }
 }
 
 // Returns the day of the first open question, or else the day after the last change.

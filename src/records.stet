@@ -2,7 +2,8 @@
 import json { Json }
 import time { Date }
 import ./history
-import ./lineage { Answer }
+import ./labels { Label }
+import ./lineage { Answer, Citation }
 import ./places { Place }
 
 pub const file_name = ".refile.json"
@@ -19,6 +20,7 @@ pub data Record {
   whereabouts: List<Place>,
 
   answers: List<Answer> = [],
+  citations: List<Citation> = [],
 
   // The plant has passed every change before this day. If the owner refiles it by hand, this
   // becomes its cutoff, so that those changes don't carry it off again.
@@ -33,8 +35,23 @@ pub Record is Json { is_saved = true }
 
 // Replaces any earlier answer about the same split.
 pub fn Record.add_answer(edit self, answer: Answer) {
-  @answers.retain(earlier => not earlier.is_about(answer.role, answer.date, answer.split_name))
+  @answers.retain(earlier => not earlier.is_about_same_split(answer))
   @answers.push(answer)
+}
+
+// Keeps the citations that are in use, and those that the label can no longer supply. Any other
+// would be a trace of the order in which the lists were loaded.
+pub fn Record.cite(edit self, in_use: [Citation], label: Label) {
+  @citations.retain(cited => {
+    on_label = label.facts_about(cited.choice.role)
+    cited.facts.any(fact => not on_label.has(fact))
+      and not in_use.any(newer => cited.choice.is_about_same_split(newer.choice))
+  })
+
+  @citations.extend(in_use)
+  @citations.sort_by(
+    cited => (cited.choice.date, Int(cited.choice.role), cited.choice.split_name.key())
+  )
 }
 
 // The highest serial that has been given out at each path.
