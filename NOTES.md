@@ -4,6 +4,13 @@
 
 - SPEC.md gives no layout and no file formats. This program takes a plant to be a folder at
   `Genus/species/plant`, and README.md gives the formats of the lists and the labels.
+- Is a new plant's name an old one or a current one? It's taken to be old, since nurseries use old
+  names, so it follows every loaded change. If its name was sunk and later restored by a split, it
+  goes to the name that was split and is asked about. `ignore changes before` on its label stops that.
+- Which genus does a cross between genera belong in? It follows the parent whose genus it was filed
+  under, the seed parent if both. A genus such as Aranda changes only when a list renames it.
+- Should crosses of three or more parents be respelled? They're reported and left alone, as is a
+  cross that abbreviates a genus other than its own.
 
 ## Rules that must always hold
 
@@ -13,3 +20,30 @@
 4. Loading revisions together or one at a time, in any order, gives the same tree.
 5. Each plant, and each parent of a hybrid, ends up at the end of its chain of names, or I'm asked.
 6. Every plant carries a history of the names that brought it to where it is.
+
+## Other rules
+
+- If plants want the same folder, the one that has had the species' name longest gets it. The others
+  become `plant (was Genus species)`, with a number if need be, until the plain name is free again.
+- A plant waits at an unsettled split, even if later changes would reunite its branches. A hybrid's
+  other parent is respelled meanwhile.
+- Loading an older split late takes a plant back to the name that was split, if nothing settles it.
+- An answer overrules the label.
+- A split that a label settled stays settled if those lines are removed. If the label comes to point
+  another way the plant follows it, and if it points two ways the question is reopened.
+- Chains go on within a day. Renames that go round in a circle within a day are refused.
+- A change of genus keeps epithets as they're spelled. One whose ending changes needs its own line.
+- Names match without regard to case, but a genus has to begin with a capital.
+- A respelled hybrid keeps its `×` or `x` and its order of parents. Abbreviations are written out.
+- In a parent such as Arachnis Maggie Oei, the first word counts as a genus only if it's the folder's,
+  the seed parent's or one that a loaded change mentions. Otherwise it's part of a grex's name.
+- A folder that's renamed or copied by hand within its species keeps its history and answers.
+- A plant that's moved by hand to another species starts from there, with its old history kept above.
+  It ignores changes as old as those it had already passed.
+- The history shows the chain as it now stands, so a withdrawn change or a corrected answer leaves it.
+  What the owner writes below its dividing line is kept.
+- Links, hidden folders and loose files stay where they are, and so does a folder that holds any.
+  A genus or species folder that a move empties is removed.
+- A bad list, a damaged record, a missing `loaded-name-changes.txt` or a file where a genus or species
+  has to go refuses the run before anything moves.
+- A plant can't move between disks. A run stops at the first move that fails.
