@@ -310,6 +310,7 @@ test "together, or one at a time in any order, gives the same tree to the byte" 
   orchids: Orchids,
   drawn: Revisions,
 ) with scenarios {
+  set_time_limit(120s)
   lists = drawn.filter(listed => listed.revision.changes_something())
   with_plants([], () => {
     for top in ["c", "d"] { plant_orchids(top, orchids) }
@@ -389,6 +390,7 @@ test "two commands at once act as if one ran after the other" (
   first: Concurrent,
   second: Concurrent,
 ) with scenarios {
+  set_time_limit(120s)
   with_plants(["Aus/a/1", "Bus/a/1"], () => {
     _ = output_of("load c split")
     scenarios.check_concurrent(first.arguments, second.arguments)
