@@ -396,3 +396,66 @@ test "two commands at once act as if one ran after the other" (
     scenarios.check_concurrent(first.arguments, second.arguments)
   })
 }
+
+const vandas = """
+  1974-01-01
+  Vanda teres -> Papilionanthe teres
+  Vanda hookeriana -> Papilionanthe hookeriana
+  2012-05-31
+  Ascocenda -> Vanda
+  Ascocentrum curvifolium -> Vanda curvifolia
+  """
+
+const violacea = """
+  1995-01-01
+  Phalaenopsis violacea -> Phalaenopsis bellina [origin: Borneo] | Phalaenopsis violacea [origin: Malaya]
+  """
+
+fn load(list: Str) -> List<Text> {
+  write_file("list", list)
+  output_of("load c list").lines().map(line => copy line)
+}
+
+test "a selfing follows its one name" with scenarios {
+  with_plants(
+    [
+      "Vanda/teres x self/1",
+      "Vanda/teres 'Alba' × Sib/1",
+      "Vanda/teres 'A' x 'B'/1",
+      "Vanda/teres ('A' x 'B')/1",
+    ],
+    () => {
+      expect load(vandas) == [
+        "moved Vanda/teres 'A' x 'B'/1 -> Papilionanthe/teres 'A' x 'B'/1",
+        "moved Vanda/teres 'Alba' × Sib/1 -> Papilionanthe/teres 'Alba' × Sib/1",
+        "moved Vanda/teres ('A' x 'B')/1 -> Papilionanthe/teres ('A' x 'B')/1",
+        "moved Vanda/teres x self/1 -> Papilionanthe/teres x self/1",
+        "moved 4 of 4 plants; 0 open questions",
+      ]
+    },
+  )
+}
+
+test "at a split, a selfing is a plant of its species" with scenarios {
+  with_plants(["Phalaenopsis/violacea x self/big", "Phalaenopsis/violacea x sib/small"], () => {
+    write_file("c/Phalaenopsis/violacea x self/big/label.txt", "origin: Borneo\n")
+    expect load(violacea) == [
+      "moved Phalaenopsis/violacea x self/big -> Phalaenopsis/bellina x self/big",
+      "question about Phalaenopsis/violacea x sib/small",
+      "  Phalaenopsis violacea was split on 1995-01-01, and the label doesn't say which:",
+      "    1. Phalaenopsis bellina",
+      "    2. Phalaenopsis violacea",
+      "moved 1 of 2 plants; 1 open question",
+    ]
+    expect output_of("answer c 'Phalaenopsis/violacea x sib/small' 'Phalaenopsis bellina'").lines()
+      == [
+        "moved Phalaenopsis/violacea x sib/small -> Phalaenopsis/bellina x sib/small",
+        "moved 1 of 2 plants; 0 open questions",
+      ]
+    expect history_of("Phalaenopsis/bellina x sib/small") == [
+      "Filed under Phalaenopsis/violacea x sib",
+      "1995-01-01  Phalaenopsis violacea was split: it's Phalaenopsis bellina, by the owner's answer",
+      "Kept under Phalaenopsis/bellina x sib",
+    ]
+  })
+}
