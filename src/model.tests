@@ -39,7 +39,7 @@ pub fn Revision.line(self) -> Text {
   }
 }
 
-fn Origin.lines(self, field: Str) -> Text {
+pub fn Origin.lines(self, field: Str) -> Text {
   var text = ""
   if @east { text.add("{field}: east\n") }
   if @west { text.add("{field}: west\n") }
@@ -63,7 +63,7 @@ pub fn Orchid.species_path(self) -> Text {
 }
 
 // The revisions are in order of date.
-fn Parent.after(self, revisions: [Revision]) -> Parent {
+pub fn Parent.after(self, revisions: [Revision]) -> Parent {
   var species = @species
   for revision in revisions {
     match revision {
@@ -77,6 +77,17 @@ fn Parent.after(self, revisions: [Revision]) -> Parent {
   }
 
   Parent { ..self, species }
+}
+
+// Says whether it meets a split that its label doesn't settle.
+pub fn Parent.waits(self, revisions: [Revision]) -> Bool {
+  for at, revision in revisions {
+    if revision is :split(from, _, _) and @after(revisions[..at]).species == from {
+      if @origin.east == @origin.west { return true }
+    }
+  }
+
+  false
 }
 
 pub fn Orchid.after(self, revisions: [Revision]) -> Orchid {
