@@ -37,6 +37,9 @@
 - A respelled hybrid keeps its `×` or `x` and its order of parents. Abbreviations are written out.
 - In a parent such as Arachnis Maggie Oei, the first word counts as a genus only if it's the folder's,
   the seed parent's or one that a loaded change mentions. Otherwise it's part of a grex's name.
+- Brackets may be round, square or curly, and a selfing's clone may be in single or double quotes.
+- A selfing whose name begins with another known genus follows that name, out of its genus folder if
+  the name changes. A selfing of a cross, such as `teres x dearei x self`, is reported.
 - A folder that's renamed or copied by hand within its species keeps its history and answers.
 - A plant that's moved by hand to another species starts from there, with its old history kept above.
   It ignores changes as old as those it had already passed.

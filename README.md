@@ -81,6 +81,18 @@ matter, but the whole value has to match. A split is settled if the label points
 | `seed parent origin: Sabah`, `pollen parent name: Aus nova` | The same, for a hybrid's first or second parent. |
 | `ignore changes before: 2020-01-01` | The name that you first filed it under was already right on that day. |
 
+## Crosses
+
+A species folder may name a cross, with `x` or `×`. A cross that can't be read is reported and left
+alone. Every run reads the name that you first filed a plant under, so `tidy` moves any plant that
+isn't where these rules put it.
+
+**Selfings.** If all that follows the sign is `self` or `sib`, in any case, or a quoted clone name,
+the plant isn't a hybrid: `teres x self`, `teres 'A' x 'B'`, `teres ('A' x 'B')`. It follows the name
+before the sign, or before the brackets, and the rest stays as you wrote it. At a split it's a plant
+of that species, so its label says `origin: Borneo` and names no parent. With anything more after the
+sign, as in `teres x self 'Alba'`, it's taken for a hybrid: write `teres 'Alba' x self`.
+
 ## What's proved, and what's tested
 
 Proved:

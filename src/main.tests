@@ -1,9 +1,12 @@
 // These tests run the real main on a simulated machine, whose collection is the folder c.
+import json
 import server/scenarios {
   CommandResult, becomes_true, main_host, read_file, remove_file, run_command, start_command,
   write_file,
 }
+import ./helpers { place }
 import ./model { Orchid, Revision }
+import ./records { Record }
 
 // Runs a test on a collection of these plants. Each has a photograph that holds its first path.
 fn with_plants(plants: [Str], scene: fn()) {
@@ -457,5 +460,27 @@ test "at a split, a selfing is a plant of its species" with scenarios {
       "1995-01-01  Phalaenopsis violacea was split: it's Phalaenopsis bellina, by the owner's answer",
       "Kept under Phalaenopsis/bellina x sib",
     ]
+  })
+}
+
+// Leaves a plant under `kept`, with a record that says that it was first filed under `filed`.
+fn misfile(filed: Str, kept: Str) {
+  record = Record { filed_as: place("{filed}/1"), serial: 1, whereabouts: [place("{kept}/1")] }
+  write_file("c/{kept}/1/.refile.json", json.encode(record))
+  write_file("c/loaded-name-changes.txt", vandas)
+}
+
+test "tidy puts right a cross that was misfiled" with scenarios {
+  (filed, wrong, right) = each(
+    ("Vanda/teres x self", "Papilionanthe/teres x Vanda self", "Papilionanthe/teres x self"),
+    (
+      "Vanda/teres ('A' x 'B')",
+      "Papilionanthe/teres ('A' x Vanda 'B')",
+      "Papilionanthe/teres ('A' x 'B')",
+    ),
+  )
+  with_plants([], () => {
+    misfile(filed, wrong)
+    expect output_of("tidy c").starts_with("moved {wrong}/1 -> {right}/1\n")
   })
 }

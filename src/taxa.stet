@@ -2,6 +2,7 @@
 import unicode
 import ./labels { Role }
 import ./names { Name }
+import ./wording { Brackets, words_of }
 
 // A name in a folder's name, and whether the owner writes its genus even where that's implied.
 pub data Mention { name: Name, repeats_genus: Bool }
@@ -10,15 +11,23 @@ pub data Mention { name: Name, repeats_genus: Bool }
 // if neither has, as with Aranda, it's the plant's own.
 pub data Hybrid { genus: Name, genus_owner: Role, seed: Mention, sign: Text, pollen: Mention }
 
-pub type Taxon = species(Mention) | hybrid(Hybrid)
+pub type Taxon =
+  | species(Mention)
+  // A cross within one species or grex, and all that the owner wrote after its name.
+  | selfing(Mention, rest: Text)
+  | hybrid(Hybrid)
 
 // `genera` are those that the changes mention. They tell Arachnis Maggie Oei, which begins with a
 // genus, from Tan Chay Yan, which doesn't.
 pub fn Taxon.parse(genus_folder: Str, species_folder: Str, genera: Set<Text>) -> Taxon? {
   if not names.is_genus(genus_folder) { return none }
   genus = try Name.parse(genus_folder)
-  spaced = species_folder.replace("×", " × ")
-  words = unicode.words(spaced)
+  if selfed_name(species_folder) is some(name) {
+    selfed = try parse_selfed(name, genus.genus(), genera)
+    return :selfing(selfed, wording.after_words(species_folder, name))
+  }
+
+  words = words_of(species_folder)
   for at, word in words {
     if names.is_cross_sign(word) and parse_hybrid(genus, words, at, genera) is some(hybrid) {
       return :hybrid(hybrid)
@@ -26,6 +35,25 @@ pub fn Taxon.parse(genus_folder: Str, species_folder: Str, genera: Set<Text>) ->
   }
 
   :species(try parse_in_genus(words, genus.genus()))
+}
+
+// Returns the words of a selfing's name, which ends at the sign or at the brackets around it.
+fn selfed_name(folder: Str) -> List<Str>? {
+  brackets = Brackets.around_sign(folder) else return before_selfing_sign(words_of(folder))
+  if not brackets.is_last or wording.sign_count(brackets.inside) > 1 { return none }
+  before_selfing_sign(words_of(brackets.inside)).map(_ => words_of(brackets.before))
+}
+
+fn before_selfing_sign(words: [Str]) -> List<Str>? {
+  sign_at = try words.find_last_where(word => names.is_cross_sign(word))
+  partner = words[sign_at + 1..].join(" ").lower_ascii()
+  if partner is "self" | "sib" or wording.is_quoted(partner) { copy words[..sign_at] } else { none }
+}
+
+// It's read like any plant of its species, unless it plainly names another genus.
+fn parse_selfed(words: [Str], genus: Str, genera: Set<Text>) -> Mention? {
+  if genera.has(try words.first()) { return parse_parent(words, genus, genera) }
+  parse_in_genus(words, genus)
 }
 
 fn parse_hybrid(genus: Name, words: [Str], sign_at: Size, genera: Set<Text>) -> Hybrid? {
@@ -75,7 +103,7 @@ fn parse_in_genus(words: [Str], genus: Str) -> Mention? {
 pub fn Taxon.renamed(self, rename: fn(Role, Name) -> Name) -> Taxon {
   var taxon = self
   match edit taxon {
-    :species(species) => species.name = rename(:plant, species.name)
+    :species(species) | :selfing(species, _) => species.name = rename(:plant, species.name)
     :hybrid(hybrid) => {
       hybrid.seed.name = rename(:seed, hybrid.seed.name)
       hybrid.pollen.name = rename(:pollen, hybrid.pollen.name)
@@ -89,7 +117,8 @@ pub fn Taxon.renamed(self, rename: fn(Role, Name) -> Name) -> Taxon {
 // Returns the names of the genus folder and the species folder.
 pub fn Taxon.folders(self) -> (Text, Text) {
   match self {
-    :species(species) => (species.name.genus(), species.spelled_in(species.name.genus()))
+    :species(species) => species.folders("")
+    :selfing(selfed, rest) => selfed.folders(rest)
     :hybrid(hybrid) => {
       genus = match hybrid.genus_owner {
         :plant => hybrid.genus.genus()
@@ -107,6 +136,10 @@ pub fn Taxon.folders(self) -> (Text, Text) {
       (genus, "{hybrid.seed.spelled_in(genus)} {hybrid.sign} {pollen}")
     }
   }
+}
+
+fn Mention.folders(self, rest: Str) -> (Text, Text) {
+  (@name.genus(), @spelled_in(@name.genus()) + rest)
 }
 
 fn Mention.spelled_in(self, implied_genus: Str) -> Text {

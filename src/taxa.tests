@@ -42,6 +42,23 @@ test "a parent may be a grex or a natural hybrid" {
   expect respelled("Vanda/Vanda x boumaniae") == "Vanda/Vanda ×boumaniae"
 }
 
+test "a selfing's name is spelled like a species'" {
+  expect respelled("Vanda/V. teres x self") == "Papilionanthe/Papilionanthe teres x self"
+  expect respelled("Vanda/x boumaniae x self") == "Vanda/×boumaniae x self"
+  expect respelled("Aranda/Arachnis Maggie Oei ('A' x 'B')")
+    == "Papilionanthe/Maggie Oei ('A' x 'B')"
+}
+
+test "a parent that merely begins like a selfing's ending is still a parent" {
+  pollen = each("sibirica", "dearei 'B'", "Self Portrait")
+  expect respelled("Vanda/teres x {pollen}") == "Papilionanthe/teres x Vanda {pollen}"
+}
+
+test "a selfing of a cross isn't guessed at" {
+  folder = each("teres x dearei", "teres x Pukele", "Pukele x teres", "(teres x dearei)")
+  expect respelled("Vanda/{folder} x self") is none
+}
+
 test "a name that merely begins like a changed one is left as it is" {
   expect respelled("Vanda/teresae × dearei") == "Vanda/teresae × dearei"
 }

@@ -1,0 +1,78 @@
+// The words, cross signs and brackets that a species folder's name is written in.
+import unicode
+import ./names
+
+// A × is a word even if there's no space around it.
+pub fn words_of(text: Str) -> List<Str> {
+  var words = List<Str>()
+  for at, part in text.split_text("×") {
+    if at > 0 { words.push("×") }
+    words += unicode.words(part)
+  }
+
+  words
+}
+
+// Returns what follows the words that the text begins with, spaced as it was.
+pub fn after_words(text: Str, words: [Str]) -> Str {
+  var rest = text
+  for word in words {
+    rest = rest.cut_text(word).1 else panic("the text lacks one of its words")
+  }
+
+  rest
+}
+
+const opening = ascii_set("([\{")
+const closing = ascii_set(")]}")
+const any_bracket = ascii_set("([\{)]}")
+
+// `is_last` says that the brackets are closed, and that nothing follows them.
+pub data Brackets { before: Str, inside: Str, is_last: Bool }
+
+// Finds the first brackets that have a cross sign in them, at any depth.
+pub fn Brackets.around_sign(text: Str) -> Brackets? {
+  var depth = 0, start = 0
+  for at, byte in text.bytes {
+    if opening.has(byte) {
+      if depth == 0 { start = at }
+      depth += 1
+    } else if closing.has(byte) and depth > 0 {
+      depth -= 1
+      if depth == 0 and sign_count(text[start..at]) > 0 {
+        is_last = unicode.trim(text[at + 1..]).is_empty()
+        return Brackets { before: text[..start], inside: text[start + 1..at], is_last }
+      }
+    }
+  }
+
+  if depth == 0 or sign_count(text[start..]) == 0 { return none }
+  Brackets { before: text[..start], inside: text[start + 1..], is_last: false }
+}
+
+// A sign counts even if it touches a bracket.
+pub fn sign_count(text: Str) -> Int {
+  text.split_in(any_bracket).sum(part => words_of(part).count(word => names.is_cross_sign(word)))
+}
+
+pub fn is_quoted(text: Str) -> Bool {
+  text.char_list() is [first, _, .., last] and is_quote(first) and is_quote(last)
+}
+
+fn is_quote(c: Char) -> Bool { c is '\'' | '‘' | '’' | '"' | '“' | '”' }
+
+test "what follows some words keeps its spacing, and has the other words" (text: Text) {
+  words = words_of(text)
+  for count in 0..=words.size {
+    rest = after_words(text, words[..count])
+    expect text.ends_with(rest) and words_of(rest) == words[count..]
+  }
+}
+
+expect after_words("\u{3000}a\u{a0}b×c", ["a", "b"]) == "×c"
+
+expect Brackets.around_sign("a (b) [c (x d)] ")
+  == Brackets { before: "a (b) ", inside: "c (x d)", is_last: true }
+
+expect Brackets.around_sign(each("a (b x c", "a (b x c) d"))?.is_last == false
+expect Brackets.around_sign(each("a (b) x c (4x)", "a) x (b")) is none
