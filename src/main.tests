@@ -463,6 +463,27 @@ test "at a split, a selfing is a plant of its species" with scenarios {
   })
 }
 
+test "a grex may have small words in it" with scenarios {
+  with_plants(
+    [
+      "Vanda/Josephine van Brero x teres/1",
+      "Vanda/teres x Josephine van Brero/1",
+      "Ascocenda/Prince of Orange x Yip Sum Wah/1",
+      "Vanda/teres x Cattleya rex/1",
+      "Vanda/Josephine van Brero x dearei/1",
+    ],
+    () => {
+      expect load(vandas) == [
+        "moved Ascocenda/Prince of Orange x Yip Sum Wah/1 -> Vanda/Prince of Orange x Yip Sum Wah/1",
+        "moved Vanda/Josephine van Brero x teres/1 -> Vanda/Josephine van Brero x Papilionanthe teres/1",
+        "moved Vanda/teres x Cattleya rex/1 -> Papilionanthe/teres x Cattleya rex/1",
+        "moved Vanda/teres x Josephine van Brero/1 -> Papilionanthe/teres x Vanda Josephine van Brero/1",
+        "moved 4 of 5 plants; 0 open questions",
+      ]
+    },
+  )
+}
+
 // Leaves a plant under `kept`, with a record that says that it was first filed under `filed`.
 fn misfile(filed: Str, kept: Str) {
   record = Record { filed_as: place("{filed}/1"), serial: 1, whereabouts: [place("{kept}/1")] }
@@ -477,6 +498,11 @@ test "tidy puts right a cross that was misfiled" with scenarios {
       "Vanda/teres ('A' x 'B')",
       "Papilionanthe/teres ('A' x Vanda 'B')",
       "Papilionanthe/teres ('A' x 'B')",
+    ),
+    (
+      "Ascocenda/Prince of Orange x Yip Sum Wah",
+      "Vanda/Prince of Orange x Prince Yip Sum Wah",
+      "Vanda/Prince of Orange x Yip Sum Wah",
     ),
   )
   with_plants([], () => {
