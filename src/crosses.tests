@@ -2,7 +2,7 @@
 // worked out from its parts, so the program passes only if it reads the same parts back.
 import ./helpers { place, register_of }
 import ./labels { Label, Role }
-import ./model { Orchid, Parent, Revision }
+import ./model { Orchid, Parent, Revision, Spelling }
 import ./plan { Found, Plan }
 
 table Ending    | text: Str {
@@ -19,6 +19,24 @@ table Ending    | text: Str {
   squared       | " [ 'A'×sib ]"
 }
 
+// A small word may be part of a grex, but it may also be an epithet or a rank.
+table Style   | a: Str                | b: Str {
+  species     | "teres"               | "dearei"
+  short       | "rex"                 | "ova"
+  variety     | "rex var. Alba"       | "ova f. Alba"
+  one_word    | "Pukele"              | "Noorita"
+  words       | "Miss Joaquim"        | "Yip Sum Wah"
+  small_word  | "Josephine van Brero" | "Prince of Orange"
+  small_words | "Queen of the Night"  | "Marie de la Tour"
+  accented    | "Bel été Rose"        | "Rose à Paris"
+  late_word   | "Golden Star of Siam" | "Joy in Old St. Louis"
+  titled      | "Dr. van Dijk"        | "Mme. de la Rue"
+}
+
+data Epithets { a: Style, b: Style }
+
+fn Epithets.spelling(self) -> Spelling { Spelling { a: @a.a, b: @b.b } }
+
 type Cross = selfing(Parent, Ending) | hybrid(Parent, Parent)
 
 fn Cross.names(self) -> List<(Role, Parent)> {
@@ -33,11 +51,11 @@ fn Cross.label(self) -> Text {
 }
 
 // With no revisions, this is where the collector files it.
-fn Cross.path_after(self, revisions: [Revision]) -> Text {
+fn Cross.path_after(self, revisions: [Revision], spelling: Spelling) -> Text {
   match self {
     :selfing(parent, ending) =>
-      Orchid { seed: parent, pollen: none }.after(revisions).species_path() + ending.text
-    :hybrid(seed, pollen) => Orchid { seed, pollen }.after(revisions).species_path()
+      Orchid { seed: parent, pollen: none }.after(revisions).species_path(spelling) + ending.text
+    :hybrid(seed, pollen) => Orchid { seed, pollen }.after(revisions).species_path(spelling)
   }
 }
 
@@ -45,15 +63,23 @@ type Revisions = List<Revision> where it.size <= 6
 
 test "each name in a cross follows its chain or is asked about, and the rest stays as written" (
   cross: Cross,
+  epithets: Epithets,
   drawn: Revisions,
 ) {
   revisions = drawn.filter(revision => revision.changes_something())
-  var list = ""
-  for at, revision in revisions { list.add("{2000 + at}-01-01\n{revision.line()}\n") }
-  found = Found { place: place("{cross.path_after([])}/1"), label: Label.parse(cross.label()) }
+  spelling = epithets.spelling()
+
+  // A grex's genus has to be known, or it can't be told from the grex's first word.
+  var list = "1999-01-01\nAus z -> Bus z\n"
+  for at, revision in revisions { list.add("{2000 + at}-01-01\n{revision.line(spelling)}\n") }
+  found = Found {
+    place: place("{cross.path_after([], spelling)}/1"),
+    label: Label.parse(cross.label()),
+  }
 
   plants = Plan(register_of(list), [found]).plants
-  expect plants.map(plant => plant.destination.species_path()) == [cross.path_after(revisions)]
+  expect plants.map(plant => plant.destination.species_path())
+    == [cross.path_after(revisions, spelling)]
   expect plants[0].lineages.map(followed => (followed.role, followed.question is not none))
     == cross.names().map(((role, parent)) => (role, parent.waits(revisions)))
 }

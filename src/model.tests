@@ -21,7 +21,19 @@ pub type Revision =
   | transfer(Genus, Genus)
   | split(Species, Species, Species)
 
-fn Species.written(self) -> Text { "{@genus.text} {@epithet.name}" }
+// How the two epithets are written. Either may be a grex's name.
+pub data Spelling { a: Text = "a", b: Text = "b" }
+
+fn Epithet.written(self, spelling: Spelling) -> Text {
+  match self {
+    :a => spelling.a
+    :b => spelling.b
+  }
+}
+
+fn Species.written(self, spelling: Spelling) -> Text {
+  "{@genus.text} {@epithet.written(spelling)}"
+}
 
 pub fn Revision.changes_something(self) -> Bool {
   match self {
@@ -30,12 +42,12 @@ pub fn Revision.changes_something(self) -> Bool {
   }
 }
 
-pub fn Revision.line(self) -> Text {
+pub fn Revision.line(self, spelling: Spelling = Spelling {}) -> Text {
   match self {
-    :rename(from, to) => "{from.written()} -> {to.written()}"
+    :rename(from, to) => "{from.written(spelling)} -> {to.written(spelling)}"
     :transfer(from, to) => "{from.text} -> {to.text}"
     :split(from, east, west) =>
-      "{from.written()} -> {east.written()} [origin: east] | {west.written()} [origin: west]"
+      "{from.written(spelling)} -> {east.written(spelling)} [origin: east] | {west.written(spelling)} [origin: west]"
   }
 }
 
@@ -51,14 +63,14 @@ pub fn Orchid.label(self) -> Text {
   @seed.origin.lines("seed parent origin") + pollen.origin.lines("pollen parent origin")
 }
 
-pub fn Orchid.species_path(self) -> Text {
+pub fn Orchid.species_path(self, spelling: Spelling = Spelling {}) -> Text {
   seed = @seed.species
-  path = "{seed.genus.text}/{seed.epithet.name}"
+  path = "{seed.genus.text}/{seed.epithet.written(spelling)}"
   pollen = @pollen?.species else return path
   if pollen.genus == seed.genus {
-    "{path} x {pollen.epithet.name}"
+    "{path} x {pollen.epithet.written(spelling)}"
   } else {
-    "{path} x {pollen.written()}"
+    "{path} x {pollen.written(spelling)}"
   }
 }
 
