@@ -93,6 +93,12 @@ before the sign, or before the brackets, and the rest stays as you wrote it. At 
 of that species, so its label says `origin: Borneo` and names no parent. With anything more after the
 sign, as in `teres x self 'Alba'`, it's taken for a hybrid: write `teres 'Alba' x self`.
 
+**Small words.** Lower-case words of up to three letters each, standing between capitalized words,
+belong to a grex's name: `Josephine van Brero`, `Queen of the Night`. The cross sign isn't one, and nor
+is `var.` with its dot. Any other lower-case second word makes the first a genus, as in `Cattleya rex`.
+So `Pride from Siam` is misread as a species, and `Cattleya rex Alba` as a grex, unless Cattleya is a
+known genus. Write a grex's genus in front of it, and put a clone in quotes.
+
 ## What's proved, and what's tested
 
 Proved:

@@ -46,8 +46,7 @@ pub fn Revision.line(self, spelling: Spelling = Spelling {}) -> Text {
   match self {
     :rename(from, to) => "{from.written(spelling)} -> {to.written(spelling)}"
     :transfer(from, to) => "{from.text} -> {to.text}"
-    :split(from, east, west) =>
-      "{from.written(spelling)} -> {east.written(spelling)} [origin: east] | {west.written(spelling)} [origin: west]"
+    :split(from, east, west) => "{from.written(spelling)} -> {east.written(spelling)} [origin: east] | {west.written(spelling)} [origin: west]"
   }
 }
 

@@ -74,13 +74,28 @@ fn parse_hybrid(genus: Name, words: [Str], sign_at: Size, genera: Set<Text>) -> 
 }
 
 fn parse_parent(words: [Str], implied_genus: Str, genera: Set<Text>) -> Mention? {
-  if words is [first, second, ..]
+  if words is [first, _, ..]
       and names.is_genus(first)
-      and (genera.has(first) or unicode.is_lower(second.char_list()[0]) or second == "×") {
+      and (genera.has(first) or begins_with_epithet(words[1..])) {
     return Mention { name: try Name.parse(words.join(" ")), repeats_genus: first == implied_genus }
   }
 
   parse_in_genus(words, implied_genus)
+}
+
+fn begins_with_epithet(words: [Str]) -> Bool {
+  first = words.first() else return false
+  (unicode.is_lower(first.char_list()[0]) or first == "×") and not continues_grex(words)
+}
+
+// After a capitalized word, a grex goes on with another, and may have small words in between.
+fn continues_grex(words: [Str]) -> Bool {
+  words.first_where(word => not is_small_word(word)) is some(next) and names.is_capitalized(next)
+}
+
+fn is_small_word(word: Str) -> Bool {
+  letters = unicode.nfc(word).char_list()
+  letters.size <= 3 and letters.all(c => unicode.is_lower(c)) and not names.is_cross_sign(word)
 }
 
 // The genus may be repeated, abbreviated or left out. An abbreviation of any other isn't guessed
@@ -95,7 +110,7 @@ fn parse_in_genus(words: [Str], genus: Str) -> Mention? {
   }
 
   // A grex may begin with a title, as in Dr. Anek.
-  if is_abbreviation and not names.is_capitalized(try words.get(1)) { return none }
+  if is_abbreviation and not continues_grex(words[1..]) { return none }
   Mention { name: try Name.parse("{genus} {words.join(" ")}"), repeats_genus }
 }
 

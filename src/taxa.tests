@@ -36,10 +36,17 @@ test "a hybrid may be filed under its pollen parent's genus, or one of its own" 
 
 test "a parent may be a grex or a natural hybrid" {
   expect respelled("Vanda/teres × Dr. Anek") == "Papilionanthe/teres × Vanda Dr. Anek"
+  expect respelled("Vanda/Mme. de la Rue × teres") == "Vanda/Mme. de la Rue × Papilionanthe teres"
   expect respelled("Vanda/dearei × Arachnis Maggie Oei")
     == "Vanda/dearei × Papilionanthe Maggie Oei"
   expect respelled("Vanda/x boumaniae x teres") == "Vanda/×boumaniae x Papilionanthe teres"
   expect respelled("Vanda/Vanda x boumaniae") == "Vanda/Vanda ×boumaniae"
+}
+
+test "only small words between capitalized ones make a grex" {
+  species = each("Cattleya rex 'Alba'", "Cattleya rex var. Alba", "Cattleya alba Queen")
+  expect respelled("Vanda/teres x {species}") == "Papilionanthe/teres x {species}"
+  expect respelled("Vanda/teres x Aerides x Jansonii") == "Papilionanthe/teres x Aerides ×Jansonii"
 }
 
 test "a selfing's name is spelled like a species'" {
