@@ -484,6 +484,23 @@ test "a grex may have small words in it" with scenarios {
   )
 }
 
+test "a grex parent may begin with a genus that plants are filed under" with scenarios {
+  with_plants(
+    [
+      "Vanda/teres x Arachnis Maggie Oei/1",
+      "Vanda/teres x Tan Chay Yan/1",
+      "Arachnis/hookeriana/1",
+    ],
+    () => {
+      expect load(vandas) == [
+        "moved Vanda/teres x Arachnis Maggie Oei/1 -> Papilionanthe/teres x Arachnis Maggie Oei/1",
+        "moved Vanda/teres x Tan Chay Yan/1 -> Papilionanthe/teres x Vanda Tan Chay Yan/1",
+        "moved 2 of 3 plants; 0 open questions",
+      ]
+    },
+  )
+}
+
 // Leaves a plant under `kept`, with a record that says that it was first filed under `filed`.
 fn misfile(filed: Str, kept: Str) {
   record = Record { filed_as: place("{filed}/1"), serial: 1, whereabouts: [place("{kept}/1")] }
@@ -504,8 +521,13 @@ test "tidy puts right a cross that was misfiled" with scenarios {
       "Vanda/Prince of Orange x Prince Yip Sum Wah",
       "Vanda/Prince of Orange x Yip Sum Wah",
     ),
+    (
+      "Vanda/teres x Arachnis Maggie Oei",
+      "Papilionanthe/teres x Vanda Arachnis Maggie Oei",
+      "Papilionanthe/teres x Arachnis Maggie Oei",
+    ),
   )
-  with_plants([], () => {
+  with_plants(["Arachnis/hookeriana/1"], () => {
     misfile(filed, wrong)
     expect output_of("tidy c").starts_with("moved {wrong}/1 -> {right}/1\n")
   })
