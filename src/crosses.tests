@@ -2,8 +2,9 @@
 // worked out from its parts, so the program passes only if it reads the same parts back.
 import ./helpers { place, register_of }
 import ./labels { Label, Role }
-import ./model { Orchid, Parent, Revision, Spelling }
+import ./model { Genus, Orchid, Parent, Revision, Spelling }
 import ./plan { Found, Plan }
+import ./records { Record }
 
 table Ending    | text: Str {
   selfed        | " x self"
@@ -59,27 +60,48 @@ fn Cross.path_after(self, revisions: [Revision], spelling: Spelling) -> Text {
   }
 }
 
+// How the two genera are known. If one weren't, it couldn't be told from a grex's first word.
+type Source = list | new_plants | moved_plants | unreadable_plants
+
+fn Source.neighbors(self) -> List<Found> {
+  Genus.all.filter_map(genus => {
+    filed_as = place("{genus.text}/z/1")
+    match self {
+      :list => none
+      :new_plants => Found { place: filed_as }
+      :unreadable_plants => Found { place: place("{genus.text}/2019/1") }
+      :moved_plants => {
+        kept = place("Cus/z/{genus.text}")
+        Found { place: kept, record: Record { filed_as, serial: 1, whereabouts: [kept] } }
+      }
+    }
+  })
+}
+
 type Revisions = List<Revision> where it.size <= 6
 
 test "each name in a cross follows its chain or is asked about, and the rest stays as written" (
   cross: Cross,
   epithets: Epithets,
+  source: Source,
   drawn: Revisions,
 ) {
   revisions = drawn.filter(revision => revision.changes_something())
   spelling = epithets.spelling()
 
-  // A grex's genus has to be known, or it can't be told from the grex's first word.
-  var list = "1999-01-01\nAus z -> Bus z\n"
+  var list = if source is :list { "1999-01-01\nAus z -> Bus z\n" } else { "" }
   for at, revision in revisions { list.add("{2000 + at}-01-01\n{revision.line(spelling)}\n") }
   found = Found {
     place: place("{cross.path_after([], spelling)}/1"),
     label: Label.parse(cross.label()),
   }
 
-  plants = Plan(register_of(list), [found]).plants
+  plants = Plan(register_of(list), source.neighbors() + [found]).plants
+    .filter(plant => plant.found == found)
   expect plants.map(plant => plant.destination.species_path())
     == [cross.path_after(revisions, spelling)]
   expect plants[0].lineages.map(followed => (followed.role, followed.question is not none))
     == cross.names().map(((role, parent)) => (role, parent.waits(revisions)))
+  expect plants[0].lineages.map(followed => copy followed.name.genus())
+    == cross.names().map(((_, parent)) => copy parent.after(revisions).species.genus.text)
 }
