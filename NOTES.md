@@ -35,14 +35,12 @@
 - A change of genus keeps epithets as they're spelled. One whose ending changes needs its own line.
 - Names match without regard to case, but a genus has to begin with a capital.
 - A respelled hybrid keeps its `×` or `x` and its order of parents. Abbreviations are written out.
-- In a parent such as Arachnis Maggie Oei, the first word counts as a genus only if it's the folder's,
-  the seed parent's or one that a loaded change mentions. Otherwise it's part of a grex's name.
 - Brackets may be round, square or curly, and a selfing's clone may be in single or double quotes.
 - A selfing whose name begins with another known genus follows that name, out of its genus folder if
   the name changes. A selfing of a cross, such as `teres x dearei x self`, is reported.
 - A folder that's renamed or copied by hand within its species keeps its history and answers.
 - A plant that's moved by hand to another species starts from there, with its old history kept above.
-  It ignores changes as old as those it had already passed.
+  It ignores changes as old as those it had already passed, and counts as first filed there.
 - The history shows the chain as it now stands, so a withdrawn change or a corrected answer leaves it.
   What the owner writes below its dividing line is kept.
 - Links, hidden folders and loose files stay where they are, and so does a folder that holds any.

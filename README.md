@@ -99,6 +99,17 @@ is `var.` with its dot. Any other lower-case second word makes the first a genus
 So `Pride from Siam` is misread as a species, and `Cattleya rex Alba` as a grex, unless Cattleya is a
 known genus. Write a grex's genus in front of it, and put a clone in quotes.
 
+**Known genera.** A grex parent's first word counts as a genus if a loaded change mentions that genus,
+or if any plant in the collection was first filed under it. Otherwise it's part of the grex's name. So:
+
+- With no such plant or change, `Arachnis Maggie Oei` is taken for a grex of the other parent's genus
+  or the folder's, and may become `Vanda Arachnis Maggie Oei`. Adding the first plant under Arachnis,
+  or removing the last, changes that at the next run.
+- A grex that merely begins with a known genus, as `Ada Lim` would if you kept Ada, is misread. Write
+  its own genus in front of it.
+- A second parent with no genus has the first's, so `Arachnis Maggie Oei x teres` means Arachnis teres.
+  Write `x Vanda teres`, even in the Vanda folder.
+
 ## What's proved, and what's tested
 
 Proved:

@@ -5,7 +5,7 @@ import ./lineage { Answer, Evidence, Lineage }
 import ./places { Place, Wish }
 import ./records { Record, Serials }
 import ./register { Register }
-import ./taxa { Taxon }
+import ./taxa { Genera, Taxon }
 
 // A plant's folder, as it was found.
 pub data Found {
@@ -45,11 +45,16 @@ pub fn Plan.new(
 ) -> Plan {
   claim are_apart(result.plants)
 
-  genera = register.genera()
   var serials = Serials.after(all_found.filter_map(found => found.record))
+  recognized = all_found.map(
+    found => records.recognize(found.record, found.place, found.history, edit serials)
+  )
+
+  // Where the plants are now mustn't count, since that depends on what earlier runs had loaded.
+  genera = Genera.of(recognized.map(record => record.filed_as.genus) + register.genera().keys())
   var plants = List<Plant>(), strangers = List<Place>()
-  for found in all_found {
-    var record = records.recognize(found.record, found.place, found.history, edit serials)
+  for at, found in all_found {
+    var record = recognized[at]
     for answer in new_answers.get(found.place) else [] { record.add_answer(answer) }
     match identify(register, genera, found, record) {
       some(plant) => plants.push(plant)
@@ -65,7 +70,7 @@ pub fn Plan.new(
 }
 
 // The destination that this gives may be another plant's too.
-fn identify(register: Register, genera: Set<Text>, found: Found, take record: Record) -> Plant? {
+fn identify(register: Register, genera: Genera, found: Found, take record: Record) -> Plant? {
   filed_as = record.filed_as
   taxon = try Taxon.parse(filed_as.genus, filed_as.species, genera)
   cutoff = [found.label.ignores_changes_before, record.ignores_changes_before]

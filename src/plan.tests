@@ -45,3 +45,11 @@ test "a hybrid's own genus changes only when a list says so" {
   expect routes(list, [fresh("Abara/Aus a x Bus b/1"), fresh("Hybrids/Aus a x Bus b/1")])
     == ["Abara/Aus a x Bus b/1 > Bus/a x b/1", "Hybrids/Aus a x Bus b/1 > Hybrids/Bus a x Bus b/1"]
 }
+
+test "a genus that a plant was only moved to isn't known" {
+  record = Record { filed_as: place("Aus/z/1"), serial: 1, whereabouts: [place("Tan/z/1")] }
+  expect routes("2000-01-01\nAus a -> Bus a", [
+    fresh("Aus/a x Tan Chay/1"),
+    Found { place: place("Tan/z/1"), record },
+  ]) == ["Aus/a x Tan Chay/1 > Bus/a x Aus Tan Chay/1", "Tan/z/1 > Aus/z/1"]
+}

@@ -17,9 +17,17 @@ pub type Taxon =
   | selfing(Mention, rest: Text)
   | hybrid(Hybrid)
 
-// `genera` are those that the changes mention. They tell Arachnis Maggie Oei, which begins with a
-// genus, from Tan Chay Yan, which doesn't.
-pub fn Taxon.parse(genus_folder: Str, species_folder: Str, genera: Set<Text>) -> Taxon? {
+// The genera that are known. They tell Arachnis Maggie Oei, which begins with a genus, from Tan
+// Chay Yan, which doesn't.
+pub type Genera { keys: Set<Text> }
+
+pub fn Genera.of(genera: [Text]) -> Genera {
+  Genera { keys: Set.of(genera.map(genus => unicode.name_key(genus))) }
+}
+
+fn Genera.has(self, word: Str) -> Bool { @keys.has(unicode.name_key(word)) }
+
+pub fn Taxon.parse(genus_folder: Str, species_folder: Str, genera: Genera) -> Taxon? {
   if not names.is_genus(genus_folder) { return none }
   genus = try Name.parse(genus_folder)
   if selfed_name(species_folder) is some(name) {
@@ -51,12 +59,12 @@ fn before_selfing_sign(words: [Str]) -> List<Str>? {
 }
 
 // It's read like any plant of its species, unless it plainly names another genus.
-fn parse_selfed(words: [Str], genus: Str, genera: Set<Text>) -> Mention? {
+fn parse_selfed(words: [Str], genus: Str, genera: Genera) -> Mention? {
   if genera.has(try words.first()) { return parse_parent(words, genus, genera) }
   parse_in_genus(words, genus)
 }
 
-fn parse_hybrid(genus: Name, words: [Str], sign_at: Size, genera: Set<Text>) -> Hybrid? {
+fn parse_hybrid(genus: Name, words: [Str], sign_at: Size, genera: Genera) -> Hybrid? {
   seed = try parse_parent(words[..sign_at], genus.genus(), genera)
   var pollen = try parse_parent(words[sign_at + 1..], seed.name.genus(), genera)
 
@@ -73,7 +81,7 @@ fn parse_hybrid(genus: Name, words: [Str], sign_at: Size, genera: Set<Text>) -> 
   Hybrid { genus, genus_owner, seed, sign: words[sign_at], pollen }
 }
 
-fn parse_parent(words: [Str], implied_genus: Str, genera: Set<Text>) -> Mention? {
+fn parse_parent(words: [Str], implied_genus: Str, genera: Genera) -> Mention? {
   if words is [first, _, ..]
       and names.is_genus(first)
       and (genera.has(first) or begins_with_epithet(words[1..])) {

@@ -3,7 +3,7 @@ import ./helpers { name }
 // Respells a folder for Vanda teres and Arachnis Maggie Oei moving to Papilionanthe.
 fn respelled(path: Str) -> Text? {
   (genus, species) = path.cut('/')
-  taxon = try Taxon.parse(genus, try species, Set.of(["Arachnis"]))
+  taxon = try Taxon.parse(genus, try species, Genera.of(["Arachnis"]))
   (new_genus, new_species) = taxon
     .renamed((_, old_name) => {
       is_moved = old_name.text() is "Vanda teres" | "Arachnis Maggie Oei"
@@ -41,6 +41,10 @@ test "a parent may be a grex or a natural hybrid" {
     == "Vanda/dearei × Papilionanthe Maggie Oei"
   expect respelled("Vanda/x boumaniae x teres") == "Vanda/×boumaniae x Papilionanthe teres"
   expect respelled("Vanda/Vanda x boumaniae") == "Vanda/Vanda ×boumaniae"
+}
+
+test "a genus is known in any case" {
+  expect respelled("Vanda/teres x ARACHNIS Ishbel") == "Papilionanthe/teres x ARACHNIS Ishbel"
 }
 
 test "only small words between capitalized ones make a grex" {
