@@ -501,6 +501,72 @@ test "a grex parent may begin with a genus that plants are filed under" with sce
   )
 }
 
+test "parents in brackets after a grex are respelled" with scenarios {
+  with_plants(
+    [
+      "Vanda/Miss Joaquim (hookeriana × teres)/1",
+      "Ascocenda/Yip Sum Wah (Vanda Pukele x Ascocentrum curvifolium)/1",
+      "Vanda/teres x hookeriana (Miss Joaquim)/1",
+      "Vanda/Tan Chay Yan (Josephine van Brero x dearei)/1",
+    ],
+    () => {
+      expect load(vandas) == [
+        "moved Ascocenda/Yip Sum Wah (Vanda Pukele x Ascocentrum curvifolium)/1 -> Vanda/Yip Sum Wah (Pukele x curvifolia)/1",
+        "moved Vanda/Miss Joaquim (hookeriana × teres)/1 -> Vanda/Miss Joaquim (Papilionanthe hookeriana × Papilionanthe teres)/1",
+        "moved Vanda/teres x hookeriana (Miss Joaquim)/1 -> Papilionanthe/teres x hookeriana (Miss Joaquim)/1",
+        "moved 3 of 4 plants; 0 open questions",
+      ]
+      expect output_of("tidy c") == "moved 0 of 4 plants; 0 open questions\n"
+      expect history_of("Vanda/Yip Sum Wah (Pukele x curvifolia)/1") == [
+        "Filed under Ascocenda/Yip Sum Wah (Vanda Pukele x Ascocentrum curvifolium)",
+        "2012-05-31  pollen parent Ascocentrum curvifolium became Vanda curvifolia",
+        "2012-05-31  Ascocenda Yip Sum Wah became Vanda Yip Sum Wah",
+        "Kept under Vanda/Yip Sum Wah (Pukele x curvifolia)",
+      ]
+    },
+  )
+}
+
+test "a parent in brackets has its own label lines and questions" with scenarios {
+  filed = "Phalaenopsis/Princess Kaiulani (violacea x amboinensis)"
+  settled = "Phalaenopsis/Princess Kaiulani (bellina x amboinensis)"
+  with_plants([], () => {
+    write_file("c/{filed}/1/label.txt", "seed parent origin: Borneo\n")
+    write_file("c/{filed}/2/label.txt", "origin: Borneo\n")
+    expect load(violacea) == [
+      "moved {filed}/1 -> {settled}/1",
+      "question about {filed}/2",
+      "  seed parent Phalaenopsis violacea was split on 1995-01-01, and the label doesn't say which:",
+      "    1. Phalaenopsis bellina",
+      "    2. Phalaenopsis violacea",
+      "moved 1 of 2 plants; 1 open question",
+    ]
+    expect output_of("answer c '{filed}/2' 'Phalaenopsis bellina' --for seed")
+      .starts_with("moved {filed}/2 -> {settled}/2\n")
+  })
+}
+
+test "any other cross in brackets is reported and left alone" with scenarios {
+  folder = each(
+    "teres (hookeriana x dearei)",
+    "Miss Joaquim (hookeriana x teres",
+    "Miss Joaquim (hookeriana x)",
+    "Miss Joaquim (x teres)",
+    "Miss Joaquim (hookeriana x teres x dearei)",
+    "Miss Joaquim (hookeriana x teres) 'Agnes'",
+    "Pukele x Miss Joaquim (hookeriana x teres)",
+    "Noorita (Pukele x Miss Joaquim (hookeriana x teres))",
+    "(hookeriana x teres) x dearei",
+    "teres ('A' x 'B') 'C'",
+  )
+  with_plants(["Vanda/{folder}/1"], () => {
+    expect load(vandas) == [
+      "left alone: Vanda/{folder}/1 isn't under a species, or a cross of two that can be read",
+      "moved 0 of 0 plants; 0 open questions",
+    ]
+  })
+}
+
 // Leaves a plant under `kept`, with a record that says that it was first filed under `filed`.
 fn misfile(filed: Str, kept: Str) {
   record = Record { filed_as: place("{filed}/1"), serial: 1, whereabouts: [place("{kept}/1")] }
@@ -525,6 +591,11 @@ test "tidy puts right a cross that was misfiled" with scenarios {
       "Vanda/teres x Arachnis Maggie Oei",
       "Papilionanthe/teres x Vanda Arachnis Maggie Oei",
       "Papilionanthe/teres x Arachnis Maggie Oei",
+    ),
+    (
+      "Ascocenda/Yip Sum Wah (Vanda Pukele x Ascocentrum curvifolium)",
+      "Vanda/Yip Sum Wah (Vanda Pukele x Ascocentrum curvifolium)",
+      "Vanda/Yip Sum Wah (Pukele x curvifolia)",
     ),
   )
   with_plants(["Arachnis/hookeriana/1"], () => {
