@@ -38,12 +38,42 @@ data Epithets { a: Style, b: Style }
 
 fn Epithets.spelling(self) -> Spelling { Spelling { a: @a.a, b: @b.b } }
 
-type Cross = selfing(Parent, Ending) | hybrid(Parent, Parent)
+table Bracket | open: Str | sign: Str | close: Str {
+  round       | " ("      | "x"       | ")"
+  cramped     | "("       | "×"       | ")"
+  squared     | "  [ "    | "X"       | " ] "
+}
+
+data Pedigree { grex: Parent, seed: Parent, pollen: Parent, bracket: Bracket }
+
+fn Pedigree.path_after(self, revisions: [Revision], spelling: Spelling) -> Text {
+  [grex, seed, pollen] =
+    [@grex, @seed, @pollen].map(parent => parent.after(revisions).species) else panic("three names")
+
+  // Writing the same genus for both parents is a habit, which is kept.
+  repeats_genus =
+    @seed.species.genus == @pollen.species.genus and @seed.species.genus != @grex.species.genus
+  is_seed_short = seed.genus == grex.genus
+  is_pollen_short = is_seed_short and pollen.genus == grex.genus and not repeats_genus
+  first = if is_seed_short { seed.epithet.written(spelling) } else { seed.written(spelling) }
+  second = if is_pollen_short { pollen.epithet.written(spelling) } else { pollen.written(spelling) }
+  parents = "{@bracket.open}{first} {@bracket.sign} {second}{@bracket.close}"
+  "{grex.genus.text}/{grex.epithet.written(spelling)}{parents}"
+}
+
+type Cross = selfing(Parent, Ending) | hybrid(Parent, Parent) | pedigree(Pedigree)
+
+// Only a grex can have parents in brackets.
+fn Cross.is_readable(self, spelling: Spelling) -> Bool {
+  :pedigree(pedigree) = self else return true
+  pedigree.grex.species.epithet.written(spelling)[0] is 'A'..='Z'
+}
 
 fn Cross.names(self) -> List<(Role, Parent)> {
   match self {
     :selfing(parent, _) => [(:plant, parent)]
     :hybrid(seed, pollen) => [(:seed, seed), (:pollen, pollen)]
+    :pedigree(parts) => [(:seed, parts.seed), (:pollen, parts.pollen), (:plant, parts.grex)]
   }
 }
 
@@ -57,6 +87,7 @@ fn Cross.path_after(self, revisions: [Revision], spelling: Spelling) -> Text {
     :selfing(parent, ending) =>
       Orchid { seed: parent, pollen: none }.after(revisions).species_path(spelling) + ending.text
     :hybrid(seed, pollen) => Orchid { seed, pollen }.after(revisions).species_path(spelling)
+    :pedigree(pedigree) => pedigree.path_after(revisions, spelling)
   }
 }
 
@@ -96,12 +127,58 @@ test "each name in a cross follows its chain or is asked about, and the rest sta
     label: Label.parse(cross.label()),
   }
 
-  plants = Plan(register_of(list), source.neighbors() + [found]).plants
-    .filter(plant => plant.found == found)
+  plan = Plan(register_of(list), source.neighbors() + [found])
+  expect plan.strangers.has(found.place) == not cross.is_readable(spelling)
+  if not cross.is_readable(spelling) { return }
+
+  plants = plan.plants.filter(plant => plant.found == found)
   expect plants.map(plant => plant.destination.species_path())
     == [cross.path_after(revisions, spelling)]
   expect plants[0].lineages.map(followed => (followed.role, followed.question is not none))
     == cross.names().map(((role, parent)) => (role, parent.waits(revisions)))
   expect plants[0].lineages.map(followed => copy followed.name.genus())
     == cross.names().map(((_, parent)) => copy parent.after(revisions).species.genus.text)
+}
+
+table Piece   | text: Str {
+  epithet     | "teres "
+  grex        | "Pukele "
+  small       | "van "
+  genus       | "Bus "
+  clone       | "'A' "
+  selfed      | "self "
+  letter_sign | "x "
+  sign        | "×"
+  open        | "("
+  close       | ")"
+}
+
+// Most pieces in a row aren't a name, so these are put around a cross that is.
+type Pieces = List<Piece> where it.size <= 2
+
+fn written(pieces: [Piece]) -> Text { pieces.map(piece => piece.text).join("") }
+
+fn without(genera: [Text], folder: Str) -> Text {
+  var text = folder.replace("x", "×")
+  for genus in genera { text = text.replace(genus, "") }
+  text.replace(" ", "")
+}
+
+test "however oddly a cross is written, a change of genus changes nothing else in it" (
+  before: Pieces,
+  within: Pieces,
+  after: Pieces,
+  is_bracketed: Bool,
+) {
+  parents = "dearei {written(within)} x dearei"
+  cross = if is_bracketed { "Noorita ({parents})" } else { parents }
+  found = Found { place: place("Aus/{written(before)}{cross} {written(after)}/1") }
+  plan = Plan(register_of("2000-01-01\nAus, Bus -> Cus\nAus dearei -> Dus dearei"), [found])
+  [plant] = plan.plants else {
+    expect plan.strangers == [found.place]
+    return
+  }
+
+  genera = plant.lineages.map(followed => copy followed.name.genus()) + ["Aus", "Bus"]
+  expect without(genera, plant.destination.species) == without(genera, found.place.species)
 }

@@ -24,14 +24,14 @@ pub type Revision =
 // How the two epithets are written. Either may be a grex's name.
 pub data Spelling { a: Text = "a", b: Text = "b" }
 
-fn Epithet.written(self, spelling: Spelling) -> Text {
+pub fn Epithet.written(self, spelling: Spelling) -> Text {
   match self {
     :a => spelling.a
     :b => spelling.b
   }
 }
 
-fn Species.written(self, spelling: Spelling) -> Text {
+pub fn Species.written(self, spelling: Spelling) -> Text {
   "{@genus.text} {@epithet.written(spelling)}"
 }
 
