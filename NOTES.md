@@ -10,7 +10,9 @@
 - Which genus does a cross between genera belong in? It follows the parent whose genus it was filed
   under, the seed parent if both. A genus such as Aranda changes only when a list renames it.
 - Should crosses of three or more parents be respelled? They're reported and left alone, as is a
-  cross that abbreviates a genus other than its own.
+  cross that abbreviates a genus other than its own. But `Pukele x teres x dearei`, with a one-word
+  grex, can't be told from a cross of the natural hybrid Pukele ×teres, and is read as that. In
+  brackets it's reported, unless that word is a known genus.
 
 ## Rules that must always hold
 

@@ -93,6 +93,12 @@ before the sign, or before the brackets, and the rest stays as you wrote it. At 
 of that species, so its label says `origin: Borneo` and names no parent. With anything more after the
 sign, as in `teres x self 'Alba'`, it's taken for a hybrid: write `teres 'Alba' x self`.
 
+**Parents in brackets.** A grex may be followed by its two parents: `Miss Joaquim (hookeriana × teres)`.
+The grex follows the changes as it would alone, and that decides the genus folder. The parents follow
+their own chains, with the label lines of a seed and a pollen parent, and are spelled like any cross
+under that genus. Apart from selfings, any other name with a sign in brackets is reported: one with
+three parents, with anything after the brackets, or with a species or natural hybrid before them.
+
 **Small words.** Lower-case words of up to three letters each, standing between capitalized words,
 belong to a grex's name: `Josephine van Brero`, `Queen of the Night`. The cross sign isn't one, and nor
 is `var.` with its dot. Any other lower-case second word makes the first a genus, as in `Cattleya rex`.

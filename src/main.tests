@@ -553,6 +553,8 @@ test "any other cross in brackets is reported and left alone" with scenarios {
     "Miss Joaquim (hookeriana x)",
     "Miss Joaquim (x teres)",
     "Miss Joaquim (hookeriana x teres x dearei)",
+    "Noorita (Pukele x teres x dearei)",
+    "Noorita (teres x Pukele x dearei)",
     "Miss Joaquim (hookeriana x teres) 'Agnes'",
     "Pukele x Miss Joaquim (hookeriana x teres)",
     "Noorita (Pukele x Miss Joaquim (hookeriana x teres))",

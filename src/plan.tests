@@ -53,3 +53,8 @@ test "a genus that a plant was only moved to isn't known" {
     Found { place: place("Tan/z/1"), record },
   ]) == ["Aus/a x Tan Chay/1 > Bus/a x Aus Tan Chay/1", "Tan/z/1 > Aus/z/1"]
 }
+
+test "a parent in brackets may be a natural hybrid of a known genus" {
+  expect routes("2000-01-01\nBus -> Cus", [fresh("Aus/Noorita (x a x Bus x b)/1")])
+    == ["Aus/Noorita (x a x Bus x b)/1 > Aus/Noorita (×a x Cus ×b)/1"]
+}

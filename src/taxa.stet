@@ -7,15 +7,21 @@ import ./wording { Brackets, words_of }
 // A name in a folder's name, and whether the owner writes its genus even where that's implied.
 pub data Mention { name: Name, repeats_genus: Bool }
 
+pub data Parents { seed: Mention, sign: Text, pollen: Mention }
+
 // `genus` is the folder that the hybrid is filed in. It follows the parent that has that genus, and
 // if neither has, as with Aranda, it's the plant's own.
-pub data Hybrid { genus: Name, genus_owner: Role, seed: Mention, sign: Text, pollen: Mention }
+pub data Hybrid { genus: Name, genus_owner: Role, parents: Parents }
+
+// A grex with its parents in brackets. `opening` and `closing` are those, spaced as they were.
+pub data Pedigree { grex: Mention, opening: Text, parents: Parents, closing: Text }
 
 pub type Taxon =
   | species(Mention)
   // A cross within one species or grex, and all that the owner wrote after its name.
   | selfing(Mention, rest: Text)
   | hybrid(Hybrid)
+  | pedigree(Pedigree)
 
 // The genera that are known. They tell Arachnis Maggie Oei, which begins with a genus, from Tan
 // Chay Yan, which doesn't.
@@ -30,55 +36,88 @@ fn Genera.has(self, word: Str) -> Bool { @keys.has(unicode.name_key(word)) }
 pub fn Taxon.parse(genus_folder: Str, species_folder: Str, genera: Genera) -> Taxon? {
   if not names.is_genus(genus_folder) { return none }
   genus = try Name.parse(genus_folder)
-  if selfed_name(species_folder) is some(name) {
-    selfed = try parse_selfed(name, genus.genus(), genera)
-    return :selfing(selfed, wording.after_words(species_folder, name))
+  if Brackets.around_sign(species_folder) is some(brackets) {
+    return parse_bracketed(species_folder, brackets, genus.genus(), genera)
   }
 
   words = words_of(species_folder)
-  for at, word in words {
-    if names.is_cross_sign(word) and parse_hybrid(genus, words, at, genera) is some(hybrid) {
-      return :hybrid(hybrid)
-    }
+  if before_selfing_sign(words) is some(name) {
+    return parse_selfing(species_folder, name, genus.genus(), genera)
   }
 
-  :species(try parse_in_genus(words, genus.genus()))
+  parents = parse_parents(words, genus.genus(), genera)
+    else return :species(try parse_in_genus(words, genus.genus()))
+  :hybrid(Hybrid { genus, genus_owner: parents.owner_of(genus.genus()), parents })
 }
 
-// Returns the words of a selfing's name, which ends at the sign or at the brackets around it.
-fn selfed_name(folder: Str) -> List<Str>? {
-  brackets = Brackets.around_sign(folder) else return before_selfing_sign(words_of(folder))
-  if not brackets.is_last or wording.sign_count(brackets.inside) > 1 { return none }
-  before_selfing_sign(words_of(brackets.inside)).map(_ => words_of(brackets.before))
+// With a sign in brackets, it can only be a selfing, or a grex and its two parents.
+fn parse_bracketed(folder: Str, brackets: Brackets, genus: Str, genera: Genera) -> Taxon? {
+  if not brackets.is_last or Brackets.around_sign(brackets.inside) is not none { return none }
+  name = words_of(brackets.before)
+  inside = words_of(brackets.inside)
+  if before_selfing_sign(inside) is some(selfed) {
+    if selfed.any(word => names.is_cross_sign(word)) { return none }
+    return parse_selfing(folder, name, genus, genera)
+  }
+
+  grex = try parse_in_genus(name, genus)
+  if not names.is_capitalized(grex.name.epithet()) { return none }
+  parents = try parse_parents(inside, genus, genera)
+  if parents.may_be_three(genera) { return none }
+  rest = wording.after_words(folder, name)
+  (opening, some(closing)) =
+    rest.cut_text(unicode.trim(brackets.inside)) else panic("the parents don't follow the grex")
+  :pedigree(Pedigree { grex, opening, parents, closing })
 }
 
+// In Pukele x teres x dearei, the first two parents look like the natural hybrid Pukele ×teres.
+fn Parents.may_be_three(self, genera: Genera) -> Bool {
+  [@seed.name, @pollen.name].any(
+    name => name.epithet().starts_with("×") and not genera.has(name.genus())
+  )
+}
+
+// Returns the words before the last sign, if what follows it makes the cross a selfing.
 fn before_selfing_sign(words: [Str]) -> List<Str>? {
   sign_at = try words.find_last_where(word => names.is_cross_sign(word))
   partner = words[sign_at + 1..].join(" ").lower_ascii()
   if partner is "self" | "sib" or wording.is_quoted(partner) { copy words[..sign_at] } else { none }
 }
 
-// It's read like any plant of its species, unless it plainly names another genus.
-fn parse_selfed(words: [Str], genus: Str, genera: Genera) -> Mention? {
-  if genera.has(try words.first()) { return parse_parent(words, genus, genera) }
-  parse_in_genus(words, genus)
+// The name is read like any species', unless it begins with a known genus.
+fn parse_selfing(folder: Str, name: [Str], genus: Str, genera: Genera) -> Taxon? {
+  selfed = if genera.has(try name.first()) {
+    parse_parent(name, genus, genera)
+  } else {
+    parse_in_genus(name, genus)
+  }
+
+  :selfing(try selfed, wording.after_words(folder, name))
 }
 
-fn parse_hybrid(genus: Name, words: [Str], sign_at: Size, genera: Genera) -> Hybrid? {
-  seed = try parse_parent(words[..sign_at], genus.genus(), genera)
-  var pollen = try parse_parent(words[sign_at + 1..], seed.name.genus(), genera)
+// A sign may also mark a natural hybrid's name, so each is tried in turn.
+fn parse_parents(words: [Str], genus: Str, genera: Genera) -> Parents? {
+  for at, sign in words {
+    if not names.is_cross_sign(sign) { continue }
+    seed = parse_parent(words[..at], genus, genera) else continue
+    var pollen = parse_parent(words[at + 1..], seed.name.genus(), genera) else continue
 
-  // A genus that had to be written doesn't show her habit, so go by the other parent.
-  if pollen.name.genus() != seed.name.genus() { pollen.repeats_genus = seed.repeats_genus }
-  genus_owner: Role = if seed.name.genus() == genus.genus() {
+    // A genus that had to be written doesn't show her habit, so go by the other parent.
+    if pollen.name.genus() != seed.name.genus() { pollen.repeats_genus = seed.repeats_genus }
+    return Parents { seed, sign, pollen }
+  }
+
+  none
+}
+
+fn Parents.owner_of(self, genus: Str) -> Role {
+  if @seed.name.genus() == genus {
     :seed
-  } else if pollen.name.genus() == genus.genus() {
+  } else if @pollen.name.genus() == genus {
     :pollen
   } else {
     :plant
   }
-
-  Hybrid { genus, genus_owner, seed, sign: words[sign_at], pollen }
 }
 
 fn parse_parent(words: [Str], implied_genus: Str, genera: Genera) -> Mention? {
@@ -128,13 +167,21 @@ pub fn Taxon.renamed(self, rename: fn(Role, Name) -> Name) -> Taxon {
   match edit taxon {
     :species(species) | :selfing(species, _) => species.name = rename(:plant, species.name)
     :hybrid(hybrid) => {
-      hybrid.seed.name = rename(:seed, hybrid.seed.name)
-      hybrid.pollen.name = rename(:pollen, hybrid.pollen.name)
+      hybrid.parents.rename(rename)
       if hybrid.genus_owner is :plant { hybrid.genus = rename(:plant, hybrid.genus) }
+    }
+    :pedigree(pedigree) => {
+      pedigree.parents.rename(rename)
+      pedigree.grex.name = rename(:plant, pedigree.grex.name)
     }
   }
 
   taxon
+}
+
+fn Parents.rename(edit self, rename: fn(Role, Name) -> Name) {
+  @seed.name = rename(:seed, @seed.name)
+  @pollen.name = rename(:pollen, @pollen.name)
 }
 
 // Returns the names of the genus folder and the species folder.
@@ -145,20 +192,23 @@ pub fn Taxon.folders(self) -> (Text, Text) {
     :hybrid(hybrid) => {
       genus = match hybrid.genus_owner {
         :plant => hybrid.genus.genus()
-        :seed => hybrid.seed.name.genus()
-        :pollen => hybrid.pollen.name.genus()
+        :seed => hybrid.parents.seed.name.genus()
+        :pollen => hybrid.parents.pollen.name.genus()
       }
 
-      is_under_seed = genus == hybrid.seed.name.genus()
-      pollen = if is_under_seed {
-        hybrid.pollen.spelled_in(genus)
-      } else {
-        hybrid.pollen.name.text()
-      }
-
-      (genus, "{hybrid.seed.spelled_in(genus)} {hybrid.sign} {pollen}")
+      (genus, hybrid.parents.spelled_in(genus))
+    }
+    :pedigree(pedigree) => {
+      parents = pedigree.parents.spelled_in(pedigree.grex.name.genus())
+      pedigree.grex.folders("{pedigree.opening}{parents}{pedigree.closing}")
     }
   }
+}
+
+fn Parents.spelled_in(self, genus: Str) -> Text {
+  is_under_seed = genus == @seed.name.genus()
+  pollen = if is_under_seed { @pollen.spelled_in(genus) } else { @pollen.name.text() }
+  "{@seed.spelled_in(genus)} {@sign} {pollen}"
 }
 
 fn Mention.folders(self, rest: Str) -> (Text, Text) {

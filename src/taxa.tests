@@ -68,6 +68,12 @@ test "a parent that merely begins like a selfing's ending is still a parent" {
 test "a selfing of a cross isn't guessed at" {
   folder = each("teres x dearei", "teres x Pukele", "Pukele x teres", "(teres x dearei)")
   expect respelled("Vanda/{folder} x self") is none
+  expect respelled("Vanda/Noorita ({folder} x self)") is none
+}
+
+test "a grex and its bracketed parents may have clones, remarks and abbreviations" {
+  expect respelled("Vanda/V. Noorita 'A' (big) (V. teres x V. dearei (pale))")
+    == "Vanda/Vanda Noorita 'A' (big) (Papilionanthe teres x Vanda dearei (pale))"
 }
 
 test "a name that merely begins like a changed one is left as it is" {

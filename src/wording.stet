@@ -39,20 +39,20 @@ pub fn Brackets.around_sign(text: Str) -> Brackets? {
       depth += 1
     } else if closing.has(byte) and depth > 0 {
       depth -= 1
-      if depth == 0 and sign_count(text[start..at]) > 0 {
+      if depth == 0 and has_sign(text[start..at]) {
         is_last = unicode.trim(text[at + 1..]).is_empty()
         return Brackets { before: text[..start], inside: text[start + 1..at], is_last }
       }
     }
   }
 
-  if depth == 0 or sign_count(text[start..]) == 0 { return none }
+  if depth == 0 or not has_sign(text[start..]) { return none }
   Brackets { before: text[..start], inside: text[start + 1..], is_last: false }
 }
 
 // A sign counts even if it touches a bracket.
-pub fn sign_count(text: Str) -> Int {
-  text.split_in(any_bracket).sum(part => words_of(part).count(word => names.is_cross_sign(word)))
+fn has_sign(text: Str) -> Bool {
+  text.split_in(any_bracket).any(part => words_of(part).any(word => names.is_cross_sign(word)))
 }
 
 pub fn is_quoted(text: Str) -> Bool {
