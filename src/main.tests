@@ -569,6 +569,22 @@ test "any other cross in brackets is reported and left alone" with scenarios {
   })
 }
 
+test "a cross that a later list makes unreadable is where it would be if they came together"
+    with scenarios {
+  plant = each("Vanda/teres x Arachnis (red)/1", "Vanda/Arachnis Maggie Oei x V. teres/1")
+  with_plants([plant], () => {
+    write_file("d/{plant}/photo.jpg", plant)
+    write_file("vandas", vandas)
+    write_file("arachnis", "2020-01-01\nArachnis a -> Arachnis b")
+    _ = output_of("load c vandas")
+    for command in ["load c arachnis", "load d vandas arachnis"] {
+      expect output_of(command).contains("left alone: {plant} isn't under a species")
+    }
+
+    expect tree("c") == tree("d")
+  })
+}
+
 // Leaves a plant under `kept`, with a record that says that it was first filed under `filed`.
 fn misfile(filed: Str, kept: Str) {
   record = Record { filed_as: place("{filed}/1"), serial: 1, whereabouts: [place("{kept}/1")] }
