@@ -182,3 +182,37 @@ test "however oddly a cross is written, a change of genus changes nothing else i
   genera = plant.lineages.map(followed => copy followed.name.genus()) + ["Aus", "Bus"]
   expect without(genera, plant.destination.species) == without(genera, found.place.species)
 }
+
+// Returns the plants as the next run would find them.
+fn after_loading(list: Str, all_found: [Found]) -> List<Found> {
+  plan = Plan(register_of(list), all_found)
+  kept = plan.plants.map(plant => {
+    record = Record { ..plant.record, whereabouts: [plant.destination] }
+    Found { place: plant.destination, record }
+  })
+
+  (kept + all_found.filter(found => plan.strangers.has(found.place))).sorted_by(
+    found => found.place.text()
+  )
+}
+
+const parent_styles: List<Text> = [
+  "a", "A. a", "Bus a", "Bus Ivy Oei", "Bus (red)", "Bus van Dijk", "Bus", "self",
+]
+
+const lists: List<Text> = [
+  "2000-01-01\nAus a -> Cus a\n",
+  "2001-01-01\nBus -> Dus\n",
+  "2002-01-01\nAus -> Bus\n",
+]
+
+test "whichever lists come first, every way of writing a cross ends in the same place" {
+  (opening, closing) = each(("", ""), ("Noorita (", ")"))
+  crosses = parent_styles.flat_map(
+    seed => parent_styles.map(pollen => "{opening}{seed} x {pollen}{closing}")
+  )
+  filed = crosses.map(cross => Found { place: place("Aus/{cross}/1") })
+  first = each(lists) + each(lists)
+  all = lists.join("")
+  expect after_loading(all, after_loading(first, filed)) == after_loading(all, filed)
+}
