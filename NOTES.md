@@ -40,6 +40,9 @@
 - Brackets may be round, square or curly, and a selfing's clone may be in single or double quotes.
 - A selfing whose name begins with another known genus follows that name, out of its genus folder if
   the name changes. A selfing of a cross, such as `teres x dearei x self`, is reported.
+- A plant whose name can't be read is reported where it stands, even if an earlier run had moved it.
+  But if it's only a list's mention of a genus that makes the name unreadable, the plant is kept where
+  it was first filed, and is counted and given a history like any other.
 - A folder that's renamed or copied by hand within its species keeps its history and answers.
 - A plant that's moved by hand to another species starts from there, with its old history kept above.
   It ignores changes as old as those it had already passed, and counts as first filed there.

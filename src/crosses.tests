@@ -128,7 +128,7 @@ test "each name in a cross follows its chain or is asked about, and the rest sta
   }
 
   plan = Plan(register_of(list), source.neighbors() + [found])
-  expect plan.strangers.has(found.place) == not cross.is_readable(spelling)
+  expect plan.unread().has(found.place) == not cross.is_readable(spelling)
   if not cross.is_readable(spelling) { return }
 
   plants = plan.plants.filter(plant => plant.found == found)

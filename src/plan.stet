@@ -29,6 +29,11 @@ pub data Plan { plants: List<Plant>, strangers: List<Place> }
 
 pub fn Plant.moves(self) -> Bool { @destination != @found.place }
 
+// Returns the places of all the plants whose names couldn't be read.
+pub fn Plan.unread(self) -> List<Place> {
+  @strangers + @plants.filter(plant => plant.lineages.is_empty()).map(plant => plant.destination)
+}
+
 // No two plants are bound for the same folder.
 spec fn are_apart(plants: [Plant]) -> Bool {
   every later in 0..plants.size {
@@ -51,14 +56,23 @@ pub fn Plan.new(
   )
 
   // Where the plants are now mustn't count, since that depends on what earlier runs had loaded.
-  genera = Genera.of(recognized.map(record => record.filed_as.genus) + register.genera().keys())
+  filed_under = recognized.map(record => record.filed_as.genus)
+  filed_genera = Genera.of(filed_under)
+  all_genera = Genera.of(filed_under + register.genera().keys())
   var plants = List<Plant>(), strangers = List<Place>()
   for at, found in all_found {
     var record = recognized[at]
     for answer in new_answers.get(found.place) else [] { record.add_answer(answer) }
-    match identify(register, genera, found, record) {
-      some(plant) => plants.push(plant)
-      none => strangers.push(found.place)
+    filed_as = record.filed_as
+    taxon = Taxon.parse(filed_as.genus, filed_as.species, all_genera)
+
+    // If it's only the lists that make a name unreadable, a run with fewer may have moved the
+    // plant.
+    if taxon is not none
+        or Taxon.parse(filed_as.genus, filed_as.species, filed_genera) is not none {
+      plants.push(identify(register, taxon, found, record))
+    } else {
+      strangers.push(found.place)
     }
   }
 
@@ -69,15 +83,15 @@ pub fn Plan.new(
   Plan { plants, strangers }
 }
 
-// The destination that this gives may be another plant's too.
-fn identify(register: Register, genera: Genera, found: Found, take record: Record) -> Plant? {
+// The destination that this gives may be another plant's too. With no taxon, it's where the plant
+// was first filed.
+fn identify(register: Register, taxon: Taxon?, found: Found, take record: Record) -> Plant {
   filed_as = record.filed_as
-  taxon = try Taxon.parse(filed_as.genus, filed_as.species, genera)
   cutoff = [found.label.ignores_changes_before, record.ignores_changes_before]
     .filter_map(date => date)
     .max()
   var lineages = List<Lineage>()
-  renamed = taxon.renamed((role, name) => {
+  renamed = taxon?.renamed((role, name) => {
     evidence = Evidence {
       role,
       facts: found.label.facts_about(role),
@@ -92,10 +106,10 @@ fn identify(register: Register, genera: Genera, found: Found, take record: Recor
   })
 
   // A name that hasn't changed keeps the owner's spelling.
-  (genus, species) = if renamed == taxon {
-    (filed_as.genus, filed_as.species)
+  (genus, species) = if renamed is some(changed) and renamed != taxon {
+    changed.folders()
   } else {
-    renamed.folders()
+    (filed_as.genus, filed_as.species)
   }
 
   record.reached = day_reached(lineages) else record.ignores_changes_before

@@ -22,7 +22,7 @@ pub fn lines(plan: Plan, remarks: [Text], is_dry_run: Bool) -> List<Text> {
     .map(plant => "{verb} {plant.found.place} -> {plant.destination}")
   move_count = report.size
   for remark in remarks { report.push("left alone: {remark}") }
-  for place in plan.strangers {
+  for place in plan.unread() {
     report.push("left alone: {place} isn't under a species, or a cross of two that can be read")
   }
 
