@@ -13,6 +13,8 @@
   cross that abbreviates a genus other than its own. But `Pukele x teres x dearei`, with a one-word
   grex, can't be told from a cross of the natural hybrid Pukele ×teres, and is read as that. In
   brackets it's reported, unless that word is a known genus.
+- In `Vanda/Arachnis Maggie Oei x teres`, is teres a Vanda? It's taken to be an Arachnis once that
+  genus is known, like any second parent with no genus, so a change to Vanda teres passes it by.
 
 ## Rules that must always hold
 
@@ -20,8 +22,10 @@
 2. None of my photographs or notes is lost or changed, even if the power fails during a run.
 3. A plant in a split species moves only on evidence from its own label file, or on my answer.
 4. Loading revisions together or one at a time, in any order, gives the same tree.
-5. Each plant, and each parent of a hybrid, ends up at the end of its chain of names, or I'm asked.
+5. Each plant, and each parent of a cross that can be read, ends up at the end of its chain of names,
+   or I'm asked. A cross that can't be read is reported.
 6. Every plant carries a history of the names that brought it to where it is.
+7. Respelling a cross changes only the names that the lists changed, and which genera are written out.
 
 ## Other rules
 
@@ -36,7 +40,8 @@
 - Chains go on within a day. Renames that go round in a circle within a day are refused.
 - A change of genus keeps epithets as they're spelled. One whose ending changes needs its own line.
 - Names match without regard to case, but a genus has to begin with a capital.
-- A respelled hybrid keeps its `×` or `x` and its order of parents. Abbreviations are written out.
+- A respelled hybrid keeps its `×` or `x` and its order of parents. Abbreviations are written out,
+  the sign between its parents gets a space on each side, and a natural hybrid is written `×boumaniae`.
 - Brackets may be round, square or curly, and a selfing's clone may be in single or double quotes.
 - A selfing whose name begins with another known genus follows that name, out of its genus folder if
   the name changes. A selfing of a cross, such as `teres x dearei x self`, is reported.

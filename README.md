@@ -132,6 +132,8 @@ Only tested:
 
 - Loading lists together or one at a time, in any order, gives the same tree to the byte.
 - Plants and hybrids end up where a simple model puts them, and their histories say how.
+- Selfings, grexes and parents in brackets are read as described above, and respelling a cross keeps
+  all its other words.
 - After a kill, a power cut or a disk error, every plant is still in the tree, and running again
   finishes the work. Two runs at once take turns.
 - The formats, the questions, and folders that you rename or move by hand.
