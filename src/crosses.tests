@@ -2,7 +2,7 @@
 // worked out from its parts, so the program passes only if it reads the same parts back.
 import ./helpers { place, register_of }
 import ./labels { Label, Role }
-import ./model { Genus, Orchid, Parent, Revision, Spelling }
+import ./model { Entry, Genus, Orchid, Parent, Revisions, Spelling }
 import ./plan { Found, Plan }
 import ./records { Record }
 
@@ -36,7 +36,8 @@ table Style   | a: Str                | b: Str {
 
 data Epithets { a: Style, b: Style }
 
-fn Epithets.spelling(self) -> Spelling { Spelling { a: @a.a, b: @b.b } }
+// What's below a name is written as a clone, which a grex can have too.
+fn Epithets.spelling(self) -> Spelling { Spelling { a: @a.a, b: @b.b, variety: "'V'" } }
 
 table Bracket | open: Str | sign: Str | close: Str {
   round       | " ("      | "x"       | ")"
@@ -46,19 +47,20 @@ table Bracket | open: Str | sign: Str | close: Str {
 
 data Pedigree { grex: Parent, seed: Parent, pollen: Parent, bracket: Bracket }
 
-fn Pedigree.path_after(self, revisions: [Revision], spelling: Spelling) -> Text {
-  [grex, seed, pollen] =
-    [@grex, @seed, @pollen].map(parent => parent.after(revisions).species) else panic("three names")
+fn Pedigree.path_after(self, revisions: [Entry], spelling: Spelling) -> Text {
+  [grex, seed, pollen] = [@grex, @seed, @pollen].map(
+    parent => parent.after(revisions, spelling).name
+  ) else panic("three names")
 
   // Writing the same genus for both parents is a habit, which is kept.
   repeats_genus =
     @seed.species.genus == @pollen.species.genus and @seed.species.genus != @grex.species.genus
-  is_seed_short = seed.genus == grex.genus
-  is_pollen_short = is_seed_short and pollen.genus == grex.genus and not repeats_genus
-  first = if is_seed_short { seed.epithet.written(spelling) } else { seed.written(spelling) }
-  second = if is_pollen_short { pollen.epithet.written(spelling) } else { pollen.written(spelling) }
+  is_seed_short = seed.genus() == grex.genus()
+  is_pollen_short = is_seed_short and pollen.genus() == grex.genus() and not repeats_genus
+  first = if is_seed_short { seed.epithet() } else { seed.text() }
+  second = if is_pollen_short { pollen.epithet() } else { pollen.text() }
   parents = "{@bracket.open}{first} {@bracket.sign} {second}{@bracket.close}"
-  "{grex.genus.text}/{grex.epithet.written(spelling)}{parents}"
+  "{grex.genus()}/{grex.epithet()}{parents}"
 }
 
 type Cross = selfing(Parent, Ending) | hybrid(Parent, Parent) | pedigree(Pedigree)
@@ -66,7 +68,7 @@ type Cross = selfing(Parent, Ending) | hybrid(Parent, Parent) | pedigree(Pedigre
 // Only a grex can have parents in brackets.
 fn Cross.is_readable(self, spelling: Spelling) -> Bool {
   :pedigree(pedigree) = self else return true
-  pedigree.grex.species.epithet.written(spelling)[0] is 'A'..='Z'
+  pedigree.grex.species.named(spelling).epithet()[0] is 'A'..='Z'
 }
 
 fn Cross.names(self) -> List<(Role, Parent)> {
@@ -82,11 +84,11 @@ fn Cross.label(self) -> Text {
 }
 
 // With no revisions, this is where the collector files it.
-fn Cross.path_after(self, revisions: [Revision], spelling: Spelling) -> Text {
+fn Cross.path_after(self, revisions: [Entry], spelling: Spelling) -> Text {
   match self {
     :selfing(parent, ending) =>
-      Orchid { seed: parent, pollen: none }.after(revisions).species_path(spelling) + ending.text
-    :hybrid(seed, pollen) => Orchid { seed, pollen }.after(revisions).species_path(spelling)
+      Orchid { seed: parent, pollen: none }.path_after(revisions, spelling) + ending.text
+    :hybrid(seed, pollen) => Orchid { seed, pollen }.path_after(revisions, spelling)
     :pedigree(pedigree) => pedigree.path_after(revisions, spelling)
   }
 }
@@ -109,19 +111,16 @@ fn Source.neighbors(self) -> List<Found> {
   })
 }
 
-type Revisions = List<Revision> where it.size <= 6
-
 test "each name in a cross follows its chain or is asked about, and the rest stays as written" (
   cross: Cross,
   epithets: Epithets,
   source: Source,
   drawn: Revisions,
 ) {
-  revisions = drawn.filter(revision => revision.changes_something())
   spelling = epithets.spelling()
-
-  var list = if source is :list { "1999-01-01\nAus z -> Bus z\n" } else { "" }
-  for at, revision in revisions { list.add("{2000 + at}-01-01\n{revision.line(spelling)}\n") }
+  revisions = model.loadable(drawn, spelling)
+  list = model.list_of(revisions)
+    + if source is :list { "1999-01-01\nAus z -> Bus z\n" } else { "" }
   found = Found {
     place: place("{cross.path_after([], spelling)}/1"),
     label: Label.parse(cross.label()),
@@ -135,9 +134,9 @@ test "each name in a cross follows its chain or is asked about, and the rest sta
   expect plants.map(plant => plant.destination.species_path())
     == [cross.path_after(revisions, spelling)]
   expect plants[0].lineages.map(followed => (followed.role, followed.question is not none))
-    == cross.names().map(((role, parent)) => (role, parent.waits(revisions)))
+    == cross.names().map(((role, parent)) => (role, parent.after(revisions, spelling).waits))
   expect plants[0].lineages.map(followed => copy followed.name.genus())
-    == cross.names().map(((_, parent)) => copy parent.after(revisions).species.genus.text)
+    == cross.names().map(((_, parent)) => parent.after(revisions, spelling).name.genus())
 }
 
 table Piece   | text: Str {

@@ -56,3 +56,9 @@ test "changes before the cutoff are ignored" {
   evidence = Evidence { role: :plant, ignores_changes_before: date("2010-01-01") }
   expect chain(split_twice, "Aus a", evidence) == "Aus a > Bus a"
 }
+
+test "a plant meets each change once, even if that day's others bring it back under one" {
+  list = "2000-01-01\nAus -> Bus\nBus a -> Aus b"
+  expect chain(list, "Aus a") == "Aus a > Bus a > Aus b"
+  expect chain(list, "Bus a") == "Bus a > Aus b > Bus b"
+}

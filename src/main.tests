@@ -5,7 +5,7 @@ import server/scenarios {
   write_file,
 }
 import ./helpers { place }
-import ./model { Orchid, Revision }
+import ./model { Entry, Orchid, Revisions }
 import ./records { Record }
 
 // Runs a test on a collection of these plants. Each has a photograph that holds its first path.
@@ -277,34 +277,28 @@ test "withdrawing a list leaves the tree as if it had never been loaded" with sc
 // Most of the folders are called 1, so that they collide. Each photograph holds its orchid's index.
 fn plant_orchids(top: Str, orchids: [Orchid]) {
   for index, orchid in orchids {
-    number = 1 + orchids[..index].count(other => other.species_path() == orchid.species_path())
-    write_file("{top}/{orchid.species_path()}/{number}/photo.jpg", "{index}")
-    write_file("{top}/{orchid.species_path()}/{number}/label.txt", orchid.label())
+    path = orchid.path_after([])
+    number = 1 + orchids[..index].count(other => other.path_after([]) == path)
+    write_file("{top}/{path}/{number}/photo.jpg", "{index}")
+    write_file("{top}/{path}/{number}/label.txt", orchid.label())
   }
 }
 
 type Orchids = List<Orchid> where 1 <= it.size <= 6
 
-// With few dates, the lists come out of order and often share one.
-data Listed { revision: Revision, year: Year }
-type Year = Int where 2000 <= it <= 2004
-type Revisions = List<Listed> where it.size <= 6
-
 test "every plant ends up where a simple model puts it" (orchids: Orchids, drawn: Revisions)
     with scenarios {
-  revisions = drawn.map(listed => listed.revision).filter(revision => revision.changes_something())
+  revisions = model.loadable(drawn)
   with_plants([], () => {
     plant_orchids("c", orchids)
-    var list = ""
-    for at, revision in reverse revisions { list.add("{2000 + at}-01-01\n{revision.line()}\n") }
-    write_file("list", list)
+    write_file("list", model.list_of(revisions))
     _ = output_of("load c list")
 
     photos = tree().filter(((path, _)) => path.ends_with("/photo.jpg"))
     for index, orchid in orchids {
       paths = photos.filter(((_, contents)) => contents == "{index}").map(((path, _)) => path)
       expect paths.map(path => path.cut_last('/').0.cut_last('/').0)
-        == [orchid.after(revisions).species_path()]
+        == [orchid.path_after(revisions)]
     }
   })
 }
@@ -314,20 +308,24 @@ test "together, or one at a time in any order, gives the same tree to the byte" 
   drawn: Revisions,
 ) with scenarios {
   set_time_limit(120s)
-  lists = drawn.filter(listed => listed.revision.changes_something())
+  lists = drawn.map(listed => listed.entry()).filter(entry => entry.changes_something())
   with_plants([], () => {
     for top in ["c", "d"] { plant_orchids(top, orchids) }
     write_file("empty", "")
     _ = output_of("load c empty")
-    var accepted = List<Text>()
-    for at, listed in lists {
-      write_file("list{at}", "{listed.year}-01-01\n{listed.revision.line()}")
-      if run_command("load c list{at}").exit_code == 0 {
-        accepted.push("list{at}")
-      } else {
+    var accepted = List<Text>(), loaded = List<Entry>()
+    for at, entry in lists {
+      write_file("list{at}", entry.text())
+      if model.objection(loaded + [entry]) is some(objection) {
         // What's refused after the others is refused together with them too.
-        refusal = run_command("load d list{at} {accepted.join(" ")}").stderr
-        expect refusal.contains("contradicts") or refusal.contains("circle")
+        for command in ["load c list{at}", "load d list{at} {accepted.join(" ")}"] {
+          result = run_command(command)
+          expect result.exit_code == 1 and result.stderr.contains(objection)
+        }
+      } else {
+        _ = output_of("load c list{at}")
+        accepted.push("list{at}")
+        loaded.push(entry)
       }
     }
 
