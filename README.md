@@ -44,7 +44,7 @@ refile answer orchids Phalaenopsis/violacea/small "Phalaenopsis bellina"
 |-|-|
 | `refile load COLLECTION LIST...` | Loads changes, and moves the plants. Lists may come in any order. |
 | `refile ask COLLECTION` | Asks the open questions one at a time, and moves the plants. |
-| `refile answer COLLECTION PLANT NAME` | Gives or corrects one answer. If several splits offer the name, add `--date DATE`, `--for seed` or `--for pollen`. |
+| `refile answer COLLECTION PLANT NAME` | Gives or corrects one answer. If several splits offer the name, add `--date DATE`, `--for seed` or `--for pollen`, and if they share a day, `--split OLD-NAME`. |
 | `refile tidy COLLECTION` | Catches up with new plants and edited labels, or finishes a run that was stopped. |
 | `refile withdraw COLLECTION LIST...` | Takes back changes that were loaded by mistake. |
 

@@ -51,14 +51,15 @@ type Command =
   | answer(collection: cli.File, plant: Text, name: Text, Which)
 
 data Which {
-  date: Date?,  // the date of the split, if there are several
-  role: Role?,  // the plant itself, or a hybrid's seed or pollen parent
+  date: Date?,   // the date of the split, if there are several
+  role: Role?,   // the plant itself, or a hybrid's seed or pollen parent
+  split: Text?,  // the name that was split, if there are several splits on that date
 }
 
 type Lists = List<cli.File> where it.size > 0
 
 Options is cli.Cli { dry_run as "-n --dry-run", command as "COMMAND" }
-Which is cli.Cli { role as "--for" }
+Which is cli.Cli { role as "--for", split as "--split NAME" }
 
 fn Command.collection_path(self) -> Path {
   match self {
@@ -96,6 +97,7 @@ fn run(options: Options) {
       name,
       role: which.role,
       date: which.date,
+      split_name: which.split,
     })
   }
 

@@ -5,7 +5,7 @@ import server/scenarios {
   write_file,
 }
 import ./helpers { place }
-import ./model { Entry, Orchid, Revisions }
+import ./model { Entry, Given, Orchid, Revisions }
 import ./records { Record }
 
 // Runs a test on a collection of these plants. Each has a photograph that holds its first path.
@@ -159,6 +159,28 @@ test "an answer that could be about either parent has to say which" with scenari
   })
 }
 
+test "an answer that two splits of one day offer has to say which" with scenarios {
+  with_plants(["Bus/a/1"], () => {
+    write_file("again", "2005-01-01\nBus b -> Bus b | Bus d")
+    _ = output_of("load c split again")
+    _ = output_of("answer c Bus/a/1 'Bus b'")
+    that_day = "--date 2005-01-01 --for plant"
+    expect_refusal(
+      "answer c Bus/b/1 'Bus b' {that_day}",
+      "several splits offer Bus b, so add {that_day} --split \"Bus a\" or {that_day} --split \"Bus b\"",
+    )
+    for wrong in ["--split 'Bus d'", "--split b", "--date 2005-01-02", "--for seed"] {
+      expect_refusal(
+        "answer c Bus/b/1 'Bus b' {wrong}",
+        "no such split offers this plant the name Bus b",
+      )
+    }
+
+    expect output_of("answer c Bus/b/1 'Bus b' --split 'Bus B'")
+      == "moved 0 of 1 plant; 0 open questions\n"
+  })
+}
+
 test "ask goes on to later splits, repeats after a typo, and lets a question be skipped"
     with scenarios {
   with_plants(["Bus/a/1", "Bus/a/2"], () => {
@@ -286,20 +308,49 @@ fn plant_orchids(top: Str, orchids: [Orchid]) {
 
 type Orchids = List<Orchid> where 1 <= it.size <= 6
 
+// Returns the folders that have this orchid's photograph, of which there should be one.
+fn folders_of(top: Str, index: Int) -> List<Text> {
+  tree(top)
+    .filter(((path, contents)) => path.ends_with("/photo.jpg") and contents == "{index}")
+    .map(((path, _)) => copy path.cut_last('/').0)
+}
+
+fn give_answer(top: Str, index: Int, given: Given) {
+  which = "--date {given.year}-01-01 --for {given.whose.name} --split '{given.split_name}'"
+  _ = output_of("answer {top} '{folders_of(top, index)[0]}' '{given.choice}' {which}")
+}
+
+fn give_answers(top: Str, orchids: [Orchid], revisions: [Entry], only_year: Int? = none) {
+  for index, orchid in orchids {
+    for given in orchid.answers(revisions) {
+      if only_year is none or only_year == given.year { give_answer(top, index, given) }
+    }
+  }
+}
+
 test "every plant ends up where a simple model puts it" (orchids: Orchids, drawn: Revisions)
     with scenarios {
+  set_time_limit(120s)
   revisions = model.loadable(drawn)
   with_plants([], () => {
-    plant_orchids("c", orchids)
+    for top in ["c", "d"] { plant_orchids(top, orchids) }
     write_file("list", model.list_of(revisions))
     _ = output_of("load c list")
-
-    photos = tree().filter(((path, _)) => path.ends_with("/photo.jpg"))
+    give_answers("c", orchids, revisions)
     for index, orchid in orchids {
-      paths = photos.filter(((_, contents)) => contents == "{index}").map(((path, _)) => path)
-      expect paths.map(path => path.cut_last('/').0.cut_last('/').0)
-        == [orchid.path_after(revisions)]
+      folders = folders_of("c", index)
+      expect folders.map(folder => folder.cut_last('/').0) == [orchid.path_after(revisions)]
+      expect history_of(folders[0]) == orchid.history(revisions)
     }
+
+    // It's the same if each year's answers are given before the next year's list arrives.
+    for year in 2000..=2005 {
+      write_file("list", model.list_of(revisions.filter(entry => entry.year == year)))
+      _ = output_of("load d list")
+      give_answers("d", orchids, revisions, year)
+    }
+
+    expect tree("d") == tree("c")
   })
 }
 
@@ -333,6 +384,9 @@ test "together, or one at a time in any order, gives the same tree to the byte" 
     expect tree("c") == tree("d")
 
     _ = output_of("tidy d")
+    expect tree("c") == tree("d")
+
+    for top in ["c", "d"] { give_answers(top, orchids, loaded) }
     expect tree("c") == tree("d")
   })
 }

@@ -12,8 +12,18 @@ pub data Species { genus: Genus, epithet: Epithet, is_variety: Bool }
 pub data Origin { east: Bool, west: Bool }
 pub data Parent { species: Species, origin: Origin }
 
+// What the owner says, if anything, when a name meets the revision at each position in the list.
+pub type Side = east | west
+pub type Replies = [Side?; 8]
+
 // A plant with no pollen parent is of its seed parent's species.
-pub data Orchid { seed: Parent, pollen: Parent? }
+pub data Orchid {
+  seed: Parent,
+  pollen: Parent?,
+  ignores_changes_before: Year? = none,
+  seed_replies: Replies = [none; 8],
+  pollen_replies: Replies = [none; 8],
+}
 
 // A split divides a species or a genus into an eastern and a western one.
 pub type Revision =
@@ -128,31 +138,101 @@ pub fn Origin.lines(self, field: Str) -> Text {
 }
 
 pub fn Orchid.label(self) -> Text {
-  pollen = @pollen else return @seed.origin.lines("origin")
-  @seed.origin.lines("seed parent origin") + pollen.origin.lines("pollen parent origin")
+  cutoff = @ignores_changes_before.map(year => "ignore changes before: {year}-01-01\n") else ""
+  pollen = @pollen else return cutoff + @seed.origin.lines("origin")
+  cutoff + @seed.origin.lines("seed parent origin") + pollen.origin.lines("pollen parent origin")
 }
 
-// Where a name's chain ends. It waits if it meets a split that nothing settles.
-pub data Trail { name: Name, waits: Bool = false }
+// Whose name is followed, as the history says it.
+pub table Whose | prefix: Str {
+  plant         | ""
+  seed          | "seed parent "
+  pollen        | "pollen parent "
+}
 
-pub fn Parent.after(self, entries: [Entry], spelling: Spelling) -> Trail {
-  var name = @species.named(spelling)
-  for year in 2000..=2005 {
+// An answer that the owner gives on the way.
+pub data Given { whose: Whose, year: Int, split_name: Text, choice: Text }
+
+// Where a name's chain ends, and how it got there. It waits at a split that nothing settles.
+pub data Trail {
+  name: Name,
+  waits: Bool = false,
+  answers: List<Given> = [],
+  history: List<Text> = [],
+}
+
+pub fn Parent.after(
+  self,
+  entries: [Entry],
+  spelling: Spelling,
+  whose: Whose = :plant,
+  replies: Replies = [none; 8],
+  first_year: Int = 2000,
+) -> Trail {
+  var trail = Trail { name: @species.named(spelling) }
+  for year in first_year..=2005 {
     var unmet = entries.filter(entry => entry.year == year)
-    while narrowest(unmet, name) is some(entry) {
-      if entry.to.size == 2 and @origin.east == @origin.west { return Trail { name, waits: true } }
-      name = name.moved(entry.from, entry.to[if @origin.east { 0 } else { entry.to.size - 1 }])
+    while not trail.waits and narrowest(unmet, trail.name) is some(entry) {
+      trail.meet(entry, whose, @origin, replies[entries.find(entry) else panic("not listed")])
       unmet = unmet.filter(other => other != entry)
     }
   }
 
-  Trail { name }
+  trail
+}
+
+fn Trail.meet(edit self, entry: Entry, whose: Whose, origin: Origin, reply: Side?) {
+  opening = "{entry.year}-01-01  {whose.prefix}{@name.text()}"
+  choices = entry.to.map(to => @name.moved(entry.from, to))
+  if choices is [only] {
+    @name = only
+    @history.push("{opening} became {@name.text()}")
+  } else if reply is some(side) {
+    @name = choices[Int(side)]
+    @answers.push(Given {
+      whose,
+      year: entry.year,
+      split_name: entry.from.text(),
+      choice: @name.text(),
+    })
+
+    @history.push("{opening} was split: it's {@name.text()}, by the owner's answer")
+  } else if origin.east != origin.west {
+    side = if origin.east { Side.east } else { Side.west }
+    @name = choices[Int(side)]
+    @history.push("{opening} was split: it's {@name.text()}, by the label (origin: {side.name})")
+  } else {
+    @waits = true
+    offered = choices.map(choice => choice.text()).sorted().join(" or ")
+    @history.push("{opening} was split: is it {offered}?")
+  }
+}
+
+// Returns the plant's own trail, or its two parents'.
+pub fn Orchid.trails(self, entries: [Entry], spelling: Spelling = Spelling {}) -> List<Trail> {
+  first_year = @ignores_changes_before else 2000
+  pollen = @pollen else return [@seed.after(entries, spelling, :plant, @seed_replies, first_year)]
+  [
+    @seed.after(entries, spelling, :seed, @seed_replies, first_year),
+    pollen.after(entries, spelling, :pollen, @pollen_replies, first_year),
+  ]
 }
 
 // With no entries, this is where the collector files it.
 pub fn Orchid.path_after(self, entries: [Entry], spelling: Spelling = Spelling {}) -> Text {
-  seed = @seed.after(entries, spelling).name
-  path = "{seed.genus()}/{seed.epithet()}"
-  pollen = @pollen?.after(entries, spelling).name else return path
+  names = @trails(entries, spelling).map(trail => trail.name)
+  path = "{names[0].genus()}/{names[0].epithet()}"
+  [seed, pollen] = names else return path
   "{path} x {if pollen.genus() == seed.genus() { pollen.epithet() } else { pollen.text() }}"
+}
+
+pub fn Orchid.answers(self, entries: [Entry]) -> List<Given> {
+  @trails(entries).flat_map(trail => trail.answers).sorted_by(given => given.year)
+}
+
+pub fn Orchid.history(self, entries: [Entry]) -> List<Text> {
+  var lines: List<Text> = ["Filed under {@path_after([])}"]
+  lines += @trails(entries).flat_map(trail => trail.history).sorted_by(line => line[..4])
+  lines.push("Kept under {@path_after(entries)}")
+  lines
 }

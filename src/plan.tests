@@ -1,4 +1,7 @@
-import ./helpers { place, register_of }
+import ./helpers { date, name, place, register_of }
+import ./history
+import ./labels { Role }
+import ./model { Epithet, Genus, Given, Orchid, Parent, Revisions, Species }
 
 fn routes(list: Str, all_found: [Found]) -> List<Text> {
   Plan(register_of(list), all_found).plants
@@ -57,4 +60,53 @@ test "a genus that a plant was only moved to isn't known" {
 test "a parent in brackets may be a natural hybrid of a known genus" {
   expect routes("2000-01-01\nBus -> Cus", [fresh("Aus/Noorita (x a x Bus x b)/1")])
     == ["Aus/Noorita (x a x Bus x b)/1 > Aus/Noorita (×a x Cus ×b)/1"]
+}
+
+fn answer_of(given: Given) -> Answer {
+  Answer {
+    role: Role.from_name(given.whose.name) else panic("not a role"),
+    date: date("{given.year}-01-01"),
+    split_name: name(given.split_name),
+    choice: name(given.choice),
+  }
+}
+
+// Trying each name as the seed parent's makes sure that every revision is met. The twin that nobody
+// has answered for shows if one plant's answers reach another.
+fn variations_of(orchid: Orchid) -> List<Orchid> {
+  var orchids = List<Orchid>()
+  for genus in Genus.all {
+    for epithet in Epithet.all {
+      for is_variety in [false, true] {
+        seed = Parent { ..orchid.seed, species: Species { genus, epithet, is_variety } }
+        orchids += [Orchid { ..orchid, seed }, Orchid { seed, pollen: orchid.pollen }]
+      }
+    }
+  }
+
+  orchids
+}
+
+test "each plant's place, questions and history are the model's" (
+  drawn_orchids: [Orchid; 3],
+  drawn: Revisions,
+) {
+  revisions = model.loadable(drawn)
+  orchids = drawn_orchids.flat_map(orchid => variations_of(orchid))
+  var all_found = List<Found>(), new_answers = Map<Place, List<Answer>>()
+  for at, orchid in orchids {
+    filed_as = place("{orchid.path_after([])}/{at}")
+    all_found.push(Found { place: filed_as, label: Label.parse(orchid.label()) })
+    new_answers[filed_as] = orchid.answers(revisions).map(given => answer_of(given))
+  }
+
+  plants = Plan(register_of(model.list_of(revisions)), all_found, new_answers: new_answers).plants
+  for at, orchid in orchids {
+    [plant] = plants.filter(plant => plant.found == all_found[at]) else panic("not planned once")
+    expect plant.destination.text() == "{orchid.path_after(revisions)}/{at}"
+    expect plant.lineages.map(followed => followed.question is not none)
+      == orchid.trails(revisions).map(trail => trail.waits)
+    expect history.lines(plant.record, plant.lineages, plant.destination)
+      == orchid.history(revisions)
+  }
 }
