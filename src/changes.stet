@@ -41,7 +41,8 @@ fn comparable(text: Str) -> Text { unicode.name_key(unicode.words(text).join(" "
 pub fn parse_list(text: Str) -> List<Change> {
   var changes = List<Change>(), date: Date? = none
   for index, whole_line in text.trim_prefix("\u{feff}").lines() {
-    line = unicode.trim(whole_line.cut('#').0)
+    // It's saved in this form, so a character that turns into punctuation has to do so now.
+    line = unicode.nfc(unicode.trim(whole_line.cut('#').0))
     if Date.parse(line) is some(heading) {
       date = heading
     } else if not line.is_empty() {

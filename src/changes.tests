@@ -58,3 +58,21 @@ test "a damaged list is refused, or reads back the same once written" (edits: Li
   changes = parse_list(chars.map(c => "{c}").join("")) catch _ { return }
   expect parse_list(format_list(changes)) == changes
 }
+
+// Names and facts are saved in a normal form. A saved list that's refused would stop every run.
+test "a list reads back the same, whichever character in it is changed by saving" {
+  for code in 0x80..0x2_0000 {
+    letter = "{Char.of(u32(code)) else continue}"
+    if unicode.name_key(letter) == letter { continue }
+    for line in ["Aus a -> Aus b{letter}c", "Aus a -> Aus b [lip: a{letter}b] | Aus c"] {
+      changes = parse_list("2000-01-01\n{line}") catch _ { continue }
+      expect parse_list(format_list(changes)) == changes
+    }
+  }
+}
+
+test "a Greek question mark is the semicolon that it looks like" {
+  expect parse_list("2000-01-01\nAus a -> Aus b\u{37e}c") fails BadLine { mistake: :bad_name, .. }
+  expect parse_list("2000-01-01\nAus a -> Aus b [lip: red\u{37e} scent: none] | Aus c")
+    == parse_list("2000-01-01\nAus a -> Aus b [lip: red; scent: none] | Aus c")
+}
