@@ -15,6 +15,8 @@
   brackets it's reported, unless that word is a known genus.
 - In `Vanda/Arachnis Maggie Oei x teres`, is teres a Vanda? It's taken to be an Arachnis once that
   genus is known, like any second parent with no genus, so a change to Vanda teres passes it by.
+- Should a folder that you left empty be kept? A genus or species folder isn't, if its genus is known.
+  A plant that passed through it would remove it, so keeping it otherwise would break rule 4.
 
 ## Rules that must always hold
 
@@ -54,7 +56,7 @@
 - The history shows the chain as it now stands, so a withdrawn change or a corrected answer leaves it.
   What the owner writes below its dividing line is kept.
 - Links, hidden folders and loose files stay where they are, and so does a folder that holds any.
-  A genus or species folder that a move empties is removed.
+  A genus or species folder that a move empties is removed, and so is an empty one of a known genus.
 - A bad list, a damaged record, a missing `loaded-name-changes.txt` or a file where a genus or species
   has to go refuses the run before anything moves.
 - A plant can't move between disks. A run stops at the first move that fails.

@@ -106,7 +106,10 @@ pub fn Collection.carry_out(self, plan: Plan) {
   // The changes are durable before anything moves, so that any later run finishes this one's work.
   text = register_heading + changes.format_list(@register.changes())
   if @saved_register == text { @root.sync() } else { @root.save(register_file, text) }
-  moving.carry_out(@root, plan) catch e {
+  {
+    moving.carry_out(@root, plan)
+    moving.clear_away(@root, plan, @survey.bare_folders)
+  } catch e {
     fail Refusal { message: "{e}. The work isn't finished: put that right, and run refile tidy" }
   }
 }

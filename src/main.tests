@@ -391,6 +391,38 @@ test "together, or one at a time in any order, gives the same tree to the byte" 
   })
 }
 
+fn make_folder(top: Str, path: Str) {
+  main_host().run_function(() => {
+    io.Folder.open_to_edit("./{top}").make_folders(path) catch _ { panic("couldn't make it") }
+  })
+}
+
+test "an empty folder doesn't show whether a plant passed through it" with scenarios {
+  (plant, empty) = each(
+    ("Aus/a/1", "Bus"),
+    ("Aus/a/1", "Bus/a"),
+    ("Aus/a/1", "Bus/z"),
+    ("Dus/z x Aus a/1", "Dus/z x Bus a"),
+  )
+  with_plants([plant], () => {
+    write_file("d/{plant}/photo.jpg", plant)
+    write_file("onward", "2001-01-01\nBus -> Cus")
+    for top in ["c", "d"] { make_folder(top, empty) }
+    for command in ["load c move", "load c onward", "load d move onward"] { _ = output_of(command) }
+    expect tree("c") == tree("d")
+  })
+}
+
+test "an empty folder stays if it's a plant's, or isn't under a known genus" with scenarios {
+  with_plants(["Aus/a/1"], () => {
+    write_file("c/Bus/y/.hidden", "")
+    kept = ["Inbox", "Photos/2027", "Bus/y", "Bus/z/1"]
+    for path in kept { make_folder("c", path) }
+    _ = output_of("load c move")
+    for path in kept { expect tree().has((path, none)) }
+  })
+}
+
 // Two plants trade places, and a third is lumped in with one of them, which empties its genus.
 const shuffled: List<Text> = ["Aus/a/1", "Bus/a/1", "Dus/a/1"]
 const shuffle = "2000-01-01\nAus -> Cus\n2001-01-01\nBus, Dus -> Aus\n2002-01-01\nCus -> Bus"
@@ -405,6 +437,7 @@ test "whatever fails during a load, no plant is lost, and a second run finishes 
     with scenarios {
   with_plants(shuffled.map(plant => plant[..]), () => {
     for plant in shuffled { write_file("d/{plant}/photo.jpg", plant) }
+    for top in ["c", "d"] { make_folder(top, "Cus/a") }
     write_file("shuffle", shuffle)
     _ = output_of("load d shuffle")
     result = simulate(() => run_command("load c shuffle"))

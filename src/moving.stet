@@ -48,6 +48,17 @@ pub fn carry_out(root: Folder, plan: Plan) {
   root.sync_all(plan.plants.map(plant => plant.destination.text()))
 }
 
+// A plant that passes through an empty folder takes it away. So those that none passed through have
+// to go too, or they'd show how the lists were loaded. Plants only move among the known genera.
+pub fn clear_away(root: Folder, plan: Plan, bare_folders: [Text]) {
+  for path in bare_folders {
+    genus = path.cut('/').0
+    if plan.genera.has(genus) and root.remove_folder_if_empty(path) {
+      _ = root.remove_folder_if_empty(genus)
+    }
+  }
+}
+
 // Returns every place on the plant's way, including those from a run that was stopped.
 fn itinerary(plant: Plant) -> List<Place> {
   var stops = plant.record.whereabouts

@@ -25,7 +25,7 @@ pub data Plant {
 }
 
 // `strangers` are in a species folder whose name couldn't be read, and are left alone.
-pub data Plan { plants: List<Plant>, strangers: List<Place> }
+pub data Plan { plants: List<Plant>, strangers: List<Place>, genera: Genera }
 
 pub fn Plant.moves(self) -> Bool { @destination != @found.place }
 
@@ -80,7 +80,7 @@ pub fn Plan.new(
   occupied = Set.of(strangers + files)
   separate(edit plants, occupied)
   find_waiting_rooms(edit plants, occupied)
-  Plan { plants, strangers }
+  Plan { plants, strangers, genera: all_genera }
 }
 
 // The destination that this gives may be another plant's too. With no taxon, it's where the plant

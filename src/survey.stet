@@ -10,7 +10,13 @@ import ./records { Record }
 import ./refusal { Refusal }
 
 // `files` are whatever isn't a folder in a species' folder. `remarks` say what was passed over.
-pub data Survey { plants: List<Found> = [], files: List<Place> = [], remarks: List<Text> = [] }
+pub data Survey {
+  plants: List<Found> = [],
+  files: List<Place> = [],
+  remarks: List<Text> = [],
+  // The paths of the genus and species folders that have nothing to be seen in them.
+  bare_folders: List<Text> = [],
+}
 
 pub fn Survey.of(root: Folder) -> Survey {
   var survey = Survey {}
@@ -20,7 +26,9 @@ pub fn Survey.of(root: Folder) -> Survey {
       continue
     }
 
-    for species in survey.subfolders(root, genus) { survey.add_species(root, genus, species) }
+    all_species = survey.subfolders(root, genus)
+    if all_species.is_empty() { survey.bare_folders.push(genus) }
+    for species in all_species { survey.add_species(root, genus, species) }
   }
 
   survey
@@ -34,7 +42,9 @@ fn Survey.add_species(edit self, root: Folder, genus: Str, species: Str) {
     if entry.stat.kind is :folder { @add_plant(root, place) } else { @files.push(place) }
   }
 
-  if not entries.is_empty() and not entries.any(entry => entry.stat.kind is :folder) {
+  if entries.is_empty() {
+    @bare_folders.push(path)
+  } else if not entries.any(entry => entry.stat.kind is :folder) {
     @remarks.push("{path} has files but no plant's folder")
   }
 }

@@ -31,7 +31,7 @@ pub fn Genera.of(genera: [Text]) -> Genera {
   Genera { keys: Set.of(genera.map(genus => unicode.name_key(genus))) }
 }
 
-fn Genera.has(self, word: Str) -> Bool { @keys.has(unicode.name_key(word)) }
+pub fn Genera.has(self, word: Str) -> Bool { @keys.has(unicode.name_key(word)) }
 
 pub fn Taxon.parse(genus_folder: Str, species_folder: Str, genera: Genera) -> Taxon? {
   if not names.is_genus(genus_folder) { return none }
