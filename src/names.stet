@@ -59,8 +59,22 @@ pub fn Name.key(self) -> Text { unicode.name_key(@text()) }
 
 // Returns this name and those that include it, narrowest first: a variety, its species, its genus.
 pub fn Name.ranks(self) -> List<Name> {
+  // Each is a start of this name, and they run from the whole of it to its genus.
+  claim every rank in result { rank.words.is_prefix_of(@words) }
+  claim every later in 0..result.size {
+    every earlier in 0..later { result[earlier].words.size > result[later].words.size }
+  }
+
+  claim result.first() == self and result.last()?.words.size == 1
+
+  // A species' change reaches whatever is written after it.
+  claim if @words.size > 1 and not is_capitalized(@words[1]) { result.size == @words.size }
+
   var ranks = List<Name>()
   for last in reverse 0..@words.size {
+    invariant last == @words.size or ranks.first() == self
+    invariant last > 0 or ranks.last()?.words.size == 1
+
     if @has_rank_of(last + 1) { ranks.push(Name { words: copy @words[..last + 1] }) }
   }
 
@@ -78,6 +92,7 @@ fn Name.has_rank_of(self, word_count: Size) -> Bool {
 // Returns what this name becomes when `rank`, which is one of its ranks, is renamed.
 pub fn Name.with_rank_renamed(self, rank: Name, renamed: Name) -> Name {
   require rank.words.size <= @words.size
+  claim result.words == renamed.words + @words[rank.words.size..]
 
   Name { words: renamed.words + @words[rank.words.size..] }
 }

@@ -6,11 +6,20 @@ import ./names { Name }
 
 // The changes are filed under their old name's key, and then their date.
 pub type Register { by_name: Map<Text, Map<Date, Change>> }
+  claim every key, dated in @by_name {
+    every date, change in dated {
+      change.date == date and change.old_name.key() returns _ and change.old_name.key() == key
+    }
+  }
 
 // One name was given two different fates on one day.
 pub data Conflict { held: Change, offered: Change }
 
-pub fn Register.new() -> Register { Register { by_name: Map() } }
+pub fn Register.new() -> Register {
+  claim every change: Change { not result.holds(change) }
+
+  Register { by_name: Map() }
+}
 
 pub fn Register.change_on(self, date: Date, key: Str) -> Change? {
   (try @by_name.get(key)).get(date)
@@ -47,6 +56,8 @@ pub fn Register.remove(edit self, change: Change) {
 }
 
 pub fn Register.changes(self) -> List<Change> {
+  claim every change: Change { result.has(change) == @holds(change) }
+
   @by_name.values()
     .flat_map(dated => dated.values())
     .sorted_by(change => (change.date, change.old_name.key()))
@@ -57,12 +68,57 @@ pub fn Register.genera(self) -> Set<Text> {
   Set.of(mentioned.map(name => copy name.genus()))
 }
 
-// Returns the changes to a name or to a rank above it, oldest first. On one day a species' own
-// change comes before its genus's, so that it can be an exception.
+// The change is to this name, or to a rank above it.
+pub spec fn reaches(change: Change, name: Name) -> Bool {
+  any rank in name.ranks() { rank.key() == change.old_name.key() }
+}
+
+// On one day a species' own change comes before its genus's, so that it can be an exception.
+pub spec fn is_no_later(one: Change, other: Change) -> Bool {
+  one.date < other.date
+    or (one.date == other.date and one.old_name.words.size >= other.old_name.words.size)
+}
+
 pub fn Register.changes_to(self, name: Name) -> List<Change> {
-  name.ranks()
-    .flat_map(rank => @by_name.get(rank.key())?.values() else [])
-    .sorted_by(change => change.date)
+  claim every change in result { @holds(change) and reaches(change, name) }
+  claim every change: Change {
+    if @holds(change) and reaches(change, name) { result.has(change) }
+  }
+
+  claim every later in 0..result.size {
+    every earlier in 0..later { is_no_later(result[earlier], result[later]) }
+  }
+
+  ranks = name.ranks()
+  var found = List<Change>()
+  for at, rank in ranks {
+    invariant every done in ranks[..at] { done.key() returns _ }
+    invariant every change in found { @holds(change) and reaches(change, name) }
+    invariant every change: Change {
+      every done in ranks[..at] {
+        if @holds(change) and done.key() == change.old_name.key() { found.has(change) }
+      }
+    }
+
+    found += @changes_under(rank.key())
+  }
+
+  found.sorted_by(change => (change.date, -change.old_name.words.size))
+}
+
+fn Register.changes_under(self, key: Str) -> List<Change> {
+  claim every change in result {
+    @holds(change) returns _
+      and @holds(change)
+      and change.old_name.key() returns _
+      and change.old_name.key() == key
+  }
+
+  claim every change: Change {
+    if @holds(change) and change.old_name.key() == key { result.has(change) }
+  }
+
+  @by_name.get(key)?.values() else []
 }
 
 // Finds a rename that the renames of its own day lead back to. Such a chain has no end.
