@@ -27,6 +27,21 @@ pub fn Label.parse(text: Str) -> Label {
 }
 
 pub fn Label.facts_about(self, role: Role) -> List<Fact> {
+  // They're the label's lines that begin with this role's prefix, and no others.
+  claim every fact in result {
+    any line in @facts {
+      line.field == role.prefix + fact.field and line.value == fact.value
+    }
+  }
+
+  claim every line in @facts {
+    if line.field.starts_with(role.prefix) {
+      any fact in result {
+        line.field == role.prefix + fact.field and line.value == fact.value
+      }
+    }
+  }
+
   @facts.filter_map(fact => Fact { ..fact, field: try fact.field.strip_prefix(role.prefix) })
 }
 

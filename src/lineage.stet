@@ -5,7 +5,7 @@ import ./changes { Branch, Change, Fact }
 import ./labels { Role }
 import ./names { Name }
 import ./register { Register }
-import ./splits { Doubt, Verdict }
+import ./splits { Doubt, Verdict, points_only_to, points_to }
 
 // The owner's choice at the split of `split_name` on `date`.
 pub data Answer { role: Role, date: Date, split_name: Name, choice: Name }
@@ -38,6 +38,11 @@ pub data Lineage { role: Role, name: Name, steps: List<Step>, question: Question
 
 // Returns the names to choose among, which is none unless the change is a split.
 pub fn Event.choices(self) -> List<Branch> {
+  claim match @change.outcome {
+    :rename(_) => result.is_empty()
+    :split(branches) => result == splits.choices_for(@name, @change.old_name, branches)
+  }
+
   :split(branches) = @change.outcome else return []
   splits.choices_for(@name, @change.old_name, branches)
 }
@@ -58,7 +63,41 @@ fn Answer.is_about(self, role: Role, date: Date, split_name: Name) -> Bool {
   @role == role and @date == date and @split_name.key() == split_name.key()
 }
 
+pub spec fn concerns(answer: Answer, role: Role, change: Change) -> Bool {
+  answer.role == role
+    and answer.date == change.date
+    and answer.split_name.key() == change.old_name.key()
+}
+
+// The owner's answer about this very split counts only if it's one of the choices.
+spec fn standing_answer(evidence: Evidence, event: Event) -> Name? {
+  given = try evidence.answers.first_where(answer => concerns(answer, evidence.role, event.change))
+  if any choice in event.choices() { choice.name == given.choice } { given.choice } else { none }
+}
+
+// What the label once said about this very split counts only while it says nothing now.
+spec fn standing_facts(evidence: Evidence, event: Event) -> [Fact] {
+  if any choice in event.choices() { points_to(evidence.facts, choice) } { return evidence.facts }
+  cited = evidence.citations.first_where(
+    citation => concerns(citation.choice, evidence.role, event.change)
+  ) else return []
+  cited.facts
+}
+
+spec fn settles_as(evidence: Evidence, event: Event, name: Name) -> Bool {
+  match standing_answer(evidence, event) {
+    some(answer) => name == answer
+    none => points_only_to(standing_facts(evidence, event), event.choices(), name)
+  }
+}
+
 fn Evidence.verdict_on(self, event: Event) -> Verdict {
+  claim (result is :answered(_)) == (standing_answer(self, event) is not none)
+  claim match result {
+    :answered(name) | :labeled(name, _) => settles_as(self, event, name)
+    :unsettled(_) => every name: Name { not settles_as(self, event, name) }
+  }
+
   change = event.change
   answer = @answers.first_where(given => given.is_about(@role, change.date, change.old_name))
   verdict = splits.settle(event.choices(), @facts, answer?.choice)
@@ -89,10 +128,7 @@ fn next_change(register: Register, name: Name, steps: [Step], cutoff: Date?) -> 
 }
 
 spec fn is_justified(step: Step, evidence: Evidence) -> Bool {
-  step.event.change.outcome is :rename(_) or match evidence.verdict_on(step.event) {
-    :answered(chosen) | :labeled(chosen, _) => step.new_name == chosen
-    :unsettled(_) => false
-  }
+  step.event.change.outcome is :rename(_) or settles_as(evidence, step.event, step.new_name)
 }
 
 spec fn name_after(first: Name, steps: [Step]) -> Name {

@@ -12,6 +12,23 @@ pub type Verdict = answered(Name) | labeled(Name, List<Fact>) | unsettled(Doubt)
 // Returns a split's branches as they apply to one plant's name, which may be a variety of the
 // species that was split.
 pub fn choices_for(name: Name, split_name: Name, branches: [Branch]) -> List<Branch> {
+  claim result.size == branches.size
+  claim every at, branch in branches {
+    result[at].name.words == branch.name.words + name.words[split_name.words.size..]
+  }
+
+  // Besides the list's clues, only a new name points to it, with or without the variety.
+  claim every at, branch in branches {
+    every facts: List<Fact> {
+      points_to(facts, result[at])
+        == (points_to(facts, branch)
+          or (branch.name.key() != split_name.key() and any fact in facts {
+            fact.field == "name"
+              and (fact.value == result[at].name.key() or fact.value == branch.name.key())
+          }))
+    }
+  }
+
   branches.map(branch => {
     var choice = Branch { ..branch, name: name.with_rank_renamed(split_name, branch.name) }
 
@@ -26,10 +43,15 @@ pub fn choices_for(name: Name, split_name: Name, branches: [Branch]) -> List<Bra
   })
 }
 
-spec fn points_to(facts: [Fact], choice: Branch) -> Bool {
+pub spec fn points_to(facts: [Fact], choice: Branch) -> Bool {
   any clue in choice.clues {
     clue.size > 0 and every fact in clue { facts.has(fact) }
   }
+}
+
+pub spec fn points_only_to(facts: [Fact], choices: [Branch], name: Name) -> Bool {
+  (any choice in choices { choice.name == name and points_to(facts, choice) })
+    and every choice in choices { choice.name == name or not points_to(facts, choice) }
 }
 
 fn matching_clue(facts: [Fact], choice: Branch) -> List<Fact>? {
@@ -44,9 +66,11 @@ pub fn settle(choices: [Branch], facts: [Fact], answer: Name?) -> Verdict {
   claim if result is :answered(name) { answer == name }
 
   // The label decides only if it points to that choice and to no other.
-  claim if result is :labeled(name, _) {
-    (any choice in choices { choice.name == name and points_to(facts, choice) })
-      and every choice in choices { choice.name == name or not points_to(facts, choice) }
+  claim if result is :labeled(name, _) { points_only_to(facts, choices, name) }
+
+  // What's cited is on the label, and is enough to settle it the same way again.
+  claim if result is :labeled(name, cited) {
+    (every fact in cited { facts.has(fact) }) and points_only_to(cited, choices, name)
   }
 
   // The owner is asked only if the label points to none of the choices, or to two.
