@@ -4,7 +4,7 @@ import time { Date }
 import ./changes { Branch, Change, Fact }
 import ./labels { Role }
 import ./names { Name }
-import ./register { Register }
+import ./register { Register, is_no_later, reaches }
 import ./splits { Doubt, Verdict, points_only_to, points_to }
 
 // The owner's choice at the split of `split_name` on `date`.
@@ -91,7 +91,14 @@ spec fn settles_as(evidence: Evidence, event: Event, name: Name) -> Bool {
   }
 }
 
+spec fn is_fair_citation(cited: [Fact], evidence: Evidence, event: Event, name: Name) -> Bool {
+  standing_answer(evidence, event) is none
+    and points_only_to(cited, event.choices(), name)
+    and every fact in cited { standing_facts(evidence, event).has(fact) }
+}
+
 fn Evidence.verdict_on(self, event: Event) -> Verdict {
+  claim if result is :labeled(name, cited) { is_fair_citation(cited, self, event, name) }
   claim (result is :answered(_)) == (standing_answer(self, event) is not none)
   claim match result {
     :answered(name) | :labeled(name, _) => settles_as(self, event, name)
@@ -119,7 +126,48 @@ pub fn Lineage.citations(self) -> List<Citation> {
 
 // A chain may go on within a day. Meeting each change only once is what ends it, since a split can
 // leave a plant under the name that was split.
+spec fn lies_ahead(change: Change, passed: [Step], cutoff: Date?) -> Bool {
+  not (cutoff is some(first_day) and change.date < first_day) and every step in passed {
+    step.event.change.date <= change.date and step.event.change != change
+  }
+}
+
+spec fn is_due(
+  change: Change,
+  register: Register,
+  name: Name,
+  passed: [Step],
+  cutoff: Date?,
+) -> Bool {
+  register.holds(change) returns _
+    and register.holds(change)
+    and reaches(change, name)
+    and lies_ahead(change, passed, cutoff)
+}
+
+spec fn is_next(
+  change: Change,
+  register: Register,
+  name: Name,
+  passed: [Step],
+  cutoff: Date?,
+) -> Bool {
+  is_due(change, register, name, passed, cutoff) and every other: Change {
+    if is_due(other, register, name, passed, cutoff) { is_no_later(change, other) }
+  }
+}
+
+spec fn runs_forward(steps: [Step], cutoff: Date?) -> Bool {
+  every at in 0..steps.size { lies_ahead(steps[at].event.change, steps[..at], cutoff) }
+}
+
 fn next_change(register: Register, name: Name, steps: [Step], cutoff: Date?) -> Change? {
+  proved require runs_forward(steps, cutoff)
+  claim match result {
+    some(change) => is_next(change, register, name, steps, cutoff)
+    none => every change: Change { not is_due(change, register, name, steps, cutoff) }
+  }
+
   earliest = steps.last()?.event.change.date else cutoff
   register.changes_to(name).first_where(change => {
     is_past = earliest is some(date) and change.date < date
@@ -127,8 +175,19 @@ fn next_change(register: Register, name: Name, steps: [Step], cutoff: Date?) -> 
   })
 }
 
+// A step's reason is what the history tells the owner, so that has to be right too.
 spec fn is_justified(step: Step, evidence: Evidence) -> Bool {
-  step.event.change.outcome is :rename(_) or settles_as(evidence, step.event, step.new_name)
+  event = step.event
+  match event.change.outcome {
+    :rename(renamed) => step.reason is :renamed
+      and step.new_name.words
+        == renamed.words + event.name.words[event.change.old_name.words.size..]
+    :split(_) => settles_as(evidence, event, step.new_name) and match step.reason {
+      :renamed => false
+      :answered => standing_answer(evidence, event) is not none
+      :labeled(cited) => is_fair_citation(cited, evidence, event, step.new_name)
+    }
+  }
 }
 
 spec fn name_after(first: Name, steps: [Step]) -> Name {
@@ -136,6 +195,10 @@ spec fn name_after(first: Name, steps: [Step]) -> Name {
 }
 
 pub fn follow(register: Register, first: Name, evidence: Evidence) -> Lineage {
+  spec cutoff = evidence.ignores_changes_before
+
+  claim terminates
+
   // The steps are an unbroken chain from the first name to the last.
   claim every at in 0..result.steps.size {
     result.steps[at].event.name == name_after(first, result.steps[..at])
@@ -143,8 +206,29 @@ pub fn follow(register: Register, first: Name, evidence: Evidence) -> Lineage {
 
   claim result.name == name_after(first, result.steps)
 
-  // It passes a split only in the way that this plant's evidence settles.
+  claim result.role == evidence.role
+
+  // Each step is the change that was due first.
+  claim every at, step in result.steps {
+    is_next(step.event.change, register, step.event.name, result.steps[..at], cutoff)
+  }
+
+  // A rename gives its new name, and a split is passed only as this plant's evidence settles.
   claim every step in result.steps { is_justified(step, evidence) }
+
+  // It stops only if no change is left, or to ask about the next one, which nothing settles.
+  claim if result.question is none {
+    every change: Change {
+      not is_due(change, register, result.name, result.steps, cutoff)
+    }
+  }
+
+  claim if result.question?.event is some(event) {
+    event.name == result.name
+      and is_next(event.change, register, result.name, result.steps, cutoff)
+      and event.change.outcome is :split(_)
+      and every name: Name { not settles_as(evidence, event, name) }
+  }
 
   // So a plant that nobody has said anything about passes no split at all.
   claim if evidence.facts.is_empty()
@@ -155,6 +239,9 @@ pub fn follow(register: Register, first: Name, evidence: Evidence) -> Lineage {
 
   var name = first, steps = List<Step>()
   while next_change(register, name, steps, evidence.ignores_changes_before) is some(change) {
+    invariant runs_forward(steps, cutoff)
+    decreases register.held().count(held => every step in steps { step.event.change != held })
+
     event = Event { name, change }
     step = match change.outcome {
       :rename(renamed) => Step {

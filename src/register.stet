@@ -29,6 +29,14 @@ pub fn Register.holds(self, change: Change) -> Bool {
   @change_on(change.date, change.old_name.key()) == change
 }
 
+pub spec fn Register.held(self) -> [Change] {
+  claim every change: Change {
+    if @holds(change) returns _ and @holds(change) { result.has(change) }
+  }
+
+  @by_name.values().flat_map(dated => dated.values())
+}
+
 pub fn Register.add(edit self, change: Change) {
   // A change is refused just when it contradicts one that's held, and it never displaces another.
   claim fails
@@ -80,7 +88,10 @@ pub spec fn is_no_later(one: Change, other: Change) -> Bool {
 }
 
 pub fn Register.changes_to(self, name: Name) -> List<Change> {
-  claim every change in result { @holds(change) and reaches(change, name) }
+  claim every change in result {
+    @holds(change) returns _ and @holds(change) and reaches(change, name)
+  }
+
   claim every change: Change {
     if @holds(change) and reaches(change, name) { result.has(change) }
   }
