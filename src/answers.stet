@@ -11,6 +11,14 @@ pub data Reply { name: Text, role: Role? = none, date: Date? = none, split_name:
 // Splits that are settled count too. That lets her correct an answer, and means that repeating a
 // command can't answer the next question by accident.
 pub fn Reply.resolve(self, lineages: [Lineage]) -> Answer {
+  // The answer that's recorded is the one that she gave.
+  claim if succeeds {
+    Name.parse(@name)?.key() == result.choice.key()
+      and (@role is none or @role == result.role)
+      and (@date is none or @date == result.date)
+      and (@split_name is not some(text) or Name.parse(text)?.key() == result.split_name.key())
+  }
+
   key = Name.parse(@name)?.key()
   matching = lineages.flat_map(followed => possible_answers(followed)).filter(answer => {
     key == answer.choice.key()

@@ -55,6 +55,12 @@ pub fn Event.possible_answers(self, role: Role) -> List<Answer> {
   @choices().map(choice => @answer(role, choice.name))
 }
 
+pub spec fn is_same_split(one: Answer, other: Answer) -> Bool {
+  one.role == other.role
+    and one.date == other.date
+    and one.split_name.key() == other.split_name.key()
+}
+
 pub fn Answer.is_about_same_split(self, other: Answer) -> Bool {
   @is_about(other.role, other.date, other.split_name)
 }
@@ -63,7 +69,7 @@ fn Answer.is_about(self, role: Role, date: Date, split_name: Name) -> Bool {
   @role == role and @date == date and @split_name.key() == split_name.key()
 }
 
-pub spec fn concerns(answer: Answer, role: Role, change: Change) -> Bool {
+spec fn concerns(answer: Answer, role: Role, change: Change) -> Bool {
   answer.role == role
     and answer.date == change.date
     and answer.split_name.key() == change.old_name.key()
@@ -117,7 +123,23 @@ fn Evidence.verdict_on(self, event: Event) -> Verdict {
   splits.settle(event.choices(), citation.facts, none)
 }
 
+spec fn is_citation_of(cited: Citation, step: Step, role: Role) -> Bool {
+  change = step.event.change
+  step.reason == :labeled(cited.facts)
+    and cited.choice
+      == Answer { role, date: change.date, split_name: change.old_name, choice: step.new_name }
+}
+
 pub fn Lineage.citations(self) -> List<Citation> {
+  // All that a label settled is remembered, and only for the split that it settled.
+  claim every cited in result {
+    any step in @steps { is_citation_of(cited, step, @role) }
+  }
+
+  claim every step in @steps {
+    step.reason is not :labeled(_) or any cited in result { is_citation_of(cited, step, @role) }
+  }
+
   @steps.filter_map(step => {
     :labeled(facts) = step.reason else return none
     Citation { choice: step.event.answer(@role, step.new_name), facts }

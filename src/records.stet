@@ -3,7 +3,7 @@ import json { Json }
 import time { Date }
 import ./history
 import ./labels { Label }
-import ./lineage { Answer, Citation }
+import ./lineage { Answer, Citation, is_same_split }
 import ./places { Place }
 
 pub const file_name = ".refile.json"
@@ -35,6 +35,9 @@ pub Record is Json { is_saved = true }
 
 // Replaces any earlier answer about the same split.
 pub fn Record.add_answer(edit self, answer: Answer) {
+  claim @answers == (old @answers).filter(earlier => not is_same_split(earlier, answer)) + [answer]
+  claim self == Record { ..old self, answers: @answers }
+
   @answers.retain(earlier => not earlier.is_about_same_split(answer))
   @answers.push(answer)
 }
@@ -42,6 +45,16 @@ pub fn Record.add_answer(edit self, answer: Answer) {
 // Keeps the citations that are in use, and those that the label can no longer supply. Any other
 // would be a trace of the order in which the lists were loaded.
 pub fn Record.cite(edit self, in_use: [Citation], label: Label) {
+  claim every cited in in_use { @citations.has(cited) }
+  claim self == Record { ..old self, citations: @citations }
+
+  // None is made up, and an old one never stands in the way of a newer one.
+  claim every cited in @citations {
+    in_use.has(cited)
+      or ((old @citations).has(cited)
+        and every newer in in_use { not is_same_split(cited.choice, newer.choice) })
+  }
+
   @citations.retain(cited => {
     on_label = label.facts_about(cited.choice.role)
     cited.facts.any(fact => not on_label.has(fact))
@@ -72,13 +85,40 @@ fn Serials.next(edit self, place: Place) -> Int {
   @highest[place]
 }
 
+// Returns the saved record, unless the owner has moved the plant to another species.
+pub spec fn standing_record(saved: Record?, place: Place) -> Record? {
+  record = try saved
+  is_expected = any known in record.whereabouts {
+    known.genus == place.genus and known.species == place.species
+  }
+
+  if is_expected { record } else { none }
+}
+
 // Returns the record for a plant that was found at `place`, with `written` in its history file.
 pub fn recognize(saved: Record?, place: Place, written: [u8], edit serials: Serials) -> Record {
+  claim result.whereabouts.has(place)
+
+  // A plant has its own first name and evidence, or else it starts from where it is with none.
+  claim match standing_record(saved, place) {
+    some(record) => result.filed_as.genus == record.filed_as.genus
+      and result.filed_as.species == record.filed_as.species
+      and result.answers == record.answers
+      and result.citations == record.citations
+      and result.ignores_changes_before == record.ignores_changes_before
+    none => result.filed_as == place
+      and result.answers.is_empty()
+      and result.citations.is_empty()
+      and result.ignores_changes_before == saved?.reached
+  }
+
   if saved is some(record) {
     if record.whereabouts.has(place) { return record }
 
     // The owner has renamed or copied the folder within its species.
-    if record.whereabouts.any(known => known.species_path() == place.species_path()) {
+    if record.whereabouts.any(
+      known => known.genus == place.genus and known.species == place.species
+    ) {
       filed_as = Place { ..record.filed_as, plant: place.plant }
       return Record { ..record, filed_as, serial: serials.next(filed_as), whereabouts: [place] }
     }
