@@ -161,6 +161,18 @@ fn parse_in_genus(words: [Str], genus: Str) -> Mention? {
   Mention { name: try Name.parse("{genus} {words.join(" ")}"), repeats_genus }
 }
 
+// Returns the names in it that the changes can reach.
+pub spec fn Taxon.names(self) -> [(Role, Name)] {
+  match self {
+    :species(species) | :selfing(species, _) => [(:plant, species.name)]
+    :hybrid(hybrid) => hybrid.parents.names()
+      + if hybrid.genus_owner is :plant { [(:plant, hybrid.genus)] } else { [] }
+    :pedigree(pedigree) => pedigree.parents.names() + [(:plant, pedigree.grex.name)]
+  }
+}
+
+spec fn Parents.names(self) -> [(Role, Name)] { [(:seed, @seed.name), (:pollen, @pollen.name)] }
+
 // Returns the taxon with each of its names replaced by what `rename` makes of it.
 pub fn Taxon.renamed(self, rename: fn(Role, Name) -> Name) -> Taxon {
   var taxon = self
@@ -184,8 +196,45 @@ fn Parents.rename(edit self, rename: fn(Role, Name) -> Name) {
   @pollen.name = rename(:pollen, @pollen.name)
 }
 
+// A name is written in full, or without its genus where that's the folder's.
+spec fn spellings(name: Name, genus: Str) -> [[u8]] {
+  if name.words[0] == genus { [name.text(), name.epithet()] } else { [name.text()] }
+}
+
+// A second parent with no genus would be read as having the first's.
+spec fn cross_spellings(seed: Name, sign: Str, pollen: Name, genus: Str) -> [[u8]] {
+  seconds = if seed.words[0] == genus { spellings(pollen, genus) } else { [pollen.text()] }
+  spellings(seed, genus).flat_map(first => seconds.map(second => first + " " + sign + " " + second))
+}
+
+// The folders have these names, in the order of `names()`, and all else is as the owner wrote it.
+pub spec fn Taxon.is_written_as(self, given: [Name], genus: Str, species: Str) -> Bool {
+  given.size == @names().size and match self {
+    :species(_) => genus == given[0].words[0] and spellings(given[0], genus).has(species)
+    :selfing(_, rest) => genus == given[0].words[0]
+      and any selfed in spellings(given[0], genus) { species == selfed + rest }
+    :hybrid(hybrid) => {
+      owner = match hybrid.genus_owner {
+        :seed => given[0]
+        :pollen => given[1]
+        :plant => given[2]
+      }
+
+      genus == owner.words[0]
+        and cross_spellings(given[0], hybrid.parents.sign, given[1], genus).has(species)
+    }
+    :pedigree(pedigree) => genus == given[2].words[0] and any grex in spellings(given[2], genus) {
+      any parents in cross_spellings(given[0], pedigree.parents.sign, given[1], genus) {
+        species == grex + pedigree.opening + parents + pedigree.closing
+      }
+    }
+  }
+}
+
 // Returns the names of the genus folder and the species folder.
 pub fn Taxon.folders(self) -> (Text, Text) {
+  claim @is_written_as(@names().map(((_, name)) => name), result.0, result.1)
+
   match self {
     :species(species) => species.folders("")
     :selfing(selfed, rest) => selfed.folders(rest)
