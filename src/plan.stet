@@ -41,6 +41,20 @@ spec fn are_apart(plants: [Plant]) -> Bool {
   }
 }
 
+// Whoever leaves a folder that another plant wants steps aside first, to a place that nothing else
+// has or wants. So no move depends on another.
+spec fn have_room(plants: [Plant]) -> Bool {
+  every at, plant in plants {
+    is_in_the_way = plant.destination != plant.found.place
+      and any other in plants { other.destination == plant.found.place }
+    is_in_the_way == (plant.waiting_room is not none)
+      and if plant.waiting_room is some(room) {
+        (every other in plants { other.destination != room and other.found.place != room })
+          and every earlier in 0..at { plants[earlier].waiting_room != room }
+      }
+  }
+}
+
 // `files` are the things beside the plants' folders, whose names a plant can't have.
 pub fn Plan.new(
   register: Register,
@@ -48,7 +62,22 @@ pub fn Plan.new(
   files: [Place] = [],
   new_answers: Map<Place, List<Answer>> = Map(),
 ) -> Plan {
+  // Each plant that was found is either planned or reported, and only once.
+  claim every place: Place {
+    result.plants.count(plant => plant.found.place == place) + result.strangers.count_of(place)
+      == all_found.count(found => found.place == place)
+  }
+
+  claim every plant in result.plants { all_found.has(plant.found) }
+
+  // None is sent to another's folder, or to where something stays.
   claim are_apart(result.plants)
+  claim have_room(result.plants)
+  claim every plant in result.plants {
+    every place in result.strangers + files {
+      plant.destination != place and plant.waiting_room != place
+    }
+  }
 
   var serials = Serials.after(all_found.filter_map(found => found.record))
   recognized = all_found.map(
@@ -61,6 +90,13 @@ pub fn Plan.new(
   all_genera = Genera.of(filed_under + register.genera().keys())
   var plants = List<Plant>(), strangers = List<Place>()
   for at, found in all_found {
+    invariant every place: Place {
+      plants.count(plant => plant.found.place == place) + strangers.count_of(place)
+        == all_found[..at].count(done => done.place == place)
+    }
+
+    invariant every plant in plants { all_found.has(plant.found) and plant.waiting_room is none }
+
     var record = recognized[at]
     for answer in new_answers.get(found.place) else [] { record.add_answer(answer) }
     filed_as = record.filed_as
@@ -86,6 +122,8 @@ pub fn Plan.new(
 // The destination that this gives may be another plant's too. With no taxon, it's where the plant
 // was first filed.
 fn identify(register: Register, taxon: Taxon?, found: Found, take record: Record) -> Plant {
+  claim result.found == found and result.waiting_room is none
+
   filed_as = record.filed_as
   cutoff = [found.label.ignores_changes_before, record.ignores_changes_before]
     .filter_map(date => date)
@@ -138,6 +176,14 @@ fn Plant.seniority(self) -> (Int, Text, Int) {
 
 fn separate(edit plants: List<Plant>, occupied: Set<Place>) {
   claim are_apart(plants)
+  claim every plant in plants { not occupied.has(plant.destination) }
+
+  // Nothing changes but the name of a plant's own folder.
+  claim plants.size == old plants.size
+  claim every at, plant in old plants {
+    destination = Place { ..plant.destination, plant: plants[at].destination.plant }
+    plants[at] == Plant { ..plant, destination }
+  }
 
   wishes = plants.map(plant => {
     filed_as = plant.record.filed_as
@@ -151,10 +197,53 @@ fn separate(edit plants: List<Plant>, occupied: Set<Place>) {
 // Once the plants that are in the way have stepped aside, the moves work in any order, even if two
 // plants trade places.
 fn find_waiting_rooms(edit plants: List<Plant>, occupied: Set<Place>) {
+  proved require every plant in plants { plant.waiting_room is none }
+  claim have_room(plants)
+  claim every plant in plants {
+    not (plant.waiting_room is some(room) and occupied.has(room))
+  }
+
+  claim plants.size == old plants.size
+  claim every at, plant in old plants {
+    plants[at] == Plant { ..plant, waiting_room: plants[at].waiting_room }
+  }
+
   wanted = Set.of(plants.map(plant => plant.destination))
   var taken = occupied.union(wanted)
   taken.extend(plants.map(plant => plant.found.place))
-  for edit plant in plants {
+  spec reserved = taken
+  prove every place: Place {
+    wanted.has(place) == any plant in plants { plant.destination == place }
+  }
+
+  prove every plant in plants {
+    reserved.has(plant.destination) and reserved.has(plant.found.place)
+  }
+
+  for at, edit plant in plants {
+    invariant every place: Place {
+      if reserved.has(place) { taken.has(place) }
+    }
+
+    invariant plants.size == old plants.size
+    invariant every i in 0..plants.size {
+      plants[i] == Plant { ..(old plants)[i], waiting_room: plants[i].waiting_room }
+    }
+
+    invariant every i in at..plants.size { plants[i].waiting_room is none }
+    invariant every i in 0..at {
+      (plants[i].waiting_room is not none)
+        == (plants[i].destination != plants[i].found.place and wanted.has(plants[i].found.place))
+    }
+
+    invariant every i in 0..at {
+      if plants[i].waiting_room is some(room) {
+        taken.has(room)
+          and not reserved.has(room)
+          and every earlier in 0..i { plants[earlier].waiting_room != room }
+      }
+    }
+
     if plant.moves() and wanted.has(plant.found.place) {
       room = Wish { place: plant.found.place, remark: "being moved" }.first_free(taken)
       _ = taken.add(room)
