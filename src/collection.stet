@@ -88,7 +88,7 @@ pub fn Collection.add_answer(edit self, plant: Plant, answer: Answer) {
 // Saves them ahead of the plant's move, so that Ctrl-C at a later question doesn't lose them.
 pub fn Collection.save_answers(self, plant: Plant) {
   var record = plant.record
-  for answer in @new_answers.get(plant.found.place) else [] { record.add_answer(answer) }
+  record.add_answers(@new_answers.get(plant.found.place) else [])
   moving.save_record(@root, plant.found.place, record)
 }
 

@@ -1,9 +1,9 @@
 // Works out where every plant belongs, without touching the disk.
 import time { Date }
-import ./labels { Label }
+import ./labels { Label, Role }
 import ./lineage { Answer, Evidence, Lineage }
 import ./places { Place, Wish }
-import ./records { Record, Serials }
+import ./records { Record, Serials, standing_record }
 import ./register { Register }
 import ./taxa { Genera, Taxon }
 
@@ -55,6 +55,88 @@ spec fn have_room(plants: [Plant]) -> Bool {
   }
 }
 
+spec fn Found.saved(self) -> Record? { standing_record(@record, @place) }
+
+spec fn Found.first_taxon(self, genera: Genera) -> Taxon? {
+  first = @saved()?.filed_as else @place
+  Taxon.parse(first.genus, first.species, genera)
+}
+
+// It has the plant's own first name and cutoff, and no answers but those saved with it or just
+// given.
+spec fn is_own_record(record: Record, found: Found, given: [Answer]) -> Bool {
+  first = found.saved()?.filed_as else found.place
+  saved_answers = found.saved()?.answers else []
+  cutoff = if found.saved() is some(saved) {
+    saved.ignores_changes_before
+  } else {
+    found.record?.reached
+  }
+
+  record.filed_as.genus == first.genus
+    and record.filed_as.species == first.species
+    and record.ignores_changes_before == cutoff
+    and (every answer in record.answers { saved_answers.has(answer) or given.has(answer) })
+    and if given.last() is some(newest) {
+      record.answers.has(newest)
+    } else {
+      record.answers == saved_answers
+    }
+}
+
+spec fn later_of(one: Date?, other: Date?) -> Date? {
+  if one is some(a) and other is some(b) and a < b { other } else { one else other }
+}
+
+spec fn Found.evidence(self, role: Role, record: Record) -> Evidence {
+  Evidence {
+    role,
+    facts: @label.facts_about(role),
+    answers: record.answers,
+    citations: @saved()?.citations else [],
+    ignores_changes_before: later_of(@label.ignores_changes_before, record.ignores_changes_before),
+  }
+}
+
+// Each of the taxon's names is followed, on the evidence of this plant and that role.
+spec fn follows_each_name(
+  lineages: [Lineage],
+  taxon: Taxon?,
+  register: Register,
+  found: Found,
+  record: Record,
+) -> Bool {
+  opaque
+  names = taxon?.names() else []
+  lineages.size == names.size and every at, (role, name) in names {
+    lineages[at] == lineage.follow(register, name, found.evidence(role, record))
+  }
+}
+
+// The folders have the names that the chains end at. If none has changed, they're as first filed.
+spec fn are_named_after(
+  genus: Str,
+  species: Str,
+  lineages: [Lineage],
+  taxon: Taxon?,
+  filed_as: Place,
+) -> Bool {
+  opaque
+  ends = lineages.map(followed => followed.name)
+  if taxon is some(first) and ends != first.names().map(((_, name)) => name) {
+    first.is_written_as(ends, genus, species)
+  } else {
+    genus == filed_as.genus and species == filed_as.species
+  }
+}
+
+spec fn Plant.is_bound_for_its_name(self, register: Register, taxon: Taxon?) -> Bool {
+  follows_each_name(@lineages, taxon, register, @found, @record)
+    and are_named_after(
+      @destination.genus, @destination.species, @lineages, taxon, @record.filed_as,
+    )
+}
+
 // `files` are the things beside the plants' folders, whose names a plant can't have.
 pub fn Plan.new(
   register: Register,
@@ -70,6 +152,19 @@ pub fn Plan.new(
 
   claim every plant in result.plants { all_found.has(plant.found) }
 
+  // It's reported only if its name can't be read.
+  claim every place in result.strangers {
+    any found in all_found {
+      found.place == place and found.first_taxon(result.genera) is none
+    }
+  }
+
+  // Each is bound for the names that its own chains end at.
+  claim every plant in result.plants {
+    is_own_record(plant.record, plant.found, new_answers.get(plant.found.place) else [])
+      and plant.is_bound_for_its_name(register, plant.found.first_taxon(result.genera))
+  }
+
   // None is sent to another's folder, or to where something stays.
   claim are_apart(result.plants)
   claim have_room(result.plants)
@@ -79,10 +174,7 @@ pub fn Plan.new(
     }
   }
 
-  var serials = Serials.after(all_found.filter_map(found => found.record))
-  recognized = all_found.map(
-    found => records.recognize(found.record, found.place, found.history, edit serials)
-  )
+  recognized = recognize_all(all_found, new_answers)
 
   // Where the plants are now mustn't count, since that depends on what earlier runs had loaded.
   filed_under = recognized.map(record => record.filed_as.genus)
@@ -96,9 +188,18 @@ pub fn Plan.new(
     }
 
     invariant every plant in plants { all_found.has(plant.found) and plant.waiting_room is none }
+    invariant every place in strangers {
+      any stranger in all_found {
+        stranger.place == place and stranger.first_taxon(all_genera) is none
+      }
+    }
 
-    var record = recognized[at]
-    for answer in new_answers.get(found.place) else [] { record.add_answer(answer) }
+    invariant every plant in plants {
+      is_own_record(plant.record, plant.found, new_answers.get(plant.found.place) else [])
+        and plant.is_bound_for_its_name(register, plant.found.first_taxon(all_genera))
+    }
+
+    record = recognized[at]
     filed_as = record.filed_as
     taxon = Taxon.parse(filed_as.genus, filed_as.species, all_genera)
 
@@ -119,40 +220,79 @@ pub fn Plan.new(
   Plan { plants, strangers, genera: all_genera }
 }
 
+// Returns each plant's record, with the answers that have just been given for it.
+fn recognize_all(all_found: [Found], new_answers: Map<Place, List<Answer>>) -> List<Record> {
+  claim result.size == all_found.size
+  claim every at, found in all_found {
+    is_own_record(result[at], found, new_answers.get(found.place) else [])
+      and result[at].citations == (found.saved()?.citations else [])
+  }
+
+  var serials = Serials.after(all_found.filter_map(found => found.record))
+  var recognized = List<Record>()
+  for found in all_found {
+    var record = records.recognize(found.record, found.place, found.history, edit serials)
+    record.add_answers(new_answers.get(found.place) else [])
+    recognized.push(record)
+  }
+
+  recognized
+}
+
 // The destination that this gives may be another plant's too. With no taxon, it's where the plant
 // was first filed.
 fn identify(register: Register, taxon: Taxon?, found: Found, take record: Record) -> Plant {
+  proved require record.citations == (found.saved()?.citations else [])
   claim result.found == found and result.waiting_room is none
+  claim result.record
+    == Record { ..record, reached: result.record.reached, citations: result.record.citations }
+  claim result.is_bound_for_its_name(register, taxon)
 
   filed_as = record.filed_as
+  lineages = follow_each_name(register, taxon, found, record)
+  (genus, species) = folders_after(lineages, taxon, filed_as)
+  record.reached = day_reached(lineages) else record.ignores_changes_before
+  record.cite(lineages.flat_map(followed => followed.citations()), found.label)
+  Plant { found, record, lineages, destination: Place { genus, species, plant: filed_as.plant } }
+}
+
+fn follow_each_name(
+  register: Register,
+  taxon: Taxon?,
+  found: Found,
+  record: Record,
+) -> List<Lineage> {
+  proved require record.citations == (found.saved()?.citations else [])
+  claim follows_each_name(result, taxon, register, found, record)
+
   cutoff = [found.label.ignores_changes_before, record.ignores_changes_before]
     .filter_map(date => date)
     .max()
-  var lineages = List<Lineage>()
-  renamed = taxon?.renamed((role, name) => {
-    evidence = Evidence {
+  (taxon?.names() else []).map(((role, name)) => {
+    lineage.follow(register, name, Evidence {
       role,
       facts: found.label.facts_about(role),
       answers: record.answers,
       citations: record.citations,
       ignores_changes_before: cutoff,
-    }
-
-    followed = lineage.follow(register, name, evidence)
-    lineages.push(followed)
-    followed.name
+    })
   })
+}
 
-  // A name that hasn't changed keeps the owner's spelling.
-  (genus, species) = if renamed is some(changed) and renamed != taxon {
-    changed.folders()
+// A name that hasn't changed keeps the owner's spelling.
+fn folders_after(lineages: [Lineage], taxon: Taxon?, filed_as: Place) -> (Text, Text) {
+  claim are_named_after(result.0, result.1, lineages, taxon, filed_as)
+
+  ends = lineages.map(followed => followed.name)
+  renamed = taxon?.renamed(ends)
+  if renamed is some(changed) and renamed != taxon {
+    (genus, species) = changed.folders()
+    prove identical(changed.names().map(((_, name)) => name), ends)
+    prove changed.is_written_as(ends, genus, species)
+    (genus, species)
   } else {
     (filed_as.genus, filed_as.species)
   }
-
-  record.reached = day_reached(lineages) else record.ignores_changes_before
-  record.cite(lineages.flat_map(followed => followed.citations()), found.label)
-  Plant { found, record, lineages, destination: Place { genus, species, plant: filed_as.plant } }
 }
 
 // Returns the day of the first open question, or else the day after the last change.

@@ -33,8 +33,16 @@ pub data Record {
 
 pub Record is Json { is_saved = true }
 
+pub fn Record.add_answers(edit self, given: [Answer]) {
+  claim every answer in @answers { (old @answers).has(answer) or given.has(answer) }
+  claim if given.last() is some(newest) { @answers.has(newest) } else { @answers == old @answers }
+  claim self == Record { ..old self, answers: @answers }
+
+  for answer in given { @add_answer(answer) }
+}
+
 // Replaces any earlier answer about the same split.
-pub fn Record.add_answer(edit self, answer: Answer) {
+fn Record.add_answer(edit self, answer: Answer) {
   claim @answers == (old @answers).filter(earlier => not is_same_split(earlier, answer)) + [answer]
   claim self == Record { ..old self, answers: @answers }
 

@@ -162,38 +162,48 @@ fn parse_in_genus(words: [Str], genus: Str) -> Mention? {
 }
 
 // Returns the names in it that the changes can reach.
-pub spec fn Taxon.names(self) -> [(Role, Name)] {
+pub fn Taxon.names(self) -> List<(Role, Name)> {
   match self {
     :species(species) | :selfing(species, _) => [(:plant, species.name)]
+    :hybrid(hybrid) if hybrid.genus_owner is :plant =>
+      hybrid.parents.names() + [(:plant, hybrid.genus)]
     :hybrid(hybrid) => hybrid.parents.names()
-      + if hybrid.genus_owner is :plant { [(:plant, hybrid.genus)] } else { [] }
     :pedigree(pedigree) => pedigree.parents.names() + [(:plant, pedigree.grex.name)]
   }
 }
 
-spec fn Parents.names(self) -> [(Role, Name)] { [(:seed, @seed.name), (:pollen, @pollen.name)] }
+fn Parents.names(self) -> List<(Role, Name)> { [(:seed, @seed.name), (:pollen, @pollen.name)] }
 
-// Returns the taxon with each of its names replaced by what `rename` makes of it.
-pub fn Taxon.renamed(self, rename: fn(Role, Name) -> Name) -> Taxon {
+// Returns the taxon with these names, in the order of `names()`.
+pub fn Taxon.renamed(self, given: [Name]) -> Taxon {
+  require given.size == @names().size
+  claim result.names().map(((_, name)) => name) == given
+  claim (result == self) == (given == @names().map(((_, name)) => name))
+  claim every genus: Text {
+    every species: Text {
+      result.is_written_as(given, genus, species) == @is_written_as(given, genus, species)
+    }
+  }
+
   var taxon = self
   match edit taxon {
-    :species(species) | :selfing(species, _) => species.name = rename(:plant, species.name)
+    :species(species) | :selfing(species, _) => species.name = given[0]
     :hybrid(hybrid) => {
-      hybrid.parents.rename(rename)
-      if hybrid.genus_owner is :plant { hybrid.genus = rename(:plant, hybrid.genus) }
+      hybrid.parents.rename(given[0], given[1])
+      if hybrid.genus_owner is :plant { hybrid.genus = given[2] }
     }
     :pedigree(pedigree) => {
-      pedigree.parents.rename(rename)
-      pedigree.grex.name = rename(:plant, pedigree.grex.name)
+      pedigree.parents.rename(given[0], given[1])
+      pedigree.grex.name = given[2]
     }
   }
 
   taxon
 }
 
-fn Parents.rename(edit self, rename: fn(Role, Name) -> Name) {
-  @seed.name = rename(:seed, @seed.name)
-  @pollen.name = rename(:pollen, @pollen.name)
+fn Parents.rename(edit self, seed: Name, pollen: Name) {
+  @seed.name = seed
+  @pollen.name = pollen
 }
 
 // A name is written in full, or without its genus where that's the folder's.
@@ -209,6 +219,7 @@ spec fn cross_spellings(seed: Name, sign: Str, pollen: Name, genus: Str) -> [[u8
 
 // The folders have these names, in the order of `names()`, and all else is as the owner wrote it.
 pub spec fn Taxon.is_written_as(self, given: [Name], genus: Str, species: Str) -> Bool {
+  opaque
   given.size == @names().size and match self {
     :species(_) => genus == given[0].words[0] and spellings(given[0], genus).has(species)
     :selfing(_, rest) => genus == given[0].words[0]

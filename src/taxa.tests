@@ -4,12 +4,12 @@ import ./helpers { name }
 fn respelled(path: Str) -> Text? {
   (genus, species) = path.cut('/')
   taxon = try Taxon.parse(genus, try species, Genera.of(["Arachnis"]))
-  (new_genus, new_species) = taxon
-    .renamed((_, old_name) => {
-      is_moved = old_name.text() is "Vanda teres" | "Arachnis Maggie Oei"
-      if is_moved { name("Papilionanthe {old_name.epithet()}") } else { old_name }
-    })
-    .folders()
+  new_names = taxon.names().map(((_, old_name)) => {
+    is_moved = old_name.text() is "Vanda teres" | "Arachnis Maggie Oei"
+    if is_moved { name("Papilionanthe {old_name.epithet()}") } else { old_name }
+  })
+
+  (new_genus, new_species) = taxon.renamed(new_names).folders()
   "{new_genus}/{new_species}"
 }
 
