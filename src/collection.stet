@@ -102,9 +102,21 @@ pub fn Collection.plan(self) -> Plan {
   plan
 }
 
+fn Collection.register_text(self) -> Text {
+  register_heading + changes.format_list(@register.changes())
+}
+
 pub fn Collection.carry_out(self, plan: Plan) {
   // The changes are durable before anything moves, so that any later run finishes this one's work.
-  text = register_heading + changes.format_list(@register.changes())
+  claim before moving.carry_out(_, _) {
+    if @saved_register == @register_text() {
+      io.Folder.sync(_, "") returned _
+    } else {
+      io.Folder.save(_, register_file, @register_text(), _, true) returned _
+    }
+  }
+
+  text = @register_text()
   if @saved_register == text { @root.sync() } else { @root.save(register_file, text) }
   {
     moving.carry_out(@root, plan)

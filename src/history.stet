@@ -11,6 +11,8 @@ const divider = "--- refile rewrites what's above this line, and keeps what you 
 
 // `existing` is what the file holds now. One that has no divider is all the owner's.
 pub fn updated(existing: [u8], lines: [Text]) -> List<u8> {
+  claim result.ends_with(existing.cut_bytes(divider).1 else existing)
+
   ours = lines.map(line => printf.replace_control_chars(line)).join("\n") + "\n\n{divider}"
   match existing.cut_bytes(divider).1 {
     some(notes) => concat([ours, notes])

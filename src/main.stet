@@ -8,6 +8,7 @@ import ./asking
 import ./changes { Change }
 import ./collection { Collection, parse_list }
 import ./labels { Role }
+import ./moving
 import ./places { Place }
 import ./refusal { Refusal }
 import ./report
@@ -24,6 +25,9 @@ claim never uses files except [
   io.Folder.remove_folder_if_empty,
   io.Folder.save,
 ]
+
+// No plant moves but as a plan says.
+claim never uses io.Folder.rename_new except [moving.carry_out]
 
 // The only files that are ever written are the program's own.
 claim before io.Folder.save(_, path, _, _, _) {

@@ -28,6 +28,28 @@ pub fn check(root: Folder, plan: Plan) {
 }
 
 pub fn carry_out(root: Folder, plan: Plan) {
+  // The only renames take one plant's whole folder along its own planned way.
+  claim before io.Folder.rename_new(_, from, to, _) {
+    any plant in plan.plants {
+      (from == plant.found.place.text() and to == plant.waiting_room?.text())
+        or (from == (plant.waiting_room else plant.found.place).text()
+          and to == plant.destination.text())
+    }
+  }
+
+  // No plant moves before every record says where its plant may be found.
+  claim before io.Folder.rename_new(_, _, _, _) {
+    every plant in plan.plants { announce(_, plant) returned _ }
+  }
+
+  claim if succeeds {
+    every plant in plan.plants {
+      write_history(_, plant) returned _
+        and (plant.destination == plant.found.place
+          or io.Folder.rename_new(_, _, plant.destination.text(), _) returned _)
+    }
+  }
+
   for plant in plan.plants { announce(root, plant) }
   for plant in plan.plants {
     if plant.waiting_room is some(room) { root.rename_new(plant.found.place.text(), room.text()) }
@@ -68,6 +90,16 @@ fn itinerary(plant: Plant) -> List<Place> {
 }
 
 fn announce(root: Folder, plant: Plant) {
+  claim if succeeds and plant.destination != plant.found.place {
+    any save_record(_, place, saved) returned _ {
+      place == plant.found.place
+        and saved == Record { ..plant.record, whereabouts: saved.whereabouts }
+        and saved.whereabouts.has(plant.destination)
+        and (plant.waiting_room is not some(room) or saved.whereabouts.has(room))
+        and every stop in plant.record.whereabouts { saved.whereabouts.has(stop) }
+    }
+  }
+
   record = Record { ..plant.record, whereabouts: itinerary(plant) }
 
   // Before a move it's saved even if it reads the same, since a stopped run may not have synced it.
@@ -92,6 +124,15 @@ fn tidy_folders_above(root: Folder, place: Place) {
 }
 
 fn write_history(root: Folder, plant: Plant) {
+  // It's saved, unless the file already has it.
+  claim if succeeds {
+    told = history.lines(plant.record, plant.lineages, plant.destination)
+    history.updated(plant.found.history, told) == plant.found.history
+      or any io.Folder.save(_, path, _, _, _) returned _ {
+        path == "{plant.destination}/{history.file_name}"
+      }
+  }
+
   lines = history.lines(plant.record, plant.lineages, plant.destination)
   if history.updated(plant.found.history, lines) == plant.found.history { return }
 

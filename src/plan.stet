@@ -31,6 +31,12 @@ pub fn Plant.moves(self) -> Bool { @destination != @found.place }
 
 // Returns the places of all the plants whose names couldn't be read.
 pub fn Plan.unread(self) -> List<Place> {
+  claim every place: Place {
+    result.has(place)
+      == (@strangers.has(place)
+        or any plant in @plants { plant.lineages.is_empty() and plant.destination == place })
+  }
+
   @strangers + @plants.filter(plant => plant.lineages.is_empty()).map(plant => plant.destination)
 }
 
@@ -272,8 +278,8 @@ fn follow_each_name(
     lineage.follow(register, name, Evidence {
       role,
       facts: found.label.facts_about(role),
-      answers: record.answers,
-      citations: record.citations,
+      answers: copy record.answers,
+      citations: copy record.citations,
       ignores_changes_before: cutoff,
     })
   })
