@@ -38,6 +38,7 @@ test "a mistake is reported with its line" {
     ("Aus a ->", :bad_name),
     ("Aus a -> Bus", :mixed_ranks),
     ("Aus a -> Aus b [Borneo] | Aus c", :bad_clue),
+    ("Aus a -> Aus b [origin:] | Aus c", :bad_clue),
     ("Aus a -> Aus b [] | Aus c", :bad_clue),
     ("Aus a -> Aus b [origin: Borneo]", :clue_on_rename),
     ("Aus a -> Aus b | Aus B", :repeated_branch),

@@ -247,6 +247,47 @@ test "a plant that the owner refiles stays put, and follows later changes" with 
   })
 }
 
+test "a copy of a plant's folder is a plant of its own" with scenarios {
+  with_plants(["Bus/a/1"], () => {
+    _ = output_of("load c split")
+    _ = output_of("answer c Bus/a/1 'Bus b'")
+    for file in ["photo.jpg", ".refile.json", "name-history.txt"] {
+      write_file("c/Bus/b/2/{file}", read_file("c/Bus/b/1/{file}") else panic("no such file"))
+    }
+
+    expect output_of("tidy c") == "moved 0 of 2 plants; 0 open questions\n"
+    expect output_of("answer c Bus/b/2 'Bus a'")
+      == "moved Bus/b/2 -> Bus/a/2\nmoved 1 of 2 plants; 0 open questions\n"
+  })
+}
+
+test "a cross that's refiled while one parent waits is still asked about" with scenarios {
+  with_plants(["Bus/a x c/1"], () => {
+    _ = output_of("load c split")
+    move_by_hand("Bus/a x c/1", "Bus/a x z/1")
+    expect output_of("tidy c").starts_with("question about Bus/a x z/1\n  seed parent Bus a")
+  })
+}
+
+test "the owner's notes in a history stay with the plant, and what's passed over is reported"
+    with scenarios {
+  with_plants(["Aus/a/1"], () => {
+    write_file("c/Aus/a/1/name-history.txt", "Bought as Aus z.\n")
+    write_file("c/Aus/z/care.txt", "")
+    expect output_of("load c move").lines() == [
+      "moved Aus/a/1 -> Bus/a/1",
+      "left alone: Aus/z has files but no plant's folder",
+      "moved 1 of 1 plant; 0 open questions",
+    ]
+
+    path = "c/Bus/a/1/name-history.txt"
+    written = read_file(path) else panic("no history")
+    write_file(path, "{written}Flowered in May.\n")
+    _ = output_of("load c split")
+    expect read_file(path)?.ends_with("below it ---\nBought as Aus z.\nFlowered in May.\n") == true
+  })
+}
+
 test "a plant that has lost its record keeps its history" with scenarios {
   with_plants(["Aus/a/1"], () => {
     _ = output_of("load c move")
@@ -443,6 +484,26 @@ test "whatever fails during a load, no plant is lost, and a second run finishes 
     result = simulate(() => run_command("load c shuffle"))
     expect photographs() == shuffled
     if result.exit_code != 0 { _ = output_of("load c shuffle") }
+    scenarios.power_loss()
+    expect tree("c") == tree("d")
+  })
+}
+
+// The plants may be caught between folders, or in a waiting room, when their destinations change.
+test "whatever fails during a load, the next run may load a list that sends the plants elsewhere"
+    with scenarios {
+  set_time_limit(120s)
+  traders = ["Aus/a/1", "Bus/a/1"]
+  with_plants([], () => {
+    for plant in traders {
+      for top in ["c", "d"] { write_file("{top}/{plant}/photo.jpg", plant) }
+    }
+
+    write_file("shuffle", shuffle)
+    write_file("onward", "2003-01-01\nAus, Bus -> Eus")
+    _ = output_of("load d shuffle onward")
+    _ = simulate(() => run_command("load c shuffle"))
+    _ = output_of("load c shuffle onward")
     scenarios.power_loss()
     expect tree("c") == tree("d")
   })
