@@ -73,7 +73,6 @@ pub fn Name.ranks(self) -> List<Name> {
   var ranks = List<Name>()
   for last in reverse 0..@words.size {
     invariant last == @words.size or ranks.first() == self
-    invariant last > 0 or ranks.last()?.words.size == 1
 
     if @has_rank_of(last + 1) { ranks.push(Name { words: copy @words[..last + 1] }) }
   }

@@ -289,13 +289,9 @@ fn follow_each_name(
 fn folders_after(lineages: [Lineage], taxon: Taxon?, filed_as: Place) -> (Text, Text) {
   claim are_named_after(result.0, result.1, lineages, taxon, filed_as)
 
-  ends = lineages.map(followed => followed.name)
-  renamed = taxon?.renamed(ends)
+  renamed = taxon?.renamed(lineages.map(followed => followed.name))
   if renamed is some(changed) and renamed != taxon {
-    (genus, species) = changed.folders()
-    prove identical(changed.names().map(((_, name)) => name), ends)
-    prove changed.is_written_as(ends, genus, species)
-    (genus, species)
+    changed.folders()
   } else {
     (filed_as.genus, filed_as.species)
   }
@@ -371,12 +367,10 @@ fn find_waiting_rooms(edit plants: List<Plant>, occupied: Set<Place>) {
       if reserved.has(place) { taken.has(place) }
     }
 
-    invariant plants.size == old plants.size
     invariant every i in 0..plants.size {
       plants[i] == Plant { ..(old plants)[i], waiting_room: plants[i].waiting_room }
     }
 
-    invariant every i in at..plants.size { plants[i].waiting_room is none }
     invariant every i in 0..at {
       (plants[i].waiting_room is not none)
         == (plants[i].destination != plants[i].found.place and wanted.has(plants[i].found.place))

@@ -6,6 +6,7 @@ import ./names { Name }
 
 // The changes are filed under their old name's key, and then their date.
 pub type Register { by_name: Map<Text, Map<Date, Change>> }
+  // Making a key could run out of memory, so proofs have to be told which calls return.
   claim every key, dated in @by_name {
     every date, change in dated {
       change.date == date and change.old_name.key() returns _ and change.old_name.key() == key
@@ -29,6 +30,7 @@ pub fn Register.holds(self, change: Change) -> Bool {
   @change_on(change.date, change.old_name.key()) == change
 }
 
+// A chain has to end because there are only so many of these.
 pub spec fn Register.held(self) -> [Change] {
   claim every change: Change {
     if @holds(change) returns _ and @holds(change) { result.has(change) }
@@ -87,6 +89,7 @@ pub spec fn is_no_later(one: Change, other: Change) -> Bool {
     or (one.date == other.date and one.old_name.words.size >= other.old_name.words.size)
 }
 
+// Returns the changes to a name or to a rank above it, oldest first.
 pub fn Register.changes_to(self, name: Name) -> List<Change> {
   claim every change in result {
     @holds(change) returns _ and @holds(change) and reaches(change, name)
@@ -104,7 +107,6 @@ pub fn Register.changes_to(self, name: Name) -> List<Change> {
   var found = List<Change>()
   for at, rank in ranks {
     invariant every done in ranks[..at] { done.key() returns _ }
-    invariant every change in found { @holds(change) and reaches(change, name) }
     invariant every change: Change {
       every done in ranks[..at] {
         if @holds(change) and done.key() == change.old_name.key() { found.has(change) }
