@@ -197,6 +197,14 @@ test "ask goes on to later splits, repeats after a typo, and lets a question be 
   })
 }
 
+test "ask takes an answer for each parent" with scenarios {
+  with_plants(["Bus/a x a/1"], () => {
+    _ = output_of("load c split")
+    expect output_of("ask c", "1\n2\n")
+      .ends_with("moved Bus/a x a/1 -> Bus/a x b/1\nmoved 1 of 1 plant; 0 open questions\n")
+  })
+}
+
 test "an answer is kept if ask is killed at the next question" with scenarios {
   with_plants(["Bus/a/1", "Bus/a/2"], () => {
     _ = output_of("load c split")
@@ -262,10 +270,28 @@ test "a copy of a plant's folder is a plant of its own" with scenarios {
 }
 
 test "a cross that's refiled while one parent waits is still asked about" with scenarios {
-  with_plants(["Bus/a x c/1"], () => {
-    _ = output_of("load c split")
+  with_plants(["Bus/a x b/1"], () => {
+    _ = output_of("load c split lump")
     move_by_hand("Bus/a x c/1", "Bus/a x z/1")
     expect output_of("tidy c").starts_with("question about Bus/a x z/1\n  seed parent Bus a")
+  })
+}
+
+test "a plant that's refiled twice still ignores the changes that it had passed" with scenarios {
+  with_plants(["Aus/a/1"], () => {
+    _ = output_of("load c move")
+    for (from, to) in [("Bus/a/1", "Aus/z/1"), ("Aus/z/1", "Aus/a/1")] {
+      move_by_hand(from, to)
+      expect output_of("tidy c") == "moved 0 of 1 plant; 0 open questions\n"
+    }
+  })
+}
+
+test "a plant goes beside a loose file that has its name" with scenarios {
+  with_plants(["Aus/a/1"], () => {
+    write_file("c/Bus/a/1", "a note")
+    expect output_of("load c move").starts_with("moved Aus/a/1 -> Bus/a/1 (was Aus a)\n")
+    expect read_file("c/Bus/a/1") == "a note"
   })
 }
 

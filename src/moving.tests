@@ -43,3 +43,11 @@ test "a file where a genus or a species should go is found beforehand" {
   root = collection_of(["Aus/a/1/p.jpg", each("Bus", "Bus/a")])
   expect check(root, plan_for(root)) fails Refusal { .. }
 }
+
+test "a note that's added to a history after the survey is kept" {
+  root = collection_of(["Aus/a/1/p.jpg"])
+  plan = plan_for(root)
+  root.save("Aus/a/1/name-history.txt", "In bud.")
+  carry_out(root, plan)
+  expect root.read_text("Bus/a/1/name-history.txt").ends_with("---\nIn bud.")
+}

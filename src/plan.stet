@@ -254,6 +254,12 @@ fn identify(register: Register, taxon: Taxon?, found: Found, take record: Record
     == Record { ..record, reached: result.record.reached, citations: result.record.citations }
   claim result.is_bound_for_its_name(register, taxon)
 
+  // The facts that it remembers are those that it had, or that its own chains cite.
+  claim every cited in result.record.citations {
+    record.citations.has(cited)
+      or result.lineages.flat_map(followed => followed.citations()).has(cited)
+  }
+
   filed_as = record.filed_as
   lineages = follow_each_name(register, taxon, found, record)
   (genus, species) = folders_after(lineages, taxon, filed_as)

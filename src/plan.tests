@@ -24,6 +24,45 @@ test "in a lump, the plant that was there first keeps its folder's name" {
   ]
 }
 
+test "a plant has had its name since the last change that altered it" {
+  list = "2000-01-01\nAus a -> Aus z\n2001-01-01\nAus b -> Aus c\n2002-01-01\nAus z -> Aus c"
+  stayed = Found { place: place("Aus/b/1"), label: Label.parse("origin: Java") }
+  split = "\n2003-01-01\nAus c -> Aus c [origin: Java] | Aus d"
+  expect routes(list + each("", split), [fresh("Aus/a/1"), stayed])
+    == ["Aus/a/1 > Aus/c/1 (was Aus a)", "Aus/b/1 > Aus/c/1"]
+}
+
+test "a folder that's renamed by hand doesn't displace a plant that was first filed under that name" {
+  first = Record {
+    filed_as: place("Aus/a/1"),
+    serial: 2,
+    whereabouts: [place("Bus/a/1 (was Aus a)")],
+  }
+
+  second = Record { filed_as: place("Aus/a/2"), serial: 1, whereabouts: [place("Bus/a/2")] }
+  expect routes("2000-01-01\nAus -> Cus", [
+    Found { place: place("Bus/a/1"), record: second },
+    Found { place: place("Bus/a/1 (was Aus a)"), record: first },
+  ]) == ["Bus/a/1 (was Aus a) > Cus/a/1", "Bus/a/1 > Cus/a/1 (was Aus a)"]
+}
+
+test "of a label's cutoff and a refiled plant's, the later counts" {
+  (on_label, on_record) = each(("1990-01-01", "2010-01-01"), ("2010-01-01", "1990-01-01"))
+  here = place("Aus/a/1")
+  found = Found {
+    place: here,
+    record: Record {
+      filed_as: here,
+      serial: 1,
+      whereabouts: [here],
+      ignores_changes_before: date(on_record),
+    },
+    label: Label.parse("ignore changes before: {on_label}"),
+  }
+
+  expect routes("2000-01-01\nAus -> Bus", [found]) == ["Aus/a/1 > Aus/a/1"]
+}
+
 test "a new plant at a moved one's old path doesn't displace it" {
   record = Record { filed_as: place("Aus/a/1"), serial: 1, whereabouts: [place("Bus/a/1")] }
   expect routes("2000-01-01\nAus -> Bus", [
