@@ -15,6 +15,8 @@
   brackets it's reported, unless that word is a known genus.
 - In `Vanda/Arachnis Maggie Oei x teres`, is teres a Vanda? It's taken to be an Arachnis once that
   genus is known, like any second parent with no genus, so a change to Vanda teres passes it by.
+- What if one day's list sinks a genus and also moves a species into it, as in `Aus -> Bus` with
+  `Bus a -> Aus b`? A plant meets each change once, so Aus a ends at Aus b, and Bus a at Bus b.
 - Should a folder that you left empty be kept? A genus or species folder isn't, if its genus is known.
   A plant that passed through it would remove it, so keeping it otherwise would break rule 4.
 
@@ -39,7 +41,8 @@
 - An answer overrules the label.
 - A split that a label settled stays settled if those lines are removed. If the label comes to point
   another way the plant follows it, and if it points two ways the question is reopened.
-- Chains go on within a day. Renames that go round in a circle within a day are refused.
+- Chains go on within a day, and a plant meets each change at most once. Renames that go round in a
+  circle within a day are refused, unless a narrower rename that's loaded with or before them breaks it.
 - A change of genus keeps epithets as they're spelled. One whose ending changes needs its own line.
 - Names match without regard to case, but a genus has to begin with a capital.
 - A respelled hybrid keeps its `×` or `x` and its order of parents. Abbreviations are written out,
@@ -52,7 +55,8 @@
   it was first filed, and is counted and given a history like any other.
 - A folder that's renamed or copied by hand within its species keeps its history and answers.
 - A plant that's moved by hand to another species starts from there, with its old history kept above.
-  It ignores changes as old as those it had already passed, and counts as first filed there.
+  It counts as first filed there, and ignores changes as old as those it had already passed. But if a
+  question was open, it ignores only those before that question's day, so that it can be asked again.
 - The history shows the chain as it now stands, so a withdrawn change or a corrected answer leaves it.
   What the owner writes below its dividing line is kept.
 - Links, hidden folders and loose files stay where they are, and so does a folder that holds any.

@@ -118,23 +118,52 @@ or if any plant in the collection was first filed under it. Otherwise it's part 
 
 ## What's proved, and what's tested
 
-Proved:
+Proved, from the plants and the changes as they were read:
 
-- No two plants are given the same destination, and every move is a rename that replaces nothing.
-- Nothing is deleted but empty folders. The only files written are those called `name-history.txt`,
-  `.refile.json` and `loaded-name-changes.txt`. A dry run changes nothing.
-- A name passes a split only by your answer, or by label facts that point to one new name and no
-  other. Reading the label, and finding the right facts and answer for each split, are only tested.
-- Adding a change to those loaded, or withdrawing one, affects no other. A second fate for one name
-  on one day is refused. Saving them and reading them back is only tested.
+- **Chains.** Following a name always ends. Each step is the oldest change that's still due, the
+  narrowest first within a day, and none is older than the plant's cutoff. A rename gives its new
+  name, and keeps any variety. A chain stops only when no change is left, or at a split that nothing
+  settles, which becomes a question.
+- **Splits.** A name passes a split just when your answer about that very split names one of its
+  choices, or else the plant's own label points to one name and no other. If the label points to none,
+  the facts that were remembered for that split count in its place. No other plant's label or answers
+  count, and one parent's don't count for the other.
+- **Plans.** Each plant that's found is planned or reported, once, and it's left out of the plan only
+  if its name can't be read. Its genus and species folders have the names that its chains end at, with
+  a cross's sign, order of parents, brackets and any selfing's ending as they were read. If no name has
+  changed, they're spelled as you first filed it.
+- **No blending.** No two plants are given the same destination, and none is given the place of a loose
+  file or a plant that's left alone. One that's in another's way steps aside to a free place. Every
+  move is a rename of a whole plant's folder, as planned, that replaces nothing.
+- **Runs.** The loaded changes and each moving plant's record are saved before the first move. A run
+  that succeeds has made each plant's planned move, and has saved its history unless that was up to
+  date. A rewritten history ends with whatever you had below its dividing line.
+- **Files.** Nothing is deleted but empty folders. The only files written are those called
+  `name-history.txt`, `.refile.json` and `loaded-name-changes.txt`. A dry run changes nothing.
+- **Loading.** Adding a change to those loaded, or withdrawing one, affects no other. A second fate for
+  one name on one day is refused.
 
-Only tested:
+The proofs stop at reading and writing. These jobs feed them or use their results, and are only tested:
 
-- Loading lists together or one at a time, in any order, gives the same tree to the byte.
-- Plants and hybrids end up where a simple model puts them, and their histories say how.
-- Selfings, grexes and parents in brackets are read as described above, and respelling a cross keeps
-  all its other words.
+- Finding the plants, and reading and writing the lists, labels and records.
+- Reading a species folder's name: which genera are known, which words are the seed parent's, the
+  pollen parent's or a grex's, and what's a selfing.
+- Matching names without regard to case, and telling a grex's last words from a variety.
+- Giving your answer to the plant and the question that you meant, and printing questions and reports.
+- What a history says, which plant keeps a contested folder name, and the cutoff of a plant that you
+  refile by hand.
+
+Also only tested:
+
+- Loading lists together or one at a time, in any order, gives the same tree to the byte, even with
+  answers given between one year's list and the next, or with empty folders on the way.
+- Plants and hybrids get the places, questions and histories that a simple model gives them. It draws
+  renames and splits of genera, species and varieties, several on one day, with labels, answers and
+  `ignore changes before`. It also says which lists have to be refused, as contradictions or circles.
 - After a kill, a power cut or a disk error, every plant is still in the tree, and running again
-  finishes the work. Two runs at once take turns.
-- The formats, the questions, and folders that you rename or move by hand.
+  finishes the work, even with a further list. Two runs at once take turns.
+- Folders that you rename, copy or move by hand.
 - 2,000 plants and 60,000 changes, which take a few seconds.
+
+Checked at run time: a move fails, and stops the run, if something has taken its place since the plan
+was made.
