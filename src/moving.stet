@@ -133,6 +133,16 @@ fn write_history(root: Folder, plant: Plant) {
       }
   }
 
+  // What's saved is its own history, above whatever the file was last seen to hold.
+  claim before io.Folder.save(_, path, contents, _, _) {
+    last survey.read_if_present(_, read_path) returned existing
+      and read_path == path
+      and contents == history.updated(
+        existing else [],
+        history.lines(plant.record, plant.lineages, plant.destination),
+      )
+  }
+
   lines = history.lines(plant.record, plant.lineages, plant.destination)
   if history.updated(plant.found.history, lines) == plant.found.history { return }
 
@@ -142,5 +152,11 @@ fn write_history(root: Folder, plant: Plant) {
 }
 
 pub fn save_record(root: Folder, place: Place, record: Record) {
+  claim if succeeds {
+    any io.Folder.save(_, path, contents, _, is_durable) returned _ {
+      path == "{place}/{records.file_name}" and contents == "{json.encode(record)}\n" and is_durable
+    }
+  }
+
   root.save("{place}/{records.file_name}", "{json.encode(record)}\n")
 }
