@@ -340,6 +340,16 @@ test "a rewritten label doesn't undo a split, unless it points another way" with
   })
 }
 
+test "a plant isn't moved at a split by a line that its label no longer has" with scenarios {
+  with_plants(["Bus/a/1"], () => {
+    write_file("c/Bus/a/1/label.txt", "origin: Borneo")
+    _ = output_of("load c split")
+    write_file("c/Bus/b/1/label.txt", "origin: Sumatra")
+    _ = output_of("withdraw c split")
+    expect output_of("load c split").starts_with("question about Bus/a/1\n")
+  })
+}
+
 test "a label can say that a plant's name is newer than some changes" with scenarios {
   with_plants(["Aus/a/1"], () => {
     _ = output_of("load c move")
