@@ -143,6 +143,10 @@ spec fn Plant.is_bound_for_its_name(self, register: Register, taxon: Taxon?) -> 
     )
 }
 
+spec fn Plant.remembers_just_what_it_cites(self) -> Bool {
+  @record.citations == @lineages.flat_map(followed => followed.citations())
+}
+
 // `files` are the things beside the plants' folders, whose names a plant can't have.
 pub fn Plan.new(
   register: Register,
@@ -171,6 +175,9 @@ pub fn Plan.new(
       and plant.is_bound_for_its_name(register, plant.found.first_taxon(result.genera))
   }
 
+  // A label's facts are remembered only for the splits that the plant is past.
+  claim every plant in result.plants { plant.remembers_just_what_it_cites() }
+
   // None is sent to another's folder, or to where something stays.
   claim are_apart(result.plants)
   claim have_room(result.plants)
@@ -194,6 +201,7 @@ pub fn Plan.new(
     }
 
     invariant every plant in plants { all_found.has(plant.found) and plant.waiting_room is none }
+    invariant every plant in plants { plant.remembers_just_what_it_cites() }
     invariant every place in strangers {
       any stranger in all_found {
         stranger.place == place and stranger.first_taxon(all_genera) is none
@@ -253,12 +261,7 @@ fn identify(register: Register, taxon: Taxon?, found: Found, take record: Record
   claim result.record
     == Record { ..record, reached: result.record.reached, citations: result.record.citations }
   claim result.is_bound_for_its_name(register, taxon)
-
-  // The facts that it remembers are those that it had, or that its own chains cite.
-  claim every cited in result.record.citations {
-    record.citations.has(cited)
-      or result.lineages.flat_map(followed => followed.citations()).has(cited)
-  }
+  claim result.remembers_just_what_it_cites()
 
   filed_as = record.filed_as
   lineages = follow_each_name(register, taxon, found, record)

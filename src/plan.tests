@@ -1,7 +1,7 @@
 import ./helpers { date, name, place, register_of }
 import ./history
 import ./labels { Role }
-import ./model { Epithet, Genus, Given, Orchid, Parent, Revisions, Species }
+import ./model { Epithet, Genus, Given, Orchid, Origin, Parent, Revisions, Species }
 
 fn routes(list: Str, all_found: [Found]) -> List<Text> {
   Plan(register_of(list), all_found).plants
@@ -99,6 +99,31 @@ test "a genus that a plant was only moved to isn't known" {
 test "a parent in brackets may be a natural hybrid of a known genus" {
   expect routes("2000-01-01\nBus -> Cus", [fresh("Aus/Noorita (x a x Bus x b)/1")])
     == ["Aus/Noorita (x a x Bus x b)/1 > Aus/Noorita (×a x Cus ×b)/1"]
+}
+
+const older_split = "1990-01-01\nAus a -> Aus a | Aus z\n"
+const sided_split = "2000-01-01\nAus a -> Aus east [origin: east] | Aus west [origin: west]\n"
+
+test "only what its label says now takes a plant past a split, and it stays if that's removed" {
+  var found = fresh("Aus/a/1")
+  for _ in 0..3 {
+    list = each("", sided_split, older_split + sided_split)
+    origin = Origin { east: each(false, true), west: each(false, true) }
+    expected: Text = match (list == sided_split, origin.east, origin.west) {
+      (true, true, false) => "east"
+      (true, false, true) => "west"
+      (true, false, false) => found.place.species
+      else => "a"
+    }
+
+    found.label = Label.parse(origin.lines("origin"))
+    plant = Plan(register_of(list), [found]).plants[0]
+    expect plant.destination.species == expected
+    found = Found {
+      place: plant.destination,
+      record: Record { ..plant.record, whereabouts: [plant.destination] },
+    }
+  }
 }
 
 fn answer_of(given: Given) -> Answer {
