@@ -40,7 +40,8 @@
 - Loading an older split late takes a plant back to the name that was split, if nothing settles it.
 - An answer overrules the label.
 - A split that a label settled stays settled if those lines are removed. If the label comes to point
-  another way the plant follows it, and if it points two ways the question is reopened.
+  another way the plant follows it, and if it points two ways the question is reopened. Once the plant
+  is taken back before that split, as by a withdrawal or an older split, the removed lines are forgotten.
 - Chains go on within a day, and a plant meets each change at most once. Renames that go round in a
   circle within a day are refused, unless a narrower rename that's loaded with or before them breaks it.
 - A change of genus keeps epithets as they're spelled. One whose ending changes needs its own line.

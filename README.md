@@ -126,8 +126,9 @@ Proved, from the plants and the changes as they were read:
   settles, which becomes a question.
 - **Splits.** A name passes a split just when your answer about that very split names one of its
   choices, or else the plant's own label points to one name and no other. If the label points to none,
-  the facts that were remembered for that split count in its place. No other plant's label or answers
-  count, and one parent's don't count for the other.
+  the facts that were remembered for that split count in its place, and a plan remembers them only
+  while the plant is past that split. Only the label and the answers in the plant's own folder count,
+  and one parent's don't count for the other.
 - **Plans.** Each plant that's found is planned or reported, once, and it's left out of the plan only
   if its name can't be read. Its genus and species folders have the names that its chains end at, with
   a cross's sign, order of parents, brackets and any selfing's ending as they were read. If no name has

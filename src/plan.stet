@@ -267,7 +267,7 @@ fn identify(register: Register, taxon: Taxon?, found: Found, take record: Record
   lineages = follow_each_name(register, taxon, found, record)
   (genus, species) = folders_after(lineages, taxon, filed_as)
   record.reached = day_reached(lineages) else record.ignores_changes_before
-  record.cite(lineages.flat_map(followed => followed.citations()), found.label)
+  record.citations = lineages.flat_map(followed => followed.citations())
   Plant { found, record, lineages, destination: Place { genus, species, plant: filed_as.plant } }
 }
 

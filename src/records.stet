@@ -2,7 +2,6 @@
 import json { Json }
 import time { Date }
 import ./history
-import ./labels { Label }
 import ./lineage { Answer, Citation, is_same_split }
 import ./places { Place }
 
@@ -20,6 +19,8 @@ pub data Record {
   whereabouts: List<Place>,
 
   answers: List<Answer> = [],
+
+  // Only those of the splits that it's past, so they can keep it there but never take it there.
   citations: List<Citation> = [],
 
   // The plant has passed every change before this day. If the owner refiles it by hand, this
@@ -48,31 +49,6 @@ fn Record.add_answer(edit self, answer: Answer) {
 
   @answers.retain(earlier => not earlier.is_about_same_split(answer))
   @answers.push(answer)
-}
-
-// Keeps the citations that are in use, and those that the label can no longer supply. Any other
-// would be a trace of the order in which the lists were loaded.
-pub fn Record.cite(edit self, in_use: [Citation], label: Label) {
-  claim every cited in in_use { @citations.has(cited) }
-  claim self == Record { ..old self, citations: @citations }
-
-  // None is made up, and an old one never stands in the way of a newer one.
-  claim every cited in @citations {
-    in_use.has(cited)
-      or ((old @citations).has(cited)
-        and every newer in in_use { not is_same_split(cited.choice, newer.choice) })
-  }
-
-  @citations.retain(cited => {
-    on_label = label.facts_about(cited.choice.role)
-    cited.facts.any(fact => not on_label.has(fact))
-      and not in_use.any(newer => cited.choice.is_about_same_split(newer.choice))
-  })
-
-  @citations.extend(in_use)
-  @citations.sort_by(
-    cited => (cited.choice.date, Int(cited.choice.role), cited.choice.split_name.key())
-  )
 }
 
 // The highest serial that has been given out at each path.
