@@ -666,6 +666,15 @@ test "a grex may have small words in it" with scenarios {
   )
 }
 
+test "a grex's change reaches a clone in double quotes" with scenarios {
+  with_plants([`Vanda/Miss Joaquim "Blue Moon"/1`], () => {
+    expect load("1974-01-01\nVanda Miss Joaquim -> Papilionanthe Miss Joaquim") == [
+      `moved Vanda/Miss Joaquim "Blue Moon"/1 -> Papilionanthe/Miss Joaquim "Blue Moon"/1`,
+      "moved 1 of 1 plant; 0 open questions",
+    ]
+  })
+}
+
 test "a grex parent may begin with a genus that plants are filed under" with scenarios {
   with_plants(
     [
