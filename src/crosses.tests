@@ -34,10 +34,27 @@ table Style   | a: Str                | b: Str {
   titled      | "Dr. van Dijk"        | "Mme. de la Rue"
 }
 
-data Epithets { a: Style, b: Style }
+// What's written below a name, which may be a species' or a grex's.
+table Below     | text: Str {
+  clone         | "'V'"
+  long_clone    | "‘Blue Moon’"
+  double_quoted | "\"Blue Moon\""
+  curly_quoted  | "“Blue Moon”"
+  awarded       | "'V' AM"
+}
 
-// What's below a name is written as a clone, which a grex can have too.
-fn Epithets.spelling(self) -> Spelling { Spelling { a: @a.a, b: @b.b, variety: "'V'" } }
+data Epithets { a: Style, b: Style, below: Below }
+
+fn Epithets.spelling(self) -> Spelling { Spelling { a: @a.a, b: @b.b, variety: @below.text } }
+
+test "a name's change reaches whatever is written below it, in any style" {
+  epithet = each(Style.all).a
+  below =
+    each(Below.all.map(below => below.text) + ["(Big Form)", "[Big Form]", "var. Alba", "f. Alba"])
+  found = Found { place: place("Aus/{epithet} {below}/1") }
+  plants = Plan(register_of("2000-01-01\nAus {epithet} -> Bus {epithet}"), [found]).plants
+  expect plants.map(plant => plant.destination.text()) == ["Bus/{epithet} {below}/1"]
+}
 
 table Bracket | open: Str | sign: Str | close: Str {
   round       | " ("      | "x"       | ")"
