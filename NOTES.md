@@ -45,6 +45,8 @@
 - Chains go on within a day, and a plant meets each change at most once. Renames that go round in a
   circle within a day are refused, unless a narrower rename that's loaded with or before them breaks it.
 - A change of genus keeps epithets as they're spelled. One whose ending changes needs its own line.
+- A grex's change reaches a clone in quotes, a remark in brackets or a `var.` or `f.` that follows it.
+  Any other capitalized word, as in `Miss Joaquim Agnes` or `Miss Joaquim AM`, makes another grex.
 - Names match without regard to case, but a genus has to begin with a capital.
 - A respelled hybrid keeps its `×` or `x` and its order of parents. Abbreviations are written out,
   the sign between its parents gets a space on each side, and a natural hybrid is written `×boumaniae`.

@@ -83,9 +83,17 @@ pub fn Name.ranks(self) -> List<Name> {
 // A grex's words belong together: Vanda Tan Chay Yan is no variety of a Vanda Tan.
 fn Name.has_rank_of(self, word_count: Size) -> Bool {
   if word_count <= 1 or word_count >= @words.size { return true }
-  rest = @words[word_count..]
-  is_cultivar = is_quote(rest[0].char_list()[0])
-  is_cultivar or not is_capitalized(@words[1]) or not rest.any(word => is_capitalized(word))
+  not is_capitalized(@words[1])
+    or @words[2..word_count + 1].any(word => is_past_grex(word))
+    or not @words[word_count..].any(word => is_capitalized(word))
+}
+
+// A clone in quotes, a remark in brackets or a rank such as var. is no part of a grex's name.
+fn is_past_grex(word: Str) -> Bool {
+  first = word.char_list()[0]
+  is_quote(first)
+    or first is '"' | '“' | '(' | '[' | '{'
+    or (unicode.is_lower(first) and word.ends_with("."))
 }
 
 // Returns what this name becomes when `rank`, which is one of its ranks, is renamed.
