@@ -675,6 +675,15 @@ test "a grex's change reaches a clone in double quotes" with scenarios {
   })
 }
 
+test "a cross that abbreviates another genus before a grex is reported" with scenarios {
+  with_plants(["Vanda/teres x Ascda. Yip Sum Wah/1"], () => {
+    expect load(vandas) == [
+      "left alone: Vanda/teres x Ascda. Yip Sum Wah/1 isn't under a species, or a cross of two that can be read",
+      "moved 0 of 0 plants; 0 open questions",
+    ]
+  })
+}
+
 test "a grex parent may begin with a genus that plants are filed under" with scenarios {
   with_plants(
     [
