@@ -156,6 +156,17 @@ test "each name in a cross follows its chain or is asked about, and the rest sta
     == cross.names().map(((_, parent)) => parent.after(revisions, spelling).name.genus())
 }
 
+// Each way to use a name in a folder, where _ stands for it.
+const uses_of_a_name: List<Text> = [
+  "_", "_ x self", "_ x tricolor", "tricolor x _", "Ivy (_ x tricolor)", "Ivy (tricolor x _)",
+]
+
+test "an abbreviation that isn't a start of the folder's genus is never guessed at" {
+  written_name = "{each("B.", "Arach.", "Ascda.", "Vnd.")} {each(Style.all).a}"
+  found = Found { place: place("Vanda/{each(uses_of_a_name).replace("_", written_name)}/1") }
+  expect Plan(register_of("2000-01-01\nVanda -> Cus"), [found]).strangers == [found.place]
+}
+
 table Piece   | text: Str {
   epithet     | "teres "
   grex        | "Pukele "
