@@ -105,6 +105,11 @@ is `var.` with its dot. Any other lower-case second word makes the first a genus
 So `Pride from Siam` is misread as a species, and `Cattleya rex Alba` as a grex, unless Cattleya is a
 known genus. Write a grex's genus in front of it, and put a clone in quotes.
 
+**Abbreviations.** `V.` or `Van.` stands for the folder's genus, Vanda, or in a second parent for the
+first's. A name that begins with any other, such as `Ascda. Yip Sum Wah`, is reported. So is a grex that
+begins with an initial: write `Vanda J. Smith`. But a grex may begin with Capt., Col., Dr., Fr., Gen.,
+Lt., Mem., Mlle., Mme., Mr., Mrs., Ms., Mt., Prof., Rev. or St.
+
 **Known genera.** A grex parent's first word counts as a genus if a loaded change mentions that genus,
 or if any plant in the collection was first filed under it. Otherwise it's part of the grex's name. So:
 

@@ -156,9 +156,22 @@ fn parse_in_genus(words: [Str], genus: Str) -> Mention? {
     return Mention { name: try Name.parse("{genus} {words[1..].join(" ")}"), repeats_genus }
   }
 
-  // A grex may begin with a title, as in Dr. Anek.
-  if is_abbreviation and not continues_grex(words[1..]) { return none }
+  if is_abbreviation and (may_abbreviate_genus(first) or not continues_grex(words[1..])) {
+    return none
+  }
+
   Mention { name: try Name.parse("{genus} {words.join(" ")}"), repeats_genus }
+}
+
+// A grex may begin with one of these, as in Dr. Anek. README.md lists them.
+const titles: List<Text> = [
+  "capt", "col", "dr", "fr", "gen", "lt", "mem", "mlle", "mme", "mr", "mrs", "ms", "mt", "prof",
+  "rev", "st",
+]
+
+fn may_abbreviate_genus(word: Str) -> Bool {
+  letters = word.trim_suffix(".")
+  names.is_genus(letters) and not titles.has(letters.lower_ascii())
 }
 
 // Returns the names in it that the changes can reach.

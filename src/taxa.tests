@@ -43,6 +43,12 @@ test "a parent may be a grex or a natural hybrid" {
   expect respelled("Vanda/Vanda x boumaniae") == "Vanda/Vanda ×boumaniae"
 }
 
+test "a grex that begins with initials is read if they can't be a genus, or follow one" {
+  expect respelled("Vanda/teres x T.M.A. Mandai") == "Papilionanthe/teres x Vanda T.M.A. Mandai"
+  expect respelled("Vanda/teres x Vanda J. Smith") == "Papilionanthe/teres x Vanda J. Smith"
+  expect respelled("Vanda/teres x J. Smith") is none
+}
+
 test "a genus is known in any case" {
   expect respelled("Vanda/teres x ARACHNIS Ishbel") == "Papilionanthe/teres x ARACHNIS Ishbel"
 }
