@@ -684,6 +684,15 @@ test "a cross that abbreviates another genus before a grex is reported" with sce
   })
 }
 
+test "a species' folder may repeat its genus in another case" with scenarios {
+  with_plants(["VANDA/Vanda teres/1"], () => {
+    expect load(vandas) == [
+      "moved VANDA/Vanda teres/1 -> Papilionanthe/Papilionanthe teres/1",
+      "moved 1 of 1 plant; 0 open questions",
+    ]
+  })
+}
+
 test "a grex parent may begin with a genus that plants are filed under" with scenarios {
   with_plants(
     [
