@@ -1,5 +1,6 @@
 // Draws crosses as their parts, and writes them as a collector would. Where each one belongs is
 // worked out from its parts, so the program passes only if it reads the same parts back.
+import unicode
 import ./helpers { place, register_of }
 import ./labels { Label, Role }
 import ./model { Entry, Genus, Orchid, Parent, Revisions, Spelling }
@@ -165,6 +166,23 @@ test "an abbreviation that isn't a start of the folder's genus is never guessed 
   written_name = "{each("B.", "Arach.", "Ascda.", "Vnd.")} {each(Style.all).a}"
   found = Found { place: place("Vanda/{each(uses_of_a_name).replace("_", written_name)}/1") }
   expect Plan(register_of("2000-01-01\nVanda -> Cus"), [found]).strangers == [found.place]
+}
+
+// The last is how a Mac may store the first.
+const genus_spellings: List<Text> = ["Aërides", "AËRIDES", "Ae\u{308}rides"]
+
+test "how a genus is capitalized or accented doesn't change where a plant belongs" {
+  folder = each(uses_of_a_name + ["Bus a x _", "_ x _"])
+  (ending, epithet) = (each("", "."), each("rosea", "Ivy Oei"))
+  register = register_of("2000-01-01\nAërides {epithet} -> Cus {epithet}")
+  spellings = [("Aërides", "Aërides"), (each(genus_spellings)[..], each(genus_spellings)[..])]
+  destinations = spellings.map(((genus, repeated)) => {
+    species = folder.replace("_", "{repeated}{ending} {epithet}")
+    plan = Plan(register, [Found { place: place("{genus}/{species}/1") }])
+    plan.plants.map(plant => unicode.name_key(plant.destination.text()))
+  })
+
+  expect destinations[1] == destinations[0]
 }
 
 table Piece   | text: Str {
