@@ -47,7 +47,8 @@
 - A change of genus keeps epithets as they're spelled. One whose ending changes needs its own line.
 - A grex's change reaches a clone in quotes, a remark in brackets or a `var.` or `f.` that follows it.
   Any other capitalized word, as in `Miss Joaquim Agnes` or `Miss Joaquim AM`, makes another grex.
-- Names match without regard to case, but a genus has to begin with a capital.
+- Names match without regard to case, but a genus has to begin with a capital. In a respelled name, a
+  repeat of the folder's genus is spelled as the folder is.
 - A respelled hybrid keeps its `×` or `x` and its order of parents. Abbreviations are written out,
   the sign between its parents gets a space on each side, and a natural hybrid is written `×boumaniae`.
 - Brackets may be round, square or curly, and a selfing's clone may be in single or double quotes.

@@ -22,6 +22,10 @@ pub fn is_genus(word: Str) -> Bool {
   is_capitalized(word) and unicode.nfc(word).char_list().all(c => unicode.is_letter(c) or c == '-')
 }
 
+pub fn is_same_genus(word: Str, genus: Str) -> Bool {
+  is_capitalized(word) and unicode.name_key(word) == unicode.name_key(genus)
+}
+
 // An epithet begins a folder's name, so this also keeps out `..` and hidden folders.
 fn is_epithet(word: Str) -> Bool {
   word.trim_prefix("×").char_list().first() is some(first)

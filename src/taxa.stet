@@ -111,9 +111,9 @@ fn parse_parents(words: [Str], genus: Str, genera: Genera) -> Parents? {
 }
 
 fn Parents.owner_of(self, genus: Str) -> Role {
-  if @seed.name.genus() == genus {
+  if names.is_same_genus(@seed.name.genus(), genus) {
     :seed
-  } else if @pollen.name.genus() == genus {
+  } else if names.is_same_genus(@pollen.name.genus(), genus) {
     :pollen
   } else {
     :plant
@@ -123,8 +123,9 @@ fn Parents.owner_of(self, genus: Str) -> Role {
 fn parse_parent(words: [Str], implied_genus: Str, genera: Genera) -> Mention? {
   if words is [first, _, ..]
       and names.is_genus(first)
+      and not names.is_same_genus(first, implied_genus)
       and (genera.has(first) or begins_with_epithet(words[1..])) {
-    return Mention { name: try Name.parse(words.join(" ")), repeats_genus: first == implied_genus }
+    return Mention { name: try Name.parse(words.join(" ")), repeats_genus: false }
   }
 
   parse_in_genus(words, implied_genus)
@@ -150,7 +151,9 @@ fn is_small_word(word: Str) -> Bool {
 fn parse_in_genus(words: [Str], genus: Str) -> Mention? {
   first = try words.first()
   is_abbreviation = names.is_capitalized(first) and first.ends_with(".")
-  repeats_genus = first == genus or (is_abbreviation and genus.starts_with(first.trim_suffix(".")))
+  repeats_genus = names.is_same_genus(first, genus)
+    or (is_abbreviation
+      and unicode.name_key(genus).starts_with(unicode.name_key(first.trim_suffix("."))))
   if repeats_genus {
     if words.size == 1 { return none }
     return Mention { name: try Name.parse("{genus} {words[1..].join(" ")}"), repeats_genus }
