@@ -65,6 +65,14 @@ test "a load follows the chains, keeps plants apart, respells hybrids and asks" 
   })
 }
 
+test "a lump may list the name that survives it" with scenarios {
+  with_plants(["Aus/a/1", "Aus/b/1"], () => {
+    write_file("merge", "2000-01-01\nAus a, Aus b -> Aus a")
+    expect output_of("load c merge")
+      == "moved Aus/b/1 -> Aus/a/1 (was Aus b)\nmoved 1 of 2 plants; 0 open questions\n"
+  })
+}
+
 test "a dry run changes nothing" with scenarios {
   with_plants(["Aus/a/1"], () => {
     before = tree()
