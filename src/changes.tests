@@ -22,6 +22,15 @@ test "a list has renames, lumps and splits under their dates" {
   ]
 }
 
+test "a lump renames each of its names but the one that survives, wherever that's listed" {
+  (lumped, survivor) = each(("Aus a", "Aus c"), ("Aus", "Cus"), ("Aus a var. b", "Aus a"))
+  var listed: List<Text> = [lumped, lumped.replace("Aus", "Bus")]
+  renames = listed.map(old_name => "{old_name} -> {survivor}\n").join("")
+  listed.insert(each(0..=2), each(copy survivor, survivor.upper_ascii()))
+  expect parse_list("2000-01-01\n{listed.join(", ")} -> {survivor}")
+    == parse_list("2000-01-01\n{renames}")
+}
+
 test "a list that was saved on Windows is read" {
   expect parse_list("\u{feff}2000-01-01\r\nAus -> Bus\r\n")
     == [Change { date: date("2000-01-01"), old_name: name("Aus"), outcome: :rename(name("Bus")) }]
