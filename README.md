@@ -61,7 +61,7 @@ A date applies to the lines below it, and `#` begins a comment. Write names in f
 ```text
 2012-05-31
 Aus alba -> Bus albus           # a rename, which takes the species' varieties along
-Aus major, Aus minor -> Aus una # a lump
+Aus major, Aus minor -> Aus una # a lump, whose new name may also be one of the old ones
 Cus -> Bus                      # a whole genus, but for species that go elsewhere that day
 Aus lata -> Aus lata | Aus nova [origin: Sabah] [lip: red; scent: none]   # a split
 ```

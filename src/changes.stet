@@ -59,8 +59,14 @@ fn parse_line(line: Str, heading: Date?) -> List<Change> {
   (old_names, some(new_names)) = line.cut_text("->") else fail Mistake.not_a_change
   date = heading else fail Mistake.undated
   outcome = parse_outcome(new_names)
-  old_names.split(',').map(text => {
-    old_name = parse_name(text)
+  var listed = old_names.split(',').map(text => parse_name(text))
+
+  // A lump may list the name that survives it, which doesn't change.
+  if listed.size > 1 and outcome is :rename(survivor) {
+    listed.retain(name => name.key() != survivor.key())
+  }
+
+  listed.map(old_name => {
     if outcome.names().any(name => name.is_genus() != old_name.is_genus()) {
       fail Mistake.mixed_ranks
     }
