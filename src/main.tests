@@ -802,6 +802,22 @@ test "a cross that a later list makes unreadable is where it would be if they ca
   })
 }
 
+test "a cross that one list makes readable and the next doesn't is where it was first filed"
+    with scenarios {
+  plant = "Vanda/Noorita (Aerides x jansonii x Arachnis (red))/1"
+  with_plants([plant], () => {
+    write_file("d/{plant}/photo.jpg", plant)
+    write_file("aerides", "2000-01-01\nAerides -> Bus")
+    write_file("arachnis", "2020-01-01\nArachnis a -> Arachnis b")
+    for command in ["load c aerides", "load c arachnis", "load d aerides arachnis"] {
+      _ = output_of(command)
+    }
+
+    expect read_file("c/{plant}/photo.jpg") == plant
+    expect tree("c") == tree("d")
+  })
+}
+
 // Leaves a plant under `kept`, with a record that says that it was first filed under `filed`.
 fn misfile(filed: Str, kept: Str) {
   record = Record { filed_as: place("{filed}/1"), serial: 1, whereabouts: [place("{kept}/1")] }
