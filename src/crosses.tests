@@ -243,6 +243,7 @@ fn after_loading(list: Str, all_found: [Found]) -> List<Found> {
 
 const parent_styles: List<Text> = [
   "a", "A. a", "Bus a", "Bus Ivy Oei", "Bus (red)", "Bus van Dijk", "Bus", "self",
+  "Bus x a", "B. Ivy", "Cus Ivy", "Cus (red)", "Cus x a", "C. a",
 ]
 
 const lists: List<Text> = [
