@@ -220,7 +220,7 @@ pub fn Plan.new(
     // If it's only the lists that make a name unreadable, a run with fewer may have moved the
     // plant.
     if taxon is not none
-        or Taxon.parse(filed_as.genus, filed_as.species, filed_genera) is not none {
+        or taxa.is_readable_between(filed_as.genus, filed_as.species, filed_genera, all_genera) {
       plants.push(identify(register, taxon, found, record))
     } else {
       strangers.push(found.place)

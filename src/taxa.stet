@@ -33,6 +33,8 @@ pub fn Genera.of(genera: [Text]) -> Genera {
 
 pub fn Genera.has(self, word: Str) -> Bool { @keys.has(unicode.name_key(word)) }
 
+fn Genera.plus(self, key: Str) -> Genera { Genera { keys: Set.of(@keys.keys() + [copy key]) } }
+
 pub fn Taxon.parse(genus_folder: Str, species_folder: Str, genera: Genera) -> Taxon? {
   if not names.is_genus(genus_folder) { return none }
   genus = try Name.parse(genus_folder)
@@ -48,6 +50,23 @@ pub fn Taxon.parse(genus_folder: Str, species_folder: Str, genera: Genera) -> Ta
   parents = parse_parents(words, genus.genus(), genera)
     else return :species(try parse_in_genus(words, genus.genus()))
   :hybrid(Hybrid { genus, genus_owner: parents.owner_of(genus.genus()), parents })
+}
+
+// Says whether the name can be read with the `fewest` genera, or with any one more from `most`.
+// Each parent turns on one genus, so knowing one may make a cross readable, and knowing the other
+// undo that.
+pub fn is_readable_between(
+  genus_folder: Str,
+  species_folder: Str,
+  fewest: Genera,
+  most: Genera,
+) -> Bool {
+  if Taxon.parse(genus_folder, species_folder, fewest) is not none { return true }
+  written = unicode.name_key(species_folder)
+  most.keys.any(key => {
+    written.contains(key)
+      and Taxon.parse(genus_folder, species_folder, fewest.plus(key)) is not none
+  })
 }
 
 // With a sign in brackets, it can only be a selfing, or a grex and its two parents.
