@@ -116,6 +116,9 @@ pub fn Collection.carry_out(self, plan: Plan) {
     }
   }
 
+  // No failure of the moves passes for success.
+  claim if succeeds { moving.carry_out(_, plan) returned _ }
+
   text = @register_text()
   if @saved_register == text { @root.sync() } else { @root.save(register_file, text) }
   {

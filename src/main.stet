@@ -91,6 +91,13 @@ fn run(options: Options) {
       and io.Folder.remove_folder_if_empty never called
   }
 
+  // What's reported as done is a plan that was carried out.
+  claim before report.lines(reported, _, is_dry_run) {
+    is_dry_run == options.dry_run and (is_dry_run or Collection.carry_out(_, reported) returned _)
+  }
+
+  claim if succeeds { report.lines returned _ }
+
   var collection = Collection.open(options.command.collection_path(), options.dry_run)
   match options.command {
     :load(_, lists) => collection.load(read_lists(lists))
