@@ -19,6 +19,27 @@
   `Bus a -> Aus b`? A plant meets each change once, so Aus a ends at Aus b, and Bus a at Bus b.
 - Should a folder that you left empty be kept? A genus or species folder isn't, if its genus is known.
   A plant that passed through it would remove it, so keeping it otherwise would break rule 4.
+- Should correcting a label reopen a split, if the new value matches no clue? It doesn't. With
+  `origin: Borneo` changed to `origin: Sumatra`, the plant stays, and its history still cites Borneo.
+  Asking again would also ask whenever you only reword a line.
+- Should a plant that you refile by hand follow its new name's older changes? It doesn't, so that they
+  can't undo your move. One that had passed a change of 2012 and is moved to `Vanda/teres` stays there
+  without a word, despite a change of 1974. Removing its `.refile.json` makes it follow them.
+- Should a name that's probably misread be reported? These aren't, and miss their changes: `V.teres`,
+  `teres(alba)`, another genus's species in a genus folder, both parents of `Sanderiana alba x teres`,
+  the second of `teres ✕ dearei`, a list's name with a bare author such as `Lindl.`, and `’` in a list
+  where the folder has `'`. `teres x unknown` and `teres 'A x B'` are respelled as hybrids.
+- Should one change that two lists word differently count once? If they differ in case or in the order
+  of their clues, they're refused as contradicting each other. `Aus a -> Aus a var. a` is refused too,
+  as a circle.
+- Should a first run check that it was given a collection? It doesn't. Given the folder above, it takes
+  `Orchids/Vanda/teres` for a plant and leaves a history and a record there, as it would in
+  `Documents/tax/old`, and removes the empty folders directly in `Orchids` and `Documents`.
+- Should damage to `loaded-name-changes.txt` be noticed? If it's cut short or put back from an old
+  backup and can still be read, the plants follow what's left. Loading the lists again restores them,
+  once any line that was cut has been withdrawn.
+- Must lists and labels be UTF-8, with LF or CR LF line ends? They're taken to be. A UTF-16 label says
+  nothing, not even its cutoff, and a list with bare CRs that begins with a comment loads nothing.
 
 ## Rules that must always hold
 

@@ -152,6 +152,7 @@ Proved, from the plants and the changes as they were read:
 The proofs stop at reading and writing. These jobs feed them or use their results, and are only tested:
 
 - Finding the plants, and reading and writing the lists, labels and records.
+- Passing each of a list's changes on to be loaded, and all that was read on to be planned.
 - Reading a species folder's name: which genera are known, which words are the seed parent's, the
   pollen parent's or a grex's, and what's a selfing.
 - Matching names without regard to case, and telling a grex's last words from a variety.
