@@ -38,7 +38,7 @@ table Style   | a: Str                | b: Str {
 // What's written below a name, which may be a species' or a grex's.
 table Below     | text: Str {
   clone         | "'V'"
-  long_clone    | "‘Blue Moon’"
+  long_clone    | "‘Red Dawn’"
   double_quoted | "\"Blue Moon\""
   curly_quoted  | "“Blue Moon”"
   awarded       | "'V' AM"
