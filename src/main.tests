@@ -854,3 +854,50 @@ test "tidy puts right a cross that was misfiled" with scenarios {
     expect output_of("tidy c").starts_with("moved {wrong}/1 -> {right}/1\n")
   })
 }
+
+test "a plant goes back if the line that settled its split is corrected" with scenarios {
+  (species, cross) = ("c/Phalaenopsis/violacea", "c/Phalaenopsis/violacea x amboinensis")
+  with_plants([], () => {
+    write_file("{species}/corrected/label.txt", "origin: Borneo\n")
+    write_file("{species}/removed/label.txt", "origin: Borneo\n")
+    write_file("{species}/renamed/label.txt", "name: Phalaenopsis bellina\n")
+    write_file("{cross}/corrected/label.txt", "seed parent origin: Borneo\n")
+    write_file("{cross}/other/label.txt", "seed parent origin: Borneo\n")
+    expect load(violacea) == [
+      "moved Phalaenopsis/violacea x amboinensis/corrected -> Phalaenopsis/bellina x amboinensis/corrected",
+      "moved Phalaenopsis/violacea x amboinensis/other -> Phalaenopsis/bellina x amboinensis/other",
+      "moved Phalaenopsis/violacea/corrected -> Phalaenopsis/bellina/corrected",
+      "moved Phalaenopsis/violacea/removed -> Phalaenopsis/bellina/removed",
+      "moved Phalaenopsis/violacea/renamed -> Phalaenopsis/bellina/renamed",
+      "moved 5 of 5 plants; 0 open questions",
+    ]
+
+    for (plant, label) in [
+      ("bellina/corrected", "origin: Sumatra\n"),
+      ("bellina/removed", "bought: 2019\n"),
+      ("bellina/renamed", "name: Polychilos bellina\n"),
+      ("bellina x amboinensis/corrected", "seed parent origin: Sumatra\n"),
+      ("bellina x amboinensis/other", "pollen parent origin: Ambon\norigin: Singapore\n"),
+    ] {
+      write_file("c/Phalaenopsis/{plant}/label.txt", label)
+    }
+
+    expect output_of("tidy c").lines() == [
+      "moved Phalaenopsis/bellina x amboinensis/corrected -> Phalaenopsis/violacea x amboinensis/corrected",
+      "moved Phalaenopsis/bellina/corrected -> Phalaenopsis/violacea/corrected",
+      "question about Phalaenopsis/violacea x amboinensis/corrected",
+      "  seed parent Phalaenopsis violacea was split on 1995-01-01, and the label doesn't say which:",
+      "    1. Phalaenopsis bellina",
+      "    2. Phalaenopsis violacea",
+      "question about Phalaenopsis/violacea/corrected",
+      "  Phalaenopsis violacea was split on 1995-01-01, and the label doesn't say which:",
+      "    1. Phalaenopsis bellina",
+      "    2. Phalaenopsis violacea",
+      "moved 2 of 5 plants; 2 open questions",
+    ]
+    expect not history_of("Phalaenopsis/violacea/corrected").any(line => line.contains("borneo"))
+
+    _ = output_of("answer c Phalaenopsis/violacea/corrected 'Phalaenopsis bellina'")
+    expect output_of("tidy c").ends_with("moved 0 of 5 plants; 1 open question\n")
+  })
+}
