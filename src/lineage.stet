@@ -212,6 +212,12 @@ spec fn is_justified(step: Step, evidence: Evidence) -> Bool {
   }
 }
 
+// If the label still speaks of this fact's field, it still says this. A name may be brought up to
+// date.
+spec fn is_borne_out(cited: Fact, label: [Fact]) -> Bool {
+  cited.field == "name" or label.has(cited) or every line in label { line.field != cited.field }
+}
+
 spec fn name_after(first: Name, steps: [Step]) -> Name {
   if steps.size == 0 { first } else { steps[steps.size - 1].new_name }
 }
@@ -237,6 +243,13 @@ pub fn follow(register: Register, first: Name, evidence: Evidence) -> Lineage {
 
   // A rename gives its new name, and a split is passed only as this plant's evidence settles.
   claim every step in result.steps { is_justified(step, evidence) }
+
+  // No split is passed on a fact that the label has since contradicted.
+  claim every step in result.steps {
+    if step.reason is :labeled(cited) {
+      every fact in cited { is_borne_out(fact, evidence.facts) }
+    }
+  }
 
   // It stops only if no change is left, or to ask about the next one, which nothing settles.
   claim if result.question is none {

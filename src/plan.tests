@@ -174,3 +174,30 @@ test "each plant's place, questions and history are the model's" (
       == orchid.history(revisions)
   }
 }
+
+test "a split stays settled just while each field that settled it is unchanged or gone" {
+  list = "2000-01-01\nAus a -> Aus a | Aus b [lip: red; scent: none]"
+  (folder, role) = each(("a", Role.plant), ("a x z", Role.seed), ("z x a", Role.pollen))
+  label = Label.parse("{role.prefix}lip: red\n{role.prefix}scent: none")
+  settled = Plan(register_of(list), [Found { place: place("Aus/{folder}/1"), label }]).plants[0]
+
+  var rewritten = "", is_contradicted = false
+  writer = each(Role.all)
+  for (field, value) in [("lip", "red"), ("scent", "none")] {
+    (has_old, has_new) = (each(false, true), each(false, true))
+    if has_new { rewritten.add("{writer.prefix}{field}: other\n") }
+    if has_old { rewritten.add("{writer.prefix}{field}: {value}\n") }
+    if writer == role and has_new and not has_old { is_contradicted = true }
+  }
+
+  plant = Plan(register_of(list), [
+    Found {
+      place: settled.destination,
+      record: Record { ..settled.record, whereabouts: [settled.destination] },
+      label: Label.parse(rewritten),
+    },
+  ]).plants[0]
+  expect plant.destination.species
+    == if is_contradicted { folder } else { folder.replace("a", "b") }
+  expect plant.lineages.any(followed => followed.question is not none) == is_contradicted
+}
