@@ -19,9 +19,6 @@
   `Bus a -> Aus b`? A plant meets each change once, so Aus a ends at Aus b, and Bus a at Bus b.
 - Should a folder that you left empty be kept? A genus or species folder isn't, if its genus is known.
   A plant that passed through it would remove it, so keeping it otherwise would break rule 4.
-- Should correcting a label reopen a split, if the new value matches no clue? It doesn't. With
-  `origin: Borneo` changed to `origin: Sumatra`, the plant stays, and its history still cites Borneo.
-  Asking again would also ask whenever you only reword a line.
 - Should a plant that you refile by hand follow its new name's older changes? It doesn't, so that they
   can't undo your move. One that had passed a change of 2012 and is moved to `Vanda/teres` stays there
   without a word, despite a change of 1974. Removing its `.refile.json` makes it follow them.
@@ -45,7 +42,8 @@
 
 1. Two plants' folders are never blended, even when their species merge.
 2. None of my photographs or notes is lost or changed, even if the power fails during a run.
-3. A plant in a split species moves only on evidence from its own label file, or on my answer.
+3. A plant in a split species moves only on evidence from its own label file, or on my answer. It
+   stays past a split only on my answer, or on evidence that its own label hasn't since contradicted.
 4. Loading revisions together or one at a time, in any order, gives the same tree.
 5. Each plant, and each parent of a cross that can be read, ends up at the end of its chain of names,
    or I'm asked. A cross that can't be read is reported.
@@ -59,10 +57,9 @@
 - A plant waits at an unsettled split, even if later changes would reunite its branches. A hybrid's
   other parent is respelled meanwhile.
 - Loading an older split late takes a plant back to the name that was split, if nothing settles it.
-- An answer overrules the label.
-- A split that a label settled stays settled if those lines are removed. If the label comes to point
-  another way the plant follows it, and if it points two ways the question is reopened. Once the plant
-  is taken back before that split, as by a withdrawal or an older split, the removed lines are forgotten.
+- If a label that settled a split comes to point another way the plant follows it, and if it points two
+  ways the question is reopened. Once the plant is taken back before that split, as by a corrected line,
+  a withdrawal or an older split, the lines that its label has lost are forgotten.
 - Chains go on within a day, and a plant meets each change at most once. Renames that go round in a
   circle within a day are refused, unless a narrower rename that's loaded with or before them breaks it.
 - A change of genus keeps epithets as they're spelled. One whose ending changes needs its own line.

@@ -81,6 +81,11 @@ matter, but the whole value has to match. A split is settled if the label points
 | `seed parent origin: Sabah`, `pollen parent name: Aus nova` | The same, for a hybrid's first or second parent. |
 | `ignore changes before: 2020-01-01` | The name that you first filed it under was already right on that day. |
 
+The facts that settled a split are remembered, so you can remove their lines or rewrite a `name` line.
+But once the label gives one of their fields and no longer with that value, they stop counting: change
+`origin: Borneo` to `origin: Sumatra`, and the plant goes back and is asked about. To add a value, put
+it on a line of its own. Each parent's lines count separately, and your answer overrules the label.
+
 ## Crosses
 
 A species folder may name a cross, with `x` or `×`. A cross that can't be read is reported and left
@@ -131,9 +136,10 @@ Proved, from the plants and the changes as they were read:
   settles, which becomes a question.
 - **Splits.** A name passes a split just when your answer about that very split names one of its
   choices, or else the plant's own label points to one name and no other. If the label points to none,
-  the facts that were remembered for that split count in its place, and a plan remembers them only
-  while the plant is past that split. Only the label and the answers in the plant's own folder count,
-  and one parent's don't count for the other.
+  the facts that were remembered for that split count in its place, unless it now gives one of their
+  fields, other than `name`, only with other values. A plan remembers them only while the plant is past
+  that split. Only the label and the answers in the plant's own folder count, and one parent's don't
+  count for the other.
 - **Plans.** Each plant that's found is planned or reported, once, and it's left out of the plan only
   if its name can't be read. Its genus and species folders have the names that its chains end at, with
   a cross's sign, order of parents, brackets and any selfing's ending as they were read. If no name has

@@ -81,13 +81,20 @@ spec fn standing_answer(evidence: Evidence, event: Event) -> Name? {
   if any choice in event.choices() { choice.name == given.choice } { given.choice } else { none }
 }
 
-// What the label once said about this very split counts only while it says nothing now.
+// If the label still speaks of this fact's field, it still says this. A name may be brought up to
+// date.
+spec fn is_borne_out(cited: Fact, label: [Fact]) -> Bool {
+  cited.field == "name" or label.has(cited) or every line in label { line.field != cited.field }
+}
+
+// What the label once said about this very split counts only while it points to no choice now, and
+// contradicts none of it.
 spec fn standing_facts(evidence: Evidence, event: Event) -> [Fact] {
   if any choice in event.choices() { points_to(evidence.facts, choice) } { return evidence.facts }
   cited = evidence.citations.first_where(
     citation => concerns(citation.choice, evidence.role, event.change)
   ) else return []
-  cited.facts
+  if every fact in cited.facts { is_borne_out(fact, evidence.facts) } { cited.facts } else { [] }
 }
 
 spec fn settles_as(evidence: Evidence, event: Event, name: Name) -> Bool {
@@ -120,7 +127,12 @@ fn Evidence.verdict_on(self, event: Event) -> Verdict {
   citation = @citations.first_where(
     cited => cited.choice.is_about(@role, change.date, change.old_name)
   ) else return verdict
+  if citation.facts.any(fact => @has_corrected(fact)) { return verdict }
   splits.settle(event.choices(), citation.facts, none)
+}
+
+fn Evidence.has_corrected(self, cited: Fact) -> Bool {
+  cited.field != "name" and not @facts.has(cited) and @facts.any(fact => fact.field == cited.field)
 }
 
 spec fn is_citation_of(cited: Citation, step: Step, role: Role) -> Bool {
@@ -210,12 +222,6 @@ spec fn is_justified(step: Step, evidence: Evidence) -> Bool {
       :labeled(cited) => is_fair_citation(cited, evidence, event, step.new_name)
     }
   }
-}
-
-// If the label still speaks of this fact's field, it still says this. A name may be brought up to
-// date.
-spec fn is_borne_out(cited: Fact, label: [Fact]) -> Bool {
-  cited.field == "name" or label.has(cited) or every line in label { line.field != cited.field }
 }
 
 spec fn name_after(first: Name, steps: [Step]) -> Name {

@@ -332,7 +332,7 @@ test "a plant that has lost its record keeps its history" with scenarios {
   })
 }
 
-test "a rewritten label doesn't undo a split, unless it points another way" with scenarios {
+test "a rewritten name doesn't undo a split, unless the label points another way" with scenarios {
   with_plants(["Bus/a/1"], () => {
     write_file("c/Bus/a/1/label.txt", "name: Bus b")
     _ = output_of("load c split lump")
