@@ -901,3 +901,29 @@ test "a plant goes back if the line that settled its split is corrected" with sc
     expect output_of("tidy c").ends_with("moved 0 of 5 plants; 1 open question\n")
   })
 }
+
+fn unread(plant: Str) -> Text {
+  "left alone: {plant} isn't under a species, or a cross of two that can be read"
+}
+
+test "three parents don't pass for two" with scenarios {
+  three = ["Vanda/Pukele x teres x dearei/1", "Vanda/teres x Pukele x dearei/1"]
+  with_plants(
+    [three[0], three[1], "Vanda/teres x Arachnis x maingayi/1", "Arachnis/hookeriana/1"],
+    () => {
+      expect load(vandas) == [
+        "moved Vanda/teres x Arachnis x maingayi/1 -> Papilionanthe/teres x Arachnis ×maingayi/1",
+        unread(three[0]),
+        unread(three[1]),
+        "moved 1 of 2 plants; 0 open questions",
+      ]
+    },
+  )
+}
+
+test "tidy reports three parents that were respelled as two" with scenarios {
+  with_plants([], () => {
+    misfile("Vanda/teres x Pukele x dearei", "Papilionanthe/teres x Pukele ×dearei")
+    expect output_of("tidy c").starts_with(unread("Papilionanthe/teres x Pukele ×dearei/1"))
+  })
+}
