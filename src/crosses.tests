@@ -262,3 +262,16 @@ test "whichever lists come first, every way of writing a cross ends in the same 
   all = lists.join("")
   expect after_loading(all, after_loading(first, filed)) == after_loading(all, filed)
 }
+
+test "a cross of three is reported, whatever its parents and signs, in brackets or out" {
+  parents = ["teres", "V. teres", "Bus rex", "Pukele", "Pukele 'A'", "Miss Joaquim"]
+  (opening, closing) = each(("", ""), ("Noorita (", ")"))
+  signs = [" x ", " X ", " × ", "×"]
+  (first_two, sign) = ("{each(parents)}{each(signs)}{each(parents)}", each(signs))
+  filed = parents.map(third => Found {
+    place: place("Vanda/{opening}{first_two}{sign}{third}{closing}/1"),
+  })
+
+  expect Plan(register_of("2000-01-01\nVanda, Bus -> Cus"), filed).strangers
+    == filed.map(found => found.place)
+}
