@@ -9,10 +9,6 @@
   goes to the name that was split and is asked about. `ignore changes before` on its label stops that.
 - Which genus does a cross between genera belong in? It follows the parent whose genus it was filed
   under, the seed parent if both. A genus such as Aranda changes only when a list renames it.
-- Should crosses of three or more parents be respelled? They're reported and left alone, as is a
-  cross that abbreviates a genus other than its own. But `Pukele x teres x dearei`, with a one-word
-  grex, can't be told from a cross of the natural hybrid Pukele ×teres, and is read as that. In
-  brackets it's reported, unless that word is a known genus.
 - In `Vanda/Arachnis Maggie Oei x teres`, is teres a Vanda? It's taken to be an Arachnis once that
   genus is known, like any second parent with no genus, so a change to Vanda teres passes it by.
 - What if one day's list sinks a genus and also moves a species into it, as in `Aus -> Bus` with

@@ -104,6 +104,11 @@ their own chains, with the label lines of a seed and a pollen parent, and are sp
 under that genus. Apart from selfings, any other name with a sign in brackets is reported: one with
 three parents, with anything after the brackets, or with a species or natural hybrid before them.
 
+**Three parents.** A cross of three or more is reported. In `teres x Arachnis x maingayi`, Arachnis is
+a natural hybrid's genus only if it's a known genus, and otherwise it's a third parent. So a one-word
+grex that's also a known genus still passes for one, as Ada would in `teres x Ada x dearei`. Write
+`Vanda Ada`.
+
 **Small words.** Lower-case words of up to three letters each, standing between capitalized words,
 belong to a grex's name: `Josephine van Brero`, `Queen of the Night`. The cross sign isn't one, and nor
 is `var.` with its dot. Any other lower-case second word makes the first a genus, as in `Cattleya rex`.

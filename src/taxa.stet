@@ -82,18 +82,10 @@ fn parse_bracketed(folder: Str, brackets: Brackets, genus: Str, genera: Genera) 
   grex = try parse_in_genus(name, genus)
   if not names.is_capitalized(grex.name.epithet()) { return none }
   parents = try parse_parents(inside, genus, genera)
-  if parents.may_be_three(genera) { return none }
   rest = wording.after_words(folder, name)
   (opening, some(closing)) =
     rest.cut_text(unicode.trim(brackets.inside)) else panic("the parents don't follow the grex")
   :pedigree(Pedigree { grex, opening, parents, closing })
-}
-
-// In Pukele x teres x dearei, the first two parents look like the natural hybrid Pukele ×teres.
-fn Parents.may_be_three(self, genera: Genera) -> Bool {
-  [@seed.name, @pollen.name].any(
-    name => name.epithet().starts_with("×") and not genera.has(name.genus())
-  )
 }
 
 // Returns the words before the last sign, if what follows it makes the cross a selfing.
@@ -140,11 +132,13 @@ fn Parents.owner_of(self, genus: Str) -> Role {
 }
 
 fn parse_parent(words: [Str], implied_genus: Str, genera: Genera) -> Mention? {
-  if words is [first, _, ..]
-      and names.is_genus(first)
-      and not names.is_same_genus(first, implied_genus)
-      and (genera.has(first) or begins_with_epithet(words[1..])) {
-    return Mention { name: try Name.parse(words.join(" ")), repeats_genus: false }
+  if words is [first, second, ..] and names.is_genus(first) {
+    // In Pukele x teres x dearei, the first two parents look like the natural hybrid Pukele ×teres.
+    if names.is_cross_sign(second) and not genera.has(first) { return none }
+    if not names.is_same_genus(first, implied_genus)
+        and (genera.has(first) or begins_with_epithet(words[1..])) {
+      return Mention { name: try Name.parse(words.join(" ")), repeats_genus: false }
+    }
   }
 
   parse_in_genus(words, implied_genus)
@@ -152,7 +146,7 @@ fn parse_parent(words: [Str], implied_genus: Str, genera: Genera) -> Mention? {
 
 fn begins_with_epithet(words: [Str]) -> Bool {
   first = words.first() else return false
-  (unicode.is_lower(first.char_list()[0]) or first == "×") and not continues_grex(words)
+  unicode.is_lower(first.char_list()[0]) and not continues_grex(words)
 }
 
 // After a capitalized word, a grex goes on with another, and may have small words in between.

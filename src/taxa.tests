@@ -43,6 +43,12 @@ test "a parent may be a grex or a natural hybrid" {
   expect respelled("Vanda/Vanda x boumaniae") == "Vanda/Vanda ×boumaniae"
 }
 
+test "only a known genus can begin a natural hybrid" {
+  expect respelled("Vanda/teres x Aerides x Jansonii") is none
+  expect respelled("Vanda/Arachnis x Maingayi x teres")
+    == "Vanda/Arachnis ×Maingayi x Arachnis teres"
+}
+
 test "a grex that begins with initials is read if they can't be a genus, or follow one" {
   expect respelled("Vanda/teres x T.M.A. Mandai") == "Papilionanthe/teres x Vanda T.M.A. Mandai"
   expect respelled("Vanda/teres x Vanda J. Smith") == "Papilionanthe/teres x Vanda J. Smith"
@@ -56,7 +62,8 @@ test "a genus is known in any case" {
 test "only small words between capitalized ones make a grex" {
   species = each("Cattleya rex 'Alba'", "Cattleya rex var. Alba", "Cattleya alba Queen")
   expect respelled("Vanda/teres x {species}") == "Papilionanthe/teres x {species}"
-  expect respelled("Vanda/teres x Aerides x Jansonii") == "Papilionanthe/teres x Aerides ×Jansonii"
+  expect respelled("Vanda/teres x Arachnis x Maingayi")
+    == "Papilionanthe/teres x Arachnis ×Maingayi"
 }
 
 test "a selfing's name is spelled like a species'" {
