@@ -927,3 +927,23 @@ test "tidy reports three parents that were respelled as two" with scenarios {
     expect output_of("tidy c").starts_with(unread("Papilionanthe/teres x Pukele ×dearei/1"))
   })
 }
+
+test "after a grex, a second parent with no genus has the folder's" with scenarios {
+  with_plants(
+    [
+      "Vanda/Arachnis Maggie Oei x teres/1",
+      "Vanda/Ascocentrum curvifolium x miniatum/1",
+      "Arachnis/hookeriana/1",
+    ],
+    () => {
+      expect load(
+        "1974-01-01\nVanda teres -> Papilionanthe teres\n2012-05-31\nAscocentrum miniatum -> Vanda miniata"
+      )
+        == [
+          "moved Vanda/Arachnis Maggie Oei x teres/1 -> Papilionanthe/Arachnis Maggie Oei x Papilionanthe teres/1",
+          "moved Vanda/Ascocentrum curvifolium x miniatum/1 -> Vanda/Ascocentrum curvifolium x Vanda miniata/1",
+          "moved 2 of 3 plants; 0 open questions",
+        ]
+    },
+  )
+}
