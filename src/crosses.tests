@@ -275,3 +275,16 @@ test "a cross of three is reported, whatever its parents and signs, in brackets 
   expect Plan(register_of("2000-01-01\nVanda, Bus -> Cus"), filed).strangers
     == filed.map(found => found.place)
 }
+
+test "leaving out the genus that's implied doesn't change where a second parent goes" {
+  (seed, pollen) = (each(Style.all).a, each(Style.all).b)
+  (opening, closing) = each(("", ""), ("Noorita (", ")"))
+  implied = if opening.is_empty() and seed[0] is 'A'..='Z' { "Aus" } else { "Bus" }
+  register = register_of("2000-01-01\nAus {pollen} -> Cus {pollen}\nBus {pollen} -> Dus {pollen}")
+  [short, full] = [copy pollen, "{implied} {pollen}"].map(second => {
+    found = Found { place: place("Aus/{opening}Bus {seed} x {second}{closing}/1") }
+    Plan(register, [found]).plants[0].destination
+  }) else panic("two places")
+
+  expect short == full
+}
