@@ -9,8 +9,6 @@
   goes to the name that was split and is asked about. `ignore changes before` on its label stops that.
 - Which genus does a cross between genera belong in? It follows the parent whose genus it was filed
   under, the seed parent if both. A genus such as Aranda changes only when a list renames it.
-- In `Vanda/Arachnis Maggie Oei x teres`, is teres a Vanda? It's taken to be an Arachnis once that
-  genus is known, like any second parent with no genus, so a change to Vanda teres passes it by.
 - What if one day's list sinks a genus and also moves a species into it, as in `Aus -> Bus` with
   `Bus a -> Aus b`? A plant meets each change once, so Aus a ends at Aus b, and Bus a at Bus b.
 - Should a folder that you left empty be kept? A genus or species folder isn't, if its genus is known.

@@ -104,6 +104,12 @@ their own chains, with the label lines of a seed and a pollen parent, and are sp
 under that genus. Apart from selfings, any other name with a sign in brackets is reported: one with
 three parents, with anything after the brackets, or with a species or natural hybrid before them.
 
+**A second parent with no genus** has the folder's if the first is a grex, so in
+`Vanda/Arachnis Maggie Oei x teres` it's Vanda teres. After a species or a natural hybrid, or in
+brackets, it has the first's: `Ascocentrum curvifolium x miniatum`. Write the genus out wherever that
+would be wrong, as in a folder such as Aranda or Hybrids. A species whose epithet has a capital counts
+as a grex.
+
 **Three parents.** A cross of three or more is reported. In `teres x Arachnis x maingayi`, Arachnis is
 a natural hybrid's genus only if it's a known genus, and otherwise it's a third parent. So a one-word
 grex that's also a known genus still passes for one, as Ada would in `teres x Ada x dearei`. Write
@@ -128,8 +134,6 @@ or if any plant in the collection was first filed under it. Otherwise it's part 
   or removing the last, changes that at the next run.
 - A grex that merely begins with a known genus, as `Ada Lim` would if you kept Ada, is misread. Write
   its own genus in front of it.
-- A second parent with no genus has the first's, so `Arachnis Maggie Oei x teres` means Arachnis teres.
-  Write `x Vanda teres`, even in the Vanda folder.
 
 ## What's proved, and what's tested
 

@@ -47,7 +47,7 @@ pub fn Taxon.parse(genus_folder: Str, species_folder: Str, genera: Genera) -> Ta
     return parse_selfing(species_folder, name, genus.genus(), genera)
   }
 
-  parents = parse_parents(words, genus.genus(), genera)
+  parents = parse_parents(words, genus.genus(), genera, is_bracketed: false)
     else return :species(try parse_in_genus(words, genus.genus()))
   :hybrid(Hybrid { genus, genus_owner: parents.owner_of(genus.genus()), parents })
 }
@@ -80,8 +80,8 @@ fn parse_bracketed(folder: Str, brackets: Brackets, genus: Str, genera: Genera) 
   }
 
   grex = try parse_in_genus(name, genus)
-  if not names.is_capitalized(grex.name.epithet()) { return none }
-  parents = try parse_parents(inside, genus, genera)
+  if not grex.name.is_grex() { return none }
+  parents = try parse_parents(inside, genus, genera, is_bracketed: true)
   rest = wording.after_words(folder, name)
   (opening, some(closing)) =
     rest.cut_text(unicode.trim(brackets.inside)) else panic("the parents don't follow the grex")
@@ -107,11 +107,17 @@ fn parse_selfing(folder: Str, name: [Str], genus: Str, genera: Genera) -> Taxon?
 }
 
 // A sign may also mark a natural hybrid's name, so each is tried in turn.
-fn parse_parents(words: [Str], genus: Str, genera: Genera) -> Parents? {
+fn parse_parents(words: [Str], genus: Str, genera: Genera, is_bracketed: Bool) -> Parents? {
   for at, sign in words {
     if not names.is_cross_sign(sign) { continue }
     seed = parse_parent(words[..at], genus, genera) else continue
     var pollen = parse_parent(words[at + 1..], seed.name.genus(), genera) else continue
+
+    // A grex's genus is its own, and says nothing of the other parent's.
+    is_genus_left_out = pollen.name.genus() == seed.name.genus() and not pollen.repeats_genus
+    if is_genus_left_out and seed.name.is_grex() and not is_bracketed {
+      pollen = parse_in_genus(words[at + 1..], genus) else continue
+    }
 
     // A genus that had to be written doesn't show her habit, so go by the other parent.
     if pollen.name.genus() != seed.name.genus() { pollen.repeats_genus = seed.repeats_genus }

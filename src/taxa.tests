@@ -34,6 +34,11 @@ test "a hybrid may be filed under its pollen parent's genus, or one of its own" 
     == "Aranda/Arachnis hookeriana × Papilionanthe teres"
 }
 
+test "after a grex, a second parent may still name the grex's genus" {
+  expect respelled("Vanda/Arachnis Ishbel x {each("A.", "Arachnis")} teres")
+    == "Vanda/Arachnis Ishbel x Arachnis teres"
+}
+
 test "a parent may be a grex or a natural hybrid" {
   expect respelled("Vanda/teres × Dr. Anek") == "Papilionanthe/teres × Vanda Dr. Anek"
   expect respelled("Vanda/Mme. de la Rue × teres") == "Vanda/Mme. de la Rue × Papilionanthe teres"
