@@ -947,3 +947,27 @@ test "after a grex, a second parent with no genus has the folder's" with scenari
     },
   )
 }
+
+test "an abbreviation or a remark is read without its space" with scenarios {
+  with_plants(
+    [
+      "Vanda/V.teres/1",
+      "Vanda/V.teres x V.dearei/1",
+      "Vanda/V.dearei/1",
+      "Vanda/teres(alba)/1",
+      "Vanda/dearei(alba)/1",
+      "Vanda/dearei x teres(alba)/1",
+      "Vanda/teres x Ascda.Yip Sum Wah/1",
+    ],
+    () => {
+      expect load(vandas) == [
+        "moved Vanda/V.teres x V.dearei/1 -> Papilionanthe/Papilionanthe teres x Vanda dearei/1",
+        "moved Vanda/V.teres/1 -> Papilionanthe/Papilionanthe teres/1",
+        "moved Vanda/dearei x teres(alba)/1 -> Vanda/dearei x Papilionanthe teres (alba)/1",
+        "moved Vanda/teres(alba)/1 -> Papilionanthe/teres (alba)/1",
+        unread("Vanda/teres x Ascda.Yip Sum Wah/1"),
+        "moved 4 of 6 plants; 0 open questions",
+      ]
+    },
+  )
+}
