@@ -288,3 +288,21 @@ test "leaving out the genus that's implied doesn't change where a second parent 
 
   expect short == full
 }
+
+test "the space after an abbreviated genus or before a remark makes no difference" {
+  epithet = each(Style.all).a
+
+  // Each ~ is a space that may be left out.
+  written_name = each("", "V.~", "Van.~", "Ascda.~", "Bus ")
+    + epithet
+    + each("", "~(alba)", "~[Big Form]", "~\{4n}", " 'A'~(pale)~(big(ish))")
+  folder = each(uses_of_a_name + ["_ x _", "_ ('A' x 'B')"]).replace("_", written_name)
+  register =
+    register_of("2000-01-01\nVanda {epithet}, Bus {epithet} -> Cus {epithet}\nVanda -> Dus")
+  [spaced, cramped] = [" ", ""].map(space => {
+    plan = Plan(register, [Found { place: place("Vanda/{folder.replace("~", space)}/1") }])
+    plan.plants.filter(plant => plant.moves()).map(plant => plant.destination)
+  }) else panic("two plans")
+
+  expect cramped == spaced
+}
