@@ -126,6 +126,11 @@ first's. A name that begins with any other, such as `Ascda. Yip Sum Wah`, is rep
 begins with an initial: write `Vanda J. Smith`. But a grex may begin with Capt., Col., Dr., Fr., Gen.,
 Lt., Mem., Mlle., Mme., Mr., Mrs., Ms., Mt., Prof., Rev. or St.
 
+**Typing.** In any name or parent, `V.teres` is read as `V. teres`, and `teres(alba)` as `teres (alba)`.
+The remark gains that space if the folder is respelled. Brackets within quotes aren't a remark, and
+initials such as `V.K. Smith` aren't an abbreviation. No other missing space is supplied, so
+`teres'Alba'` and `Vandateres` miss their changes, with no report.
+
 **Known genera.** A grex parent's first word counts as a genus if a loaded change mentions that genus,
 or if any plant in the collection was first filed under it. Otherwise it's part of the grex's name. So:
 

@@ -3,6 +3,7 @@ import json { Json }
 import time { Date }
 import unicode
 import ./names { Name }
+import ./wording
 
 // What a label may say about a plant, such as "origin: Borneo".
 pub data Fact { field: Text, value: Text }
@@ -29,10 +30,21 @@ pub table Mistake | message: Str {
 
 pub data BadLine { number: Int, mistake: Mistake }
 
-// Reads "field: value". Case and spacing are dropped, so that facts can be compared as they are.
+// Case and spacing are dropped, and a name is put as its key is, so that facts can be compared as
+// they are.
+pub fn Fact.new(field: Str, value: Str) -> Fact {
+  var fact = Fact { field: comparable(field), value: comparable(value) }
+  if fact.field == "name" or fact.field.ends_with(" parent name") {
+    fact.value = wording.with_remarks_spaced(fact.value)
+  }
+
+  fact
+}
+
+// Reads "field: value".
 pub fn Fact.parse(text: Str) -> Fact? {
   (before, after) = text.cut(':')
-  fact = Fact { field: comparable(before), value: comparable(try after) }
+  fact = Fact.new(before, try after)
   if fact.field.is_empty() or fact.value.is_empty() { none } else { fact }
 }
 

@@ -971,3 +971,31 @@ test "an abbreviation or a remark is read without its space" with scenarios {
     },
   )
 }
+
+// Leaves Bus/a 'Kay’s'(big)/1 under Bus b, with a record as an earlier version wrote it.
+fn leave_past_split(answers: Str, citations: Str) {
+  write_file("c/loaded-name-changes.txt", "2005-01-01\nBus a -> Bus a | Bus b\n")
+  write_file(
+    "c/Bus/b 'Kay’s'(big)/1/.refile.json",
+    `{"filed_as":{"genus":"Bus","species":"a 'Kay’s'(big)","plant":"1"},"serial":1,`
+      + `"whereabouts":[{"genus":"Bus","species":"b 'Kay’s'(big)","plant":"1"}],`
+      + "\"answers\":[{answers}],\"citations\":[{citations}]}",
+  )
+}
+
+test "an answer or a label's name still counts if an earlier version took it as it was typed"
+    with scenarios {
+  choice = `{"role":"plant","date":"2005-01-01","split_name":{"words":["Bus","a"]},`
+    + `"choice":{"words":["Bus","b","'Kay’s'(big)"]}}`
+  cited = `{"choice":` + choice + `,"facts":[{"field":"name","value":"bus b 'kay’s'(big)"}]}`
+  (answers, citations, label) =
+    each((choice[..], "", ""), ("", cited[..], ""), ("", "", "name: Bus b 'Kay’s'(big)"))
+  with_plants([], () => {
+    leave_past_split(answers, citations)
+    write_file("c/Bus/b 'Kay’s'(big)/1/label.txt", label)
+    expect output_of("tidy c").lines() == [
+      "moved Bus/b 'Kay’s'(big)/1 -> Bus/b 'Kay’s' (big)/1",
+      "moved 1 of 1 plant; 0 open questions",
+    ]
+  })
+}

@@ -1,6 +1,7 @@
 // Botanical names, and how a change to one name reaches the names below it.
 import json { Json }
 import unicode
+import ./wording
 
 // A genus, or a genus followed by an epithet or a grex, and then any variety, form or cultivar.
 pub type Name { pub readonly words: List<Text> } where words.size > 0
@@ -39,7 +40,7 @@ fn is_plain_word(word: Str) -> Bool {
 }
 
 pub fn Name.parse(text: Str) -> Name? {
-  var words = unicode.words(text).map(word => unicode.nfc(word))
+  var words = unicode.words(wording.with_remarks_spaced(text)).map(word => unicode.nfc(word))
 
   // A natural hybrid with a name of its own, such as "Vanda × boumaniae", is one name.
   if words.size > 2 and is_cross_sign(words[1]) {

@@ -1,8 +1,10 @@
 // What the program remembers about a plant. It's kept in the plant's folder, so it moves with it.
 import json { Json }
 import time { Date }
+import ./changes { Fact }
 import ./history
 import ./lineage { Answer, Citation, is_same_split }
+import ./names { Name }
 import ./places { Place }
 
 pub const file_name = ".refile.json"
@@ -33,6 +35,21 @@ pub data Record {
 }
 
 pub Record is Json { is_saved = true }
+
+// Earlier versions saved names just as they were typed. They have to match the names that are read
+// now.
+pub fn Record.with_names_reread(take self) -> Record {
+  var record = self
+  for edit answer in record.answers {
+    if Name.parse(answer.choice.text()) is some(choice) { answer.choice = choice }
+  }
+
+  for edit citation in record.citations {
+    citation.facts = citation.facts.map(fact => Fact.new(fact.field, fact.value))
+  }
+
+  record
+}
 
 pub fn Record.add_answers(edit self, given: [Answer]) {
   claim every answer in @answers { (old @answers).has(answer) or given.has(answer) }

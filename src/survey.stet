@@ -86,7 +86,7 @@ fn Survey.read_label(edit self, root: Folder, path: Str) -> Label {
 
 fn read_record(root: Folder, path: Str) -> Record? {
   bytes = try read_if_present(root, path)
-  json.decode_saved<Record>(bytes) catch e {
+  json.decode_saved<Record>(bytes).with_names_reread() catch e {
     fail Refusal { message: "{path} is damaged ({e}). Restore it, or remove it to start afresh" }
   }
 }

@@ -38,13 +38,14 @@ fn Genera.plus(self, key: Str) -> Genera { Genera { keys: Set.of(@keys.keys() + 
 pub fn Taxon.parse(genus_folder: Str, species_folder: Str, genera: Genera) -> Taxon? {
   if not names.is_genus(genus_folder) { return none }
   genus = try Name.parse(genus_folder)
-  if Brackets.around_sign(species_folder) is some(brackets) {
-    return parse_bracketed(species_folder, brackets, genus.genus(), genera)
+  folder = wording.with_remarks_spaced(species_folder)
+  if Brackets.around_sign(folder) is some(brackets) {
+    return parse_bracketed(folder, brackets, genus.genus(), genera)
   }
 
-  words = words_of(species_folder)
+  words = words_of(folder)
   if before_selfing_sign(words) is some(name) {
-    return parse_selfing(species_folder, name, genus.genus(), genera)
+    return parse_selfing(folder, name, genus.genus(), genera)
   }
 
   parents = parse_parents(words, genus.genus(), genera, is_bracketed: false)
@@ -167,7 +168,8 @@ fn is_small_word(word: Str) -> Bool {
 
 // The genus may be repeated, abbreviated or left out. An abbreviation of any other isn't guessed
 // at.
-fn parse_in_genus(words: [Str], genus: Str) -> Mention? {
+fn parse_in_genus(written: [Str], genus: Str) -> Mention? {
+  words = wording.with_abbreviation_apart(written)
   first = try words.first()
   is_abbreviation = names.is_capitalized(first) and first.ends_with(".")
   repeats_genus = names.is_same_genus(first, genus)
@@ -182,7 +184,7 @@ fn parse_in_genus(words: [Str], genus: Str) -> Mention? {
     return none
   }
 
-  Mention { name: try Name.parse("{genus} {words.join(" ")}"), repeats_genus }
+  Mention { name: try Name.parse("{genus} {written.join(" ")}"), repeats_genus }
 }
 
 // A grex may begin with one of these, as in Dr. Anek. README.md lists them.

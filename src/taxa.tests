@@ -60,6 +60,17 @@ test "a grex that begins with initials is read if they can't be a genus, or foll
   expect respelled("Vanda/teres x J. Smith") is none
 }
 
+test "a title, initials and a clone in quotes gain no space" {
+  pollen =
+    each("Dr.Anek", "T.M.A.Mandai", "V.K. Smith", "dearei 'Blue(ish)'", "dearei ‘Jones’ Kay’s(2)’")
+  expect respelled("Vanda/teres x {pollen}") == "Papilionanthe/teres x Vanda {pollen}"
+}
+
+test "an apostrophe doesn't hide a remark" {
+  pollen = each("King's Ransom", "'t Hart")
+  expect respelled("Vanda/teres x {pollen}(big)") == "Papilionanthe/teres x Vanda {pollen} (big)"
+}
+
 test "a genus is known in any case" {
   expect respelled("Vanda/teres x ARACHNIS Ishbel") == "Papilionanthe/teres x ARACHNIS Ishbel"
 }

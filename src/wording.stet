@@ -1,4 +1,4 @@
-// The words, cross signs and brackets that a species folder's name is written in.
+// The words, cross signs, brackets and quotes that a name is written in.
 import unicode
 import ./names
 
@@ -54,6 +54,76 @@ pub fn Brackets.around_sign(text: Str) -> Brackets? {
 fn has_sign(text: Str) -> Bool {
   text.split_in(any_bracket).any(part => words_of(part).any(word => names.is_cross_sign(word)))
 }
+
+// Puts a space before each remark in brackets that has none. Brackets around a sign aren't a
+// remark, but the parents in them may have one.
+pub fn with_remarks_spaced(text: Str) -> Text {
+  if text.find_in(opening) is none { return text }
+  brackets = Brackets.around_sign(text) else return space_outer_brackets(text)
+  start = brackets.before.size + 1
+  space_outer_brackets(brackets.before)
+    + text[start - 1..start]
+    + space_outer_brackets(brackets.inside)
+    + text[start + brackets.inside.size..]
+}
+
+fn space_outer_brackets(text: Str) -> Text {
+  is_in_quotes = mark_quotations(text)
+  var spaced = "", depth = 0, copied = 0
+  for at, byte in text.bytes {
+    if is_in_quotes[at] { continue }
+    if opening.has(byte) {
+      if depth == 0 and not begins_word(text, at) {
+        spaced.add("{text[copied..at]} ")
+        copied = at
+      }
+
+      depth += 1
+    } else if closing.has(byte) and depth > 0 {
+      depth -= 1
+    }
+  }
+
+  spaced + text[copied..]
+}
+
+fn begins_word(text: Str, at: Size) -> Bool {
+  previous = text[..at].char_list().last() else return true
+  previous.is_space() or previous == '×'
+}
+
+// Says of each byte whether it's in quotes. A quotation may have apostrophes in it, so it runs to
+// the last quote that ends a word, before another begins.
+fn mark_quotations(text: Str) -> List<Bool> {
+  var marks = List.filled(text.size, false), opened_at: Int? = none
+  for (at, c) in unicode.char_indices(text) {
+    if not is_quote(c) { continue }
+    end = at + c.utf8_size()
+    is_inside_word = text[end..].char_list().first() is some(next) and unicode.is_letter(next)
+    if begins_word(text, at) {
+      opened_at = at
+    } else if opened_at is some(start) and not is_inside_word {
+      for quoted in start..end { marks[quoted] = true }
+    }
+  }
+
+  marks
+}
+
+// Makes V.teres two words. Initials such as T.M.A. stay one.
+pub fn with_abbreviation_apart(words: [Str]) -> List<Str> {
+  if words is [first, ..]
+      and first.cut('.') is (letters, some(rest))
+      and names.is_genus(letters)
+      and not rest.is_empty()
+      and not is_initial(rest.cut('.').0) {
+    return [first[..letters.size + 1], rest] + words[1..]
+  }
+
+  copy words
+}
+
+fn is_initial(word: Str) -> Bool { word.char_count() == 1 and names.is_capitalized(word) }
 
 pub fn is_quoted(text: Str) -> Bool {
   text.char_list() is [first, _, .., last] and is_quote(first) and is_quote(last)
