@@ -999,3 +999,38 @@ test "an answer or a label's name still counts if an earlier version took it as 
     ]
   })
 }
+
+test "a list with an author after a species is refused" with scenarios {
+  with_plants(
+    [
+      "Vanda/teres/1",
+      "Vanda/teres var. Alba/1",
+      "Vanda/teres 'Blue Moon'/1",
+      "Vanda/Josephine van Brero/1",
+    ],
+    () => {
+      line = each(
+        "Vanda teres -> Papilionanthe teres Schltr.",
+        "Vanda teres Lindl. -> Papilionanthe teres",
+      )
+      write_file("bad", "1974-01-01\n{line}\n")
+      expect_refusal(
+        "load c bad",
+        "bad:2: expected a name such as Vanda teres, in full and with no author",
+      )
+
+      good = """
+        1974-01-01
+        Vanda teres var. Alba -> Papilionanthe teres f. alba
+        Vanda teres 'Blue Moon' -> Papilionanthe teres 'Blue Moon'
+        Vanda Josephine van Brero -> Papilionanda Josephine van Brero
+        """
+      expect load(good) == [
+        "moved Vanda/Josephine van Brero/1 -> Papilionanda/Josephine van Brero/1",
+        "moved Vanda/teres 'Blue Moon'/1 -> Papilionanthe/teres 'Blue Moon'/1",
+        "moved Vanda/teres var. Alba/1 -> Papilionanthe/teres f. alba/1",
+        "moved 3 of 4 plants; 0 open questions",
+      ]
+    },
+  )
+}
