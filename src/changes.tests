@@ -62,6 +62,25 @@ test "a mistake is reported with its line" {
   }
 }
 
+test "an author is refused after any species or natural hybrid, wherever it stands in a line" {
+  species = "Aus {each("a", "×a", "x A")}" + each(
+    "",
+    " var. b",
+    " subsp. B f. C",
+    " 'B'",
+    " ‘Kay’s Choice’",
+    " 'Jones' Pride'",
+    ` "B C D"`,
+  )
+  author = each("Lindl.", "L.", "Rchb. f.", "hort. ex O'Brien", "de Vogel", "Émile", "Sw. 'B'")
+  line = each("_ -> Bus b", "Bus b -> _", "Bus b, _ -> Bus c", "Bus b -> Bus c | _ [origin: Java]")
+  expect not parse_list("2000-01-01\n{line.replace("_", species)}").is_empty()
+  expect parse_list("2000-01-01\n{line.replace("_", "{species} {author}")}") fails BadLine {
+    number: 2,
+    mistake: :bad_name,
+  }
+}
+
 test "a damaged list is refused, or reads back the same once written" (edits: List<(u8, Char)>) {
   var chars = sample.char_list()
   for (position, new_char) in edits.first_items(3) { chars[Int(position) % chars.size] = new_char }
