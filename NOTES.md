@@ -59,6 +59,8 @@
 - A change of genus keeps epithets as they're spelled. One whose ending changes needs its own line.
 - A grex's change reaches a clone in quotes, a remark in brackets or a `var.` or `f.` that follows it.
   Any other capitalized word, as in `Miss Joaquim Agnes` or `Miss Joaquim AM`, makes another grex.
+- An award after a species' clone, as in `teres 'A' AM`, counts as an author in a list, but not in a
+  folder's name.
 - Names match without regard to case, but a genus has to begin with a capital. In a respelled name, a
   repeat of the folder's genus is spelled as the folder is.
 - A respelled hybrid keeps its `×` or `x` and its order of parents. Abbreviations are written out,

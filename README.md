@@ -69,6 +69,13 @@ Aus lata -> Aus lata | Aus nova [origin: Sabah] [lip: red; scent: none]   # a sp
 Each pair of brackets in a split is a clue. A label points to a name if it has every fact of any one
 of that name's clues.
 
+A list is refused if a species or a natural hybrid has a capitalized word after its epithet, as in
+`Vanda teres Lindl.`, unless that word is in quotes or straight after a rank. A rank is `forma`,
+`subspecies`, `variety` or any lower-case word with a dot, such as `var.`. So an author goes unnoticed
+in `teres hort. Lindl.` or `teres d'Urv.`, and after a grex or an epithet with a capital. A line with an
+author that was loaded earlier stays in force, and each run names it on standard error until you
+withdraw it.
+
 ## Labels
 
 A plant's `label.txt` has lines of `field: value`, and other lines are ignored. Case and spacing don't

@@ -50,7 +50,9 @@ pub fn Fact.parse(text: Str) -> Fact? {
 
 fn comparable(text: Str) -> Text { unicode.name_key(unicode.words(text).join(" ")) }
 
-pub fn parse_list(text: Str) -> List<Change> {
+// Earlier versions loaded some lines that a new list may not have. Those still have to be read back
+// and withdrawn.
+pub fn parse_list(text: Str, is_new: Bool = true) -> List<Change> {
   var changes = List<Change>(), date: Date? = none
   for index, whole_line in text.trim_prefix("\u{feff}").lines() {
     // It's saved in this form, so a character that turns into punctuation has to do so now.
@@ -58,7 +60,7 @@ pub fn parse_list(text: Str) -> List<Change> {
     if Date.parse(line) is some(heading) {
       date = heading
     } else if not line.is_empty() {
-      changes += parse_line(line, date) catch mistake {
+      changes += parse_line(line, date, is_new) catch mistake {
         fail BadLine { number: index + 1, mistake }
       }
     }
@@ -67,7 +69,7 @@ pub fn parse_list(text: Str) -> List<Change> {
   changes
 }
 
-fn parse_line(line: Str, heading: Date?) -> List<Change> {
+fn parse_line(line: Str, heading: Date?, is_new: Bool) -> List<Change> {
   (old_names, some(new_names)) = line.cut_text("->") else fail Mistake.not_a_change
   date = heading else fail Mistake.undated
   outcome = parse_outcome(new_names)
@@ -83,8 +85,14 @@ fn parse_line(line: Str, heading: Date?) -> List<Change> {
       fail Mistake.mixed_ranks
     }
 
-    Change { date, old_name, outcome }
+    change = Change { date, old_name, outcome }
+    if is_new and change.has_author() { fail Mistake.bad_name }
+    change
   })
+}
+
+pub fn Change.has_author(self) -> Bool {
+  @old_name.has_author() or @outcome.names().any(name => name.has_author())
 }
 
 fn parse_outcome(text: Str) -> Outcome {

@@ -66,6 +66,7 @@ test "an author is refused after any species or natural hybrid, wherever it stan
   species = "Aus {each("a", "×a", "x A")}" + each(
     "",
     " var. b",
+    " forma B",
     " subsp. B f. C",
     " 'B'",
     " ‘Kay’s Choice’",

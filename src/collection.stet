@@ -46,12 +46,15 @@ pub fn Collection.open(path: Path, is_dry_run: Bool) -> Collection {
     survey: found,
   }
 
-  if saved_register is some(text) { collection.load(parse_list(register_file, text)) }
+  if saved_register is some(text) {
+    collection.load(parse_list(register_file, text, is_new: false))
+  }
+
   collection
 }
 
-pub fn parse_list(file_name: Str, text: Str) -> List<Change> {
-  changes.parse_list(text) catch bad {
+pub fn parse_list(file_name: Str, text: Str, is_new: Bool) -> List<Change> {
+  changes.parse_list(text, is_new) catch bad {
     fail Refusal { message: "{file_name}:{bad.number}: {bad.mistake.message}" }
   }
 }
@@ -100,6 +103,11 @@ pub fn Collection.plan(self) -> Plan {
   plan = Plan(@register, @survey.plants, @survey.files, @new_answers)
   moving.check(@root, plan)
   plan
+}
+
+// An earlier version may have loaded these.
+pub fn Collection.changes_with_authors(self) -> List<Change> {
+  @register.changes().filter(change => change.has_author())
 }
 
 fn Collection.register_text(self) -> Text {

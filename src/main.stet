@@ -72,8 +72,8 @@ fn Command.collection_path(self) -> Path {
   }
 }
 
-fn read_lists(files: [cli.File]) -> List<Change> {
-  files.flat_map(file => parse_list(file.text(), io.read_text(file.path())))
+fn read_lists(files: [cli.File], is_new: Bool) -> List<Change> {
+  files.flat_map(file => parse_list(file.text(), io.read_text(file.path()), is_new))
 }
 
 // A shell completes a plant's path with the collection in front, and a slash behind.
@@ -100,8 +100,8 @@ fn run(options: Options) {
 
   var collection = Collection.open(options.command.collection_path(), options.dry_run)
   match options.command {
-    :load(_, lists) => collection.load(read_lists(lists))
-    :withdraw(_, lists) => collection.withdraw(read_lists(lists))
+    :load(_, lists) => collection.load(read_lists(lists, is_new: true))
+    :withdraw(_, lists) => collection.withdraw(read_lists(lists, is_new: false))
     :tidy(_) => {}
     :ask(_) => asking.ask_all(edit collection, options.dry_run)
     :answer(folder, plant, name, which) => collection.answer(path_within(folder, plant), Reply {
@@ -116,6 +116,12 @@ fn run(options: Options) {
   if not options.dry_run { collection.carry_out(plan) }
   for line in report.lines(plan, collection.survey.remarks, options.dry_run) {
     Console.print(printf.replace_control_chars(line))
+  }
+
+  for change in collection.changes_with_authors() {
+    io.print_error(
+      "refile: on {change.date}, \"{change.line()}\" has an author. Withdraw it, and load it without"
+    )
   }
 }
 

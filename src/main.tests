@@ -1034,3 +1034,22 @@ test "a list with an author after a species is refused" with scenarios {
     },
   )
 }
+
+test "a line with an author that's already loaded is reported, and can be withdrawn"
+    with scenarios {
+  (line, kept) = each(
+    ("Vanda teres Lindl. -> Papilionanthe teres", "Vanda/teres"),
+    ("Vanda teres -> Papilionanthe teres Schltr.", "Papilionanthe/teres Schltr."),
+  )
+  with_plants([], () => {
+    misfile("Vanda/teres", kept)
+    for list in ["c/loaded-name-changes.txt", "bad"] { write_file(list, "1974-01-01\n{line}\n") }
+    expect run_command("tidy c") == CommandResult {
+      stdout: "moved 0 of 1 plant; 0 open questions\n",
+      stderr: "refile: on 1974-01-01, \"{line}\" has an author. Withdraw it, and load it without\n",
+    }
+
+    _ = output_of("withdraw c bad")
+    expect history_of("Vanda/teres/1") == ["Filed under Vanda/teres", "Kept under Vanda/teres"]
+  })
+}

@@ -97,9 +97,32 @@ fn Name.has_rank_of(self, word_count: Size) -> Bool {
 // A clone in quotes, a remark in brackets or a rank such as var. is no part of a grex's name.
 fn is_past_grex(word: Str) -> Bool {
   first = word.char_list()[0]
-  is_quote(first)
-    or first is '"' | '“' | '(' | '[' | '{'
-    or (unicode.is_lower(first) and word.ends_with("."))
+  is_quote(first) or first is '"' | '“' | '(' | '[' | '{' or is_abbreviated_rank(word)
+}
+
+fn is_abbreviated_rank(word: Str) -> Bool {
+  unicode.is_lower(word.char_list()[0]) and word.ends_with(".")
+}
+
+fn is_rank(word: Str) -> Bool {
+  is_abbreviated_rank(word) or word is "forma" | "subspecies" | "variety"
+}
+
+// After the epithet of a species or a natural hybrid, only a clone in quotes or the word that
+// follows a rank can have a capital.
+pub fn Name.has_author(self) -> Bool {
+  [genus, epithet, _, ..] = @words else return false
+  if not unicode.is_lower(epithet.char_list()[0]) and not epithet.starts_with("×") { return false }
+  is_in_quotes = wording.mark_quotations(@text())
+  var start = genus.size + 1
+  for at in 2..@words.size {
+    start += @words[at - 1].size + 1
+    if is_capitalized(@words[at]) and not is_in_quotes[start] and not is_rank(@words[at - 1]) {
+      return true
+    }
+  }
+
+  false
 }
 
 // Returns what this name becomes when `rank`, which is one of its ranks, is renamed.

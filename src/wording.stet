@@ -94,7 +94,7 @@ fn begins_word(text: Str, at: Size) -> Bool {
 
 // Says of each byte whether it's in quotes. A quotation may have apostrophes in it, so it runs to
 // the last quote that ends a word, before another begins.
-fn mark_quotations(text: Str) -> List<Bool> {
+pub fn mark_quotations(text: Str) -> List<Bool> {
   var marks = List.filled(text.size, false), opened_at: Int? = none
   for (at, c) in unicode.char_indices(text) {
     if not is_quote(c) { continue }
