@@ -1053,3 +1053,12 @@ test "a line with an author that's already loaded is reported, and can be withdr
     expect history_of("Vanda/teres/1") == ["Filed under Vanda/teres", "Kept under Vanda/teres"]
   })
 }
+
+test "a list's curly apostrophe matches a folder's straight one" with scenarios {
+  with_plants(["Vanda/King's Ransom/1"], () => {
+    expect load("2012-05-31\nVanda King’s Ransom -> Papilionanda King’s Ransom") == [
+      "moved Vanda/King's Ransom/1 -> Papilionanda/King’s Ransom/1",
+      "moved 1 of 1 plant; 0 open questions",
+    ]
+  })
+}
