@@ -306,3 +306,25 @@ test "the space after an abbreviated genus or before a remark makes no differenc
 
   expect cramped == spaced
 }
+
+test "single quotes match whichever way they curl, in a folder, a list or a label" {
+  epithet = each("King_s Ransom", "teres _Alba_", "Pukele _Kay_s Choice_", "_t Hart")
+  quotes = ["'", "‘", "’"]
+  [in_folder, in_rename, in_split, on_label] = [
+    each(quotes),
+    each(quotes),
+    each(quotes),
+    each(quotes),
+  ].map(quote => epithet.replace("_", quote)) else panic("four spellings")
+  register = register_of(
+    "2000-01-01\nAus {in_rename} -> Bus {in_rename}\nBus {in_split} -> Cus {in_split} | Dus z"
+  )
+  (before, role) = each(("", Role.plant), ("a x Aus ", Role.pollen))
+  found = Found {
+    place: place("Aus/{before}{in_folder}/1"),
+    label: Label.parse("{role.prefix}name: Cus {on_label}"),
+  }
+
+  expect Plan(register, [found]).plants.flat_map(plant => plant.lineages).last()?.name.text()
+    == "Cus {in_split}"
+}
