@@ -136,7 +136,8 @@ Lt., Mem., Mlle., Mme., Mr., Mrs., Ms., Mt., Prof., Rev. or St.
 **Typing.** In any name or parent, `V.teres` is read as `V. teres`, and `teres(alba)` as `teres (alba)`.
 The remark gains that space if the folder is respelled. Brackets within quotes aren't a remark, and
 initials such as `V.K. Smith` aren't an abbreviation. No other missing space is supplied, so
-`teres'Alba'` and `Vandateres` miss their changes, with no report.
+`teres'Alba'` and `Vandateres` miss their changes, with no report. In names, including a label's `name`
+line, `‘` and `’` match `'`. Double quotes, and any quote in another fact, have to be typed the same way.
 
 **Known genera.** A grex parent's first word counts as a genus if a loaded change mentions that genus,
 or if any plant in the collection was first filed under it. Otherwise it's part of the grex's name. So:

@@ -35,7 +35,7 @@ pub data BadLine { number: Int, mistake: Mistake }
 pub fn Fact.new(field: Str, value: Str) -> Fact {
   var fact = Fact { field: comparable(field), value: comparable(value) }
   if fact.field == "name" or fact.field.ends_with(" parent name") {
-    fact.value = wording.with_remarks_spaced(fact.value)
+    fact.value = names.key_of(wording.with_remarks_spaced(fact.value))
   }
 
   fact
@@ -72,7 +72,7 @@ pub fn parse_list(text: Str, is_new: Bool = true) -> List<Change> {
 fn parse_line(line: Str, heading: Date?, is_new: Bool) -> List<Change> {
   (old_names, some(new_names)) = line.cut_text("->") else fail Mistake.not_a_change
   date = heading else fail Mistake.undated
-  outcome = parse_outcome(new_names)
+  outcome = parse_outcome(new_names, is_new)
   var listed = old_names.split(',').map(text => parse_name(text))
 
   // A lump may list the name that survives it, which doesn't change.
@@ -91,18 +91,22 @@ fn parse_line(line: Str, heading: Date?, is_new: Bool) -> List<Change> {
   })
 }
 
+pub fn Change.keeps_name(self) -> Bool {
+  @outcome is :rename(name) and name.key() == @old_name.key()
+}
+
 pub fn Change.has_author(self) -> Bool {
   @old_name.has_author() or @outcome.names().any(name => name.has_author())
 }
 
-fn parse_outcome(text: Str) -> Outcome {
+fn parse_outcome(text: Str, is_new: Bool) -> Outcome {
   branches = text.split('|').map(part => parse_branch(part))
   if branches is [only] {
     if not only.clues.is_empty() { fail Mistake.clue_on_rename }
     return :rename(only.name)
   }
 
-  if Set.of(branches.map(branch => branch.name.key())).size < branches.size {
+  if is_new and Set.of(branches.map(branch => branch.name.key())).size < branches.size {
     fail Mistake.repeated_branch
   }
 

@@ -4,6 +4,7 @@ import ./answers { Reply }
 import ./changes { Change }
 import ./lineage { Answer }
 import ./moving
+import ./names
 import ./places { Place }
 import ./plan { Plan, Plant }
 import ./refusal { Refusal }
@@ -18,6 +19,11 @@ pub type Collection {
   _lock: io.Lock,
   saved_register: Text?,
   register: Register,
+
+  // An earlier version told curly quotes from straight ones, so it may have loaded a line that now
+  // renames a name to itself, or gives it a second fate. These stay in the file, with no effect.
+  set_aside: List<Change> = [],
+
   new_answers: Map<Place, List<Answer>> = Map(),
   pub readonly survey: Survey,
 }
@@ -47,7 +53,7 @@ pub fn Collection.open(path: Path, is_dry_run: Bool) -> Collection {
   }
 
   if saved_register is some(text) {
-    collection.load(parse_list(register_file, text, is_new: false))
+    collection.restore(parse_list(register_file, text, is_new: false))
   }
 
   collection
@@ -59,22 +65,35 @@ pub fn parse_list(file_name: Str, text: Str, is_new: Bool) -> List<Change> {
   }
 }
 
-pub fn Collection.load(edit self, list: [Change]) {
-  for change in list {
-    @register.add(change) catch conflict {
-      fail Refusal {
-        message: "on {change.date}, \"{change.line()}\" contradicts \"{conflict.held.line()}\"",
-      }
+fn Collection.restore(edit self, saved: [Change]) {
+  for change in saved {
+    if change.keeps_name() {
+      @set_aside.push(change)
+    } else {
+      @register.add(change) catch _ { @set_aside.push(change) }
     }
   }
 }
 
+fn contradiction(offered: Change, held: Change) -> Refusal {
+  Refusal { message: "on {offered.date}, \"{offered.line()}\" contradicts \"{held.line()}\"" }
+}
+
+pub fn Collection.load(edit self, list: [Change]) {
+  for change in list {
+    if @set_aside.has(change) { continue }
+    @register.add(change) catch conflict { fail contradiction(change, conflict.held) }
+  }
+}
+
 pub fn Collection.withdraw(edit self, list: [Change]) {
-  if list.first_where(change => not @register.holds(change)) is some(unknown) {
+  if list.first_where(change => not @register.holds(change) and not @set_aside.has(change))
+      is some(unknown) {
     fail Refusal { message: "on {unknown.date}, \"{unknown.line()}\" isn't in {register_file}" }
   }
 
   for change in list { @register.remove(change) }
+  @restore(replace(edit @set_aside, []).filter(change => not list.has(change)))
 }
 
 pub fn Collection.answer(edit self, path: Str, reply: Reply) {
@@ -96,6 +115,14 @@ pub fn Collection.save_answers(self, plant: Plant) {
 }
 
 pub fn Collection.plan(self) -> Plan {
+  for change in @set_aside {
+    if not change.keeps_name()
+        and @register.change_on(change.date, change.old_name.key()) is some(held)
+        and names.key_of(held.line()) != names.key_of(change.line()) {
+      fail contradiction(change, held)
+    }
+  }
+
   if @register.find_circle() is some(change) {
     fail Refusal { message: "on {change.date}, \"{change.line()}\" leads round in a circle" }
   }
@@ -111,7 +138,7 @@ pub fn Collection.changes_with_authors(self) -> List<Change> {
 }
 
 fn Collection.register_text(self) -> Text {
-  register_heading + changes.format_list(@register.changes())
+  register_heading + changes.format_list(@register.changes() + @set_aside)
 }
 
 pub fn Collection.carry_out(self, plan: Plan) {

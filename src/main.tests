@@ -1062,3 +1062,33 @@ test "a list's curly apostrophe matches a folder's straight one" with scenarios 
     ]
   })
 }
+
+const ransom = "2012-05-31\nVanda King's Ransom -> Papilionanda King's Ransom\n"
+
+test "a collection still opens if it loaded lines that made up for the quotes" with scenarios {
+  extra = "2012-05-31\n" + each(
+    "Vanda King’s Ransom -> Papilionanda King’s Ransom",
+    "Vanda King’s Ransom -> Vanda King's Ransom",
+    "Vanda Kay -> Vanda Kay's | Vanda Kay’s",
+  )
+  with_plants(["Vanda/King's Ransom/1"], () => {
+    write_file("c/loaded-name-changes.txt", "{ransom}{extra}\n")
+    write_file("extra", extra)
+    expect output_of("tidy c")
+      .starts_with("moved Vanda/King's Ransom/1 -> Papilionanda/King's Ransom/1\n")
+    expect output_of("withdraw c extra") == "moved 0 of 1 plant; 0 open questions\n"
+    expect read_file("c/loaded-name-changes.txt")?.ends_with(ransom) == true
+  })
+}
+
+test "two fates that were loaded under different quotes are refused until one is withdrawn"
+    with scenarios {
+  other = "Vanda King’s Ransom -> Aranda King’s Ransom"
+  with_plants(["Vanda/King's Ransom/1"], () => {
+    write_file("c/loaded-name-changes.txt", "{ransom}{other}\n")
+    write_file("ransom", ransom)
+    expect_refusal("tidy c", "on 2012-05-31, \"{other}\" contradicts \"{ransom.lines()[1]}\"")
+    expect output_of("withdraw c ransom")
+      .starts_with("moved Vanda/King's Ransom/1 -> Aranda/King’s Ransom/1\n")
+  })
+}

@@ -33,7 +33,7 @@ fn is_epithet(word: Str) -> Bool {
     and (unicode.is_letter(first) or is_quote(first))
 }
 
-fn is_quote(c: Char) -> Bool { c is '\'' | '‘' }
+fn is_quote(c: Char) -> Bool { c is '\'' | '‘' | '’' }
 
 fn is_plain_word(word: Str) -> Bool {
   not is_cross_sign(word) and not word.char_list().any(c => c == '/' or c.is_unsafe_to_print())
@@ -60,8 +60,11 @@ pub fn Name.is_grex(self) -> Bool { is_capitalized(@epithet()) }
 // Returns all that follows the genus.
 pub fn Name.epithet(self) -> Text { @words[1..].join(" ") }
 
-// Names are compared without regard to case, since old books capitalize some epithets.
-pub fn Name.key(self) -> Text { unicode.name_key(@text()) }
+// Names are compared without regard to case, since old books capitalize some epithets, or to how
+// their single quotes curl.
+pub fn key_of(text: Str) -> Text { unicode.name_key(text).replace("‘", "'").replace("’", "'") }
+
+pub fn Name.key(self) -> Text { key_of(@text()) }
 
 // Returns this name and those that include it, narrowest first: a variety, its species, its genus.
 pub fn Name.ranks(self) -> List<Name> {
