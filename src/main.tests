@@ -1092,3 +1092,14 @@ test "two fates that were loaded under different quotes are refused until one is
       .starts_with("moved Vanda/King's Ransom/1 -> Aranda/King’s Ransom/1\n")
   })
 }
+
+fn above(inner: Str) -> Text {
+  "this folder has no loaded-name-changes.txt, but \"c/{inner}\" has. Give that as the collection"
+}
+
+test "the folder above a collection is refused" with scenarios {
+  with_plants(["Orchids/Vanda/teres/porch", "Documents/tax/old"], () => {
+    write_file("c/Orchids/loaded-name-changes.txt", "")
+    expect_refusal("load c move", above("Orchids"))
+  })
+}
