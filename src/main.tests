@@ -1103,3 +1103,29 @@ test "the folder above a collection is refused" with scenarios {
     expect_refusal("load c move", above("Orchids"))
   })
 }
+
+test "no command touches the folder above a collection, whatever either holds" with scenarios {
+  inner = each("Orchids", "my orchids", ".orchids")
+  stray = each("Documents/tax/old/notes.txt", "Documents/tax/old/.refile.json")
+  with_plants(["{inner}/Aus/a/1"], () => {
+    _ = output_of("load 'c/{inner}' move")
+    write_file("c/{stray}", "damaged")
+    for command in [
+      "load c move",
+      "withdraw c move",
+      "tidy c",
+      "ask c",
+      "answer c Bus/a/1 'Bus b'",
+    ] {
+      for option in ["", "--dry-run"] { expect_refusal("{command} {option}", above(inner)) }
+    }
+  })
+}
+
+test "a collection may have a copy of itself inside" with scenarios {
+  with_plants(["Aus/a/1"], () => {
+    _ = output_of("tidy c")
+    write_file("c/backup/loaded-name-changes.txt", "")
+    expect output_of("load c move").starts_with("moved Aus/a/1 -> Bus/a/1\n")
+  })
+}
