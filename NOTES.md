@@ -23,9 +23,6 @@
 - Should one change that two lists word differently count once? If they differ in case or in the order
   of their clues, they're refused as contradicting each other. `Aus a -> Aus a var. a` is refused too,
   as a circle.
-- Should a first run check that it was given a collection? It doesn't. Given the folder above, it takes
-  `Orchids/Vanda/teres` for a plant and leaves a history and a record there, as it would in
-  `Documents/tax/old`, and removes the empty folders directly in `Orchids` and `Documents`.
 - Should damage to `loaded-name-changes.txt` be noticed? If it's cut short or put back from an old
   backup and can still be read, the plants follow what's left. Loading the lists again restores them,
   once any line that was cut has been withdrawn.

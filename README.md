@@ -51,6 +51,11 @@ refile answer orchids Phalaenopsis/violacea/small "Phalaenopsis bellina"
 With `--dry-run`, any of them only says what it would do. The exit code is 0 even if questions are
 open, 1 if the run was refused or failed, and 2 for a wrong command line.
 
+**Try a first run with `--dry-run`.** If the folder that you give has no `loaded-name-changes.txt` but
+one directly in it has, every command refuses, names that inner folder and changes nothing. That can't
+catch a collection that has never had a run, or one that's further down or behind a link. Nor can it
+once the wrong folder has had a run: remove the `loaded-name-changes.txt` that was left there.
+
 Back up the whole collection, including `loaded-name-changes.txt` at its top and each plant's hidden
 `.refile.json`, which holds the plant's first name and your answers.
 

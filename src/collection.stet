@@ -32,6 +32,7 @@ pub type Collection {
 pub fn Collection.open(path: Path, is_dry_run: Bool) -> Collection {
   root = if is_dry_run { Folder.open_to_read(path) } else { Folder.open_to_edit(path) }
   lock = root.lock(shared: is_dry_run)
+  if not root.exists(register_file) { check_not_above_collection(root) }
   found = Survey.of(root)
   saved_register: Text? = root.read_text(register_file) catch io.Error { reason: :missing, .. } {
     // Going on would send every plant back to its first name.
@@ -57,6 +58,23 @@ pub fn Collection.open(path: Path, is_dry_run: Bool) -> Collection {
   }
 
   collection
+}
+
+// From there, species' folders and all manner of others would pass for plants.
+fn check_not_above_collection(root: Folder) {
+  inner = root.list().filter(entry => {
+    // One that's closed to the owner, such as lost+found, isn't her collection.
+    entry.stat.kind is :folder
+      and (root.exists("{entry.name}/{register_file}") catch io.Error { reason: :denied, .. } {
+        false
+      })
+  })
+
+  if inner.is_empty() { return }
+  paths = inner.map(entry => "\"{root.name_of(entry.name)}\"").join(" or ")
+  fail Refusal {
+    message: "this folder has no {register_file}, but {paths} has. Give that as the collection",
+  }
 }
 
 pub fn parse_list(file_name: Str, text: Str, is_new: Bool) -> List<Change> {

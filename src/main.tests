@@ -1122,6 +1122,13 @@ test "no command touches the folder above a collection, whatever either holds" w
   })
 }
 
+test "a first run passes over a folder that it may not look into" with scenarios {
+  with_plants(["Aus/a/1", "lost+found/1"], () => {
+    main_host().edit_disk(disk => disk.denied = ["c/lost+found/loaded-name-changes.txt"])
+    expect output_of("load c move").starts_with("moved Aus/a/1 -> Bus/a/1\n")
+  })
+}
+
 test "a collection may have a copy of itself inside" with scenarios {
   with_plants(["Aus/a/1"], () => {
     _ = output_of("tidy c")
