@@ -1136,3 +1136,21 @@ test "a collection may have a copy of itself inside" with scenarios {
     expect output_of("load c move").starts_with("moved Aus/a/1 -> Bus/a/1\n")
   })
 }
+
+test "an empty folder's removal is announced" with scenarios {
+  with_plants(["Vanda/teres/1", "Vanda/2019/1"], () => {
+    make_folder("c", "Vanda/wishlist")
+    write_file("list", vandas)
+    for (option, moved, removed) in [
+      ("--dry-run", "would move", "would remove"),
+      ("", "moved", "removed"),
+    ] {
+      expect output_of("load c list {option}").lines() == [
+        "{moved} Vanda/teres/1 -> Papilionanthe/teres/1",
+        "{removed} empty folder Vanda/wishlist",
+        unread("Vanda/2019/1"),
+        "{moved} 1 of 1 plant; 0 open questions",
+      ]
+    }
+  })
+}
