@@ -6,6 +6,7 @@ import server/scenarios {
 }
 import ./helpers { place }
 import ./model { Entry, Given, Orchid, Revisions }
+import ./places { Place }
 import ./records { Record }
 
 // Runs a test on a collection of these plants. Each has a photograph that holds its first path.
@@ -1152,5 +1153,51 @@ test "an empty folder's removal is announced" with scenarios {
         "{moved} 1 of 1 plant; 0 open questions",
       ]
     }
+  })
+}
+
+// The lists will know Aus, Bus and Bus-a, but not Cus. A stopped run was taking the plant to Cus/a.
+table Spare   | path: Str {
+  old_genus   | "Aus/z"
+  new_genus   | "Bus"
+  destination | "Bus/a"
+  beside      | "Bus/z"
+  hidden      | "Bus/z/.thumbs"
+  plant       | "Bus/y/1"
+  hyphenated  | "Bus-a"
+  unknown     | "Cus"
+  on_the_way  | "Cus/a"
+  off_the_way | "Cus/z"
+}
+
+test "the folders that are named are just those that were empty and are gone" (
+  spares: List<Spare>,
+  was_stopped: Bool,
+) with scenarios {
+  with_plants(["Aus/a/1"], () => {
+    write_file("c/loaded-name-changes.txt", "2000-01-01\nBus-a -> Dus")
+    for spare in spares { make_folder("c", spare.path) }
+    if was_stopped {
+      stops: List<Place> = [place("Aus/a/1"), place("Cus/a/1")]
+      write_file("c/Aus/a/1/.refile.json", json.encode(Record {
+        filed_as: stops[0],
+        serial: 1,
+        whereabouts: stops,
+      }))
+    }
+
+    before = tree()
+    foretold = output_of("load c move --dry-run")
+    told = output_of("load c move")
+    after = tree()
+    gone = before.filter(((path, contents)) => {
+      contents is none
+        and not after.has((path, none))
+        and not before.any(((other, _)) => other.starts_with("{path}/"))
+    })
+
+    expect told.lines().filter(line => line.contains("empty")).map(line => copy line)
+      == gone.map(((path, _)) => "removed empty folder {path}").sorted()
+    expect foretold.replace("would move", "moved").replace("would remove", "removed") == told
   })
 }
