@@ -11,8 +11,6 @@
   under, the seed parent if both. A genus such as Aranda changes only when a list renames it.
 - What if one day's list sinks a genus and also moves a species into it, as in `Aus -> Bus` with
   `Bus a -> Aus b`? A plant meets each change once, so Aus a ends at Aus b, and Bus a at Bus b.
-- Should a folder that you left empty be kept? A genus or species folder isn't, if its genus is known.
-  A plant that passed through it would remove it, so keeping it otherwise would break rule 4.
 - Should a plant that you refile by hand follow its new name's older changes? It doesn't, so that they
   can't undo your move. One that had passed a change of 2012 and is moved to `Vanda/teres` stays there
   without a word, despite a change of 1974. Removing its `.refile.json` makes it follow them.
@@ -75,7 +73,6 @@
 - The history shows the chain as it now stands, so a withdrawn change or a corrected answer leaves it.
   What the owner writes below its dividing line is kept.
 - Links, hidden folders and loose files stay where they are, and so does a folder that holds any.
-  A genus or species folder that a move empties is removed, and so is an empty one of a known genus.
 - A bad list, a damaged record, a missing `loaded-name-changes.txt` or a file where a genus or species
   has to go refuses the run before anything moves.
 - A plant can't move between disks. A run stops at the first move that fails.

@@ -51,6 +51,10 @@ refile answer orchids Phalaenopsis/violacea/small "Phalaenopsis bellina"
 With `--dry-run`, any of them only says what it would do. The exit code is 0 even if questions are
 open, 1 if the run was refused or failed, and 2 for a wrong command line.
 
+A genus or species folder is removed if a run empties it, or if it's already empty and its genus is
+known (see Crosses). Each that was already empty is named after the moves, as in
+`removed empty folder Vanda/wishlist`. To keep one, put a file in it, which may be hidden.
+
 **Try a first run with `--dry-run`.** If the folder that you give has no `loaded-name-changes.txt` but
 one directly in it has, every command refuses, names that inner folder and changes nothing. That can't
 catch a collection that has never had a run, or one that's further down or behind a link. Nor can it

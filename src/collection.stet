@@ -159,7 +159,12 @@ fn Collection.register_text(self) -> Text {
   register_heading + changes.format_list(@register.changes() + @set_aside)
 }
 
-pub fn Collection.carry_out(self, plan: Plan) {
+pub fn Collection.spare_folders(self, plan: Plan) -> List<Text> {
+  moving.spare_folders(plan, @survey.empty_folders)
+}
+
+// Returns the spare folders that it removed.
+pub fn Collection.carry_out(self, plan: Plan) -> List<Text> {
   // The changes are durable before anything moves, so that any later run finishes this one's work.
   claim before moving.carry_out(_, _) {
     if @saved_register == @register_text() {
@@ -176,7 +181,7 @@ pub fn Collection.carry_out(self, plan: Plan) {
   if @saved_register == text { @root.sync() } else { @root.save(register_file, text) }
   {
     moving.carry_out(@root, plan)
-    moving.clear_away(@root, plan, @survey.bare_folders)
+    moving.clear_away(@root, @spare_folders(plan))
   } catch e {
     fail Refusal { message: "{e}. The work isn't finished: put that right, and run refile tidy" }
   }

@@ -92,7 +92,7 @@ fn run(options: Options) {
   }
 
   // What's reported as done is a plan that was carried out.
-  claim before report.lines(reported, _, is_dry_run) {
+  claim before report.lines(reported, _, _, is_dry_run) {
     is_dry_run == options.dry_run and (is_dry_run or Collection.carry_out(_, reported) returned _)
   }
 
@@ -113,8 +113,13 @@ fn run(options: Options) {
   }
 
   plan = collection.plan()
-  if not options.dry_run { collection.carry_out(plan) }
-  for line in report.lines(plan, collection.survey.remarks, options.dry_run) {
+  removed = if options.dry_run {
+    collection.spare_folders(plan)
+  } else {
+    collection.carry_out(plan)
+  }
+
+  for line in report.lines(plan, removed, collection.survey.remarks, options.dry_run) {
     Console.print(printf.replace_control_chars(line))
   }
 

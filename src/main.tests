@@ -254,8 +254,8 @@ test "a plant that the owner refiles stays put, and follows later changes" with 
     _ = output_of("load c sink {each("", "split")}")
     before = history_of("Bus/a/1")
     move_by_hand("Bus/a/1", "Bus/b/1")
-    for _ in 0..2 {
-      expect output_of("tidy c") == "moved 0 of 1 plant; 0 open questions\n"
+    for removal in ["removed empty folder Bus/a\n", ""] {
+      expect output_of("tidy c") == "{removal}moved 0 of 1 plant; 0 open questions\n"
     }
 
     _ = output_of("load c lump")
@@ -282,7 +282,9 @@ test "a cross that's refiled while one parent waits is still asked about" with s
   with_plants(["Bus/a x b/1"], () => {
     _ = output_of("load c split lump")
     move_by_hand("Bus/a x c/1", "Bus/a x z/1")
-    expect output_of("tidy c").starts_with("question about Bus/a x z/1\n  seed parent Bus a")
+    expect output_of("tidy c").starts_with(
+      "removed empty folder Bus/a x c\nquestion about Bus/a x z/1\n  seed parent Bus a"
+    )
   })
 }
 
@@ -291,7 +293,8 @@ test "a plant that's refiled twice still ignores the changes that it had passed"
     _ = output_of("load c move")
     for (from, to) in [("Bus/a/1", "Aus/z/1"), ("Aus/z/1", "Aus/a/1")] {
       move_by_hand(from, to)
-      expect output_of("tidy c") == "moved 0 of 1 plant; 0 open questions\n"
+      expect output_of("tidy c")
+        == "removed empty folder {from.cut_last('/').0}\nmoved 0 of 1 plant; 0 open questions\n"
     }
   })
 }

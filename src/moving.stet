@@ -70,16 +70,28 @@ pub fn carry_out(root: Folder, plan: Plan) {
   root.sync_all(plan.plants.map(plant => plant.destination.text()))
 }
 
-// A plant that passes through an empty folder takes it away. So those that none passed through have
-// to go too, or they'd show how the lists were loaded. Plants only move among the known genera.
-pub fn clear_away(root: Folder, plan: Plan, bare_folders: [Text]) {
-  for path in bare_folders {
-    genus = path.cut('/').0
-    if plan.genera.has(genus) and root.remove_folder_if_empty(path) {
-      _ = root.remove_folder_if_empty(genus)
-    }
-  }
+// Returns the empty folders that the plan does away with, in order. A plant that passes through one
+// takes it away. So those that none passed through have to go too, or they'd show how the lists
+// were loaded. Plants only move among the known genera, unless a stopped run knew others.
+pub fn spare_folders(plan: Plan, empty_folders: [Text]) -> List<Text> {
+  wanted = Set.of(plan.plants.flat_map(plant => folders_above(plant.destination)))
+  passed =
+    Set.of(plan.plants.flat_map(plant => itinerary(plant)).flat_map(stop => folders_above(stop)))
+  empty_folders
+    .filter(path => not wanted.has(path) and (plan.genera.has(path.cut('/').0) or passed.has(path)))
+    .sorted()
 }
+
+// Returns those that are gone, since the owner may have put something in one meanwhile.
+pub fn clear_away(root: Folder, spare: [Text]) -> List<Text> {
+  for path in spare {
+    if root.remove_folder_if_empty(path) { _ = root.remove_folder_if_empty(path.cut('/').0) }
+  }
+
+  spare.filter(path => not root.exists(path))
+}
+
+fn folders_above(place: Place) -> List<Text> { [place.species_path(), place.genus] }
 
 // Returns every place on the plant's way, including those from a run that was stopped.
 fn itinerary(plant: Plant) -> List<Place> {
@@ -116,7 +128,7 @@ fn settle_in(root: Folder, plant: Plant) {
 // Removes the folders that a move has emptied. The others are synced, so that a move by a run that
 // was killed is durable before the record forgets it.
 fn tidy_folders_above(root: Folder, place: Place) {
-  for path in [place.species_path(), place.genus] {
+  for path in folders_above(place) {
     if root.stat(path)?.kind == :folder and not root.remove_folder_if_empty(path) {
       root.sync(path)
     }

@@ -39,6 +39,15 @@ test "a folder that appears after the survey isn't replaced, even if it's empty"
   expect root.exists("Bus/a/1 (was Aus a)/p.jpg")
 }
 
+test "an empty folder that's filled after the survey stays, and isn't named" {
+  root = collection_of(["Aus/a/1/p.jpg"])
+  for path in ["Aus/y", "Aus/z"] { root.make_folders(path) }
+  spare = spare_folders(plan_for(root), Survey.of(root).empty_folders)
+  root.save("Aus/y/wanted.txt", "")
+  expect clear_away(root, spare) == ["Aus/z"]
+  expect root.list_names("Aus") == ["a", "y"]
+}
+
 test "a file where a genus or a species should go is found beforehand" {
   root = collection_of(["Aus/a/1/p.jpg", each("Bus", "Bus/a")])
   expect check(root, plan_for(root)) fails Refusal { .. }

@@ -14,13 +14,14 @@ pub fn question_lines(place: Place, role: Role, question: Question) -> List<Text
   lines
 }
 
-pub fn lines(plan: Plan, remarks: [Text], is_dry_run: Bool) -> List<Text> {
-  verb = if is_dry_run { "would move" } else { "moved" }
+pub fn lines(plan: Plan, removed_folders: [Text], remarks: [Text], is_dry_run: Bool) -> List<Text> {
+  (moved, removed) = if is_dry_run { ("would move", "would remove") } else { ("moved", "removed") }
   plants = plan.plants.sorted_by(plant => plant.found.place.text())
   var report = plants
     .filter(plant => plant.moves())
-    .map(plant => "{verb} {plant.found.place} -> {plant.destination}")
+    .map(plant => "{moved} {plant.found.place} -> {plant.destination}")
   move_count = report.size
+  for path in removed_folders { report.push("{removed} empty folder {path}") }
   for remark in remarks { report.push("left alone: {remark}") }
   for place in plan.unread() {
     report.push("left alone: {place} isn't under a species, or a cross of two that can be read")
@@ -36,7 +37,7 @@ pub fn lines(plan: Plan, remarks: [Text], is_dry_run: Bool) -> List<Text> {
   }
 
   report.push(
-    "{verb} {move_count.with_commas()} of {plants.size.with_noun("plant", "plants")}; "
+    "{moved} {move_count.with_commas()} of {plants.size.with_noun("plant", "plants")}; "
       + question_count.with_noun("open question", "open questions")
   )
   report

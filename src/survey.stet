@@ -14,8 +14,8 @@ pub data Survey {
   plants: List<Found> = [],
   files: List<Place> = [],
   remarks: List<Text> = [],
-  // The paths of the genus and species folders that have nothing to be seen in them.
-  bare_folders: List<Text> = [],
+  // The paths of the genus and species folders that have nothing in them, not even hidden.
+  empty_folders: List<Text> = [],
 }
 
 pub fn Survey.of(root: Folder) -> Survey {
@@ -27,7 +27,7 @@ pub fn Survey.of(root: Folder) -> Survey {
     }
 
     all_species = survey.subfolders(root, genus)
-    if all_species.is_empty() { survey.bare_folders.push(genus) }
+    if all_species.is_empty() { survey.note_if_empty(root, genus) }
     for species in all_species { survey.add_species(root, genus, species) }
   }
 
@@ -43,10 +43,14 @@ fn Survey.add_species(edit self, root: Folder, genus: Str, species: Str) {
   }
 
   if entries.is_empty() {
-    @bare_folders.push(path)
+    @note_if_empty(root, path)
   } else if not entries.any(entry => entry.stat.kind is :folder) {
     @remarks.push("{path} has files but no plant's folder")
   }
+}
+
+fn Survey.note_if_empty(edit self, root: Folder, path: Str) {
+  if root.list_names(path).is_empty() { @empty_folders.push(path) }
 }
 
 fn Survey.subfolders(edit self, root: Folder, path: Str) -> List<Text> {
