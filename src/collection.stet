@@ -24,6 +24,9 @@ pub type Collection {
   // renames a name to itself, or gives it a second fate. These stay in the file, with no effect.
   set_aside: List<Change> = [],
 
+  // An earlier version loaded these too. They stay in force until they're withdrawn.
+  pub readonly changes_with_authors: List<Change> = [],
+
   new_answers: Map<Place, List<Answer>> = Map(),
   pub readonly survey: Survey,
 }
@@ -54,7 +57,9 @@ pub fn Collection.open(path: Path, is_dry_run: Bool) -> Collection {
   }
 
   if saved_register is some(text) {
-    collection.restore(parse_list(register_file, text, is_new: false))
+    saved = parse_list(register_file, text, is_new: false)
+    collection.restore(saved)
+    collection.changes_with_authors = saved.filter(change => change.has_author())
   }
 
   collection
@@ -111,6 +116,7 @@ pub fn Collection.withdraw(edit self, list: [Change]) {
   }
 
   for change in list { @register.remove(change) }
+  @changes_with_authors.retain(change => not list.has(change))
   @restore(replace(edit @set_aside, []).filter(change => not list.has(change)))
 }
 
@@ -148,11 +154,6 @@ pub fn Collection.plan(self) -> Plan {
   plan = Plan(@register, @survey.plants, @survey.files, @new_answers)
   moving.check(@root, plan)
   plan
-}
-
-// An earlier version may have loaded these.
-pub fn Collection.changes_with_authors(self) -> List<Change> {
-  @register.changes().filter(change => change.has_author())
 }
 
 fn Collection.register_text(self) -> Text {

@@ -123,7 +123,7 @@ fn run(options: Options) {
     Console.print(printf.replace_control_chars(line))
   }
 
-  for change in collection.changes_with_authors() {
+  for change in collection.changes_with_authors {
     io.print_error(
       "refile: on {change.date}, \"{change.line()}\" has an author. Withdraw it, and load it without"
     )

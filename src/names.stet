@@ -62,7 +62,10 @@ pub fn Name.epithet(self) -> Text { @words[1..].join(" ") }
 
 // Names are compared without regard to case, since old books capitalize some epithets, or to how
 // their single quotes curl.
-pub fn key_of(text: Str) -> Text { unicode.name_key(text).replace("‘", "'").replace("’", "'") }
+pub fn key_of(text: Str) -> Text {
+  key = unicode.name_key(text)
+  if key.is_ascii() { key } else { key.replace("‘", "'").replace("’", "'") }
+}
 
 pub fn Name.key(self) -> Text { key_of(@text()) }
 
