@@ -2,30 +2,8 @@
 
 ## Open questions
 
-- SPEC.md gives no layout and no file formats. This program takes a plant to be a folder at
-  `Genus/species/plant`, and README.md gives the formats of the lists and the labels.
-- Is a new plant's name an old one or a current one? It's taken to be old, since nurseries use old
-  names, so it follows every loaded change. If its name was sunk and later restored by a split, it
-  goes to the name that was split and is asked about. `ignore changes before` on its label stops that.
-- Which genus does a cross between genera belong in? It follows the parent whose genus it was filed
-  under, the seed parent if both. A genus such as Aranda changes only when a list renames it.
-- What if one day's list sinks a genus and also moves a species into it, as in `Aus -> Bus` with
-  `Bus a -> Aus b`? A plant meets each change once, so Aus a ends at Aus b, and Bus a at Bus b.
-- Should a plant that you refile by hand follow its new name's older changes? It doesn't, so that they
-  can't undo your move. One that had passed a change of 2012 and is moved to `Vanda/teres` stays there
-  without a word, despite a change of 1974. Removing its `.refile.json` makes it follow them.
-- Should a name that's probably misread be reported? These aren't, and miss their changes: `V.teres`,
-  `teres(alba)`, another genus's species in a genus folder, both parents of `Sanderiana alba x teres`,
-  the second of `teres ✕ dearei`, a list's name with a bare author such as `Lindl.`, and `’` in a list
-  where the folder has `'`. `teres x unknown` and `teres 'A x B'` are respelled as hybrids.
-- Should one change that two lists word differently count once? If they differ in case or in the order
-  of their clues, they're refused as contradicting each other. `Aus a -> Aus a var. a` is refused too,
-  as a circle.
-- Should damage to `loaded-name-changes.txt` be noticed? If it's cut short or put back from an old
-  backup and can still be read, the plants follow what's left. Loading the lists again restores them,
-  once any line that was cut has been withdrawn.
-- Must lists and labels be UTF-8, with LF or CR LF line ends? They're taken to be. A UTF-16 label says
-  nothing, not even its cutoff, and a list with bare CRs that begins with a comment loads nothing.
+- In `Vanda/Arachnis Maggie Oei x V. teres`, should `V.` be the folder's genus, as it is when it's left
+  out? In a second parent an abbreviation stands only for the first's genus, so this one is reported.
 
 ## Rules that must always hold
 
@@ -37,10 +15,16 @@
 5. Each plant, and each parent of a cross that can be read, ends up at the end of its chain of names,
    or I'm asked. A cross that can't be read is reported.
 6. Every plant carries a history of the names that brought it to where it is.
-7. Respelling a cross changes only the names that the lists changed, and which genera are written out.
+7. Respelling a cross changes only the names that the lists changed, which genera are written out,
+   and the spacing.
 
 ## Other rules
 
+- A new plant's name is taken to be an old one, since nurseries use old names, so it follows every
+  loaded change. If its name was sunk and later restored by a split, it goes to the name that was split
+  and is asked about, unless its label has `ignore changes before`.
+- A cross between genera follows the parent whose genus it was filed under, the seed parent if both.
+  A genus such as Aranda changes only when a list renames it.
 - If plants want the same folder, the one that has had the species' name longest gets it. The others
   become `plant (was Genus species)`, with a number if need be, until the plain name is free again.
 - A plant waits at an unsettled split, even if later changes would reunite its branches. A hybrid's
@@ -51,6 +35,13 @@
   a withdrawal or an older split, the lines that its label has lost are forgotten.
 - Chains go on within a day, and a plant meets each change at most once. Renames that go round in a
   circle within a day are refused, unless a narrower rename that's loaded with or before them breaks it.
+  Given `Aus -> Bus` and `Bus a -> Aus b` on one day, Aus a ends at Aus b, and Bus a at Bus b.
+- One change that's worded two ways, in its case, its quotes or the order of its clues, is refused as a
+  contradiction, and has to be withdrawn as it was worded. `Aus a -> Aus a var. a` is refused as a
+  circle, and so is a rename that changes only case or quotes.
+- If `loaded-name-changes.txt` already has a change under both kinds of quote, or a rename from one to
+  the other, the spare line is kept with no effect. If the two give different fates, every run is
+  refused but one that withdraws either.
 - A change of genus keeps epithets as they're spelled. One whose ending changes needs its own line.
 - A grex's change reaches a clone in quotes, a remark in brackets or a `var.` or `f.` that follows it.
   Any other capitalized word, as in `Miss Joaquim Agnes` or `Miss Joaquim AM`, makes another grex.
@@ -58,6 +49,9 @@
   folder's name.
 - Names match without regard to case, but a genus has to begin with a capital. In a respelled name, a
   repeat of the folder's genus is spelled as the folder is.
+- Some misread names aren't reported, and miss their changes: another genus's species in a genus folder,
+  both parents of `Sanderiana alba x teres`, and the second of `teres ✕ dearei`. `teres x unknown` and
+  `teres 'A x B'` are respelled as hybrids.
 - A respelled hybrid keeps its `×` or `x` and its order of parents. Abbreviations are written out,
   the sign between its parents gets a space on each side, and a natural hybrid is written `×boumaniae`.
 - Brackets may be round, square or curly, and a selfing's clone may be in single or double quotes.
@@ -75,4 +69,6 @@
 - Links, hidden folders and loose files stay where they are, and so does a folder that holds any.
 - A bad list, a damaged record, a missing `loaded-name-changes.txt` or a file where a genus or species
   has to go refuses the run before anything moves.
+- If `loaded-name-changes.txt` is cut short or put back from an old backup, and can still be read, the
+  plants follow what's left. Loading the lists again restores them, once any cut line is withdrawn.
 - A plant can't move between disks. A run stops at the first move that fails.

@@ -60,12 +60,19 @@ one directly in it has, every command refuses, names that inner folder and chang
 catch a collection that has never had a run, or one that's further down or behind a link. Nor can it
 once the wrong folder has had a run: remove the `loaded-name-changes.txt` that was left there.
 
+A plant that you refile by hand under another species skips its new name's older changes, so that they
+can't undo your move. One that had passed a change of 2012 and is moved to `Vanda/teres` stays there,
+with no report, despite a change of 1974. Remove its `.refile.json` to make it follow them.
+
 Back up the whole collection, including `loaded-name-changes.txt` at its top and each plant's hidden
 `.refile.json`, which holds the plant's first name and your answers.
 
 ## Lists
 
 A date applies to the lines below it, and `#` begins a comment. Write names in full, with no authors.
+
+Lists and labels are UTF-8, with LF or CR LF line ends. A UTF-16 label says nothing, not even its
+cutoff, and a list with bare CRs that begins with a comment loads nothing.
 
 ```text
 2012-05-31
@@ -192,7 +199,9 @@ The proofs stop at reading and writing. These jobs feed them or use their result
 - Passing each of a list's changes on to be loaded, and all that was read on to be planned.
 - Reading a species folder's name: which genera are known, which words are the seed parent's, the
   pollen parent's or a grex's, and what's a selfing.
-- Matching names without regard to case, and telling a grex's last words from a variety.
+- Matching names without regard to case or quotes, and telling a grex's last words from a variety.
+- Finding an author in a list, and reading back what an earlier version saved, which includes setting
+  aside a line that differs from another only in its quotes.
 - Giving your answer to the plant and the question that you meant, and printing questions and reports.
 - What a history says, which plant keeps a contested folder name, and the cutoff of a plant that you
   refile by hand.
@@ -206,6 +215,8 @@ Also only tested:
   `ignore changes before`. It also says which lists have to be refused, as contradictions or circles.
 - After a kill, a power cut or a disk error, every plant is still in the tree, and running again
   finishes the work, even with a further list. Two runs at once take turns.
+- The folder above a collection is refused, and left as it was.
+- The empty folders that are named are just those that go, and a dry run names the same ones.
 - Folders that you rename, copy or move by hand.
 - 2,000 plants and 60,000 changes, which take a few seconds.
 
