@@ -2,8 +2,10 @@
 
 ## Open questions
 
-- In `Vanda/Arachnis Maggie Oei x V. teres`, should `V.` be the folder's genus, as it is when it's left
-  out? In a second parent an abbreviation stands only for the first's genus, so this one is reported.
+- If I withdraw an abbreviation, should a plant whose first name can no longer be read go back to where
+  I first filed it? Like any plant that can't be read, it's reported where it stands.
+- Is the name in a selfing a parent? It's taken not to be, as at a split, so `Vanda/Phal. equestris x self`
+  is reported even when `Phal.` is declared.
 
 ## Rules that must always hold
 
@@ -11,22 +13,30 @@
 2. None of my photographs or notes is lost or changed, even if the power fails during a run.
 3. A plant in a split species moves only on evidence from its own label file, or on my answer. It
    stays past a split only on my answer, or on evidence that its own label hasn't since contradicted.
-4. Loading revisions together or one at a time, in any order, gives the same tree.
+4. Loading lists together or one at a time, in any order, gives the same tree, wherever the formulas
+   and abbreviations come.
 5. Each plant, and each parent of a cross that can be read, ends up at the end of its chain of names,
-   or I'm asked. A cross that can't be read is reported.
+   or I'm asked. Only a genus that its parents decide outranks that. A cross that can't be read is
+   reported.
 6. Every plant carries a history of the names that brought it to where it is.
-7. Respelling a cross changes only the names that the lists changed, which genera are written out,
-   and the spacing.
+7. Respelling a cross changes only the names that the lists changed, the genus that its parents make,
+   which genera are written out, and the spacing.
+8. When its parents decide, a plant is under exactly the genus that they make. If I haven't named that
+   genus, I'm told, and it's never guessed.
 
 ## Other rules
 
 - A new plant's name is taken to be an old one, since nurseries use old names, so it follows every
   loaded change. If its name was sunk and later restored by a split, it goes to the name that was split
   and is asked about, unless its label has `ignore changes before`.
-- A cross between genera follows the parent whose genus it was filed under, the seed parent if both.
-  A genus such as Aranda changes only when a list renames it.
-- If plants want the same folder, the one that has had the species' name longest gets it. The others
-  become `plant (was Genus species)`, with a number if need be, until the plain name is free again.
+- Unless its parents decide its genus, a cross between genera follows the parent whose genus it was
+  filed under, the seed parent if both, and a genus such as Aranda changes only when a list renames it.
+- The genus that a parent "had" is the one that it's read with in the name that I first filed. A change
+  to one clone of a grex names the grex, for the plants of that clone.
+- A rename of the folder's genus that the parents outrank is still in the history.
+- If plants want the same folder, the one that has had the species' name longest gets it, and a rename
+  that its parents outrank doesn't count. The others become `plant (was Genus species)`, with a number
+  if need be, until the plain name is free again.
 - A plant waits at an unsettled split, even if later changes would reunite its branches. A hybrid's
   other parent is respelled meanwhile.
 - Loading an older split late takes a plant back to the name that was split, if nothing settles it.
@@ -39,6 +49,8 @@
 - One change that's worded two ways, in its case, its quotes or the order of its clues, is refused as a
   contradiction, and has to be withdrawn as it was worded. `Aus a -> Aus a var. a` is refused as a
   circle, and so is a rename that changes only case or quotes.
+- So is a formula or an abbreviation that's worded in two cases. A formula's order and signs don't
+  matter, and it's saved and shown with its genera in order.
 - If `loaded-name-changes.txt` already has a change under both kinds of quote, or a rename from one to
   the other, the spare line is kept with no effect. If the two give different fates, every run is
   refused but one that withdraws either.
@@ -58,8 +70,8 @@
 - A selfing whose name begins with another known genus follows that name, out of its genus folder if
   the name changes. A selfing of a cross, such as `teres x dearei x self`, is reported.
 - A plant whose name can't be read is reported where it stands, even if an earlier run had moved it.
-  But if it's only a list's mention of a genus that makes the name unreadable, the plant is kept where
-  it was first filed, and is counted and given a history like any other.
+  But if it's only a list's mention of a genus, or an abbreviation, that makes the name unreadable, the
+  plant is kept where it was first filed, and is counted and given a history like any other.
 - A folder that's renamed or copied by hand within its species keeps its history and answers.
 - A plant that's moved by hand to another species starts from there, with its old history kept above.
   It counts as first filed there, and ignores changes as old as those it had already passed. But if a
