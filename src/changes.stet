@@ -2,6 +2,7 @@
 import json { Json }
 import time { Date }
 import unicode
+import ./declarations { Abbreviation, Declaration, Formula }
 import ./names { Name }
 import ./wording
 
@@ -18,14 +19,19 @@ pub type Outcome = rename(Name) | split(List<Branch>)
 
 pub data Change { date: Date, old_name: Name, outcome: Outcome }
 
-pub table Mistake | message: Str {
-  not_a_change    | "expected a date such as 2012-05-31, or OLD NAME -> NEW NAME"
-  undated         | "a change needs a date on a line above it"
-  bad_name        | "expected a name such as Vanda teres, in full and with no author"
-  mixed_ranks     | "a genus can only become a genus, and a species can't become one"
-  bad_clue        | "expected a clue such as [origin: Borneo]"
-  clue_on_rename  | "only a split can have clues; put | between its new names"
-  repeated_branch | "a split has the same new name twice"
+// All that one or more lists say.
+pub data Listing { changes: List<Change> = [], declarations: List<Declaration> = [] }
+
+pub table Mistake  | message: Str {
+  not_a_change     | "expected a date such as 2012-05-31, or OLD NAME -> NEW NAME"
+  undated          | "a change needs a date on a line above it"
+  bad_name         | "expected a name such as Vanda teres, in full and with no author"
+  mixed_ranks      | "a genus can only become a genus, and a species can't become one"
+  bad_clue         | "expected a clue such as [origin: Borneo]"
+  clue_on_rename   | "only a split can have clues; put | between its new names"
+  repeated_branch  | "a split has the same new name twice"
+  bad_formula      | "expected a formula such as Aranda = Arachnis x Vanda, of different genera in full"
+  bad_abbreviation | "expected an abbreviation such as V. = Vanda, of one genus in full"
 }
 
 pub data BadLine { number: Int, mistake: Mistake }
@@ -52,25 +58,61 @@ fn comparable(text: Str) -> Text { unicode.name_key(unicode.words(text).join(" "
 
 // Earlier versions loaded some lines that a new list may not have. Those still have to be read back
 // and withdrawn.
-pub fn parse_list(text: Str, is_new: Bool = true) -> List<Change> {
-  var changes = List<Change>(), date: Date? = none
+pub fn parse_list(text: Str, is_new: Bool = true) -> Listing {
+  var listing = Listing {}, date: Date? = none
   for index, whole_line in text.trim_prefix("\u{feff}").lines() {
     // It's saved in this form, so a character that turns into punctuation has to do so now.
     line = unicode.nfc(unicode.trim(whole_line.cut('#').0))
     if Date.parse(line) is some(heading) {
       date = heading
     } else if not line.is_empty() {
-      changes += parse_line(line, date, is_new) catch mistake {
+      listing.add_line(line, date, is_new) catch mistake {
         fail BadLine { number: index + 1, mistake }
       }
     }
   }
 
-  changes
+  listing
 }
 
-fn parse_line(line: Str, heading: Date?, is_new: Bool) -> List<Change> {
-  (old_names, some(new_names)) = line.cut_text("->") else fail Mistake.not_a_change
+// The arrow is looked for first, since a split's clue may have an equals sign in it.
+fn Listing.add_line(edit self, line: Str, heading: Date?, is_new: Bool) {
+  if line.cut_text("->") is (old_names, some(new_names)) {
+    @changes += parse_changes(old_names, new_names, heading, is_new)
+  } else {
+    (left, some(right)) = line.cut('=') else fail Mistake.not_a_change
+    @declarations.push(parse_declaration(unicode.trim(left), right))
+  }
+}
+
+fn parse_declaration(left: Str, right: Str) -> Declaration {
+  if left.strip_suffix(".") is some(letters) {
+    if not names.is_genus(letters) { fail Mistake.bad_abbreviation }
+    genus = parse_genus(right) else fail Mistake.bad_abbreviation
+    return :abbreviation(Abbreviation { word: left, genus })
+  }
+
+  :formula(parse_formula(left, right) else fail Mistake.bad_formula)
+}
+
+fn parse_formula(left: Str, right: Str) -> Formula? {
+  var genera = List<Name>()
+  for words in wording.words_of(right).split_where(word => names.is_cross_sign(word)) {
+    genera.push(try parse_genus(words.join(" ")))
+  }
+
+  if genera.size < 2 or Set.of(genera.map(genus => genus.key())).size < genera.size { return none }
+
+  // Sorting makes it the same formula, in whichever order two lists give its genera.
+  Formula { hybrid: try parse_genus(left), genera: genera.sorted_by(genus => genus.key()) }
+}
+
+fn parse_genus(text: Str) -> Name? {
+  name = try Name.parse(text)
+  if name.is_genus() { name } else { none }
+}
+
+fn parse_changes(old_names: Str, new_names: Str, heading: Date?, is_new: Bool) -> List<Change> {
   date = heading else fail Mistake.undated
   outcome = parse_outcome(new_names, is_new)
   var listed = old_names.split(',').map(text => parse_name(text))
@@ -142,8 +184,9 @@ pub fn Outcome.names(self) -> List<Name> {
 }
 
 // Writes a list that `parse_list` reads back.
-pub fn format_list(changes: [Change]) -> Text {
-  var text = ""
+pub fn format_list(listing: Listing) -> Text {
+  var text = listing.declarations.map(declaration => "{declaration.line()}\n").join("")
+  changes = listing.changes
   for at, change in changes {
     if at == 0 or change.date != changes[at - 1].date { text.add("\n{change.date}\n") }
     text.add("{change.line()}\n")

@@ -1,7 +1,8 @@
 // An open collection: its lock, its plants and the changes that it has loaded.
 import io { Folder }
 import ./answers { Reply }
-import ./changes { Change }
+import ./changes { Change, Listing }
+import ./declarations { Declaration }
 import ./lineage { Answer }
 import ./moving
 import ./names
@@ -19,6 +20,7 @@ pub type Collection {
   _lock: io.Lock,
   saved_register: Text?,
   register: Register,
+  declarations: Set<Declaration> = Set(),
 
   // An earlier version told curly quotes from straight ones, so it may have loaded a line that now
   // renames a name to itself, or gives it a second fate. These stay in the file, with no effect.
@@ -58,8 +60,9 @@ pub fn Collection.open(path: Path, is_dry_run: Bool) -> Collection {
 
   if saved_register is some(text) {
     saved = parse_list(register_file, text, is_new: false)
-    collection.restore(saved)
-    collection.changes_with_authors = saved.filter(change => change.has_author())
+    collection.restore(saved.changes)
+    collection.declarations = Set.of(saved.declarations)
+    collection.changes_with_authors = saved.changes.filter(change => change.has_author())
   }
 
   collection
@@ -82,7 +85,7 @@ fn check_not_above_collection(root: Folder) {
   }
 }
 
-pub fn parse_list(file_name: Str, text: Str, is_new: Bool) -> List<Change> {
+pub fn parse_list(file_name: Str, text: Str, is_new: Bool) -> Listing {
   changes.parse_list(text, is_new) catch bad {
     fail Refusal { message: "{file_name}:{bad.number}: {bad.mistake.message}" }
   }
@@ -102,22 +105,28 @@ fn contradiction(offered: Change, held: Change) -> Refusal {
   Refusal { message: "on {offered.date}, \"{offered.line()}\" contradicts \"{held.line()}\"" }
 }
 
-pub fn Collection.load(edit self, list: [Change]) {
-  for change in list {
+pub fn Collection.load(edit self, list: Listing) {
+  @declarations.extend(list.declarations)
+  for change in list.changes {
     if @set_aside.has(change) { continue }
     @register.add(change) catch conflict { fail contradiction(change, conflict.held) }
   }
 }
 
-pub fn Collection.withdraw(edit self, list: [Change]) {
-  if list.first_where(change => not @register.holds(change) and not @set_aside.has(change))
+pub fn Collection.withdraw(edit self, list: Listing) {
+  if list.changes.first_where(change => not @register.holds(change) and not @set_aside.has(change))
       is some(unknown) {
     fail Refusal { message: "on {unknown.date}, \"{unknown.line()}\" isn't in {register_file}" }
   }
 
-  for change in list { @register.remove(change) }
-  @changes_with_authors.retain(change => not list.has(change))
-  @restore(replace(edit @set_aside, []).filter(change => not list.has(change)))
+  if list.declarations.first_where(declared => not @declarations.has(declared)) is some(unknown) {
+    fail Refusal { message: "\"{unknown.line()}\" isn't in {register_file}" }
+  }
+
+  @declarations.remove_all(Set.of(list.declarations))
+  for change in list.changes { @register.remove(change) }
+  @changes_with_authors.retain(change => not list.changes.has(change))
+  @restore(replace(edit @set_aside, []).filter(change => not list.changes.has(change)))
 }
 
 pub fn Collection.answer(edit self, path: Str, reply: Reply) {
@@ -156,8 +165,16 @@ pub fn Collection.plan(self) -> Plan {
   plan
 }
 
+// They're sorted, so that the order in which they were loaded shows nowhere.
+fn Collection.sorted_declarations(self) -> List<Declaration> {
+  @declarations.keys().sorted_by(declared => declared.line())
+}
+
 fn Collection.register_text(self) -> Text {
-  register_heading + changes.format_list(@register.changes() + @set_aside)
+  register_heading + changes.format_list(Listing {
+    changes: @register.changes() + @set_aside,
+    declarations: @sorted_declarations(),
+  })
 }
 
 pub fn Collection.spare_folders(self, plan: Plan) -> List<Text> {

@@ -11,7 +11,7 @@ pub fn date(text: Str) -> Date { Date.parse(text) else panic("not a date") }
 
 pub fn register_of(list: Str) -> Register {
   var register = Register.new()
-  for change in changes.parse_list(list, is_new: false) { register.add(change) }
+  for change in changes.parse_list(list, is_new: false).changes { register.add(change) }
   register
 }
 

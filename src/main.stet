@@ -5,7 +5,7 @@ import printf
 import time { Date }
 import ./answers { Reply }
 import ./asking
-import ./changes { Change }
+import ./changes { Listing }
 import ./collection { Collection, parse_list }
 import ./labels { Role }
 import ./moving
@@ -72,8 +72,12 @@ fn Command.collection_path(self) -> Path {
   }
 }
 
-fn read_lists(files: [cli.File], is_new: Bool) -> List<Change> {
-  files.flat_map(file => parse_list(file.text(), io.read_text(file.path()), is_new))
+fn read_lists(files: [cli.File], is_new: Bool) -> Listing {
+  lists = files.map(file => parse_list(file.text(), io.read_text(file.path()), is_new))
+  Listing {
+    changes: lists.flat_map(list => list.changes),
+    declarations: lists.flat_map(list => list.declarations),
+  }
 }
 
 // A shell completes a plant's path with the collection in front, and a slash behind.

@@ -1204,3 +1204,19 @@ test "the folders that are named are just those that were empty and are gone" (
     expect foretold.replace("would move", "moved").replace("would remove", "removed") == told
   })
 }
+
+test "formulas and abbreviations are loaded, kept and withdrawn like changes" with scenarios {
+  with_plants(["Aus/a/1"], () => {
+    _ = output_of("load c move")
+    before = tree()
+    _ = load("B. = Bus\nAbara = Bus × Aus")
+    _ = load("2020-01-01\nAbara = Aus x Bus\nA. = Aus")
+    expect read_file("c/loaded-name-changes.txt")?.cut('\n').1
+      == "A. = Aus\nAbara = Aus x Bus\nB. = Bus\n\n2000-01-01\nAus a -> Bus a\n"
+
+    write_file("back", "A. = Aus\nB. = Bus\nAbara = Bus x Aus")
+    _ = output_of("withdraw c back")
+    expect tree() == before
+    expect_refusal("withdraw c move back", `"A. = Aus" isn't in loaded-name-changes.txt`)
+  })
+}

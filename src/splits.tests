@@ -4,7 +4,7 @@ import ./labels { Label }
 fn verdict(label: Str, answer: Name? = none) -> Text {
   list =
     "2000-01-01\nAus a -> Aus a [origin: Malaya] | Aus b [origin: Borneo] [lip: red; scent: yes]"
-  :split(branches) = changes.parse_list(list)[0].outcome else panic("not a split")
+  :split(branches) = changes.parse_list(list).changes[0].outcome else panic("not a split")
   choices = choices_for(name("Aus a alba"), name("Aus a"), branches)
   match settle(choices, Label.parse(label).facts_about(:plant), answer) {
     :answered(chosen) => "answered {chosen}"
