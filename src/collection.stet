@@ -3,6 +3,7 @@ import io { Folder }
 import ./answers { Reply }
 import ./changes { Change, Listing }
 import ./declarations { Declaration }
+import ./glossary { Glossary }
 import ./lineage { Answer }
 import ./moving
 import ./names
@@ -20,6 +21,8 @@ pub type Collection {
   _lock: io.Lock,
   saved_register: Text?,
   register: Register,
+
+  // They're checked against each other only for a plan, so that one that clashes can be withdrawn.
   declarations: Set<Declaration> = Set(),
 
   // An earlier version told curly quotes from straight ones, so it may have loaded a line that now
@@ -160,7 +163,13 @@ pub fn Collection.plan(self) -> Plan {
     fail Refusal { message: "on {change.date}, \"{change.line()}\" leads round in a circle" }
   }
 
-  plan = Plan(@register, @survey.plants, @survey.files, @new_answers)
+  glossary = Glossary(@sorted_declarations()) catch clash {
+    fail Refusal {
+      message: "\"{clash.one.line()}\" contradicts \"{clash.other.line()}\": {clash.fault.message}",
+    }
+  }
+
+  plan = Plan(@register, @survey.plants, @survey.files, @new_answers, glossary)
   moving.check(@root, plan)
   plan
 }

@@ -1220,3 +1220,44 @@ test "formulas and abbreviations are loaded, kept and withdrawn like changes" wi
     expect_refusal("withdraw c move back", `"A. = Aus" isn't in loaded-name-changes.txt`)
   })
 }
+
+test "lines that clash are both shown, whether they come together or one is loaded" with scenarios {
+  (one, other, why) = each(
+    ("Abara = Aus x Cus", "Abara = Aus x Bus", "a hybrid genus can have only one formula"),
+    ("Baara = Aus x Bus", "Abara = Aus x Bus", "two hybrid genera can't have the same formula"),
+    (
+      "Mokara = Arachnis x Ascocenda",
+      "Ascocenda = Ascocentrum x Vanda",
+      "a hybrid genus can't be on the right of a formula",
+    ),
+    ("V. = Vandopsis", "V. = Vanda", "an abbreviation can stand for only one genus"),
+  )
+  with_plants(["Aus/a/1"], () => {
+    (first, second) = each((one, other), (other, one))
+    write_file("first", first)
+    write_file("second", second)
+    message = "\"{one}\" contradicts \"{other}\": {why}"
+    expect_refusal("load c move first second", message)
+    _ = output_of("load c first")
+    expect_refusal("load c move second", message)
+  })
+}
+
+test "a saved formula that's cut short, and so clashes, can be withdrawn" with scenarios {
+  with_plants(["Aus/a/1"], () => {
+    write_file("cut", "Abcara = Aus x Bus")
+    write_file("c/loaded-name-changes.txt", "Abara = Aus x Bus\nAbcara = Aus x Bus")
+    expect run_command("tidy c").exit_code == 1
+    expect output_of("withdraw c cut") == "moved 0 of 1 plant; 0 open questions\n"
+  })
+}
+
+test "the genera of formulas and abbreviations are known" with scenarios {
+  line = each("Bus = Dus x Eus", "Dus = Bus x Eus", "B. = Bus")
+  with_plants(["Aus/a x Bus Ivy/1"], () => {
+    expect load("{line}\n2000-01-01\nAus z -> Cus z\nAus Bus Ivy -> Cus Ivy")
+      == ["moved 0 of 1 plant; 0 open questions"]
+    write_file("line", line)
+    expect output_of("withdraw c line").starts_with("moved Aus/a x Bus Ivy/1 -> Aus/a x Cus Ivy/1")
+  })
+}

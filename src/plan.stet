@@ -1,5 +1,6 @@
 // Works out where every plant belongs, without touching the disk.
 import time { Date }
+import ./glossary { Glossary }
 import ./labels { Label, Role }
 import ./lineage { Answer, Evidence, Lineage }
 import ./places { Place, Wish }
@@ -153,6 +154,7 @@ pub fn Plan.new(
   all_found: [Found],
   files: [Place] = [],
   new_answers: Map<Place, List<Answer>> = Map(),
+  glossary: Glossary = Glossary(),
 ) -> Plan {
   // Each plant that was found is either planned or reported, and only once.
   claim every place: Place {
@@ -192,7 +194,7 @@ pub fn Plan.new(
   // Where the plants are now mustn't count, since that depends on what earlier runs had loaded.
   filed_under = recognized.map(record => record.filed_as.genus)
   filed_genera = Genera.of(filed_under)
-  all_genera = Genera.of(filed_under + register.genera().keys())
+  all_genera = Genera.of(filed_under + register.genera().keys() + glossary.genera())
   var plants = List<Plant>(), strangers = List<Place>()
   for at, found in all_found {
     invariant every place: Place {
