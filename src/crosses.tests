@@ -1,7 +1,7 @@
 // Draws crosses as their parts, and writes them as a collector would. Where each one belongs is
 // worked out from its parts, so the program passes only if it reads the same parts back.
 import unicode
-import ./helpers { place, register_of }
+import ./helpers { place, plan_of, register_of }
 import ./labels { Label, Role }
 import ./model { Entry, Genus, Orchid, Parent, Revisions, Spelling }
 import ./plan { Found, Plan }
@@ -230,7 +230,7 @@ test "however oddly a cross is written, a change of genus changes nothing else i
 
 // Returns the plants as the next run would find them.
 fn after_loading(list: Str, all_found: [Found]) -> List<Found> {
-  plan = Plan(register_of(list), all_found)
+  plan = plan_of(list, all_found)
   kept = plan.plants.map(plant => {
     record = Record { ..plant.record, whereabouts: [plant.destination] }
     Found { place: plant.destination, record }
@@ -327,4 +327,63 @@ test "single quotes match whichever way they curl, in a folder, a list or a labe
 
   expect Plan(register, [found]).plants.flat_map(plant => plant.lineages).last()?.name.text()
     == "Cus {in_split}"
+}
+
+// Returns where the plant goes, or nothing if it's reported.
+fn destinations(list: Str, path: Str) -> List<Text> {
+  plants = plan_of(list, [Found { place: place("{path}/1") }]).plants
+  plants
+    .filter(plant => not plant.lineages.is_empty())
+    .map(plant => plant.destination.species_path())
+}
+
+// Undeclared, the first would be reported, the second taken for Vanda and the last for a title.
+const abbreviations: List<Text> = ["Bs.", "V.", "Col."]
+const transfers = "2000-01-01\nVanda -> Cus\nBus -> Dus\n"
+
+test "in a parent, a declared abbreviation is read as if its genus were written out" {
+  (short, genus) = (each(abbreviations), each("Bus", "Vanda"))
+  epithet = each("teres", "Miss Joaquim", "van Dijk", "×boumaniae")
+  cross = each("_ x a", "a x _", "_ x _", "Bus Ivy x _", "Vanda Ivy x _", "_ x B. a")
+  path = each("Vanda/#", "Vanda/Ivy (#)").replace("#", cross)
+  typed = each("{short} ", "{short.upper_ascii()}")
+  list = "{transfers}{short} = {genus}"
+  expect destinations(list, path.replace("_", typed + epithet))
+    == destinations(list, path.replace("_", "{genus} {epithet}"))
+}
+
+test "elsewhere, a declared abbreviation counts only if it stands for the folder's genus" {
+  short = each(abbreviations)
+  folder =
+    each("_ teres", "_ Ivy", "_ x boumaniae", "_ Ivy x self", "_ Ivy ('A' x 'B')", "_ Ivy (a x b)")
+  path = "Vanda/{folder.replace("_", short)}"
+  expect destinations("{transfers}{short} = Vanda", path)
+    == destinations(transfers, "Vanda/{folder.replace("_", "Vanda")}")
+  expect destinations("{transfers}{short} = Bus", path) == destinations(transfers, path)
+}
+
+test "a declared abbreviation alone respells nothing, and isn't found within a name" {
+  expect destinations("Bs. = Bus", "Vanda/Bs.a×Bs. b") == ["Vanda/Bs.a×Bs. b"]
+  expect destinations("{transfers}V. = Bus\nF. = Bus\nSt. = Bus", "Vanda/V.K. St. Louis x a f. b")
+    == ["Cus/V.K. St. Louis x a f. b"]
+}
+
+const declaring_lists: List<Text> = [
+  "2000-01-01\nAus -> Cus\n",
+  "A. = Dus\n",
+  "Bs. = Bus\n",
+  "As. = Aus\n",
+  "E. = Eus\n",
+]
+
+test "an abbreviation may make a cross readable or unreadable, and may come in any list" {
+  parents = ["a", "A. a", "Au. a", "Bs. a", "A. (red)", "Bus x a", "Eus (red)", "E. Ivy"]
+  (opening, closing) = each(("", ""), ("As. Noorita (", ")"))
+  filed = parents.flat_map(seed => {
+    parents.map(pollen => Found { place: place("Aus/{opening}{seed} x {pollen}{closing}/1") })
+  })
+
+  first = declaring_lists.filter(_ => each(false, true)).join("")
+  all = declaring_lists.join("")
+  expect after_loading(all, after_loading(first, filed)) == after_loading(all, filed)
 }

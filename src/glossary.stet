@@ -74,6 +74,8 @@ fn keys_of(genera: [Name]) -> List<Text> {
   keys
 }
 
+pub fn Glossary.abbreviations(self) -> List<Abbreviation> { @abbreviations.values() }
+
 // Returns every genus that it mentions.
 pub fn Glossary.genera(self) -> List<Text> {
   mentioned = @by_hybrid.values().flat_map(formula => formula.genera + [formula.hybrid])

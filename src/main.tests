@@ -1261,3 +1261,13 @@ test "the genera of formulas and abbreviations are known" with scenarios {
     expect output_of("withdraw c line").starts_with("moved Aus/a x Bus Ivy/1 -> Aus/a x Cus Ivy/1")
   })
 }
+
+test "a cross that was reported is read once its abbreviation is declared" with scenarios {
+  plant = "Vanda/Arachnis Maggie Oei x V. teres/1"
+  with_plants([plant, "Arachnis/hookeriana/1"], () => {
+    expect load(vandas) == [unread(plant), "moved 0 of 1 plant; 0 open questions"]
+    moved = "Papilionanthe/Arachnis Maggie Oei x Papilionanthe teres/1"
+    expect load("V. = Vanda")[0] == "moved {plant} -> {moved}"
+    expect output_of("withdraw c list").lines()[0] == unread(moved)
+  })
+}

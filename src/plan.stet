@@ -194,7 +194,8 @@ pub fn Plan.new(
   // Where the plants are now mustn't count, since that depends on what earlier runs had loaded.
   filed_under = recognized.map(record => record.filed_as.genus)
   filed_genera = Genera.of(filed_under)
-  all_genera = Genera.of(filed_under + register.genera().keys() + glossary.genera())
+  listed = register.genera().keys() + glossary.genera()
+  all_genera = Genera.of(filed_under + listed, glossary.abbreviations())
   var plants = List<Plant>(), strangers = List<Place>()
   for at, found in all_found {
     invariant every place: Place {

@@ -1,5 +1,6 @@
 // What a species folder's name means, and how it's spelled once its names have changed.
 import unicode
+import ./declarations { Abbreviation }
 import ./labels { Role }
 import ./names { Name }
 import ./wording { Brackets, words_of }
@@ -24,16 +25,45 @@ pub type Taxon =
   | pedigree(Pedigree)
 
 // The genera that are known. They tell Arachnis Maggie Oei, which begins with a genus, from Tan
-// Chay Yan, which doesn't.
-pub type Genera { keys: Set<Text> }
+// Chay Yan, which doesn't. The abbreviations are those that the owner has declared.
+pub type Genera { keys: Set<Text>, abbreviations: Map<Text, Name> }
 
-pub fn Genera.of(genera: [Text]) -> Genera {
-  Genera { keys: Set.of(genera.map(genus => unicode.name_key(genus))) }
+pub fn Genera.of(genera: [Text], abbreviations: [Abbreviation] = []) -> Genera {
+  Genera {
+    keys: Set.of(genera.map(genus => unicode.name_key(genus))),
+    abbreviations: Map.of(abbreviations, short => (unicode.name_key(short.word), short.genus)),
+  }
 }
 
 pub fn Genera.has(self, word: Str) -> Bool { @keys.has(unicode.name_key(word)) }
 
-fn Genera.plus(self, key: Str) -> Genera { Genera { keys: Set.of(@keys.keys() + [copy key]) } }
+// Each key is that of a genus or an abbreviation in `most`.
+fn Genera.plus(self, keys: [Text], most: Genera) -> Genera {
+  var more = self
+  for key in keys {
+    if most.abbreviations.get(key) is some(genus) {
+      more.abbreviations[key] = genus
+      more.keys.add(unicode.name_key(genus.genus()))
+    } else {
+      more.keys.add(key)
+    }
+  }
+
+  more
+}
+
+// Writes out a declared abbreviation that begins a name. One that stands alone isn't a name, and
+// mustn't pass for a one-word grex.
+fn Genera.written_out(self, words: [Str]) -> List<Str> {
+  apart = wording.with_abbreviation_apart(words)
+  if apart is [first, _, ..]
+      and names.is_capitalized(first)
+      and @abbreviations.get(unicode.name_key(first)) is some(genus) {
+    return [genus.genus()] + apart[1..]
+  }
+
+  copy words
+}
 
 pub fn Taxon.parse(genus_folder: Str, species_folder: Str, genera: Genera) -> Taxon? {
   if not names.is_genus(genus_folder) { return none }
@@ -49,25 +79,35 @@ pub fn Taxon.parse(genus_folder: Str, species_folder: Str, genera: Genera) -> Ta
   }
 
   parents = parse_parents(words, genus.genus(), genera, is_bracketed: false)
-    else return :species(try parse_in_genus(words, genus.genus()))
+    else return :species(try parse_own_name(words, genus.genus(), genera))
   :hybrid(Hybrid { genus, genus_owner: parents.owner_of(genus.genus()), parents })
 }
 
-// Says whether the name can be read with the `fewest` genera, or with any one more from `most`.
-// Each parent turns on one genus, so knowing one may make a cross readable, and knowing the other
-// undo that.
+// Says whether the name can be read with the `fewest` genera, or with any more genera and
+// abbreviations from `most`. Knowing one may make a cross readable, and knowing another undo that.
 pub fn is_readable_between(
   genus_folder: Str,
   species_folder: Str,
   fewest: Genera,
   most: Genera,
 ) -> Bool {
-  if Taxon.parse(genus_folder, species_folder, fewest) is not none { return true }
   written = unicode.name_key(species_folder)
-  most.keys.any(key => {
-    written.contains(key)
-      and Taxon.parse(genus_folder, species_folder, fewest.plus(key)) is not none
+  keys = most.keys.filter(key => written.contains(key) and not fewest.keys.has(key)).keys()
+    + most.abbreviations.filter((key, _) => written.contains(key)).keys()
+
+  // A grex and each of its parents turn on one word, so more than three never have to be added.
+  choices_of(keys, at_most: 3).any(chosen => {
+    Taxon.parse(genus_folder, species_folder, fewest.plus(chosen, most)) is not none
   })
+}
+
+fn choices_of(keys: [Text], at_most: Int) -> List<List<Text>> {
+  var choices: List<List<Text>> = [[]]
+  for key in keys {
+    choices += choices.filter(chosen => chosen.size < at_most).map(chosen => chosen + [key])
+  }
+
+  choices
 }
 
 // With a sign in brackets, it can only be a selfing, or a grex and its two parents.
@@ -80,7 +120,7 @@ fn parse_bracketed(folder: Str, brackets: Brackets, genus: Str, genera: Genera) 
     return parse_selfing(folder, name, genus, genera)
   }
 
-  grex = try parse_in_genus(name, genus)
+  grex = try parse_own_name(name, genus, genera)
   if not grex.name.is_grex() { return none }
   parents = try parse_parents(inside, genus, genera, is_bracketed: true)
   rest = wording.after_words(folder, name)
@@ -101,7 +141,7 @@ fn parse_selfing(folder: Str, name: [Str], genus: Str, genera: Genera) -> Taxon?
   selfed = if genera.has(try name.first()) {
     parse_parent(name, genus, genera)
   } else {
-    parse_in_genus(name, genus)
+    parse_own_name(name, genus, genera)
   }
 
   :selfing(try selfed, wording.after_words(folder, name))
@@ -111,13 +151,14 @@ fn parse_selfing(folder: Str, name: [Str], genus: Str, genera: Genera) -> Taxon?
 fn parse_parents(words: [Str], genus: Str, genera: Genera, is_bracketed: Bool) -> Parents? {
   for at, sign in words {
     if not names.is_cross_sign(sign) { continue }
-    seed = parse_parent(words[..at], genus, genera) else continue
-    var pollen = parse_parent(words[at + 1..], seed.name.genus(), genera) else continue
+    seed = parse_parent(genera.written_out(words[..at]), genus, genera) else continue
+    second = genera.written_out(words[at + 1..])
+    var pollen = parse_parent(second, seed.name.genus(), genera) else continue
 
     // A grex's genus is its own, and says nothing of the other parent's.
     is_genus_left_out = pollen.name.genus() == seed.name.genus() and not pollen.repeats_genus
     if is_genus_left_out and seed.name.is_grex() and not is_bracketed {
-      pollen = parse_in_genus(words[at + 1..], genus) else continue
+      pollen = parse_in_genus(second, genus) else continue
     }
 
     // A genus that had to be written doesn't show her habit, so go by the other parent.
@@ -164,6 +205,15 @@ fn continues_grex(words: [Str]) -> Bool {
 fn is_small_word(word: Str) -> Bool {
   letters = unicode.nfc(word).char_list()
   letters.size <= 3 and letters.all(c => unicode.is_lower(c)) and not names.is_cross_sign(word)
+}
+
+// Outside a parent, a declared abbreviation counts only if it stands for the folder's genus.
+fn parse_own_name(words: [Str], genus: Str, genera: Genera) -> Mention? {
+  in_full = genera.written_out(words)
+  parse_in_genus(
+    if names.is_same_genus(try in_full.first(), genus) { in_full } else { words },
+    genus,
+  )
 }
 
 // The genus may be repeated, abbreviated or left out. An abbreviation of any other isn't guessed
