@@ -6,8 +6,12 @@ import ./names { Name }
 pub type Glossary {
   by_hybrid: Map<Text, Formula> = Map(),
   by_genera: Map<List<Text>, Formula> = Map(),
+  crossed: Set<Text> = Set(),  // the genera on the right of any formula
   abbreviations: Map<Text, Abbreviation> = Map(),
 }
+
+// What two genera make: a genus, or else the genera that no formula joins, perhaps with repeats.
+pub type Offspring = named(Name) | unnamed(List<Name>)
 
 pub table Fault     | message: Str {
   two_formulas      | "a hybrid genus can have only one formula"
@@ -43,6 +47,7 @@ fn Glossary.add_formula(edit self, formula: Formula) {
 
   @by_hybrid[hybrid] = formula
   @by_genera[genera] = formula
+  @crossed.extend(genera)
 }
 
 fn Glossary.add_abbreviation(edit self, abbreviation: Abbreviation) {
@@ -72,6 +77,24 @@ fn keys_of(genera: [Name]) -> List<Text> {
   keys.sort()
   keys.dedup()
   keys
+}
+
+pub fn Glossary.has_formulas(self) -> Bool { not @by_hybrid.is_empty() }
+
+pub fn Glossary.has_formula_naming(self, key: Str) -> Bool {
+  @by_hybrid.has(key) or @crossed.has(key)
+}
+
+pub fn Glossary.cross(self, one: Name, other: Name) -> Offspring {
+  genera = @makeup_of(one) + @makeup_of(other)
+  keys = keys_of(genera)
+  if keys.size == 1 { return :named(genera[0]) }
+  formula = @by_genera.get(keys) else return :unnamed(genera)
+  :named(formula.hybrid)
+}
+
+fn Glossary.makeup_of(self, genus: Name) -> List<Name> {
+  @by_hybrid.get(genus.key())?.genera else [genus]
 }
 
 pub fn Glossary.abbreviations(self) -> List<Abbreviation> { @abbreviations.values() }

@@ -2,6 +2,7 @@
 import printf
 import ./changes
 import ./lineage { Lineage, Step }
+import ./names { Name }
 import ./places { Place }
 import ./records { Record }
 
@@ -26,12 +27,18 @@ pub fn lines_in(existing: [u8]) -> List<Text> {
   ours.trim().utf8_lossy().lines().map(line => copy line)
 }
 
-pub fn lines(record: Record, lineages: [Lineage], destination: Place) -> List<Text> {
+pub fn lines(
+  record: Record,
+  lineages: [Lineage],
+  genus_by_parents: Name?,
+  destination: Place,
+) -> List<Text> {
   var told = record.earlier_history
   told.push("Filed under {record.filed_as.species_path()}")
 
   // Each of these lines begins with its date.
   told += lineages.flat_map(followed => dated_lines(followed)).sorted_by(line => line.cut(' ').0)
+  if genus_by_parents is some(genus) { told.push("Its parents make it {genus}") }
   told.push("Kept under {destination.species_path()}")
   told
 }

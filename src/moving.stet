@@ -138,7 +138,7 @@ fn tidy_folders_above(root: Folder, place: Place) {
 fn write_history(root: Folder, plant: Plant) {
   // It's saved, unless the file already has it.
   claim if succeeds {
-    told = history.lines(plant.record, plant.lineages, plant.destination)
+    told = plant.history_lines()
     history.updated(plant.found.history, told) == plant.found.history
       or any io.Folder.save(_, path, _, _, _) returned _ {
         path == "{plant.destination}/{history.file_name}"
@@ -149,13 +149,10 @@ fn write_history(root: Folder, plant: Plant) {
   claim before io.Folder.save(_, path, contents, _, _) {
     last survey.read_if_present(_, read_path) returned existing
       and read_path == path
-      and contents == history.updated(
-        existing else [],
-        history.lines(plant.record, plant.lineages, plant.destination),
-      )
+      and contents == history.updated(existing else [], plant.history_lines())
   }
 
-  lines = history.lines(plant.record, plant.lineages, plant.destination)
+  lines = plant.history_lines()
   if history.updated(plant.found.history, lines) == plant.found.history { return }
 
   // It's read again, in case the owner has added a note since the survey.

@@ -54,6 +54,7 @@ pub fn Name.parse(text: Str) -> Name? {
 }
 
 pub fn Name.genus(self) -> Str { @words[0] }
+pub fn Name.genus_alone(self) -> Name { Name { words: [@words[0]] } }
 pub fn Name.is_genus(self) -> Bool { @words.size == 1 }
 pub fn Name.is_grex(self) -> Bool { is_capitalized(@epithet()) }
 

@@ -1,8 +1,11 @@
 // Works out where every plant belongs, without touching the disk.
 import time { Date }
-import ./glossary { Glossary }
+import ./glossary { Glossary, Offspring }
+import ./history
 import ./labels { Label, Role }
 import ./lineage { Answer, Evidence, Lineage }
+import ./names { Name }
+import ./parentage
 import ./places { Place, Wish }
 import ./records { Record, Serials, standing_record }
 import ./register { Register }
@@ -20,6 +23,8 @@ pub data Plant {
   found: Found,
   record: Record,
   lineages: List<Lineage>,
+  // What its parents make it, if they decide its genus.
+  offspring: Offspring?,
   destination: Place,
   // Where it steps aside to, if another plant needs its folder's name.
   waiting_room: Place? = none,
@@ -29,6 +34,14 @@ pub data Plant {
 pub data Plan { plants: List<Plant>, strangers: List<Place>, genera: Genera }
 
 pub fn Plant.moves(self) -> Bool { @destination != @found.place }
+
+fn Plant.genus_by_parents(self) -> Name? {
+  if @offspring is some(:named(genus)) { genus } else { none }
+}
+
+pub fn Plant.history_lines(self) -> List<Text> {
+  history.lines(@record, @lineages, @genus_by_parents(), @destination)
+}
 
 // Returns the places of all the plants whose names couldn't be read.
 pub fn Plan.unread(self) -> List<Place> {
@@ -224,7 +237,7 @@ pub fn Plan.new(
     // plant.
     if taxon is not none
         or taxa.is_readable_between(filed_as.genus, filed_as.species, filed_genera, all_genera) {
-      plants.push(identify(register, taxon, found, record))
+      plants.push(identify(register, glossary, taxon, found, record))
     } else {
       strangers.push(found.place)
     }
@@ -258,7 +271,13 @@ fn recognize_all(all_found: [Found], new_answers: Map<Place, List<Answer>>) -> L
 
 // The destination that this gives may be another plant's too. With no taxon, it's where the plant
 // was first filed.
-fn identify(register: Register, taxon: Taxon?, found: Found, take record: Record) -> Plant {
+fn identify(
+  register: Register,
+  glossary: Glossary,
+  taxon: Taxon?,
+  found: Found,
+  take record: Record,
+) -> Plant {
   proved require record.citations == (found.saved()?.citations else [])
   claim result.found == found and result.waiting_room is none
   claim result.record
@@ -268,10 +287,12 @@ fn identify(register: Register, taxon: Taxon?, found: Found, take record: Record
 
   filed_as = record.filed_as
   lineages = follow_each_name(register, taxon, found, record)
-  (genus, species) = folders_after(lineages, taxon, filed_as)
+  offspring = parentage.decide(glossary, filed_as.genus, lineages)
+  (genus, species) = folders_after(lineages, offspring, taxon, filed_as)
   record.reached = day_reached(lineages) else record.ignores_changes_before
   record.citations = lineages.flat_map(followed => followed.citations())
-  Plant { found, record, lineages, destination: Place { genus, species, plant: filed_as.plant } }
+  destination = Place { genus, species, plant: filed_as.plant }
+  Plant { found, record, lineages, offspring, destination }
 }
 
 fn follow_each_name(
@@ -298,12 +319,21 @@ fn follow_each_name(
 }
 
 // A name that hasn't changed keeps the owner's spelling.
-fn folders_after(lineages: [Lineage], taxon: Taxon?, filed_as: Place) -> (Text, Text) {
+fn folders_after(
+  lineages: [Lineage],
+  offspring: Offspring?,
+  taxon: Taxon?,
+  filed_as: Place,
+) -> (Text, Text) {
   claim are_named_after(result.0, result.1, lineages, taxon, filed_as)
 
   renamed = taxon?.renamed(lineages.map(followed => followed.name))
   if renamed is some(changed) and renamed != taxon {
-    changed.folders()
+    if offspring is some(:named(genus)) {
+      changed.under(genus).folders()
+    } else {
+      changed.folders()
+    }
   } else {
     (filed_as.genus, filed_as.species)
   }
@@ -320,6 +350,7 @@ fn day_reached(lineages: [Lineage]) -> Date? {
 // now mustn't count, since that depends on which lists were loaded first.
 fn Plant.seniority(self) -> (Int, Text, Int) {
   renamings = @lineages.flat_map(followed => {
+    if followed.role is :plant and @genus_by_parents() is not none { return [] }
     followed.steps.filter_map(step => {
       if step.new_name != step.event.name { Int(step.event.change.date.day_number()) } else { none }
     })

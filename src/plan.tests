@@ -1,5 +1,4 @@
 import ./helpers { date, name, place, register_of }
-import ./history
 import ./labels { Role }
 import ./model { Epithet, Genus, Given, Orchid, Origin, Parent, Revisions, Species }
 
@@ -170,8 +169,7 @@ test "each plant's place, questions and history are the model's" (
     expect plant.destination.text() == "{orchid.path_after(revisions)}/{at}"
     expect plant.lineages.map(followed => followed.question is not none)
       == orchid.trails(revisions).map(trail => trail.waits)
-    expect history.lines(plant.record, plant.lineages, plant.destination)
-      == orchid.history(revisions)
+    expect plant.history_lines() == orchid.history(revisions)
   }
 }
 

@@ -288,6 +288,24 @@ pub fn Taxon.renamed(self, given: [Name]) -> Taxon {
   taxon
 }
 
+// Returns a hybrid, or a grex with its parents, as it is in another genus.
+pub fn Taxon.under(self, genus: Name) -> Taxon {
+  var taxon = self
+  match edit taxon {
+    :species(_) | :selfing(_, _) => panic("only its parents can give a plant its genus")
+    :hybrid(hybrid) => {
+      hybrid.genus = genus
+      hybrid.genus_owner = :plant
+    }
+    :pedigree(pedigree) => {
+      grex = pedigree.grex.name
+      pedigree.grex.name = grex.with_rank_renamed(grex.genus_alone(), genus)
+    }
+  }
+
+  taxon
+}
+
 fn Parents.rename(edit self, seed: Name, pollen: Name) {
   @seed.name = seed
   @pollen.name = pollen

@@ -1,0 +1,115 @@
+import ./helpers { place, plan_of }
+import ./labels { Label }
+import ./plan { Found, Plant }
+
+const formulas = """
+  Papilionanda = Papilionanthe x Vanda
+  Aranda = Arachnis x Vanda
+  Ascocenda = Ascocentrum x Vanda
+  Papilandachnis = Arachnis x Papilionanthe x Vanda
+  """
+
+const teres = "1974-01-01\nVanda teres -> Papilionanthe teres"
+
+fn planned(lines: [Str], path: Str, label: Str = "") -> Plant {
+  found = Found { place: place("{path}/1"), label: Label.parse(label) }
+  plan_of(lines.join("\n"), [found]).plants[0]
+}
+
+// The extra lines are dated after the move of Vanda teres.
+fn path_after(extra: Str, path: Str, label: Str = "") -> Text {
+  planned([formulas, teres, "2000-01-01", extra], path, label).destination.species_path()
+}
+
+fn is_filed_as_without_formulas(extra: Str, path: Str, label: Str = "") -> Bool {
+  planned([formulas, teres, "2000-01-01", extra], path, label)
+    == planned([teres, "2000-01-01", extra], path, label)
+}
+
+test "a hybrid goes to the genus that its parents make, and is spelled for it" {
+  (filed, kept) = each(
+    ("Vanda/teres x dearei", "Papilionanda/Papilionanthe teres x Vanda dearei"),
+    ("Vanda/dearei×teres", "Papilionanda/Vanda dearei × Papilionanthe teres"),
+    ("Vanda/Ivy (teres x teres 'A')", "Papilionanthe/Ivy (teres x teres 'A')"),
+    (
+      "Vanda/V. Ivy 'A' [teres x a]",
+      "Papilionanda/Papilionanda Ivy 'A' [Papilionanthe teres x Vanda a]",
+    ),
+    ("Aranda/Ivy x Vanda teres", "Papilandachnis/Aranda Ivy x Papilionanthe teres"),
+    ("Vanda/teres x ARANDA Ivy", "Papilandachnis/Papilionanthe teres x ARANDA Ivy"),
+    ("Papilionanda/Ivy x Vanda teres", "Papilionanda/Ivy x Papilionanthe teres"),
+    ("Arachnis/Vanda teres x dearei", "Papilionanda/Papilionanthe teres x Vanda dearei"),
+    ("Vanda/PAPILIONANTHE a x Vanda teres", "Papilionanthe/PAPILIONANTHE a x Papilionanthe teres"),
+  )
+  expect path_after("", filed) == kept
+}
+
+test "the parents outrank a rename of the folder's genus, and what they make is final" {
+  extra = each(
+    "Ascocenda -> Vanda",
+    "Papilionanda -> Bus",
+    "Papilionanda Ivy -> Bus Ivy",
+    "Papilionanda -> Bus | Cus",
+  )
+  grex = each("_", "Ivy (_)")
+  expect path_after(extra, "Ascocenda/" + grex.replace("_", "Vanda teres x Vanda a"))
+    == "Papilionanda/" + grex.replace("_", "Papilionanthe teres x Vanda a")
+}
+
+test "a formula's genera are taken as written, though a list renames one" {
+  expect path_after("Arachnis -> Bus", "Aranda/Ivy x Vanda teres")
+    == "Papilandachnis/Aranda Ivy x Papilionanthe teres"
+}
+
+test "the parents don't decide unless one ends in another genus than it began in" {
+  (extra, path) = each(
+    ("", "Vanda/a x Arachnis b"),
+    ("Vanda a -> Vanda c", "Vanda/a x Arachnis b"),
+    ("Vanda a -> VANDA c", "Vanda/a x Arachnis b"),
+    ("Papilionanthe -> Vanda", "Vanda/teres x Arachnis b"),
+    ("Ascocenda -> Vanda", "Ascocenda/Ivy (Vanda a x Arachnis b)"),
+    ("", "Vanda/teres x self"),
+    ("Aranda -> Vanda", "Aranda/Ivy"),
+  )
+  expect is_filed_as_without_formulas(extra, path)
+}
+
+test "nor if it has a question, a change of its own or a folder such as Hybrids" {
+  label = "origin: east"
+  (extra, path) = each(
+    ("Vanda a -> Vanda a | Vanda b", "Vanda/teres x a"),
+    ("Aranda -> Aranda | Bus", "Aranda/Vanda teres x a"),
+    ("Aranda -> Aranda [origin: east] | Bus", "Aranda/Vanda teres x a"),
+    ("Vanda Ivy -> Vanda Ivy [origin: east] | Vanda Oei", "Vanda/Ivy (teres x a)"),
+    ("Vanda Ivy -> Vanda Oei", "Vanda/Ivy 'A' (teres x a)"),
+    ("Aranda -> Vanda\nVanda Ivy -> Bus Ivy", "Aranda/Ivy (Vanda teres x a)"),
+    ("", "Hybrids/Vanda teres x a"),
+    ("H. = Hybrids\nHybrids -> Aranda", "Hybrids/Ivy (Vanda teres x a)"),
+  )
+  expect is_filed_as_without_formulas(extra, path, label)
+}
+
+test "a parent's split, once it's settled, doesn't stop the parents from deciding" {
+  split = "Vanda a -> Aranda A [origin: east] | Vanda b"
+  expect path_after(split, "Vanda/teres x a", "pollen parent origin: east")
+    == "Papilandachnis/Papilionanthe teres x Aranda A"
+}
+
+test "the history says what the parents make it" {
+  plant = planned([formulas, teres, "Ascocenda -> Vanda"], "Ascocenda/Ivy (Vanda teres x a)")
+  expect plant.history_lines() == [
+    "Filed under Ascocenda/Ivy (Vanda teres x a)",
+    "1974-01-01  seed parent Vanda teres became Papilionanthe teres",
+    "1974-01-01  Ascocenda Ivy became Vanda Ivy",
+    "Its parents make it Papilionanda",
+    "Kept under Papilionanda/Ivy (Papilionanthe teres x Vanda a)",
+  ]
+}
+
+test "a rename that the parents outrank doesn't cost a plant its folder's name" {
+  filed =
+    ["Ascocenda/Vanda teres x a/1", "Vanda/teres x a/1"].map(path => Found { place: place(path) })
+  list = "{formulas}\n{teres}\n{each("", "2000-01-01\nAscocenda -> Vanda")}"
+  expect plan_of(list, filed).plants.map(plant => plant.destination.plant)
+    == ["1", "1 (was Vanda teres x a)"]
+}
