@@ -1271,3 +1271,30 @@ test "a cross that was reported is read once its abbreviation is declared" with 
     expect output_of("withdraw c list").lines()[0] == unread(moved)
   })
 }
+
+test "every run names each missing formula once, in order, between the reports and the questions"
+    with scenarios {
+  plants = [
+    "Vanda/teres x Renanthera a/1",
+    "Vanda/teres x Aranda Ivy/1",
+    "Vanda/teres x Arachnis a/1",
+    "Vanda/hookeriana x ARACHNIS a/1",
+    "Arachnis/a x Vanda teres/1",
+    "Vanda/teres x Aërides a/1",
+    "Vanda/teres x Phalaenopsis violacea/1",
+    "Hybrids/Vanda teres x Arachnis a/1",
+    "Vanda/2019/1",
+  ]
+  with_plants(plants, () => {
+    expect not load(vandas).any(line => line.starts_with("no hybrid genus"))
+    _ = load("Aranda = Arachnis x Vanda\n{violacea}")
+    expect output_of(each("tidy c", "tidy c --dry-run", "load c list")).lines()[..6] == [
+      unread("Vanda/2019/1"),
+      "no hybrid genus for Aërides x Papilionanthe: 1 plant",
+      "no hybrid genus for Arachnis x Papilionanthe: 3 plants",
+      "no hybrid genus for Arachnis x Papilionanthe x Vanda: 1 plant",
+      "no hybrid genus for Papilionanthe x Renanthera: 1 plant",
+      "question about Papilionanthe/teres x Phalaenopsis violacea/1",
+    ]
+  })
+}

@@ -70,6 +70,12 @@ pub fn key_of(text: Str) -> Text {
 
 pub fn Name.key(self) -> Text { key_of(@text()) }
 
+// Sorts names alphabetically, so an accent only breaks a tie.
+pub fn Name.sort_key(self) -> (Text, Text) {
+  letters = unicode.nfd(@key()).char_list().filter(c => unicode.is_letter(c))
+  (letters.map(c => "{c}").join(""), @key())
+}
+
 // Returns this name and those that include it, narrowest first: a variety, its species, its genus.
 pub fn Name.ranks(self) -> List<Name> {
   // Each is a start of this name, and they run from the whole of it to its genus.
