@@ -1298,3 +1298,157 @@ test "every run names each missing formula once, in order, between the reports a
     ]
   })
 }
+
+const hybrid_genera = """
+  Papilionanda = Papilionanthe x Vanda
+  Aranda = Arachnis x Vanda
+  Papilandachnis = Vanda × Arachnis × Papilionanthe
+  Doritaenopsis = Doritis x Phalaenopsis
+  Ascocenda = Ascocentrum x Vanda
+  """
+
+test "hybrids follow their parents, as formulas are loaded and withdrawn" with scenarios {
+  plants = [
+    "Vanda/teres x dearei/1",
+    "Vanda/Miss Joaquim (hookeriana × teres)/1",
+    "Aranda/Christine x Vanda teres/1",
+    "Doritaenopsis/Phalaenopsis equestris x Doritis pulcherrima/1",
+    "Aranda/Arachnis hookeriana x Vanda teres/1",
+    "Vanda/teres x Arachnis Maggie Oei/1",
+    "Hybrids/Vanda teres x Vanda dearei/1",
+    "Papilionanda/Papilionanthe teres x Vanda dearei/1",
+    "Vanda/coerulea x Ascocentrum curvifolium/1",
+  ]
+  list = """
+    1974-01-01
+    Vanda teres -> Papilionanthe teres
+    Vanda hookeriana -> Papilionanthe hookeriana
+    2001-01-01
+    Doritis -> Phalaenopsis
+    """
+  with_plants(plants, () => {
+    write_file("genera", hybrid_genera)
+    write_file("list", list)
+    expect output_of("load c genera list").lines() == [
+      "moved Aranda/Arachnis hookeriana x Vanda teres/1 -> Aranda/Arachnis hookeriana x Papilionanthe teres/1",
+      "moved Aranda/Christine x Vanda teres/1 -> Papilandachnis/Aranda Christine x Papilionanthe teres/1",
+      "moved Doritaenopsis/Phalaenopsis equestris x Doritis pulcherrima/1 -> Phalaenopsis/equestris x pulcherrima/1",
+      "moved Hybrids/Vanda teres x Vanda dearei/1 -> Hybrids/Papilionanthe teres x Vanda dearei/1",
+      "moved Vanda/Miss Joaquim (hookeriana × teres)/1 -> Papilionanthe/Miss Joaquim (hookeriana × teres)/1",
+      "moved Vanda/teres x Arachnis Maggie Oei/1 -> Papilionanthe/teres x Arachnis Maggie Oei/1",
+      "moved Vanda/teres x dearei/1 -> Papilionanda/Papilionanthe teres x Vanda dearei/1 (was Vanda teres x dearei)",
+      "no hybrid genus for Arachnis x Papilionanthe: 2 plants",
+      "moved 7 of 9 plants; 0 open questions",
+    ]
+    expect history_of("Papilandachnis/Aranda Christine x Papilionanthe teres/1")[2..] == [
+      "Its parents make it Papilandachnis",
+      "Kept under Papilandachnis/Aranda Christine x Papilionanthe teres",
+    ]
+
+    expect load("Papilachnis = Arachnis x Papilionanthe\nAranda = Vanda x Arachnis") == [
+      "moved Aranda/Arachnis hookeriana x Papilionanthe teres/1 -> Papilachnis/Arachnis hookeriana x Papilionanthe teres/1",
+      "moved Papilionanthe/teres x Arachnis Maggie Oei/1 -> Papilachnis/Papilionanthe teres x Arachnis Maggie Oei/1",
+      "moved 2 of 9 plants; 0 open questions",
+    ]
+
+    write_file("clash", "Vandanthe = Vanda x Papilionanthe")
+    expect_refusal(
+      "load c clash",
+      `"Vandanthe = Papilionanthe x Vanda" contradicts "Papilionanda = Papilionanthe x Vanda": `
+        + "two hybrid genera can't have the same formula",
+    )
+
+    write_file("back", "Papilionanda = Vanda × Papilionanthe")
+    expect output_of("withdraw c back --dry-run").lines() == [
+      "would move Papilionanda/Papilionanthe teres x Vanda dearei/1 (was Vanda teres x dearei) -> Papilionanthe/teres x Vanda dearei/1",
+      "no hybrid genus for Papilionanthe x Vanda: 1 plant",
+      "would move 1 of 9 plants; 0 open questions",
+    ]
+  })
+}
+
+test "a grex's own change and an open question come before the parents" with scenarios {
+  plants = [
+    "Doritaenopsis/Phalaenopsis violacea x Doritis pulcherrima/1",
+    "Ascocenda/Sunrise (Vanda teres x Ascocentrum curvifolium)/1",
+    "Ascocenda/Sunset (Vanda Josephine van Brero x Ascocentrum curvifolium)/1",
+    "Vanda/teres x Renanthera storiei/1",
+  ]
+  list = """
+    1974-01-01
+    Vanda teres -> Papilionanthe teres
+    1995-01-01
+    Phalaenopsis violacea -> Phalaenopsis bellina [origin: Borneo] | Phalaenopsis violacea [origin: Malaya]
+    2001-01-01
+    Doritis -> Phalaenopsis
+    2012-05-31
+    Ascocenda -> Vanda
+    Ascocentrum curvifolium -> Vanda curvifolia
+    Ascocenda Sunset -> Papilionanda Sunset
+    """
+  with_plants(plants, () => {
+    write_file("genera", hybrid_genera)
+    write_file("list", list)
+    expect output_of("load c list genera").lines() == [
+      "moved Ascocenda/Sunrise (Vanda teres x Ascocentrum curvifolium)/1 -> Papilionanda/Sunrise (Papilionanthe teres x Vanda curvifolia)/1",
+      "moved Ascocenda/Sunset (Vanda Josephine van Brero x Ascocentrum curvifolium)/1 -> Papilionanda/Sunset (Vanda Josephine van Brero x Vanda curvifolia)/1",
+      "moved Doritaenopsis/Phalaenopsis violacea x Doritis pulcherrima/1 -> Doritaenopsis/Phalaenopsis violacea x Phalaenopsis pulcherrima/1",
+      "moved Vanda/teres x Renanthera storiei/1 -> Papilionanthe/teres x Renanthera storiei/1",
+      "no hybrid genus for Papilionanthe x Renanthera: 1 plant",
+      "question about Doritaenopsis/Phalaenopsis violacea x Phalaenopsis pulcherrima/1",
+      "  seed parent Phalaenopsis violacea was split on 1995-01-01, and the label doesn't say which:",
+      "    1. Phalaenopsis bellina",
+      "    2. Phalaenopsis violacea",
+      "moved 4 of 4 plants; 1 open question",
+    ]
+
+    waiting = "Doritaenopsis/Phalaenopsis violacea x Phalaenopsis pulcherrima/1"
+    expect output_of("answer c '{waiting}' 'Phalaenopsis bellina'").lines() == [
+      "moved Doritaenopsis/Phalaenopsis violacea x Phalaenopsis pulcherrima/1 -> Phalaenopsis/bellina x pulcherrima/1",
+      "no hybrid genus for Papilionanthe x Renanthera: 1 plant",
+      "moved 1 of 4 plants; 0 open questions",
+    ]
+  })
+}
+
+test "names from nursery tags are read by the abbreviations that are declared" with scenarios {
+  plants = [
+    "Ascocenda/Ascda. Yip Sum Wah/1",
+    "Ascocenda/Yip Sum Wah (V. Pukele x Asctm.curvifolium)/1",
+    "Doritaenopsis/Dor. pulcherrima x Phal. equestris/1",
+    "Vanda/Arachnis Maggie Oei x V. teres/1",
+    "Vandopsis/V. parishii/1",
+    "Vanda/Ascda. Yip Sum Wah/1",
+    "Vanda/coerulea x Rhy. coelestis/1",
+    "Vanda/dearei x Phal. amabilis/1",
+  ]
+  list = """
+    V. = Vanda
+    Ascda. = Ascocenda
+    Asctm. = Ascocentrum
+    1974-01-01
+    Vanda teres -> Papilionanthe teres
+    2001-01-01
+    Doritis -> Phalaenopsis
+    Dor. = Doritis
+    Phal. = Phalaenopsis
+    Doritaenopsis = Doritis x Phalaenopsis
+    2012-05-31
+    Ascocenda -> Vanda
+    Ascocentrum curvifolium -> Vanda curvifolia
+    Vandopsis parishii -> Phalaenopsis hygrochila
+    Papilachnis = Arachnis x Papilionanthe
+    """
+  with_plants(plants, () => {
+    expect load(list) == [
+      "moved Ascocenda/Ascda. Yip Sum Wah/1 -> Vanda/Vanda Yip Sum Wah/1",
+      "moved Ascocenda/Yip Sum Wah (V. Pukele x Asctm.curvifolium)/1 -> Vanda/Yip Sum Wah (Pukele x curvifolia)/1",
+      "moved Doritaenopsis/Dor. pulcherrima x Phal. equestris/1 -> Phalaenopsis/pulcherrima x equestris/1",
+      "moved Vanda/Arachnis Maggie Oei x V. teres/1 -> Papilachnis/Arachnis Maggie Oei x Papilionanthe teres/1",
+      "moved Vandopsis/V. parishii/1 -> Phalaenopsis/Phalaenopsis hygrochila/1",
+      "left alone: Vanda/Ascda. Yip Sum Wah/1 isn't under a species, or a cross of two that can be read",
+      "left alone: Vanda/coerulea x Rhy. coelestis/1 isn't under a species, or a cross of two that can be read",
+      "moved 5 of 6 plants; 0 open questions",
+    ]
+  })
+}
