@@ -1,11 +1,12 @@
 // These tests run the real main on a simulated machine, whose collection is the folder c.
 import json
+import random
 import server/scenarios {
   CommandResult, becomes_true, main_host, read_file, remove_file, run_command, start_command,
   write_file,
 }
 import ./helpers { place }
-import ./model { Entry, Given, Orchid, Revisions }
+import ./model { Entry, Formula, Formulas, Given, Hybrid, Orchid, Revisions }
 import ./places { Place }
 import ./records { Record }
 
@@ -1450,5 +1451,40 @@ test "names from nursery tags are read by the abbreviations that are declared" w
       "left alone: Vanda/coerulea x Rhy. coelestis/1 isn't under a species, or a cross of two that can be read",
       "moved 5 of 6 plants; 0 open questions",
     ]
+  })
+}
+
+test "it's the same tree to the byte, wherever the formulas and abbreviations come" (
+  hybrids: [(Hybrid, Bool); 4],
+  drawn_revisions: Revisions,
+  drawn_formulas: Formulas,
+  seed: u64,
+) with scenarios {
+  set_time_limit(120s)
+  var lines: List<(Text, Formula?)> = [("Ausx. = Aus", none), ("Busx. = Bus", none)]
+  for entry in model.loadable(drawn_revisions, model.with_grex) { lines.push((entry.text(), none)) }
+  for formula in drawn_formulas { lines.push((formula.text(), formula)) }
+  var rng = random.new(seed)
+  rng.shuffle(edit lines)
+  with_plants([], () => {
+    for (hybrid, is_abbreviated) in hybrids {
+      path = hybrid.path(if is_abbreviated { "_x." } else { "_" })
+      for top in ["c", "d"] { write_file("{top}/{path}/1/label.txt", hybrid.label()) }
+    }
+
+    var accepted = List<Text>(), formulas = List<Formula>()
+    for at, (line, formula) in lines {
+      write_file("list{at}", line)
+      offered = if formula is some(one) { formulas + [one] } else { formulas }
+      expect run_command("load c list{at}").exit_code
+        == if model.are_refused(offered) { 1 } else { 0 }
+      if not model.are_refused(offered) {
+        accepted.push("list{at}")
+        formulas = offered
+      }
+    }
+
+    _ = output_of("load d {accepted.reversed().join(" ")}")
+    expect tree("c") == tree("d")
   })
 }

@@ -157,6 +157,7 @@ pub data Given { whose: Whose, year: Int, split_name: Text, choice: Text }
 pub data Trail {
   name: Name,
   waits: Bool = false,
+  met: List<Entry> = [],
   answers: List<Given> = [],
   history: List<Text> = [],
 }
@@ -169,11 +170,22 @@ pub fn Parent.after(
   replies: Replies = [none; 8],
   first_year: Int = 2000,
 ) -> Trail {
-  var trail = Trail { name: @species.named(spelling) }
+  trail_of(@species.named(spelling), @origin, entries, whose, replies, first_year)
+}
+
+fn trail_of(
+  name: Name,
+  origin: Origin,
+  entries: [Entry],
+  whose: Whose = :plant,
+  replies: Replies = [none; 8],
+  first_year: Int = 2000,
+) -> Trail {
+  var trail = Trail { name }
   for year in first_year..=2005 {
     var unmet = entries.filter(entry => entry.year == year)
     while not trail.waits and narrowest(unmet, trail.name) is some(entry) {
-      trail.meet(entry, whose, @origin, replies[entries.find(entry) else panic("not listed")])
+      trail.meet(entry, whose, origin, replies[entries.find(entry) else panic("not listed")])
       unmet = unmet.filter(other => other != entry)
     }
   }
@@ -183,6 +195,7 @@ pub fn Parent.after(
 
 fn Trail.meet(edit self, entry: Entry, whose: Whose, origin: Origin, reply: Side?) {
   opening = "{entry.year}-01-01  {whose.prefix}{@name.text()}"
+  @met.push(entry)
   choices = entry.to.map(to => @name.moved(entry.from, to))
   if choices is [only] {
     @name = only
@@ -235,4 +248,92 @@ pub fn Orchid.history(self, entries: [Entry]) -> List<Text> {
   lines += @trails(entries).flat_map(trail => trail.history).sorted_by(line => line[..4])
   lines.push("Kept under {@path_after(entries)}")
   lines
+}
+
+// Formulas and hybrids' folders may have genera that no revision mentions.
+pub table AnyGenus | text: Str {
+  aus              | "Aus"
+  bus              | "Bus"
+  cus              | "Cus"
+  dus              | "Dus"
+  eus              | "Eus"
+}
+
+pub data Formula { hybrid: AnyGenus, first: AnyGenus, second: AnyGenus, third: AnyGenus? }
+pub type Formulas = List<Formula> where it.size <= 8
+
+fn Formula.genera(self) -> Set<Text> {
+  Set.of([@first, @second, @third else @first].map(genus => copy genus.text))
+}
+
+pub fn Formula.text(self) -> Text { "{@hybrid.text} = {@genera().keys().join(" x ")}\n" }
+
+pub fn are_refused(formulas: [Formula]) -> Bool {
+  formulas.any(one => {
+    one.genera().size < 2 or formulas.any(other => {
+      (one.hybrid == other.hybrid) != (one.genera() == other.genera())
+        or other.genera().has(one.hybrid.text)
+    })
+  })
+}
+
+// Leaves out each formula that can't be loaded after those before it.
+pub fn agreeing(drawn: [Formula]) -> List<Formula> {
+  var formulas = List<Formula>()
+  for formula in drawn {
+    if not are_refused(formulas + [formula]) { formulas.push(formula) }
+  }
+
+  formulas
+}
+
+// A cross, or a grex with its parents in brackets. `origin` is what its label says of itself.
+pub data Hybrid { folder: AnyGenus, is_grex: Bool, origin: Origin, seed: Parent, pollen: Parent }
+
+pub const with_grex = Spelling { b: "Ivy", variety: "'V'" }
+
+// Each genus is written by putting it for the _ in `genus_style`.
+pub fn Hybrid.path(self, genus_style: Str = "_") -> Text {
+  parents = [@seed, @pollen].map(parent => {
+    name = parent.species.named(with_grex)
+    "{genus_style.replace("_", name.genus())} {name.epithet()}"
+  })
+
+  cross = parents.join(" x ")
+  "{@folder.text}/{if @is_grex { "Ivy ({cross})" } else { cross }}"
+}
+
+pub fn Hybrid.label(self) -> Text {
+  @origin.lines("origin") + Orchid { seed: @seed, pollen: @pollen }.label()
+}
+
+// The genus that it goes to, and what the history or the run says of its parents.
+pub data Filing { genus: Text, is_made: Bool = false, missing: Text? = none }
+
+pub fn Hybrid.filing(self, entries: [Entry], formulas: [Formula]) -> Filing {
+  began = [@seed, @pollen].map(parent => copy parent.species.genus.text)
+  parents = [@seed, @pollen].map(parent => parent.after(entries, with_grex))
+  ended = parents.map(trail => trail.name.genus())
+
+  // A cross in a parent's genus follows that parent, and has no chain of its own.
+  followed = if @is_grex { none } else { began.find(@folder.text) }
+  own_name = Name { parts: if @is_grex { [@folder.text, "Ivy"] } else { [@folder.text] } }
+  own = trail_of(own_name, @origin, if followed is none { entries } else { [] })
+  otherwise = Filing { genus: followed.map(at => ended[at]) else own.name.genus() }
+
+  is_named =
+    formulas.any(formula => formula.hybrid == @folder or formula.genera().has(@folder.text))
+  if formulas.is_empty() or ended == began { return otherwise }
+  if own.waits or parents.any(trail => trail.waits) { return otherwise }
+  if own.met.any(entry => entry.to.size > 1 or entry.from.parts.size > 1) { return otherwise }
+  if not began.has(@folder.text) and not is_named { return otherwise }
+
+  genera = Set.of(ended.flat_map(genus => {
+    formulas.first_where(formula => formula.hybrid.text == genus)?.genera().keys() else [genus]
+  }))
+
+  if genera.keys() is [only] { return Filing { genus: only, is_made: true } }
+  fitting = formulas.first_where(formula => formula.genera() == genera)
+    else return Filing { ..otherwise, missing: genera.keys().sorted().join(" x ") }
+  Filing { genus: fitting.hybrid.text, is_made: true }
 }

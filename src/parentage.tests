@@ -1,6 +1,8 @@
 import ./helpers { place, plan_of }
 import ./labels { Label }
+import ./model { AnyGenus, Formulas, Hybrid, Revisions }
 import ./plan { Found, Plant }
+import ./report
 
 const formulas = """
   Papilionanda = Papilionanthe x Vanda
@@ -112,4 +114,37 @@ test "a rename that the parents outrank doesn't cost a plant its folder's name" 
   list = "{formulas}\n{teres}\n{each("", "2000-01-01\nAscocenda -> Vanda")}"
   expect plan_of(list, filed).plants.map(plant => plant.destination.plant)
     == ["1", "1 (was Vanda teres x a)"]
+}
+
+// Trying each folder and each form makes sure that every exception is met.
+test "each hybrid's genus, and what's said of it, are the model's" (
+  drawn_hybrids: [Hybrid; 4],
+  drawn_revisions: Revisions,
+  drawn_formulas: Formulas,
+) {
+  revisions = model.loadable(drawn_revisions, model.with_grex)
+  loaded = model.agreeing(drawn_formulas)
+  list =
+    "Aus. = Aus\nBus. = Bus\n{model.list_of(revisions)}" + loaded.map(one => one.text()).join("")
+  for drawn in drawn_hybrids {
+    for folder in AnyGenus.all {
+      for is_grex in [false, true] {
+        hybrid = Hybrid { ..drawn, folder, is_grex }
+        expected = hybrid.filing(revisions, loaded)
+        plan = plan_of(list, ["_", "_."].map(style => {
+          Found { place: place("{hybrid.path(style)}/{style}"), label: Label.parse(hybrid.label()) }
+        }))
+
+        expect plan.plants.map(plant => plant.destination.genus) == [expected.genus, expected.genus]
+        expect plan.plants[0].history_lines().filter(line => line.starts_with("Its parents"))
+          == if expected.is_made { ["Its parents make it {expected.genus}"] } else { [] }
+        expect report.lines(plan, [], [], false).filter(line => line.starts_with("no hybrid"))
+          == if expected.missing is some(missing) {
+            ["no hybrid genus for {missing}: 2 plants"]
+          } else {
+            []
+          }
+      }
+    }
+  }
 }
