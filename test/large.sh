@@ -17,3 +17,17 @@ test "$(ls -d c/Cus/*/ | wc -l)" = 20
 test "$(ls c/Cus/*/*/name-history.txt | wc -l)" = 2000
 test ! -e c/Aus
 "$PROGRAM" tidy c | grep -qx 'moved 0 of 2,000 plants; 0 open questions'
+
+# The 1,000 crosses then meet 20,000 formulas and as many abbreviations, which is far more than the
+# orchids have. A genus has no digits, so its number is spelled in letters.
+{
+  seq 20000 | tr 0-9 a-j | awk '{ print "H" $1 " = Cus x G" $1; print "G" $1 ". = G" $1 }'
+  echo 2020-01-01
+  echo 'Cus s2 -> Gc s2'
+  echo 'Cus s3 -> Dus s3'
+} > genera
+
+"$PROGRAM" load c genera > out
+grep -qx 'no hybrid genus for Cus x Dus: 100 plants' out
+test "$(ls -d 'c/Hc/Gc s2 × Cus s1'/*/ | wc -l)" = 100
+"$PROGRAM" tidy c | grep -qx 'moved 0 of 2,000 plants; 0 open questions'
