@@ -2,7 +2,7 @@
 import ./names { Name }
 
 // Papilionanda = Papilionanthe x Vanda
-pub data Formula { hybrid: Name, genera: List<Name> }
+pub data Formula { hybrid: Name, genera: List<Name> } where genera.size >= 2
 
 // Ascda. = Ascocenda, where `word` has the dot.
 pub data Abbreviation { word: Text, genus: Name }

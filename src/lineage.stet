@@ -36,6 +36,8 @@ pub data Question { event: Event, doubt: Doubt }
 // `name` is where the steps lead. If there's a question, later changes wait for its answer.
 pub data Lineage { role: Role, name: Name, steps: List<Step>, question: Question? }
 
+pub fn Lineage.first_name(self) -> Name { @steps.first()?.event.name else @name }
+
 // Returns the names to choose among, which is none unless the change is a split.
 pub fn Event.choices(self) -> List<Branch> {
   claim match @change.outcome {
@@ -238,7 +240,7 @@ pub fn follow(register: Register, first: Name, evidence: Evidence) -> Lineage {
     result.steps[at].event.name == name_after(first, result.steps[..at])
   }
 
-  claim result.name == name_after(first, result.steps)
+  claim result.first_name() == first and result.name == name_after(first, result.steps)
 
   claim result.role == evidence.role
 

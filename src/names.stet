@@ -54,9 +54,22 @@ pub fn Name.parse(text: Str) -> Name? {
 }
 
 pub fn Name.genus(self) -> Str { @words[0] }
-pub fn Name.genus_alone(self) -> Name { Name { words: [@words[0]] } }
 pub fn Name.is_genus(self) -> Bool { @words.size == 1 }
 pub fn Name.is_grex(self) -> Bool { is_capitalized(@epithet()) }
+
+pub fn Name.genus_alone(self) -> Name {
+  claim result.words == @words[..1]
+
+  Name { words: [@words[0]] }
+}
+
+pub fn Name.with_genus(self, genus: Str) -> Name {
+  claim result.words[0] == genus and result.words[1..] == @words[1..]
+
+  var name = self
+  name.words[0] = genus
+  name
+}
 
 // Returns all that follows the genus.
 pub fn Name.epithet(self) -> Text { @words[1..].join(" ") }

@@ -133,27 +133,37 @@ spec fn follows_each_name(
   }
 }
 
-// The folders have the names that the chains end at. If none has changed, they're as first filed.
+// The folders have the names that the chains end at, but for a genus that the parents make. If none
+// has changed, they're as first filed.
 spec fn are_named_after(
   genus: Str,
   species: Str,
   lineages: [Lineage],
+  offspring: Offspring?,
   taxon: Taxon?,
   filed_as: Place,
 ) -> Bool {
   opaque
   ends = lineages.map(followed => followed.name)
-  if taxon is some(first) and ends != first.names().map(((_, name)) => name) {
+  if taxon is some(first) and offspring is some(:named(made)) {
+    genus == made.words[0] and first.is_written_under(ends, genus, species)
+  } else if taxon is some(first) and ends != first.names().map(((_, name)) => name) {
     first.is_written_as(ends, genus, species)
   } else {
     genus == filed_as.genus and species == filed_as.species
   }
 }
 
-spec fn Plant.is_bound_for_its_name(self, register: Register, taxon: Taxon?) -> Bool {
+spec fn Plant.is_bound_for_its_name(
+  self,
+  register: Register,
+  glossary: Glossary,
+  taxon: Taxon?,
+) -> Bool {
   follows_each_name(@lineages, taxon, register, @found, @record)
+    and parentage.is_decided_as(@offspring, glossary, @record.filed_as.genus, @lineages)
     and are_named_after(
-      @destination.genus, @destination.species, @lineages, taxon, @record.filed_as,
+      @destination.genus, @destination.species, @lineages, @offspring, taxon, @record.filed_as,
     )
 }
 
@@ -184,10 +194,10 @@ pub fn Plan.new(
     }
   }
 
-  // Each is bound for the names that its own chains end at.
+  // Each is bound for the names that its own chains end at, in the genus that its parents make.
   claim every plant in result.plants {
     is_own_record(plant.record, plant.found, new_answers.get(plant.found.place) else [])
-      and plant.is_bound_for_its_name(register, plant.found.first_taxon(result.genera))
+      and plant.is_bound_for_its_name(register, glossary, plant.found.first_taxon(result.genera))
   }
 
   // A label's facts are remembered only for the splits that the plant is past.
@@ -226,7 +236,7 @@ pub fn Plan.new(
 
     invariant every plant in plants {
       is_own_record(plant.record, plant.found, new_answers.get(plant.found.place) else [])
-        and plant.is_bound_for_its_name(register, plant.found.first_taxon(all_genera))
+        and plant.is_bound_for_its_name(register, glossary, plant.found.first_taxon(all_genera))
     }
 
     record = recognized[at]
@@ -282,7 +292,7 @@ fn identify(
   claim result.found == found and result.waiting_room is none
   claim result.record
     == Record { ..record, reached: result.record.reached, citations: result.record.citations }
-  claim result.is_bound_for_its_name(register, taxon)
+  claim result.is_bound_for_its_name(register, glossary, taxon)
   claim result.remembers_just_what_it_cites()
 
   filed_as = record.filed_as
@@ -325,15 +335,13 @@ fn folders_after(
   taxon: Taxon?,
   filed_as: Place,
 ) -> (Text, Text) {
-  claim are_named_after(result.0, result.1, lineages, taxon, filed_as)
+  claim are_named_after(result.0, result.1, lineages, offspring, taxon, filed_as)
 
   renamed = taxon?.renamed(lineages.map(followed => followed.name))
-  if renamed is some(changed) and renamed != taxon {
-    if offspring is some(:named(genus)) {
-      changed.under(genus).folders()
-    } else {
-      changed.folders()
-    }
+  if renamed is some(changed) and offspring is some(:named(made)) {
+    (made.genus(), changed.folder_under(made.genus()))
+  } else if renamed is some(changed) and renamed != taxon {
+    changed.folders()
   } else {
     (filed_as.genus, filed_as.species)
   }

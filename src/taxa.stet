@@ -269,6 +269,8 @@ pub fn Taxon.renamed(self, given: [Name]) -> Taxon {
   claim every genus: Text {
     every species: Text {
       result.is_written_as(given, genus, species) == @is_written_as(given, genus, species)
+        and result.is_written_under(given, genus, species)
+          == @is_written_under(given, genus, species)
     }
   }
 
@@ -282,24 +284,6 @@ pub fn Taxon.renamed(self, given: [Name]) -> Taxon {
     :pedigree(pedigree) => {
       pedigree.parents.rename(given[0], given[1])
       pedigree.grex.name = given[2]
-    }
-  }
-
-  taxon
-}
-
-// Returns a hybrid, or a grex with its parents, as it is in another genus.
-pub fn Taxon.under(self, genus: Name) -> Taxon {
-  var taxon = self
-  match edit taxon {
-    :species(_) | :selfing(_, _) => panic("only its parents can give a plant its genus")
-    :hybrid(hybrid) => {
-      hybrid.genus = genus
-      hybrid.genus_owner = :plant
-    }
-    :pedigree(pedigree) => {
-      grex = pedigree.grex.name
-      pedigree.grex.name = grex.with_rank_renamed(grex.genus_alone(), genus)
     }
   }
 
@@ -366,6 +350,34 @@ pub fn Taxon.folders(self) -> (Text, Text) {
     :pedigree(pedigree) => {
       parents = pedigree.parents.spelled_in(pedigree.grex.name.genus())
       pedigree.grex.folders("{pedigree.opening}{parents}{pedigree.closing}")
+    }
+  }
+}
+
+// The species folder is as `is_written_as` has it, but for a genus that the parents have decided.
+pub spec fn Taxon.is_written_under(self, given: [Name], genus: Str, species: Str) -> Bool {
+  opaque
+  given.size == @names().size and match self {
+    :species(_) | :selfing(_, _) => false
+    :hybrid(hybrid) => cross_spellings(given[0], hybrid.parents.sign, given[1], genus).has(species)
+    :pedigree(pedigree) => any grex in spellings(given[2].with_genus(genus), genus) {
+      any parents in cross_spellings(given[0], pedigree.parents.sign, given[1], genus) {
+        species == grex + pedigree.opening + parents + pedigree.closing
+      }
+    }
+  }
+}
+
+// Returns the name of the species folder, in a genus that the parents have decided.
+pub fn Taxon.folder_under(self, genus: Str) -> Text {
+  claim @is_written_under(@names().map(((_, name)) => name), genus, result)
+
+  match self {
+    :species(_) | :selfing(_, _) => panic("only a plant with two parents gets its genus from them")
+    :hybrid(hybrid) => hybrid.parents.spelled_in(genus)
+    :pedigree(pedigree) => {
+      grex = Mention { ..pedigree.grex, name: pedigree.grex.name.with_genus(genus) }
+      "{grex.spelled_in(genus)}{pedigree.opening}{pedigree.parents.spelled_in(genus)}{pedigree.closing}"
     }
   }
 }
