@@ -212,14 +212,13 @@ pub fn Glossary.cross(self, one: Name, other: Name) -> Offspring {
   genera = @makeup_of(one) + @makeup_of(other)
   keys = keys_of(genera)
   prove @are_made_of(one, other, genera) and @are_made_of(other, one, genera)
+  prove keys.has(genera[0].key())
   if keys.size == 1 {
-    prove keys.has(genera[0].key())
     prove every key: Text { includes([genera[0]], key) == includes(genera, key) }
     prove @are_made_of(one, other, [genera[0]]) and @are_made_of(other, one, [genera[0]])
     return :named(genera[0])
   }
 
-  prove keys.has(genera[0].key())
   prove keys[0] != keys[1] and includes(genera, keys[0]) and includes(genera, keys[1])
   prove every formula in @formulas() {
     @by_genera.has(keys) or not are_same_genera(formula.genera, genera)

@@ -282,6 +282,7 @@ pub fn follow(register: Register, first: Name, evidence: Evidence) -> Lineage {
 
   var name = first, steps = List<Step>()
   while next_change(register, name, steps, evidence.ignores_changes_before) is some(change) {
+    // This is why only the last step's date has to be looked at.
     invariant runs_forward(steps, cutoff)
     decreases register.held().count(held => every step in steps { step.event.change != held })
 
