@@ -20,8 +20,10 @@ pub fn is_capitalized(word: Str) -> Bool {
 }
 
 pub fn is_genus(word: Str) -> Bool {
-  is_capitalized(word) and unicode.nfc(word).char_list().all(c => unicode.is_letter(c) or c == '-')
+  is_capitalized(word) and unicode.nfc(word).char_list().all(c => is_genus_char(c))
 }
+
+pub fn is_genus_char(c: Char) -> Bool { unicode.is_letter(c) or c == '-' }
 
 pub fn is_same_genus(word: Str, genus: Str) -> Bool {
   is_capitalized(word) and unicode.name_key(word) == unicode.name_key(genus)

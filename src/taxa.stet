@@ -91,13 +91,19 @@ pub fn is_readable_between(
   fewest: Genera,
   most: Genera,
 ) -> Bool {
-  written = unicode.name_key(species_folder)
-  keys = most.keys.filter(key => written.contains(key) and not fewest.keys.has(key)).keys()
-    + most.abbreviations.filter((key, _) => written.contains(key)).keys()
+  // Only the name's own words can matter.
+  written = Set.of(
+    unicode
+      .split_where(unicode.nfc(species_folder), c => not names.is_genus_char(c))
+      .map(word => unicode.name_key(word))
+  )
+  known = Genera { keys: written.intersection(fewest.keys), abbreviations: Map() }
+  keys = written.intersection(most.keys).difference(known.keys).keys()
+    + written.map(key => "{key}.").filter(key => most.abbreviations.has(key))
 
   // A grex and each of its parents turn on one word, so more than three never have to be added.
   choices_of(keys, at_most: 3).any(chosen => {
-    Taxon.parse(genus_folder, species_folder, fewest.plus(chosen, most)) is not none
+    Taxon.parse(genus_folder, species_folder, known.plus(chosen, most)) is not none
   })
 }
 
