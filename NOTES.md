@@ -49,8 +49,9 @@
 - One change that's worded two ways, in its case, its quotes or the order of its clues, is refused as a
   contradiction, and has to be withdrawn as it was worded. `Aus a -> Aus a var. a` is refused as a
   circle, and so is a rename that changes only case or quotes.
-- So is a formula or an abbreviation that's worded in two cases. A formula's order and signs don't
-  matter, and it's saved and shown with its genera in order.
+- A formula or an abbreviation that's worded two ways in its case is refused too. A formula's order and
+  signs don't matter, and it's saved and shown with its genera sorted.
+- An abbreviation with no name after it isn't a parent, even if it's declared.
 - If `loaded-name-changes.txt` already has a change under both kinds of quote, or a rename from one to
   the other, the spare line is kept with no effect. If the two give different fates, every run is
   refused but one that withdraws either.

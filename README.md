@@ -1,8 +1,9 @@
 # refile
 
 Rearranges a plant collection after botanists revise its names. Give it dated lists of name changes,
-and it follows the chains, moves the plants' folders, respells hybrids, leaves a `name-history.txt`
-with each plant, and asks about the splits that it can't settle. It runs on Linux.
+and it follows the chains, moves the plants' folders, respells hybrids and files them under the genus
+that their parents make, leaves a `name-history.txt` with each plant, and asks about the splits that it
+can't settle. It runs on Linux.
 
 Build it with `stet release -o out/refile`, and put `out` on your PATH.
 
@@ -42,11 +43,11 @@ refile answer orchids Phalaenopsis/violacea/small "Phalaenopsis bellina"
 
 | Command | What it does |
 |-|-|
-| `refile load COLLECTION LIST...` | Loads changes, and moves the plants. Lists may come in any order. |
+| `refile load COLLECTION LIST...` | Loads changes, formulas and abbreviations, and moves the plants. Lists may come in any order. |
 | `refile ask COLLECTION` | Asks the open questions one at a time, and moves the plants. |
 | `refile answer COLLECTION PLANT NAME` | Gives or corrects one answer. If several splits offer the name, add `--date DATE`, `--for seed` or `--for pollen`, and if they share a day, `--split OLD-NAME`. |
 | `refile tidy COLLECTION` | Catches up with new plants and edited labels, or finishes a run that was stopped. |
-| `refile withdraw COLLECTION LIST...` | Takes back changes that were loaded by mistake. |
+| `refile withdraw COLLECTION LIST...` | Takes back lines that were loaded by mistake. |
 
 With `--dry-run`, any of them only says what it would do. The exit code is 0 even if questions are
 open, 1 if the run was refused or failed, and 2 for a wrong command line.
@@ -92,6 +93,43 @@ in `teres hort. Lindl.` or `teres d'Urv.`, and after a grex or an epithet with a
 author that was loaded earlier stays in force, and each run names it on standard error until you
 withdraw it.
 
+### Formulas and abbreviations
+
+These may come anywhere in a list, and dates don't apply to them. They're loaded, kept and withdrawn
+like changes.
+
+```sh
+mkdir -p "orchids/Doritaenopsis/Dor. pulcherrima x Phal. equestris/tag"
+
+cat > genera.txt <<END
+Papilionanda = Papilionanthe x Vanda   # a formula
+Doritaenopsis = Doritis x Phalaenopsis
+Dor. = Doritis                         # an abbreviation
+Phal. = Phalaenopsis
+2001-01-01
+Doritis -> Phalaenopsis
+END
+
+refile load orchids genera.txt
+```
+```text
+moved Doritaenopsis/Dor. pulcherrima x Phal. equestris/tag -> Phalaenopsis/pulcherrima x equestris/tag
+moved Papilionanthe/teres × Vanda dearei/gift -> Papilionanda/Papilionanthe teres × Vanda dearei/gift
+moved 2 of 5 plants; 0 open questions
+```
+
+- A formula has two or more different genera, in any order, joined by `x` or `×`. The hybrid genus has
+  no sign in front of it.
+- A hybrid genus can't have two formulas, share one with another, or be on a formula's right: write
+  `Mokara = Arachnis x Ascocentrum x Vanda`, and not `Arachnis x Ascocenda`. An abbreviation can't have
+  two genera. Such a run is refused, shows both lines and changes nothing.
+- A formula is taken as written, and no change renames its genera. After `Ascocentrum -> Vanda`, a
+  parent that's still an Ascocenda counts as Ascocentrum and Vanda, until a list renames Ascocenda too.
+- An abbreviation is one capitalized word and a dot. It counts only in folders' names, so changes,
+  formulas, labels and answers need their names in full.
+- If you withdraw an abbreviation that a plant's first name can't be read without, the plant is reported
+  where it stands, until you declare it again or refile the plant by hand.
+
 ## Labels
 
 A plant's `label.txt` has lines of `field: value`, and other lines are ignored. Case and spacing don't
@@ -115,6 +153,21 @@ A species folder may name a cross, with `x` or `×`. A cross that can't be read 
 alone. Every run reads the name that you first filed a plant under, so `tidy` moves any plant that
 isn't where these rules put it.
 
+**Which genus.** Once any formula is loaded, the parents decide the genus of a cross, or of a grex with
+its parents in brackets, if either parent's chain ends in another genus than it began in. Each hybrid
+genus that they end in is replaced by the genera of its formula. If one genus remains the plant goes
+there, and otherwise to the hybrid genus with exactly that formula. This outranks a rename of the
+folder's whole genus, and the name so made isn't followed further. The history says
+`Its parents make it Papilionanda`. But the parents don't decide if:
+
+- the plant has an open question;
+- its own chain has a split, or a change that names the grex itself;
+- or it was first filed under a genus that neither parent had and no formula names, such as Hybrids.
+
+If they would decide but no formula fits, every run says so, as in
+`no hybrid genus for Arachnis x Papilionanthe: 2 plants`. Such a plant is filed as if there were no
+formulas. So is one whose parents have both kept their genus, even if you filed it under the wrong one.
+
 **Selfings.** If all that follows the sign is `self` or `sib`, in any case, or a quoted clone name,
 the plant isn't a hybrid: `teres x self`, `teres 'A' x 'B'`, `teres ('A' x 'B')`. It follows the name
 before the sign, or before the brackets, and the rest stays as you wrote it. At a split it's a plant
@@ -122,10 +175,11 @@ of that species, so its label says `origin: Borneo` and names no parent. With an
 sign, as in `teres x self 'Alba'`, it's taken for a hybrid: write `teres 'Alba' x self`.
 
 **Parents in brackets.** A grex may be followed by its two parents: `Miss Joaquim (hookeriana × teres)`.
-The grex follows the changes as it would alone, and that decides the genus folder. The parents follow
-their own chains, with the label lines of a seed and a pollen parent, and are spelled like any cross
-under that genus. Apart from selfings, any other name with a sign in brackets is reported: one with
-three parents, with anything after the brackets, or with a species or natural hybrid before them.
+The grex follows the changes as it would alone, and that decides the genus folder unless the parents
+do. They follow their own chains, with the label lines of a seed and a pollen parent, and are spelled
+like any cross under that genus. Apart from selfings, any other name with a sign in brackets is
+reported: one with three parents, with anything after the brackets, or with a species or natural hybrid
+before them.
 
 **A second parent with no genus** has the folder's if the first is a grex, so in
 `Vanda/Arachnis Maggie Oei x teres` it's Vanda teres. After a species or a natural hybrid, or in
@@ -144,7 +198,13 @@ is `var.` with its dot. Any other lower-case second word makes the first a genus
 So `Pride from Siam` is misread as a species, and `Cattleya rex Alba` as a grex, unless Cattleya is a
 known genus. Write a grex's genus in front of it, and put a clone in quotes.
 
-**Abbreviations.** `V.` or `Van.` stands for the folder's genus, Vanda, or in a second parent for the
+**Declared abbreviations.** At the start of a parent, one is read just as if its genus were written out,
+even where it would otherwise be taken for another genus, an initial or a title. So once you declare
+`Col. = Colmanara`, write a parent named after a colonel as `Vanda Col. Smith`. In any other name, a
+selfing's included, it counts only if it stands for the folder's genus, and is otherwise read as if it
+weren't declared. A folder in which no name has changed keeps its spelling.
+
+**Other abbreviations.** `V.` or `Van.` stands for the folder's genus, Vanda, or in a second parent for the
 first's. A name that begins with any other, such as `Ascda. Yip Sum Wah`, is reported. So is a grex that
 begins with an initial: write `Vanda J. Smith`. But a grex may begin with Capt., Col., Dr., Fr., Gen.,
 Lt., Mem., Mlle., Mme., Mr., Mrs., Ms., Mt., Prof., Rev. or St.
@@ -155,10 +215,11 @@ initials such as `V.K. Smith` aren't an abbreviation. No other missing space is 
 `teres'Alba'` and `Vandateres` miss their changes, with no report. In names, including a label's `name`
 line, `‘` and `’` match `'`. Double quotes, and any quote in another fact, have to be typed the same way.
 
-**Known genera.** A grex parent's first word counts as a genus if a loaded change mentions that genus,
-or if any plant in the collection was first filed under it. Otherwise it's part of the grex's name. So:
+**Known genera.** A grex parent's first word counts as a genus if a loaded change, formula or
+abbreviation mentions that genus, or if any plant in the collection was first filed under it. Otherwise
+it's part of the grex's name. So:
 
-- With no such plant or change, `Arachnis Maggie Oei` is taken for a grex of the other parent's genus
+- With no such plant or line, `Arachnis Maggie Oei` is taken for a grex of the other parent's genus
   or the folder's, and may become `Vanda Arachnis Maggie Oei`. Adding the first plant under Arachnis,
   or removing the last, changes that at the next run.
 - A grex that merely begins with a known genus, as `Ada Lim` would if you kept Ada, is misread. Write
@@ -166,7 +227,7 @@ or if any plant in the collection was first filed under it. Otherwise it's part 
 
 ## What's proved, and what's tested
 
-Proved, from the plants and the changes as they were read:
+Proved, from the plants and the lists' lines as they were read:
 
 - **Chains.** Following a name always ends. Each step is the oldest change that's still due, the
   narrowest first within a day, and none is older than the plant's cutoff. A rename gives its new
@@ -179,9 +240,13 @@ Proved, from the plants and the changes as they were read:
   that split. Only the label and the answers in the plant's own folder count, and one parent's don't
   count for the other.
 - **Plans.** Each plant that's found is planned or reported, once, and it's left out of the plan only
-  if its name can't be read. Its genus and species folders have the names that its chains end at, with
-  a cross's sign, order of parents, brackets and any selfing's ending as they were read. If no name has
-  changed, they're spelled as you first filed it.
+  if its name can't be read. Its genus and species folders have the names that its chains end at, but
+  for a genus that its parents make, with a cross's sign, order of parents, brackets and any selfing's
+  ending as they were read. If no name has changed, they're spelled as you first filed it.
+- **Which genus.** The parents decide just when Crosses says that they do. The plant is then bound for
+  the one genus that they're made of, or for the hybrid genus whose formula has exactly their genera.
+  Its genus is left to its chains only if there are several and no formula fits. No plan is made from
+  formulas that give a hybrid genus two, share one, or have a hybrid genus on the right.
 - **No blending.** No two plants are given the same destination, and none is given the place of a loose
   file or a plant that's left alone. One that's in another's way steps aside to a free place. Every
   move is a rename of a whole plant's folder, as planned, that replaces nothing.
@@ -197,28 +262,33 @@ The proofs stop at reading and writing. These jobs feed them or use their result
 
 - Finding the plants, and reading and writing the lists, labels and records.
 - Passing each of a list's changes on to be loaded, and all that was read on to be planned.
-- Reading a species folder's name: which genera are known, which words are the seed parent's, the
-  pollen parent's or a grex's, and what's a selfing.
+- Loading and withdrawing formulas and abbreviations, accepting those that agree, and refusing an
+  abbreviation with two genera.
+- Reading a species folder's name: which genera are known, what an abbreviation stands for, which words
+  are the seed parent's, the pollen parent's or a grex's, and what's a selfing.
 - Matching names without regard to case or quotes, and telling a grex's last words from a variety.
 - Finding an author in a list, and reading back what an earlier version saved, which includes setting
   aside a line that differs from another only in its quotes.
-- Giving your answer to the plant and the question that you meant, and printing questions and reports.
+- Giving your answer to the plant and the question that you meant, and printing questions and reports,
+  including the formulas that are missing.
 - What a history says, which plant keeps a contested folder name, and the cutoff of a plant that you
   refile by hand.
 
 Also only tested:
 
 - Loading lists together or one at a time, in any order, gives the same tree to the byte, even with
-  answers given between one year's list and the next, or with empty folders on the way.
+  answers given between one year's list and the next, with empty folders on the way, and wherever the
+  formulas and abbreviations come.
 - Plants and hybrids get the places, questions and histories that a simple model gives them. It draws
   renames and splits of genera, species and varieties, several on one day, with labels, answers and
   `ignore changes before`. It also says which lists have to be refused, as contradictions or circles.
+  For crosses and grexes with parents it draws formulas too, and says which of them clash.
 - After a kill, a power cut or a disk error, every plant is still in the tree, and running again
   finishes the work, even with a further list. Two runs at once take turns.
 - The folder above a collection is refused, and left as it was.
 - The empty folders that are named are just those that go, and a dry run names the same ones.
 - Folders that you rename, copy or move by hand.
-- 2,000 plants and 60,000 changes, which take a few seconds.
+- 2,000 plants, 60,000 changes, and 20,000 each of formulas and abbreviations, which take a few seconds.
 
 Checked at run time: a move fails, and stops the run, if something has taken its place since the plan
 was made.
