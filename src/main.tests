@@ -525,6 +525,7 @@ fn photographs() -> List<Text> {
 
 test "whatever fails during a load, no plant is lost, and a second run finishes it for good"
     with scenarios {
+  set_time_limit(120s)
   with_plants(shuffled.map(plant => plant[..]), () => {
     for plant in shuffled { write_file("d/{plant}/photo.jpg", plant) }
     for top in ["c", "d"] { make_folder(top, "Cus/a") }
