@@ -245,8 +245,8 @@ Proved, from the plants and the lists' lines as they were read:
   ending as they were read. If no name has changed, they're spelled as you first filed it.
 - **Which genus.** The parents decide just when Crosses says that they do. The plant is then bound for
   the one genus that they're made of, or for the hybrid genus whose formula has exactly their genera.
-  Its genus is left to its chains only if there are several and no formula fits. No plan is made from
-  formulas that give a hybrid genus two, share one, or have a hybrid genus on the right.
+  Failing both, it's filed by its chains alone. No plan is made if a hybrid genus has two formulas,
+  shares one, or is on a formula's right.
 - **No blending.** No two plants are given the same destination, and none is given the place of a loose
   file or a plant that's left alone. One that's in another's way steps aside to a free place. Every
   move is a rename of a whole plant's folder, as planned, that replaces nothing.
