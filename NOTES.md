@@ -2,10 +2,11 @@
 
 ## Open questions
 
-- If I withdraw an abbreviation, should a plant whose first name can no longer be read go back to where
-  I first filed it? Like any plant that can't be read, it's reported where it stands.
-- Is the name in a selfing a parent? It's taken not to be, as at a split, so `Vanda/Phal. equestris x self`
-  is reported even when `Phal.` is declared.
+- Should `origin: not Borneo` fit a label that has no `origin` line? It doesn't, by rule 3, so the plant
+  is asked about.
+- Should it fit a label that says just `not Borneo` on one line, and has `Borneo` in another? It does,
+  as it always has. So if the other line fits another name's clue, the plant is asked about.
+- Should it fit `origin: unknown` or `origin: not Java`? It does, as it fits any line without `Borneo`.
 
 ## Rules that must always hold
 
@@ -23,6 +24,7 @@
    which genera are written out, and the spacing.
 8. When its parents decide, a plant is under exactly the genus that they make. If I haven't named that
    genus, I'm told, and it's never guessed.
+9. A split with no `not` in its clues is settled only by values that match whole.
 
 ## Other rules
 
@@ -43,6 +45,10 @@
 - If a label that settled a split comes to point another way the plant follows it, and if it points two
   ways the question is reopened. Once the plant is taken back before that split, as by a corrected line,
   a withdrawal or an older split, the lines that its label has lost are forgotten.
+- What's remembered of a `not` clue is the clue, and not the line that fitted it. So that line may be
+  removed, or changed to any other that fits. A `name` line may be rewritten freely, even after `name: not`.
+- A remembered clue keeps a plant only under the name that has that clue. It isn't tried against another
+  name's `not`.
 - Chains go on within a day, and a plant meets each change at most once. Renames that go round in a
   circle within a day are refused, unless a narrower rename that's loaded with or before them breaks it.
   Given `Aus -> Bus` and `Bus a -> Aus b` on one day, Aus a ends at Aus b, and Bus a at Bus b.
@@ -68,11 +74,14 @@
 - A respelled hybrid keeps its `×` or `x` and its order of parents. Abbreviations are written out,
   the sign between its parents gets a space on each side, and a natural hybrid is written `×boumaniae`.
 - Brackets may be round, square or curly, and a selfing's clone may be in single or double quotes.
+- A selfing's name isn't a parent, so `Vanda/Phal. equestris x self` is reported even when `Phal.` is
+  declared.
 - A selfing whose name begins with another known genus follows that name, out of its genus folder if
   the name changes. A selfing of a cross, such as `teres x dearei x self`, is reported.
-- A plant whose name can't be read is reported where it stands, even if an earlier run had moved it.
-  But if it's only a list's mention of a genus, or an abbreviation, that makes the name unreadable, the
-  plant is kept where it was first filed, and is counted and given a history like any other.
+- A plant whose name can't be read is reported where it stands, even if an earlier run had moved it by
+  an abbreviation that's since been withdrawn, or for any other reason. But if it's only a list's mention
+  of a genus, or a declared abbreviation, that makes the name unreadable, the plant is kept where it was
+  first filed, and is counted and given a history like any other.
 - A folder that's renamed or copied by hand within its species keeps its history and answers.
 - A plant that's moved by hand to another species starts from there, with its old history kept above.
   It counts as first filed there, and ignores changes as old as those it had already passed. But if a
