@@ -2,6 +2,7 @@
 import json { Json }
 import time { Date }
 import ./changes { Branch, Change, Fact }
+import ./clues
 import ./labels { Role }
 import ./names { Name }
 import ./register { Register, is_no_later, reaches }
@@ -47,6 +48,12 @@ pub fn Event.choices(self) -> List<Branch> {
 
   :split(branches) = @change.outcome else return []
   splits.choices_for(@name, @change.old_name, branches)
+}
+
+// The names that point to a choice by themselves aren't looked at, since a genus may be called Not.
+fn Event.facts_shown_by(self, label: [Fact]) -> List<Fact> {
+  :split(branches) = @change.outcome else return copy label
+  clues.facts_shown(label, branches)
 }
 
 fn Event.answer(self, role: Role, choice: Name) -> Answer {
@@ -122,7 +129,7 @@ fn Evidence.verdict_on(self, event: Event) -> Verdict {
 
   change = event.change
   answer = @answers.first_where(given => given.is_about(@role, change.date, change.old_name))
-  verdict = splits.settle(event.choices(), @facts, answer?.choice)
+  verdict = splits.settle(event.choices(), event.facts_shown_by(@facts), answer?.choice)
   if verdict is not :unsettled(:no_evidence) { return verdict }
 
   // Bringing a label up to date, as with the plant's newest name, mustn't send the plant back.

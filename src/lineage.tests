@@ -62,3 +62,8 @@ test "a plant meets each change once, even if that day's others bring it back un
   expect chain(list, "Aus a") == "Aus a > Bus a > Aus b"
   expect chain(list, "Bus a") == "Bus a > Aus b > Bus b"
 }
+
+test "a genus that's called Not makes no clue of what a plant is not" {
+  evidence = Evidence { role: :plant, facts: [Fact("name", "Aus a")] }
+  expect chain("2000-01-01\nAus a -> Not b | Aus c", "Aus a", evidence) == "Aus a?"
+}
