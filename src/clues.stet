@@ -14,6 +14,8 @@ pub fn facts_shown(label: [Fact], branches: [Branch]) -> List<Fact> {
   shown
 }
 
+pub fn fits(label: [Fact], fact: Fact) -> Bool { label.has(fact) or implies(label, fact) }
+
 // A label that's silent about a field is no evidence of what the plant is not.
 fn implies(label: [Fact], fact: Fact) -> Bool {
   excluded = fact.value.strip_prefix("not ") else return false

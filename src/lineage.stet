@@ -137,11 +137,15 @@ fn Evidence.verdict_on(self, event: Event) -> Verdict {
     cited => cited.choice.is_about(@role, change.date, change.old_name)
   ) else return verdict
   if citation.facts.any(fact => @has_corrected(fact)) { return verdict }
+
+  // These are one clue's facts, and not the whole label, so they can't show another clue's `not`.
   splits.settle(event.choices(), citation.facts, none)
 }
 
 fn Evidence.has_corrected(self, cited: Fact) -> Bool {
-  cited.field != "name" and not @facts.has(cited) and @facts.any(fact => fact.field == cited.field)
+  cited.field != "name"
+    and not clues.fits(@facts, cited)
+    and @facts.any(fact => fact.field == cited.field)
 }
 
 spec fn is_citation_of(cited: Citation, step: Step, role: Role) -> Bool {

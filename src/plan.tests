@@ -199,3 +199,49 @@ test "a split stays settled just while each field that settled it is unchanged o
     == if is_contradicted { folder } else { folder.replace("a", "b") }
   expect plant.lineages.any(followed => followed.question is not none) == is_contradicted
 }
+
+// Returns the species folder that a plant is in after each label, and a ? if it's asked about.
+fn folders_with(list: Str, first: Str, labels: [Text]) -> List<Text> {
+  var found = fresh("Aus/{first}/1")
+  labels.map(label => {
+    found.label = Label.parse(label)
+    plant = Plan(register_of(list), [found]).plants[0]
+    found = Found {
+      place: plant.destination,
+      record: Record { ..plant.record, whereabouts: [plant.destination] },
+    }
+
+    is_asked = plant.lineages.any(followed => followed.question is not none)
+    "{plant.destination.species}{if is_asked { "?" } else { "" }}"
+  })
+}
+
+test "a split that not settled stays settled until a line has what it rules out" {
+  list = "2000-01-01\nAus a -> Aus a | Aus b [lip: not red; scent: none]"
+  (folder, role) = each(("a", Role.plant), ("a x z", Role.seed), ("z x a", Role.pollen))
+  (lip, scent) = ("{role.prefix}lip", "{role.prefix}scent")
+  settling = "{lip}: white\n{scent}: none"
+  edited = each("", "{lip}: white", "{lip}: green", "{lip}: not red", "{scent}: none")
+  contradicting = each("{lip}: red", "{lip}: white\n{lip}: dark red\n{scent}: none")
+  settled = folder.replace("a", "b")
+  expect folders_with(list, folder, [settling, edited, edited, contradicting, ""])
+    == [settled, settled, settled, "{folder}?", "{folder}?"]
+}
+
+test "a plant follows its label from one side of a not to the other" {
+  list = "2000-01-01\nAus a -> Aus b [origin: Borneo] | Aus c [origin: not Borneo]"
+  expect folders_with(list, "a", ["origin: Borneo", "origin: Java", "", "origin: Borneo"])
+    == ["b", "c", "c", "b"]
+}
+
+test "a remembered clue isn't taken to fit another name's not" {
+  clue = each("origin: not Borneo", "origin: Bali")
+  list = "2000-01-01\nAus a -> Aus b [{clue}] | Aus c [origin: not Java]"
+  expect folders_with(list, "a", ["origin: Java\norigin: Bali", "", ""]) == ["b", "b", "b"]
+}
+
+test "a name line may be rewritten after a not has settled a split by it" {
+  list = "2000-01-01\nAus a -> Aus a | Aus b [name: not alba]\n2010-01-01\nAus b -> Aus alba"
+  expect folders_with(list, "a", ["name: Aus a alba", "name: Aus a", "name: Aus alba"])
+    == ["a?", "alba", "alba"]
+}
