@@ -9,7 +9,14 @@ pub type Epithet = a | b
 pub data Species { genus: Genus, epithet: Epithet, is_variety: Bool }
 
 // What a label says about one name's origin.
-pub data Origin { east: Bool, west: Bool }
+pub data Origin { east: Bool, west: Bool, other: OtherOrigin? = none }
+
+pub table OtherOrigin | text: Str {
+  elsewhere           | "least known"
+  far_east            | "far east"
+  not_west            | "not west"
+}
+
 pub data Parent { species: Species, origin: Origin }
 
 // What the owner says, if anything, when a name meets the revision at each position in the list.
@@ -32,8 +39,15 @@ pub type Revision =
   | split(Species, Species, Species)
   | split_genus(Genus, Genus, Genus)
 
+// The values in the clues of a split's eastern and western names.
+pub table Wording | east: Str  | west: Str {
+  plain           | "east"     | "west"
+  all_but_east    | "east"     | "not east"
+  both_negative   | "not west" | "not east"
+}
+
 // With few dates, the revisions come out of order and often share one.
-pub data Listed { revision: Revision, year: Year }
+pub data Listed { revision: Revision, year: Year, wording: Wording }
 pub type Year = Int where 2000 <= it <= 2005
 pub type Revisions = List<Listed> where it.size <= 8
 
@@ -63,7 +77,7 @@ pub fn Species.named(self, spelling: Spelling) -> Name {
 }
 
 // A revision as it's written. It has one new name, or else an eastern and a western one.
-pub data Entry { year: Int, from: Name, to: List<Name> }
+pub data Entry { year: Int, from: Name, to: List<Name>, wording: Wording }
 
 pub fn Listed.entry(self, spelling: Spelling = Spelling {}) -> Entry {
   names: List<Name> = match @revision {
@@ -73,7 +87,8 @@ pub fn Listed.entry(self, spelling: Spelling = Spelling {}) -> Entry {
     :split_genus(from, east, west) => [from, east, west].map(genus => genus.named())
   }
 
-  Entry { year: @year, from: names[0], to: copy names[1..] }
+  wording = if names.size > 2 { @wording } else { Wording.plain }
+  Entry { year: @year, from: names[0], to: copy names[1..], wording }
 }
 
 pub fn Entry.changes_something(self) -> Bool {
@@ -82,7 +97,7 @@ pub fn Entry.changes_something(self) -> Bool {
 
 pub fn Entry.text(self) -> Text {
   new_names = if @to is [east, west] {
-    "{east.text()} [origin: east] | {west.text()} [origin: west]"
+    "{east.text()} [origin: {@wording.east}] | {west.text()} [origin: {@wording.west}]"
   } else {
     @to[0].text()
   }
@@ -130,11 +145,23 @@ pub fn loadable(drawn: [Listed], spelling: Spelling = Spelling {}) -> List<Entry
   entries
 }
 
+fn Origin.values(self) -> List<Text> {
+  var values = List<Text>()
+  if @east { values.push("east") }
+  if @west { values.push("west") }
+  if @other is some(other) { values.push(other.text) }
+  values
+}
+
 pub fn Origin.lines(self, field: Str) -> Text {
-  var text = ""
-  if @east { text.add("{field}: east\n") }
-  if @west { text.add("{field}: west\n") }
-  text
+  @values().map(value => "{field}: {value}\n").join("")
+}
+
+fn Origin.fits(self, clue: Str) -> Bool {
+  values = @values()
+  if values.any(value => value == clue) { return true }
+  ["not", side] = clue.words().list() else return false
+  not values.is_empty() and not values.any(value => value.words().has(side))
 }
 
 pub fn Orchid.label(self) -> Text {
@@ -197,6 +224,7 @@ fn Trail.meet(edit self, entry: Entry, whose: Whose, origin: Origin, reply: Side
   opening = "{entry.year}-01-01  {whose.prefix}{@name.text()}"
   @met.push(entry)
   choices = entry.to.map(to => @name.moved(entry.from, to))
+  clues = [entry.wording.east, entry.wording.west]
   if choices is [only] {
     @name = only
     @history.push("{opening} became {@name.text()}")
@@ -210,10 +238,9 @@ fn Trail.meet(edit self, entry: Entry, whose: Whose, origin: Origin, reply: Side
     })
 
     @history.push("{opening} was split: it's {@name.text()}, by the owner's answer")
-  } else if origin.east != origin.west {
-    side = if origin.east { Side.east } else { Side.west }
-    @name = choices[Int(side)]
-    @history.push("{opening} was split: it's {@name.text()}, by the label (origin: {side.name})")
+  } else if clues.filter(clue => origin.fits(clue)) is [clue] {
+    @name = choices[if clue == entry.wording.east { 0 } else { 1 }]
+    @history.push("{opening} was split: it's {@name.text()}, by the label (origin: {clue})")
   } else {
     @waits = true
     offered = choices.map(choice => choice.text()).sorted().join(" or ")
