@@ -31,3 +31,19 @@ test ! -e c/Aus
 grep -qx 'no hybrid genus for Cus x Dus: 100 plants' out
 test "$(ls -d 'c/Hc/Gc s2 × Cus s1'/*/ | wc -l)" = 100
 "$PROGRAM" tidy c | grep -qx 'moved 0 of 2,000 plants; 0 open questions'
+
+# Another collection meets 20,000 splits. Those of its 2,000 plants each rule out 50 places.
+seq 2000 | sed 's|.*|d/Aus/s&/plant|' > folders
+mkdir -p $(cat folders)
+awk '{ file = $0 "/label.txt"; print "origin: West isle " NR % 100 > file; close(file) }' folders
+others=$(seq -s '; ' -f 'origin: not Isle %g' 50)
+{
+  echo 2000-01-01
+  seq 20000 | awk -v others="$others" \
+    '{ print "Aus s" $1 " -> Aus s" $1 " | Bus s" $1 " [" ($1 <= 2000 ? others : "lip: not red") "]" }'
+} > splits
+
+"$PROGRAM" load d splits > out
+grep -qx 'moved 1,000 of 2,000 plants; 1,000 open questions' out
+test -d d/Aus/s50 -a -d d/Bus/s51
+"$PROGRAM" tidy d | grep -qx 'moved 0 of 2,000 plants; 1,000 open questions'
