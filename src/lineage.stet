@@ -52,6 +52,11 @@ pub fn Event.choices(self) -> List<Branch> {
 
 // The names that point to a choice by themselves aren't looked at, since a genus may be called Not.
 fn Event.facts_shown_by(self, label: [Fact]) -> List<Fact> {
+  claim match @change.outcome {
+    :rename(_) => result == label
+    :split(branches) => result == clues.facts_shown(label, branches)
+  }
+
   :split(branches) = @change.outcome else return copy label
   clues.facts_shown(label, branches)
 }
@@ -90,16 +95,19 @@ spec fn standing_answer(evidence: Evidence, event: Event) -> Name? {
   if any choice in event.choices() { choice.name == given.choice } { given.choice } else { none }
 }
 
-// If the label still speaks of this fact's field, it still says this. A name may be brought up to
+// If the label still speaks of this fact's field, it still fits this. A name may be brought up to
 // date.
 spec fn is_borne_out(cited: Fact, label: [Fact]) -> Bool {
-  cited.field == "name" or label.has(cited) or every line in label { line.field != cited.field }
+  cited.field == "name"
+    or clues.agrees_with(label, cited)
+    or every line in label { line.field != cited.field }
 }
 
 // What the label once said about this very split counts only while it points to no choice now, and
 // contradicts none of it.
 spec fn standing_facts(evidence: Evidence, event: Event) -> [Fact] {
-  if any choice in event.choices() { points_to(evidence.facts, choice) } { return evidence.facts }
+  shown = event.facts_shown_by(evidence.facts)
+  if any choice in event.choices() { points_to(shown, choice) } { return shown }
   cited = evidence.citations.first_where(
     citation => concerns(citation.choice, evidence.role, event.change)
   ) else return []
@@ -125,6 +133,10 @@ fn Evidence.verdict_on(self, event: Event) -> Verdict {
   claim match result {
     :answered(name) | :labeled(name, _) => settles_as(self, event, name)
     :unsettled(_) => every name: Name { not settles_as(self, event, name) }
+  }
+
+  claim if @facts.is_empty() and @answers.is_empty() and @citations.is_empty() {
+    result is :unsettled(_)
   }
 
   change = event.change
@@ -267,6 +279,15 @@ pub fn follow(register: Register, first: Name, evidence: Evidence) -> Lineage {
   claim every step in result.steps {
     if step.reason is :labeled(cited) {
       every fact in cited { is_borne_out(fact, evidence.facts) }
+    }
+  }
+
+  // Silence is no evidence: a split is first passed only on fields that the label gives.
+  claim every step in result.steps {
+    if evidence.citations.is_empty() and step.reason is :labeled(cited) {
+      every fact in cited {
+        any line in evidence.facts { line.field == fact.field }
+      }
     }
   }
 
