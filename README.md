@@ -83,7 +83,7 @@ Cus -> Bus                      # a whole genus, but for species that go elsewhe
 Aus lata -> Aus lata | Aus nova [origin: Sabah] [lip: red; scent: none]   # a split
 ```
 
-Each pair of brackets in a split is a clue. A label points to a name if it has every fact of any one
+Each pair of brackets in a split is a clue. A label points to a name if it fits every fact of any one
 of that name's clues.
 
 A list is refused if a species or a natural hybrid has a capitalized word after its epithet, as in
@@ -92,6 +92,32 @@ A list is refused if a species or a natural hybrid has a capitalized word after 
 in `teres hort. Lindl.` or `teres d'Urv.`, and after a grex or an epithet with a capital. A line with an
 author that was loaded earlier stays in force, and each run names it on standard error until you
 withdraw it.
+
+### Clues with `not`
+
+A clue's value may begin with `not`, in any field, to say what a plant isn't.
+
+```text
+1995-01-01
+Phalaenopsis violacea -> Phalaenopsis bellina [origin: Borneo] | Phalaenopsis violacea [origin: not Borneo]
+Aus lata -> Aus nova [lip: not red; lip: not pink; scent: none] | Aus rubra [lip: red]
+```
+
+`origin: not Borneo` fits a label that has an `origin` line, unless any such line has `Borneo` in it with
+no letter or digit directly before or after. A line that says just `not Borneo` always fits.
+
+| The label says | At the first split above, the plant is |
+|-|-|
+| `origin: Borneo` | Phalaenopsis bellina |
+| `origin: Sumatra`, or `origin: not Borneo` | Phalaenopsis violacea |
+| `origin: Sarawak, Borneo` | asked about, since a plain value still has to match whole |
+| nothing about its origin | asked about |
+
+**The program knows no geography.** `Sabah` passes for `not Borneo` unless you add `origin: not Sabah` in
+the same brackets: `[origin: not Borneo; origin: not Sabah]`. So do `unknown` and a misspelled `Bornoe`.
+
+`not` counts only as a whole first word with more after it, so `notched` is a plain value. All that follows
+it is one phrase: write `lip: not red; lip: not pink`, and not `lip: not red or pink`.
 
 ### Formulas and abbreviations
 
@@ -133,7 +159,8 @@ moved 2 of 5 plants; 0 open questions
 ## Labels
 
 A plant's `label.txt` has lines of `field: value`, and other lines are ignored. Case and spacing don't
-matter, but the whole value has to match. A split is settled if the label points to just one name.
+matter, but the whole value has to match, unless the clue begins with `not`. A split is settled if the
+label points to just one name.
 
 | Line | Meaning |
 |-|-|
@@ -145,7 +172,8 @@ matter, but the whole value has to match. A split is settled if the label points
 The facts that settled a split are remembered, so you can remove their lines or rewrite a `name` line.
 But once the label gives one of their fields and no longer with that value, they stop counting: change
 `origin: Borneo` to `origin: Sumatra`, and the plant goes back and is asked about. To add a value, put
-it on a line of its own. Each parent's lines count separately, and your answer overrules the label.
+it on a line of its own. A remembered `origin: not Borneo` stops counting once the label has `origin`
+lines that don't fit it. Each parent's lines count separately, and your answer overrules the label.
 
 ## Crosses
 
@@ -236,9 +264,13 @@ Proved, from the plants and the lists' lines as they were read:
 - **Splits.** A name passes a split just when your answer about that very split names one of its
   choices, or else the plant's own label points to one name and no other. If the label points to none,
   the facts that were remembered for that split count in its place, unless it now gives one of their
-  fields, other than `name`, only with other values. A plan remembers them only while the plant is past
-  that split. Only the label and the answers in the plant's own folder count, and one parent's don't
+  fields, other than `name`, and no longer fits that fact. A plan remembers them only while the plant is
+  past that split. Only the label and the answers in the plant's own folder count, and one parent's don't
   count for the other.
+- **Clues with `not`.** One fits just when the label has that very line, or else gives the field and has
+  what's ruled out in none of those lines, as a word or phrase of its own. With nothing remembered, no
+  label settles a split by a field that it doesn't give. If a split's clues have no `not`, only values
+  that match whole count.
 - **Plans.** Each plant that's found is planned or reported, once, and it's left out of the plan only
   if its name can't be read. Its genus and species folders have the names that its chains end at, but
   for a genus that its parents make, with a cross's sign, order of parents, brackets and any selfing's
@@ -266,6 +298,7 @@ The proofs stop at reading and writing. These jobs feed them or use their result
   abbreviation with two genera.
 - Reading a species folder's name: which genera are known, what an abbreviation stands for, which words
   are the seed parent's, the pollen parent's or a grex's, and what's a selfing.
+- Matching facts without regard to case or spacing.
 - Matching names without regard to case or quotes, and telling a grex's last words from a variety.
 - Finding an author in a list, and reading back what an earlier version saved, which includes setting
   aside a line that differs from another only in its quotes.
@@ -280,15 +313,16 @@ Also only tested:
   answers given between one year's list and the next, with empty folders on the way, and wherever the
   formulas and abbreviations come.
 - Plants and hybrids get the places, questions and histories that a simple model gives them. It draws
-  renames and splits of genera, species and varieties, several on one day, with labels, answers and
-  `ignore changes before`. It also says which lists have to be refused, as contradictions or circles.
-  For crosses and grexes with parents it draws formulas too, and says which of them clash.
+  renames and splits of genera, species and varieties, several on one day, with labels, answers, clues
+  with `not` and `ignore changes before`. It also says which lists have to be refused, as contradictions
+  or circles. For crosses and grexes with parents it draws formulas too, and says which of them clash.
 - After a kill, a power cut or a disk error, every plant is still in the tree, and running again
   finishes the work, even with a further list. Two runs at once take turns.
 - The folder above a collection is refused, and left as it was.
 - The empty folders that are named are just those that go, and a dry run names the same ones.
 - Folders that you rename, copy or move by hand.
-- 2,000 plants, 60,000 changes, and 20,000 each of formulas and abbreviations, which take a few seconds.
+- 2,000 plants, 60,000 changes, and 20,000 each of formulas, abbreviations and splits with `not`, which
+  take a few seconds.
 
 Checked at run time: a move fails, and stops the run, if something has taken its place since the plan
 was made.
