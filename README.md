@@ -255,26 +255,28 @@ it's part of the grex's name. So:
 
 ## What's proved, and what's tested
 
-Proved, from the plants and the lists' lines as they were read:
+These rules are proved of the plants and lists as they were read at the start of a run. So don't rename
+or move plants during one, even while `ask` is waiting. A run first makes a plan of where each plant goes.
 
-- **Chains.** Following a name always ends. Each step is the oldest change that's still due, the
-  narrowest first within a day, and none is older than the plant's cutoff. A rename gives its new
-  name, and keeps any variety. A chain stops only when no change is left, or at a split that nothing
+- **Chains.** Following a name always ends. It takes its changes oldest first, and never goes back in
+  time. Within a day, a variety's change comes before its species', and a species' before its genus's.
+  Changes before the plant's cutoff, such as its `ignore changes before`, are skipped. A rename gives its
+  new name, and keeps any variety. A chain stops only when no change is left, or at a split that nothing
   settles, which becomes a question.
 - **Splits.** A name passes a split just when your answer about that very split names one of its
-  choices, or else the plant's own label points to one name and no other. If the label points to none,
-  the facts that were remembered for that split count in its place, unless it now gives one of their
-  fields, other than `name`, and no longer fits that fact. A plan remembers them only while the plant is
-  past that split. Only the label and the answers in the plant's own folder count, and one parent's don't
-  count for the other.
-- **Clues with `not`.** One fits just when the label has that very line, or else gives the field and has
-  what's ruled out in none of those lines, as a word or phrase of its own. With nothing remembered, no
-  label settles a split by a field that it doesn't give. If a split's clues have no `not`, only values
-  that match whole count.
+  choices, or else the plant's own label points to one name and no other. Only the label and the answers
+  in the plant's own folder count, and one parent's don't count for the other.
+- **Remembered facts.** If the label now points to no name, the facts that settled the split earlier
+  count in its place. They stop counting if the label still gives one of their fields, other than `name`,
+  but no longer fits that fact. They're kept only while the plant is past that split.
+- **Clues with `not`.** `origin: not Borneo` fits just when the label has that very line, or else has
+  `origin` lines and none has `Borneo` as a word of its own. The same goes for any field and phrase. With
+  nothing remembered, no label settles a split by a field that it doesn't give. If a split's clues have no
+  `not`, only values that match whole count.
 - **Plans.** Each plant that's found is planned or reported, once, and it's left out of the plan only
-  if its name can't be read. Its genus and species folders have the names that its chains end at, but
-  for a genus that its parents make, with a cross's sign, order of parents, brackets and any selfing's
-  ending as they were read. If no name has changed, they're spelled as you first filed it.
+  if its name can't be read. It's filed under the names that its chains end at, unless its parents make
+  another genus. A cross keeps its sign, its order of parents, its brackets and any selfing's ending. If
+  no name has changed, the folders are spelled as you first filed it.
 - **Which genus.** The parents decide just when Crosses says that they do. The plant is then bound for
   the one genus that they're made of, or for the hybrid genus whose formula has exactly their genera.
   Failing both, it's filed by its chains alone. No plan is made if a hybrid genus has two formulas,
@@ -284,7 +286,7 @@ Proved, from the plants and the lists' lines as they were read:
   move is a rename of a whole plant's folder, as planned, that replaces nothing.
 - **Runs.** The loaded changes and each moving plant's record are saved before the first move. A run
   that succeeds has made each plant's planned move, and has saved its history unless that was up to
-  date. A rewritten history ends with whatever you had below its dividing line.
+  date. A rewritten history keeps whatever you had below its dividing line, so put your notes there.
 - **Files.** Nothing is deleted but empty folders. The only files written are those called
   `name-history.txt`, `.refile.json` and `loaded-name-changes.txt`. A dry run changes nothing.
 - **Loading.** Adding a change to those loaded, or withdrawing one, affects no other. A second fate for
@@ -293,17 +295,21 @@ Proved, from the plants and the lists' lines as they were read:
 The proofs stop at reading and writing. These jobs feed them or use their results, and are only tested:
 
 - Finding the plants, and reading and writing the lists, labels and records.
-- Passing each of a list's changes on to be loaded, and all that was read on to be planned.
+- Passing each of a list's changes on to be loaded or withdrawn, stopping the run if one is refused, and
+  passing all that was read on to be planned.
 - Loading and withdrawing formulas and abbreviations, accepting those that agree, and refusing an
   abbreviation with two genera.
 - Reading a species folder's name: which genera are known, what an abbreviation stands for, which words
   are the seed parent's, the pollen parent's or a grex's, and what's a selfing.
-- Matching facts without regard to case or spacing.
+- Choosing which parent's genus a cross follows, when the parents don't decide it together.
+- Matching facts without regard to case or spacing, and reading the name on a label's `name` line. There,
+  a natural hybrid is recognized only as `Vanda ×boumaniae`, with no space after the `×`.
 - Matching names without regard to case or quotes, and telling a grex's last words from a variety.
 - Finding an author in a list, and reading back what an earlier version saved, which includes setting
   aside a line that differs from another only in its quotes.
-- Giving your answer to the plant and the question that you meant, and printing questions and reports,
-  including the formulas that are missing.
+- Giving your answer to the plant and the question that you meant, so that it replaces an earlier answer
+  to that question and leaves your others alone.
+- Printing questions and reports, including the formulas that are missing.
 - What a history says, which plant keeps a contested folder name, and the cutoff of a plant that you
   refile by hand.
 
@@ -316,13 +322,14 @@ Also only tested:
   renames and splits of genera, species and varieties, several on one day, with labels, answers, clues
   with `not` and `ignore changes before`. It also says which lists have to be refused, as contradictions
   or circles. For crosses and grexes with parents it draws formulas too, and says which of them clash.
-- After a kill, a power cut or a disk error, every plant is still in the tree, and running again
-  finishes the work, even with a further list. Two runs at once take turns.
+- After a kill, a power cut or a disk error, every plant is still in the tree. Running a stopped `load`
+  again finishes the work, even with a further list. After a stopped `answer`, run `tidy` and answer
+  only what it still asks, since another plant may have taken the old path. Two runs at once take turns.
 - The folder above a collection is refused, and left as it was.
 - The empty folders that are named are just those that go, and a dry run names the same ones.
 - Folders that you rename, copy or move by hand.
 - 2,000 plants, 60,000 changes, and 20,000 each of formulas, abbreviations and splits with `not`, which
   take a few seconds.
 
-Checked at run time: a move fails, and stops the run, if something has taken its place since the plan
-was made.
+Checked at run time: a move fails, and stops the run, if something has appeared at its destination since
+the plan was made.
