@@ -87,3 +87,129 @@ Each of these was seen. Most follow a rule in README.md or NOTES.md, but could s
 13. **A note above a history's dividing line is erased** by the next run, even if no name has changed.
 14. **A collection inside another is taken for a genus.** With `c/Nursery` inside `c`, a run on `c` writes
     records and histories in Nursery's species folders, and removes its empty genus folders.
+
+## 2027-01-08, a second look
+
+The code is the same as in the review above, so its bugs still stand. Its findings aren't repeated here.
+
+### What was tried
+
+All of it was on the built program. These found nothing:
+
+- About 3,300 random collections, each through 30 steps: loading, withdrawing, asking, editing labels,
+  and adding, copying or moving plants by hand. No plant or note was lost, a dry run said the same as the
+  run, a refusal changed nothing, and a further `tidy` had nothing to do.
+- About 6,000 shuffled loads into collections that had been used like that, against loading together.
+  They didn't hit bug 3, which was found by reading.
+- A kill, a full disk and a disk error, injected at each rename and at up to 70 syncs of a `load` and a
+  `withdraw` in which plants trade places. The next run always gave the right tree.
+- Folders and files that can't be read or written, hard links, and a pipe, a folder or a link in place of
+  a label, a history or a record. Nothing was lost.
+- 12,000 plants with only 64 open files allowed: 11 s to load, and 9 s for `ask` to take 20,000 answers.
+
+Not tried: a real power cut, a second disk, or a disk that ignores case.
+
+### Bugs, worst first
+
+**1. Loading an older rename throws away the owner's answer, and the label that she overruled then wins.**
+
+```sh
+mkdir -p "c/Aus/a var. alba/1"
+echo 'origin: Borneo' > "c/Aus/a var. alba/1/label.txt"
+printf '2000-01-01\nAus a -> Aus a | Aus n [origin: Borneo]\n' > split
+printf '1990-01-01\nAus a var. alba -> Aus a f. alba\n' > older
+refile load c split
+refile answer c "Aus/n var. alba/1" "Aus a var. alba"   # The label is wrong.
+refile load c older
+```
+
+- Right: the plant goes to `Aus/a f. alba`, or is at least asked about. It meets the very split that she
+  answered, and she said that it's Aus a. README.md says that her answer overrules the label, and that
+  lists may come in any order.
+- Seen: it moves to `Aus/n f. alba`, the species that she rejected, with `0 open questions`. Its history
+  says `by the label (origin: borneo)`, and no longer mentions her answer.
+- A split of a genus goes the same way. Answer `Aus alba` at `Aus -> Aus | Bus [leaf: terete]`, against the
+  label, and then load an older `Aus alba -> Aus albiflora`: the plant moves to `Bus/albiflora`.
+- With no label, the answer is dropped too, and the plant goes back and is asked about again.
+
+**2. A parent written with its hybrid genus's sign, as in `×Aranda Noorah`, is given the wrong genus.**
+
+```sh
+mkdir -p "c/Vanda/teres x ×Aranda Noorah/1"
+printf 'Aranda = Arachnis x Vanda\nPapilionanda = Papilionanthe x Vanda\n' > list
+printf '2000-01-01\nVanda teres -> Papilionanthe teres\nAranda Noorah -> Aranda Nora\n' >> list
+refile load c list
+```
+
+- Right: it's reported and left alone, or it's read as it is without the sign. Then it goes to
+  `Papilionanthe/teres x Aranda Nora`, and the run says `no hybrid genus for Arachnis x Papilionanthe x Vanda`.
+  The sign is how botanists write such a genus, and Aranda is a known one. See rules 5 and 8 in NOTES.md.
+- Seen: it moves to `Papilionanda/Papilionanthe teres x Vanda ×Aranda Noorah`, with no report. That's the
+  wrong genus, a parent's name that doesn't exist, and a missed change.
+- `×Aranda Noorah x teres` goes the same way, and `Aranda/×Aranda Noorah` silently misses its change.
+
+**3. Once a label's line is only remembered, loading together and one at a time give different trees.**
+
+```sh
+mkdir -p c/Aus/a/1
+echo 'origin: Borneo' > c/Aus/a/1/label.txt
+printf '2000-01-01\nAus a -> Aus a | Aus n [origin: Borneo]\n' > split
+printf '1970-01-01\nAus a -> Bus a\n' > 1970
+printf '1980-01-01\nBus a -> Aus a\n' > 1980
+refile load c split
+: > c/Aus/n/1/label.txt   # README.md says that the line may be removed.
+cp -a c d
+refile load c 1970 1980
+refile load d 1970; refile load d 1980
+```
+
+- Right: `c` and `d` are the same, by SPEC.md and rule 4. They start the same, and get the same two lists
+  with nothing done in between.
+- Seen: the plant stays at `c/Aus/n/1`, but ends at `d/Aus/a/1` with a question. What settled its split
+  is now in neither its label, its record nor its history. Loading 1980 before 1970 gives the tree of `c`.
+- It's the same if a `name` line settled the split and was then brought up to date. NOTES.md does say that
+  lost lines are forgotten once a plant is taken back, but SPEC.md and rule 4 make no exception for that.
+
+**4. A capital inside a clone's name or a remark can make a plant miss its change, with no report.**
+
+```sh
+mkdir -p "c/Vanda/Miss Joaquim alba 'Big'/1" "c/Vanda/Miss Joaquim alba 'Big Boy'/1"
+mkdir -p "c/Vanda/Miss Joaquim alba (from Mr Tan)/1"
+printf '2000-01-01\nVanda Miss Joaquim -> Papilionanthe Miss Joaquim\n' > list
+refile load c list
+```
+
+- Right: all three move, as `Miss Joaquim alba`, `Miss Joaquim 'Big Boy'` and `Miss Joaquim (from Mr Tan)`
+  each do. By NOTES.md, only a capitalized word outside a clone or a remark makes another grex.
+- Seen: only `alba 'Big'` moves. The other two stay in Vanda, and aren't mentioned.
+- `Sanderiana alba 'Big Boy'` and `Sanderiana forma alba 'Big Boy'` miss a change to Vanda sanderiana too.
+
+### For the owner to decide
+
+Each of these was seen.
+
+1. **A mistaken line does lasting harm if you undo its move by hand before you withdraw it.** After a wrong
+   line of 2020, a plant was moved back to `Aus/a`, and the line withdrawn. A split of Aus a in 2010 then
+   passed it by, with no question. Its history still shows the withdrawn change, and not the cutoff.
+2. **Correcting a split's date drops the answers to it.** A plant whose label you had overruled then
+   follows the label, with no question.
+3. **Withdrawing a list also takes back lines that another loaded list has,** and their plants move back.
+4. **A label that has the plant's newest name doesn't object to a `not`.** With `name: Bus n` and
+   `origin: Sabah`, a plant is settled as `Aus a [origin: not Borneo]`, though the split's other name,
+   Aus n, later became Bus n.
+5. **A variety can be doubled.** At `Aus c -> Aus d var. c`, `Aus/c var. c` becomes `Aus/d var. c var. c`.
+   At `Aus a -> Aus a var. a | Aus a var. b`, a plant in `Aus/a var. b` is offered only `Aus a var. a var. b`
+   and `Aus a var. b var. b`.
+6. **A plant's folder from someone else's collection goes back to their old name.** One that was copied
+   from their `Bus/b` to yours moves to `Aus/a`, if you haven't loaded the change that took it there.
+7. **A cutoff can be ignored without a word:** if it's the label's second, has a full-width colon, or is in
+   `Label.txt`. The plant then moves.
+8. **Links aren't kept pointing at their plant.** A link to a moved plant breaks. After a lump, a plant's
+   link to `../2/photo.jpg` showed another plant's photograph, since that one had kept the name `2`.
+9. **A genus's folder is accepted as a collection.** `refile tidy c/Vanda` writes a history in
+   `Pukele/porch/photos`, and removes an empty plant's folder in `Pukele`. If `c` has had no run yet, it's
+   then refused, with the advice to give `c/Vanda` instead.
+10. **The moves of a run that fails are never listed.** With a read-only genus folder, two plants moved
+    and only the error was printed. The `tidy` that finished the work said `moved 0`.
+11. **Notes in a species' folder are left behind without a word** by the run that moves its last plant.
+    Only later runs mention them.
