@@ -1638,3 +1638,19 @@ test "a list that an earlier version loaded is read the new way" with scenarios 
     expect output_of("tidy c") == "moved Aus/a/1 -> Aus/b/1\nmoved 1 of 1 plant; 0 open questions\n"
   })
 }
+
+const borneo = "2000-01-01\nAus a -> Aus a | Aus n [origin: Borneo]\n"
+
+test "an older list doesn't override an answer" with scenarios {
+  with_plants([], () => {
+    write_file("c/loaded-name-changes.txt", borneo)
+    write_labels("Aus/a var. alba", [("1", "origin: Borneo\n"), ("2", "origin: Borneo\n")])
+    expect output_of("answer c 'Aus/a var. alba/1' 'Aus a var. alba'").lines()
+      == ["moved Aus/a var. alba/2 -> Aus/n var. alba/2", "moved 1 of 2 plants; 0 open questions"]
+    expect load("1990-01-01\nAus a var. alba -> Aus a f. alba\n") == [
+      "moved Aus/a var. alba/1 -> Aus/a f. alba/1",
+      "moved Aus/n var. alba/2 -> Aus/n f. alba/2",
+      "moved 2 of 2 plants; 0 open questions",
+    ]
+  })
+}
