@@ -275,6 +275,12 @@ pub fn follow(register: Register, first: Name, evidence: Evidence) -> Lineage {
   // A rename gives its new name, and a split is passed only as this plant's evidence settles.
   claim every step in result.steps { is_justified(step, evidence) }
 
+  // Once the owner has answered a split, the label never decides it.
+  claim every step in result.steps {
+    step.reason is not :labeled(_)
+      or every answer in evidence.answers { not concerns(answer, evidence.role, step.event.change) }
+  }
+
   // No split is passed on a fact that the label has since contradicted.
   claim every step in result.steps {
     if step.reason is :labeled(cited) {

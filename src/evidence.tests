@@ -1,0 +1,100 @@
+// Takes one plant through several runs, to see which of its evidence still counts.
+import ./answers { Reply }
+import ./helpers { date, name, place, register_of }
+import ./labels { Label, Role }
+import ./lineage { Answer, Lineage }
+import ./plan { Found, Plan, Plant }
+import ./records { Record }
+
+fn planned(list: Str, found: Found, given: List<Answer> = []) -> Plant {
+  Plan(register_of(list), [found], new_answers: Map.of_pairs([(found.place, given)])).plants[0]
+}
+
+// Returns the plant as the next run would find it.
+fn Plant.moved(self) -> Found {
+  Found { ..@found, place: @destination, record: Record { ..@record, whereabouts: [@destination] } }
+}
+
+// A new plant that has this name, or that has a parent with it. `lines` are about that name.
+fn filed(first: Str, role: Role, lines: [Text]) -> Found {
+  species: Text = match role {
+    :plant => first
+    :seed => "{first} x Zus z"
+    :pollen => "Zus z x {first}"
+  }
+
+  Found { place: place("Aus/{species}/1"), label: label_of(role, lines) }
+}
+
+fn label_of(role: Role, lines: [Text]) -> Label {
+  Label.parse(lines.map(line => "{role.prefix}{line}\n").join(""))
+}
+
+// Returns the name that the chain ends at, and a ? if the owner is asked.
+fn Plant.outcome(self, role: Role) -> Text {
+  chain = @lineages.first_where(followed => followed.role == role) else panic("no such role")
+  "{chain.name}{if chain.question is none { "" } else { "?" }}"
+}
+
+// `tail` is what the plant has after the name that's split, and `new_tail` is what an older list
+// makes of that.
+table Arrival | split: Str | other: Str     | tail: Str | new_tail: Str {
+  reranked    | "Aus a"    | "Aus n"        | " var. v" | " f. v"
+  sunk        | "Aus a"    | "Aus n"        | " var. v" | ""
+  cloned      | "Aus a"    | "Bus n var. n" | " 'A'"    | " var. w 'A'"
+  genus       | "Aus"      | "Bus"          | " alba"   | " albiflora"
+  grex        | "Aus Tan"  | "Aus Tan Chay" | " 'A'"    | " 'B'"
+  nested      | "Aus a"    | "Aus a var. v" | " var. v" | " f. v"
+  nested_sunk | "Aus a"    | "Aus a var. v" | " var. v" | ""
+}
+
+fn Arrival.list(self) -> Text {
+  "2000-01-01\n{@split} -> {@split} [origin: Java] | {@other} [origin: Borneo]\n"
+}
+
+fn Arrival.older_list(self) -> Text { "1990-01-01\n{@split}{@tail} -> {@split}{@new_tail}\n" }
+
+const origins: List<Text> = ["", "origin: Java", "origin: Borneo"]
+
+test "an answer picks the same one of a split's names, however the plant comes to arrive" {
+  (arrival, role) = (each(Arrival.all), each(Role.all))
+  picked = each(arrival.split, arrival.other)
+  ways = [(arrival.list(), arrival.tail), (arrival.list() + arrival.older_list(), arrival.new_tail)]
+  (list, tail) = each(ways)
+  found = filed("{arrival.split}{arrival.tail}", role, [each(origins)])
+  answer = Reply { name: "{picked}{tail}" }.resolve(planned(list, found).lineages)
+
+  (later_list, later_tail) = each(ways)
+  expect planned(later_list, planned(list, found, [answer]).moved()).outcome(role)
+    == "{picked}{later_tail}"
+}
+
+test "so does one that an earlier version saved, unless it could mean either" {
+  (arrival, role) = (each(Arrival.all), each(Role.all))
+  picked = each(arrival.split, arrival.other)
+  saved = Answer {
+    role,
+    date: date("2000-01-01"),
+    split_name: name(arrival.split),
+    choice: name("{picked}{arrival.tail}"),
+  }
+
+  found = filed("{arrival.split}{arrival.tail}", role, [each(origins)])
+  answered = planned(arrival.list(), found, [saved])
+  expect answered.outcome(role) == "{picked}{arrival.tail}"
+  expect planned(arrival.list() + arrival.older_list(), answered.moved()).outcome(role)
+    == if arrival is :nested | :nested_sunk {
+      "{arrival.split}{arrival.new_tail}?"
+    } else {
+      "{picked}{arrival.new_tail}"
+    }
+}
+
+test "if a corrected split lacks the name that was answered, the label still doesn't decide" {
+  role = each(Role.all)
+  list = Arrival.reranked.list()
+  misspelled = list.replace("Aus n", "Aus m")
+  found = filed("Aus a", role, [each(origins)])
+  answer = Reply { name: "Aus m" }.resolve(planned(misspelled, found).lineages)
+  expect planned(list, planned(misspelled, found, [answer]).moved()).outcome(role) == "Aus a?"
+}
