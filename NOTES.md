@@ -25,6 +25,7 @@
 8. When its parents decide, a plant is under exactly the genus that they make. If I haven't named that
    genus, I'm told, and it's never guessed.
 9. A split with no `not` in its clues is settled only by values that match whole.
+10. My answer to a split overrules the label, whatever I load afterwards.
 
 ## Other rules
 
@@ -42,6 +43,10 @@
 - A plant waits at an unsettled split, even if later changes would reunite its branches. A hybrid's
   other parent is respelled meanwhile.
 - Loading an older split late takes a plant back to the name that was split, if nothing settles it.
+- A split is known by its date and the name that's split. So one that's withdrawn and loaded again with
+  other names or clues is the same split, and one with another date isn't.
+- A question that's asked again, because the answer no longer tells which name, is worded as if the label
+  were silent.
 - If a label that settled a split comes to point another way the plant follows it, and if it points two
   ways the question is reopened. Once the plant is taken back before that split, as by a corrected line,
   a withdrawal or an older split, the lines that its label has lost are forgotten.

@@ -52,6 +52,12 @@ refile answer orchids Phalaenopsis/violacea/small "Phalaenopsis bellina"
 With `--dry-run`, any of them only says what it would do. The exit code is 0 even if questions are
 open, 1 if the run was refused or failed, and 2 for a wrong command line.
 
+An answer picks one of the split's names, whatever variety or epithet the plant arrives with. If you
+answer `Aus a var. alba`, and then load an older `Aus a var. alba -> Aus a f. alba`, the plant is
+Aus a f. alba. You're asked again, whatever the label says, if the split is corrected and no longer has the
+name that you picked. So you are if an earlier version saved the answer, and it could now mean either of
+two names, as at `Aus a -> Aus a | Aus a var. alba`.
+
 A genus or species folder is removed if a run empties it, or if it's already empty and its genus is
 known (see Crosses). Each that was already empty is named after the moves, as in
 `removed empty folder Vanda/wishlist`. To keep one, put a file in it, which may be hidden.

@@ -9,7 +9,17 @@ import ./register { Register, is_no_later, reaches }
 import ./splits { Doubt, Verdict, points_only_to, points_to }
 
 // The owner's choice at the split of `split_name` on `date`.
-pub data Answer { role: Role, date: Date, split_name: Name, choice: Name }
+pub data Answer {
+  role: Role,
+  date: Date,
+  split_name: Name,
+
+  // The name as it was offered, with any variety or epithet that the plant had then.
+  choice: Name,
+
+  // The name as the split lists it. Earlier versions didn't save this.
+  branch: Name? = none,
+}
 
 pub Answer is Json
 
@@ -27,8 +37,8 @@ pub data Evidence {
   ignores_changes_before: Date? = none,
 }
 
-// A change, and the name that the plant had when it met it.
-pub data Event { name: Name, change: Change }
+// A change, the name that the plant had when it met it, and the one that it set out with.
+pub data Event { name: Name, change: Change, first_name: Name }
 
 pub type Reason = renamed | answered | labeled(List<Fact>)
 pub data Step { event: Event, new_name: Name, reason: Reason }
@@ -66,7 +76,35 @@ fn Event.answer(self, role: Role, choice: Name) -> Answer {
 }
 
 pub fn Event.possible_answers(self, role: Role) -> List<Answer> {
-  @choices().map(choice => @answer(role, choice.name))
+  :split(branches) = @change.outcome else return []
+  branches.map(branch => Answer { ..@answer(role, @name_under(branch.name)), branch: branch.name })
+}
+
+fn Event.name_under(self, branch: Name) -> Name {
+  @name.with_rank_renamed(@change.old_name, branch)
+}
+
+// Works out the branch of an answer that was saved without one. It may not tell which, if one of
+// the split's names is a variety of another.
+fn Event.branch_behind(self, choice: Name) -> Name? {
+  claim if result is some(branch) { branch.words.is_prefix_of(choice.words) }
+
+  listed = @change.outcome.names()
+  meant = if listed.any(branch => @would_offer(@name, branch, choice)) {
+    // She may have answered before a list changed the plant's variety.
+    listed.filter(branch => {
+      @would_offer(@name, branch, choice) or @would_offer(@first_name, branch, choice)
+    })
+  } else {
+    listed.filter(branch => choice.ranks().has(branch))
+  }
+
+  if meant is [only] { only } else { none }
+}
+
+fn Event.would_offer(self, arriving: Name, branch: Name, choice: Name) -> Bool {
+  @change.old_name.words.size <= arriving.words.size
+    and arriving.with_rank_renamed(@change.old_name, branch) == choice
 }
 
 pub spec fn is_same_split(one: Answer, other: Answer) -> Bool {
@@ -89,10 +127,16 @@ spec fn concerns(answer: Answer, role: Role, change: Change) -> Bool {
     and answer.split_name.key() == change.old_name.key()
 }
 
-// The owner's answer about this very split counts only if it's one of the choices.
-spec fn standing_answer(evidence: Evidence, event: Event) -> Name? {
-  given = try evidence.answers.first_where(answer => concerns(answer, evidence.role, event.change))
-  if any choice in event.choices() { choice.name == given.choice } { given.choice } else { none }
+spec fn answer_about(evidence: Evidence, event: Event) -> Answer? {
+  evidence.answers.first_where(answer => concerns(answer, evidence.role, event.change))
+}
+
+// An answer picks one of the split's names, and the plant keeps whatever it arrives with.
+spec fn picks(answer: Answer, event: Event, name: Name) -> Bool {
+  (answer.branch else event.branch_behind(answer.choice)) is some(branch)
+    and event.change.old_name.words.size <= event.name.words.size
+    and name.words == branch.words + event.name.words[event.change.old_name.words.size..]
+    and any choice in event.choices() { choice.name == name }
 }
 
 // If the label still speaks of this fact's field, it still fits this. A name may be brought up to
@@ -115,21 +159,21 @@ spec fn standing_facts(evidence: Evidence, event: Event) -> [Fact] {
 }
 
 spec fn settles_as(evidence: Evidence, event: Event, name: Name) -> Bool {
-  match standing_answer(evidence, event) {
-    some(answer) => name == answer
+  match answer_about(evidence, event) {
+    some(answer) => picks(answer, event, name)
     none => points_only_to(standing_facts(evidence, event), event.choices(), name)
   }
 }
 
 spec fn is_fair_citation(cited: [Fact], evidence: Evidence, event: Event, name: Name) -> Bool {
-  standing_answer(evidence, event) is none
+  answer_about(evidence, event) is none
     and points_only_to(cited, event.choices(), name)
     and every fact in cited { standing_facts(evidence, event).has(fact) }
 }
 
 fn Evidence.verdict_on(self, event: Event) -> Verdict {
   claim if result is :labeled(name, cited) { is_fair_citation(cited, self, event, name) }
-  claim (result is :answered(_)) == (standing_answer(self, event) is not none)
+  claim if result is :answered(_) { answer_about(self, event) is not none }
   claim match result {
     :answered(name) | :labeled(name, _) => settles_as(self, event, name)
     :unsettled(_) => every name: Name { not settles_as(self, event, name) }
@@ -140,8 +184,14 @@ fn Evidence.verdict_on(self, event: Event) -> Verdict {
   }
 
   change = event.change
-  answer = @answers.first_where(given => given.is_about(@role, change.date, change.old_name))
-  verdict = splits.settle(event.choices(), event.facts_shown_by(@facts), answer?.choice)
+  if @answers.first_where(given => given.is_about(@role, change.date, change.old_name))
+      is some(answer) {
+    // The label gets no say, even if the answer no longer tells which name she meant.
+    branch = (copy answer.branch) else event.branch_behind(answer.choice)
+    return splits.settle(event.choices(), [], branch.map(picked => event.name_under(picked)))
+  }
+
+  verdict = splits.settle(event.choices(), event.facts_shown_by(@facts), none)
   if verdict is not :unsettled(:no_evidence) { return verdict }
 
   // Bringing a label up to date, as with the plant's newest name, mustn't send the plant back.
@@ -239,11 +289,12 @@ spec fn is_justified(step: Step, evidence: Evidence) -> Bool {
   event = step.event
   match event.change.outcome {
     :rename(renamed) => step.reason is :renamed
+      and event.change.old_name.words.size <= event.name.words.size
       and step.new_name.words
         == renamed.words + event.name.words[event.change.old_name.words.size..]
     :split(_) => settles_as(evidence, event, step.new_name) and match step.reason {
       :renamed => false
-      :answered => standing_answer(evidence, event) is not none
+      :answered => answer_about(evidence, event) is not none
       :labeled(cited) => is_fair_citation(cited, evidence, event, step.new_name)
     }
   }
@@ -324,7 +375,7 @@ pub fn follow(register: Register, first: Name, evidence: Evidence) -> Lineage {
     invariant runs_forward(steps, cutoff)
     decreases register.held().count(held => every step in steps { step.event.change != held })
 
-    event = Event { name, change }
+    event = Event { name, change, first_name: first }
     step = match change.outcome {
       :rename(renamed) => Step {
         event,

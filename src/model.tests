@@ -178,7 +178,7 @@ pub table Whose | prefix: Str {
 }
 
 // An answer that the owner gives on the way.
-pub data Given { whose: Whose, year: Int, split_name: Text, choice: Text }
+pub data Given { whose: Whose, year: Int, split_name: Text, choice: Text, branch: Text }
 
 // Where a name's chain ends, and how it got there. It waits at a split that nothing settles.
 pub data Trail {
@@ -235,6 +235,7 @@ fn Trail.meet(edit self, entry: Entry, whose: Whose, origin: Origin, reply: Side
       year: entry.year,
       split_name: entry.from.text(),
       choice: @name.text(),
+      branch: entry.to[Int(side)].text(),
     })
 
     @history.push("{opening} was split: it's {@name.text()}, by the owner's answer")

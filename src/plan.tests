@@ -131,6 +131,7 @@ fn answer_of(given: Given) -> Answer {
     date: date("{given.year}-01-01"),
     split_name: name(given.split_name),
     choice: name(given.choice),
+    branch: name(given.branch),
   }
 }
 
