@@ -1654,3 +1654,33 @@ test "an older list doesn't override an answer" with scenarios {
     ]
   })
 }
+
+fn aus_question(plant: Str) -> List<Text> {
+  [
+    "question about Aus/a/{plant}",
+    "  Aus a was split on 2000-01-01, and the label doesn't say which:",
+    "    1. Aus a",
+    "    2. Aus n",
+  ]
+}
+
+const borneo_or_not = "2000-01-01\nAus a -> Aus a [origin: Borneo] | Aus n [origin: not Borneo]\n"
+
+test "an origin that isn't known doesn't pass for somewhere else" with scenarios {
+  with_plants([], () => {
+    write_labels("Aus/a", [
+      ("1", "origin: Unknown\n"),
+      ("2", "origin: -\norigin: N/A\n"),
+      ("3", "origin: Sumatra?\n"),
+      ("4", "origin: not Java\n"),
+      ("5", "origin: Borneo?\norigin: Sumatra\n"),
+      ("6", "origin: unknown\norigin: Sumatra\n"),
+      ("7", "origin: not Borneo\n"),
+      ("8", "origin: Sumatra, district unknown\n"),
+    ])
+    expect load(borneo_or_not)
+      == ["6", "7", "8"].map(plant => "moved Aus/a/{plant} -> Aus/n/{plant}")
+        + ["1", "2", "3", "4", "5"].flat_map(plant => aus_question(plant))
+        + ["moved 3 of 8 plants; 5 open questions"]
+  })
+}
