@@ -14,10 +14,21 @@ spec fn stands_alone_in(text: [Char], phrase: [Char]) -> Bool {
   }
 }
 
-// The fact says what a plant is not. The label gives its field, and none of those lines has that.
+// The value is no evidence of what a plant is not.
+pub spec fn tells_nothing(value: Str) -> Bool {
+  chars = value.chars.remaining()
+  value == "unknown"
+    or value == "n/a"
+    or chars.has('?')
+    or (every at in 0..chars.size { not is_alphanumeric_at(chars, at) })
+    or (chars is ['n', 'o', 't', ..] and not is_alphanumeric_at(chars, 3))
+}
+
+// The fact says what a plant is not. The label tells something of its field, and none of those
+// lines has that.
 spec fn rules_out(label: [Fact], fact: Fact) -> Bool {
   fact.value.strip_prefix("not ") is some(excluded)
-    and (any line in label { line.field == fact.field })
+    and (any line in label { line.field == fact.field and not tells_nothing(line.value) })
     and every line in label {
       line.field != fact.field
         or not stands_alone_in(line.value.chars.remaining(), excluded.chars.remaining())

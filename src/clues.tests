@@ -64,3 +64,15 @@ test "a word is mentioned just when it's one of the text's" (pieces: List<Piece>
   word = each("a", "é", "aa", "a1")
   expect mentions(text, word) == text.replace("—", " ").words().has(word)
 }
+
+test "a vague value is no evidence for a not, and doesn't object to a line that is" {
+  value = each("UNKNOWN", "N/a", "?", "Java (?)", "-", "— …", "Not", "not Java", "not-Java")
+  expect not shows("origin: {value}\nlip: red", "origin: not Borneo")
+  expect shows("origin: {value}\norigin: {each("Java", "not Borneo")}", "origin: not Borneo")
+  expect shows("origin: {value}", "origin: {value}")
+}
+
+test "a value that only looks vague is evidence" {
+  value = each("unknown island", "Java, not Bali", "Nottingham", "noté", "NA", "7", "爪哇")
+  expect shows("origin: {value}", "origin: not Borneo")
+}

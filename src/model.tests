@@ -15,6 +15,8 @@ pub table OtherOrigin | text: Str {
   elsewhere           | "least known"
   far_east            | "far east"
   not_west            | "not west"
+  unknown             | "unknown"
+  maybe_east          | "east?"
 }
 
 pub data Parent { species: Species, origin: Origin }
@@ -161,7 +163,8 @@ fn Origin.fits(self, clue: Str) -> Bool {
   values = @values()
   if values.any(value => value == clue) { return true }
   ["not", side] = clue.words().list() else return false
-  not values.is_empty() and not values.any(value => value.words().has(side))
+  values.any(value => value is "east" | "west" | "least known" | "far east")
+    and not values.any(value => value.trim_suffix("?").words().has(side))
 }
 
 pub fn Orchid.label(self) -> Text {

@@ -246,3 +246,14 @@ test "a name line may be rewritten after a not has settled a split by it" {
   expect folders_with(list, "a", ["name: Aus a alba", "name: Aus a", "name: Aus alba"])
     == ["a?", "alba", "alba"]
 }
+
+test "a vague line ends a remembered not for good, unless another line fits" {
+  field = each("lip", "name")
+  list = "2000-01-01\nAus a -> Aus a | Aus b [{field}: not red]"
+  (folder, role) = each(("a", Role.plant), ("a x z", Role.seed), ("z x a", Role.pollen))
+  fitting = "{role.prefix}{field}: white\n"
+  vague = "{role.prefix}{field}: {each("unknown", "n/a", "white?", "-", "not pink")}\n"
+  settled = folder.replace("a", "b")
+  expect folders_with(list, folder, [fitting, vague + fitting, "", vague, ""])
+    == [settled, settled, settled, "{folder}?", "{folder}?"]
+}
