@@ -2,11 +2,7 @@
 
 ## Open questions
 
-- Should `origin: not Borneo` fit a label that has no `origin` line? It doesn't, by rule 3, so the plant
-  is asked about.
-- Should it fit a label that says just `not Borneo` on one line, and has `Borneo` in another? It does,
-  as it always has. So if the other line fits another name's clue, the plant is asked about.
-- Should it fit `origin: unknown` or `origin: not Java`? It does, as it fits any line without `Borneo`.
+None.
 
 ## Rules that must always hold
 
@@ -51,7 +47,8 @@
   ways the question is reopened. Once the plant is taken back before that split, as by a corrected line,
   a withdrawal or an older split, the lines that its label has lost are forgotten.
 - What's remembered of a `not` clue is the clue, and not the line that fitted it. So that line may be
-  removed, or changed to any other that fits. A `name` line may be rewritten freely, even after `name: not`.
+  removed, or changed to any other that fits. A `name` line may be rewritten freely, even after `name: not`,
+  which only a value that's no evidence ends.
 - A remembered clue keeps a plant only under the name that has that clue. It isn't tried against another
   name's `not`.
 - Chains go on within a day, and a plant meets each change at most once. Renames that go round in a

@@ -109,8 +109,10 @@ Phalaenopsis violacea -> Phalaenopsis bellina [origin: Borneo] | Phalaenopsis vi
 Aus lata -> Aus nova [lip: not red; lip: not pink; scent: none] | Aus rubra [lip: red]
 ```
 
-`origin: not Borneo` fits a label that has an `origin` line, unless any such line has `Borneo` in it with
-no letter or digit directly before or after. A line that says just `not Borneo` always fits.
+`origin: not Borneo` fits a label that has an `origin` line that isn't vague, unless any `origin` line has
+`Borneo` in it with no letter or digit directly before or after. A line that says just `not Borneo` always
+fits. Any other value is *vague* if it's just `unknown` or `n/a`, has a `?`, has no letter or digit, or
+begins with the word `not`.
 
 | The label says | At the first split above, the plant is |
 |-|-|
@@ -118,9 +120,15 @@ no letter or digit directly before or after. A line that says just `not Borneo` 
 | `origin: Sumatra`, or `origin: not Borneo` | Phalaenopsis violacea |
 | `origin: Sarawak, Borneo` | asked about, since a plain value still has to match whole |
 | nothing about its origin | asked about |
+| only `origin: unknown`, `origin: Sumatra?` or `origin: not Java` | asked about |
+| `origin: unknown` and `origin: Sumatra` | Phalaenopsis violacea |
+| `origin: Borneo?` and `origin: Sumatra` | asked about |
 
 **The program knows no geography.** `Sabah` passes for `not Borneo` unless you add `origin: not Sabah` in
-the same brackets: `[origin: not Borneo; origin: not Sabah]`. So do `unknown` and a misspelled `Bornoe`.
+the same brackets: `[origin: not Borneo; origin: not Sabah]`. So does a misspelled `Bornoe`.
+Nor does it know any other way to be vague: `uncertain`, `none`, `NA`, `probably Java`, `unknown locality`,
+`unknown.` with its dot and `Java？` with a full-width mark all pass. `origin:` with nothing after it counts
+as no line at all.
 
 `not` counts only as a whole first word with more after it, so `notched` is a plain value. All that follows
 it is one phrase: write `lip: not red; lip: not pink`, and not `lip: not red or pink`.
@@ -179,7 +187,8 @@ The facts that settled a split are remembered, so you can remove their lines or 
 But once the label gives one of their fields and no longer with that value, they stop counting: change
 `origin: Borneo` to `origin: Sumatra`, and the plant goes back and is asked about. To add a value, put
 it on a line of its own. A remembered `origin: not Borneo` stops counting once the label has `origin`
-lines that don't fit it. Each parent's lines count separately, and your answer overrules the label.
+lines that don't fit it, as when they're all vague. Each parent's lines count separately, and your answer
+overrules the label.
 
 ## Crosses
 
@@ -276,9 +285,9 @@ or move plants during one, even while `ask` is waiting. A run first makes a plan
   count in its place. They stop counting if the label still gives one of their fields, other than `name`,
   but no longer fits that fact. They're kept only while the plant is past that split.
 - **Clues with `not`.** `origin: not Borneo` fits just when the label has that very line, or else has
-  `origin` lines and none has `Borneo` as a word of its own. The same goes for any field and phrase. With
-  nothing remembered, no label settles a split by a field that it doesn't give. If a split's clues have no
-  `not`, only values that match whole count.
+  an `origin` line that isn't vague, and none that has `Borneo` as a word of its own. The same goes for any
+  field and phrase. With nothing remembered, no label settles a split by a field that it doesn't give. If a
+  split's clues have no `not`, only values that match whole count.
 - **Plans.** Each plant that's found is planned or reported, once, and it's left out of the plan only
   if its name can't be read. It's filed under the names that its chains end at, unless its parents make
   another genus. A cross keeps its sign, its order of parents, its brackets and any selfing's ending. If

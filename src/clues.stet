@@ -81,13 +81,23 @@ pub fn fits(label: [Fact], fact: Fact) -> Bool {
   label.has(fact) or implies(label, fact)
 }
 
-// A label that's silent about a field is no evidence of what the plant is not.
+// A label that's silent or vague about a field is no evidence of what the plant is not.
 fn implies(label: [Fact], fact: Fact) -> Bool {
   claim result == rules_out(label, fact)
 
   excluded = fact.value.strip_prefix("not ") else return false
-  label.any(line => line.field == fact.field)
+  label.any(line => line.field == fact.field and not is_vague(line.value))
     and not label.any(line => line.field == fact.field and mentions(line.value, excluded))
+}
+
+pub fn is_vague(value: Str) -> Bool {
+  claim result == tells_nothing(value)
+
+  chars = value.char_list()
+  value is "unknown" | "n/a"
+    or chars.has('?')
+    or not chars.any(c => is_letter_or_digit(c))
+    or (chars is ['n', 'o', 't', ..] and (chars.size == 3 or not is_letter_or_digit(chars[3])))
 }
 
 // Says whether the text has the phrase in it, with no letter or digit directly before or after.

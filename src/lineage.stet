@@ -140,11 +140,13 @@ spec fn picks(answer: Answer, event: Event, name: Name) -> Bool {
 }
 
 // If the label still speaks of this fact's field, it still fits this. A name may be brought up to
-// date.
+// date, though one that tells nothing ends a `not`.
 spec fn is_borne_out(cited: Fact, label: [Fact]) -> Bool {
-  cited.field == "name"
-    or clues.agrees_with(label, cited)
-    or every line in label { line.field != cited.field }
+  clues.agrees_with(label, cited) or every line in label {
+    line.field != cited.field
+      or (cited.field == "name"
+        and not (cited.value.starts_with("not ") and clues.tells_nothing(line.value)))
+  }
 }
 
 // What the label once said about this very split counts only while it points to no choice now, and
@@ -205,9 +207,11 @@ fn Evidence.verdict_on(self, event: Event) -> Verdict {
 }
 
 fn Evidence.has_corrected(self, cited: Fact) -> Bool {
-  cited.field != "name"
-    and not clues.fits(@facts, cited)
-    and @facts.any(fact => fact.field == cited.field)
+  not clues.fits(@facts, cited) and @facts.any(line => {
+    line.field == cited.field
+      and (cited.field != "name"
+        or (cited.value.starts_with("not ") and clues.is_vague(line.value)))
+  })
 }
 
 spec fn is_citation_of(cited: Citation, step: Step, role: Role) -> Bool {
