@@ -1684,3 +1684,26 @@ test "an origin that isn't known doesn't pass for somewhere else" with scenarios
         + ["moved 3 of 8 plants; 5 open questions"]
   })
 }
+
+const boumaniae = "2000-01-01\nVanda teres -> Vanda × boumaniae | Vanda insignis [origin: Java]\n"
+
+test "a name line may write a natural hybrid as the list does" with scenarios {
+  with_plants([], () => {
+    write_labels("Vanda", [
+      ("teres/a", "name: Vanda × boumaniae\n"),
+      ("teres/b", "name: Vanda × boumaniae\norigin: Java\n"),
+      ("teres/c", "Name: vanda x boumaniae\n"),
+      ("teres x dearei/d", "seed parent name: Vanda x boumaniae\n"),
+    ])
+    expect load(boumaniae) == [
+      "moved Vanda/teres x dearei/d -> Vanda/×boumaniae x dearei/d",
+      "moved Vanda/teres/a -> Vanda/×boumaniae/a",
+      "moved Vanda/teres/c -> Vanda/×boumaniae/c",
+      "question about Vanda/teres/b",
+      "  Vanda teres was split on 2000-01-01, and the label points to more than one:",
+      "    1. Vanda insignis",
+      "    2. Vanda ×boumaniae",
+      "moved 3 of 4 plants; 1 open question",
+    ]
+  })
+}
