@@ -75,6 +75,7 @@ None.
   `teres 'A x B'` are respelled as hybrids.
 - A respelled hybrid keeps its `×` or `x` and its order of parents. Abbreviations are written out,
   the sign between its parents gets a space on each side, and a natural hybrid is written `×boumaniae`.
+- In a `name` line or a `name` clue, every sign is read, saved and shown as a `×` joined to the next word.
 - Brackets may be round, square or curly, and a selfing's clone may be in single or double quotes.
 - A selfing's name isn't a parent, so `Vanda/Phal. equestris x self` is reported even when `Phal.` is
   declared.

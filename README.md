@@ -179,7 +179,7 @@ label points to just one name.
 | Line | Meaning |
 |-|-|
 | `origin: Sabah` | A fact for clues to match. Any field will do. |
-| `name: Aus nova` | Points to that name, unless it's the one being split. |
+| `name: Aus nova` | Points to that name, unless it's the one being split. Spell it in any way that a list may, such as `Vanda x boumaniae`. |
 | `seed parent origin: Sabah`, `pollen parent name: Aus nova` | The same, for a hybrid's first or second parent. |
 | `ignore changes before: 2020-01-01` | The name that you first filed it under was already right on that day. |
 
@@ -317,8 +317,7 @@ The proofs stop at reading and writing. These jobs feed them or use their result
 - Reading a species folder's name: which genera are known, what an abbreviation stands for, which words
   are the seed parent's, the pollen parent's or a grex's, and what's a selfing.
 - Choosing which parent's genus a cross follows, when the parents don't decide it together.
-- Matching facts without regard to case or spacing, and reading the name on a label's `name` line. There,
-  a natural hybrid is recognized only as `Vanda ×boumaniae`, with no space after the `×`.
+- Matching facts without regard to case or spacing, and reading the name on a label's `name` line.
 - Matching names without regard to case or quotes, and telling a grex's last words from a variety.
 - Finding an author in a list, and reading back what an earlier version saved, which includes setting
   aside a line that differs from another only in its quotes.

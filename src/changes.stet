@@ -41,7 +41,7 @@ pub data BadLine { number: Int, mistake: Mistake }
 pub fn Fact.new(field: Str, value: Str) -> Fact {
   var fact = Fact { field: comparable(field), value: comparable(value) }
   if fact.field == "name" or fact.field.ends_with(" parent name") {
-    fact.value = names.key_of(wording.with_remarks_spaced(fact.value))
+    fact.value = names.key_of(wording.with_signs_joined(wording.with_remarks_spaced(fact.value)))
   }
 
   fact

@@ -13,6 +13,13 @@ pub fn words_of(text: Str) -> List<Str> {
   words
 }
 
+// Writes each sign as a × that's joined to the next word, as a natural hybrid's name has it.
+pub fn with_signs_joined(text: Str) -> Text {
+  var words = unicode.words(text)
+  last = words.pop() else return ""
+  words.map(word => if names.is_cross_sign(word) { "×" } else { "{word} " }).join("") + last
+}
+
 // Returns what follows the words that the text begins with, spaced as it was.
 pub fn after_words(text: Str, words: [Str]) -> Str {
   var rest = text
