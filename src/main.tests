@@ -1707,3 +1707,34 @@ test "a name line may write a natural hybrid as the list does" with scenarios {
     ]
   })
 }
+
+// Starts ask, types these lines, and waits for it to ask about the plant.
+fn ask_as_far_as(plant: Str, typed: Str = "") -> scenarios.HostProcess {
+  process = start_command("ask c")
+  process.type_text(typed)
+  expect becomes_true(1m, () => process.stdout().contains("question about {plant}\n"))
+  process
+}
+
+fn disturbed(plant: Str) -> Text {
+  "refile: {plant} was moved, renamed or replaced during this run, which has moved no plant. Run it again\n"
+}
+
+fn swap_by_hand(one: Str, other: Str) {
+  for (from, to) in [(one, "Aus/a/aside"), (other, one), ("Aus/a/aside", other)] {
+    move_by_hand(from, to)
+  }
+}
+
+test "ask stops if two plants trade names while it waits" with scenarios {
+  with_plants(["Aus/a/1", "Aus/b/2"], () => {
+    _ = load("1990-01-01\nAus b -> Aus a\n{borneo}")
+    process = ask_as_far_as("Aus/a/1")
+    swap_by_hand("Aus/a/1", "Aus/a/2")
+    before = tree()
+    process.type_text("2\nq\n")
+    expect process.wait_for_exit(1m) == 1
+    expect process.stderr() == disturbed("Aus/a/1")
+    expect tree() == before
+  })
+}
