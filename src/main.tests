@@ -1738,3 +1738,70 @@ test "ask stops if two plants trade names while it waits" with scenarios {
     expect tree() == before
   })
 }
+
+type Disturbance = renamed | refiled | species_renamed | swapped | copied | new_plant | loose_file
+
+fn disturb(plant: Str, how: Disturbance) {
+  match how {
+    :renamed => move_by_hand(plant, "{plant} big")
+    :refiled => move_by_hand(plant, "Cus/c/1")
+    :species_renamed => move_by_hand(plant.cut_last('/').0, "Cus/c")
+    :swapped => swap_by_hand(plant, "Zus/z/1")
+    :copied | :new_plant | :loose_file => {
+      move_by_hand(plant, "Cus/c/1")
+      record = read_file("c/Cus/c/1/.refile.json")
+      write_file(if how is :loose_file { "c/{plant}" } else { "c/{plant}/photo.jpg" }, "another")
+      if how is :copied and record is some(text) { write_file("c/{plant}/.refile.json", text) }
+    }
+  }
+}
+
+test "whichever plant is disturbed while ask waits, nothing is written there and none moves"
+    with scenarios {
+  set_time_limit(120s)
+
+  // One has been answered, one is being asked about, one is still to come and one has no question.
+  plants = ["Aus/a 'A'/1", "Aus/a 'B'/1", "Aus/a 'C'/1", "Aus/z/1"]
+  with_plants(plants + ["Zus/z/1"], () => {
+    write_file("c/loaded-name-changes.txt", borneo)
+    if each(false, true) { _ = output_of("tidy c") }
+    process = ask_as_far_as(plants[1], typed: "2\n")
+    plant = each(plants)
+    disturb(plant, each(Disturbance.all))
+    before = tree()
+    typed = each("2\n", "\n2\n", "q\n", "")
+    process.type_text(typed)
+    process.close_input()
+    expect process.wait_for_exit(1m) == 1
+    expect process.stderr() == disturbed(plant)
+
+    // An answer about a plant that's still in place is saved, and so is the earlier one.
+    answered: Str? = match typed {
+      "2\n" => plants[1]
+      "\n2\n" => plants[2]
+      else => none
+    }
+
+    written = tree().filter(entry => not before.has(entry)).map(((path, _)) => path)
+    if answered is some(other) and plant != other and plant != plants[1] {
+      expect written == ["{other}/.refile.json"]
+    } else {
+      expect tree() == before
+    }
+  })
+}
+
+test "an answer outlasts a stopped ask, and a new photograph doesn't stop it" with scenarios {
+  with_plants(["Aus/a/1", "Aus/a/2"], () => {
+    _ = load(borneo)
+    process = ask_as_far_as("Aus/a/2", typed: "2\n")
+    write_file("c/Aus/a/2/new.jpg", "")
+    is_renamed = each(false, true)
+    if is_renamed { move_by_hand("Aus/a/2", "Aus/a/3") }
+    process.type_text("2\n")
+    expect process.wait_for_exit(1m) == if is_renamed { 1 } else { 0 }
+    _ = output_of("tidy c")
+    expect read_file("c/Aus/n/1/photo.jpg") == "Aus/a/1"
+    expect read_file("c/Aus/{if is_renamed { "a/3" } else { "n/2" }}/photo.jpg") == "Aus/a/2"
+  })
+}
