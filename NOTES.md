@@ -22,6 +22,7 @@ None.
    genus, I'm told, and it's never guessed.
 9. A split with no `not` in its clues is settled only by values that match whole.
 10. My answer to a split overrules the label, whatever I load afterwards.
+11. A plant never gets another's answers or history.
 
 ## Other rules
 
@@ -96,4 +97,6 @@ None.
   has to go refuses the run before anything moves.
 - If `loaded-name-changes.txt` is cut short or put back from an old backup, and can still be read, the
   plants follow what's left. Loading the lists again restores them, once any cut line is withdrawn.
+- Every command, even a dry run, stops before its moves if a plant's folder has been moved, renamed or
+  replaced since the run began. A changed `.refile.json` counts as a replacement.
 - A plant can't move between disks. A run stops at the first move that fails.

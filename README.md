@@ -52,6 +52,11 @@ refile answer orchids Phalaenopsis/violacea/small "Phalaenopsis bellina"
 With `--dry-run`, any of them only says what it would do. The exit code is 0 even if questions are
 open, 1 if the run was refused or failed, and 2 for a wrong command line.
 
+If you move, rename or replace a plant's folder while `ask` waits, it stops with 1 and names the path,
+before it writes there or moves any plant. It notices when it comes to that plant, or else after the last
+question. The answers that it had saved stay, so run it again. You may add photographs and notes meanwhile,
+but an edited label counts only from the next run.
+
 An answer picks one of the split's names, whatever variety or epithet the plant arrives with. If you
 answer `Aus a var. alba`, and then load an older `Aus a var. alba -> Aus a f. alba`, the plant is
 Aus a f. alba. You're asked again, whatever the label says, if the split is corrected and no longer has the

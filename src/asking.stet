@@ -21,7 +21,10 @@ pub fn ask_all(edit collection: Collection, is_dry_run: Bool) {
       for followed in plant.lineages {
         question = followed.question else continue
         if skipped.has((place, followed.role)) { continue }
-        match ask(place, followed.role, question) {
+        collection.check_in_place(place)
+        response = ask(place, followed.role, question)
+        collection.check_in_place(place)
+        match response {
           :finished => return
           :skipped => _ = skipped.add((place, followed.role))
           :chosen(answer) => {

@@ -4,11 +4,13 @@ import ./answers { Reply }
 import ./changes { Change, Listing }
 import ./declarations { Declaration }
 import ./glossary { Glossary }
+import ./identity { Identity }
 import ./lineage { Answer }
 import ./moving
 import ./names
 import ./places { Place }
 import ./plan { Plan, Plant }
+import ./records
 import ./refusal { Refusal }
 import ./register { Register }
 import ./survey { Survey }
@@ -144,10 +146,38 @@ pub fn Collection.add_answer(edit self, plant: Plant, answer: Answer) {
 }
 
 // Saves them ahead of the plant's move, so that Ctrl-C at a later question doesn't lose them.
-pub fn Collection.save_answers(self, plant: Plant) {
+pub fn Collection.save_answers(edit self, plant: Plant) {
+  claim before moving.save_record(_, saved_at, _) {
+    Collection.check_in_place(_, saved_at) returned _
+  }
+
+  place = plant.found.place
+  @check_in_place(place)
   var record = plant.record
-  record.add_answers(@new_answers.get(plant.found.place) else [])
-  moving.save_record(@root, plant.found.place, record)
+  record.add_answers(@new_answers.get(place) else [])
+  moving.save_record(@root, place, record)
+  @survey.identities[place].record = @root.read("{place}/{records.file_name}")
+}
+
+// The lock doesn't keep the owner out, and a run may wait for her for any length of time.
+pub fn Collection.check_in_place(self, place: Place) {
+  claim if succeeds {
+    Identity.is_at(@survey.identities[place], _, place) returned true
+  }
+
+  if not @survey.identities[place].is_at(@root, place) {
+    fail Refusal {
+      message: "{place} was moved, renamed or replaced during this run, which has moved no plant. Run it again",
+    }
+  }
+}
+
+pub fn Collection.check_all_in_place(self) {
+  claim if succeeds {
+    every found in @survey.plants { Collection.check_in_place(_, found.place) returned _ }
+  }
+
+  for found in @survey.plants { @check_in_place(found.place) }
 }
 
 pub fn Collection.plan(self) -> Plan {

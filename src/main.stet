@@ -101,6 +101,7 @@ fn run(options: Options) {
   }
 
   claim if succeeds { report.lines returned _ }
+  claim before Collection.carry_out(_, _) { Collection.check_all_in_place returned _ }
 
   var collection = Collection.open(options.command.collection_path(), options.dry_run)
   match options.command {
@@ -117,6 +118,7 @@ fn run(options: Options) {
   }
 
   plan = collection.plan()
+  collection.check_all_in_place()
   removed = if options.dry_run {
     collection.spare_folders(plan)
   } else {

@@ -2,6 +2,7 @@
 import io { Folder }
 import json
 import ./history
+import ./identity { Identity }
 import ./labels { Label }
 import ./names
 import ./places { Place }
@@ -12,6 +13,7 @@ import ./refusal { Refusal }
 // `files` are whatever isn't a folder in a species' folder. `remarks` say what was passed over.
 pub data Survey {
   plants: List<Found> = [],
+  identities: Map<Place, Identity> = Map(),
   files: List<Place> = [],
   remarks: List<Text> = [],
   // The paths of the genus and species folders that have nothing in them, not even hidden.
@@ -69,10 +71,12 @@ fn Survey.visible_entries(edit self, root: Folder, path: Str) -> List<io.Entry> 
 fn Survey.remark_on_link(edit self, path: Str) { @remarks.push("{path} is a symbolic link") }
 
 fn Survey.add_plant(edit self, root: Folder, place: Place) {
+  seen = Identity.of(root, place)
   label = @read_label(root, "{place}/{labels.file_name}")
-  record = read_record(root, "{place}/{records.file_name}")
+  record = parse_record(seen.record, "{place}/{records.file_name}")
   written = read_if_present(root, "{place}/{history.file_name}") else []
   @plants.push(Found { place, record, label, history: written })
+  @identities[place] = seen
 }
 
 fn Survey.read_label(edit self, root: Folder, path: Str) -> Label {
@@ -88,9 +92,8 @@ fn Survey.read_label(edit self, root: Folder, path: Str) -> Label {
   }
 }
 
-fn read_record(root: Folder, path: Str) -> Record? {
-  bytes = try read_if_present(root, path)
-  json.decode_saved<Record>(bytes).with_names_reread() catch e {
+fn parse_record(bytes: List<u8>?, path: Str) -> Record? {
+  json.decode_saved<Record>(try bytes).with_names_reread() catch e {
     fail Refusal { message: "{path} is damaged ({e}). Restore it, or remove it to start afresh" }
   }
 }
