@@ -1805,3 +1805,22 @@ test "an answer outlasts a stopped ask, and a new photograph doesn't stop it" wi
     expect read_file("c/Aus/{if is_renamed { "a/3" } else { "n/2" }}/photo.jpg") == "Aus/a/2"
   })
 }
+
+test "a remembered line outlasts older lists that come one at a time" with scenarios {
+  with_plants([], () => {
+    plants = ["1", "2", "3"]
+    write_labels("Aus/a", [("1", "origin: Borneo"), ("2", "name: Aus n"), ("3", "origin: Borneo")])
+    all_moved: List<Text> = ["moved 3 of 3 plants; 0 open questions"]
+    expect load(borneo) == plants.map(plant => "moved Aus/a/{plant} -> Aus/n/{plant}") + all_moved
+
+    write_labels("Aus/n", plants.map(plant => (plant, "A gift\n")))
+    expect load("1970-01-01\nAus a -> Bus a\n")
+      == plants.map(plant => "moved Aus/n/{plant} -> Bus/a/{plant}") + all_moved
+
+    write_labels("Bus/a", [("3", "origin: Sumatra\n")])
+    expect load("1980-01-01\nBus a -> Aus a\n")
+      == ["moved Bus/a/1 -> Aus/n/1", "moved Bus/a/2 -> Aus/n/2", "moved Bus/a/3 -> Aus/a/3"]
+        + aus_question("3")
+        + ["moved 3 of 3 plants; 1 open question"]
+  })
+}
