@@ -125,3 +125,90 @@ test "a label may spell a name in any way that a list can, and in any case" {
   expect planned("2000-01-01\nAus a -> Aus a | Aus n [name: not {listed}]", found).outcome(role)
     == "Aus a f. v?"
 }
+
+table Listed  | text: Str {
+  away        | "1970-01-01\nAus a -> Bus a\n"
+  back        | "1980-01-01\nBus a -> Aus a\n"
+  reranked    | "1985-01-01\nAus a var. v -> Aus a f. v\n"
+  restored    | "1986-01-01\nAus a f. v -> Aus a var. v\n"
+  older_split | "1990-01-01\nAus a -> Aus a [leaf: flat] | Aus z\n"
+  split       | "2000-01-01\nAus a -> Aus m [lip: red] | Aus n [origin: Borneo] [lip: not red; leaf: flat]\n"
+}
+
+fn list_of(lists: [Listed]) -> Text { lists.map(listed => listed.text).join("") }
+
+table Line      | text: Str {
+  borneo        | "origin: Borneo"
+  java          | "origin: Java"
+  red           | "lip: red"
+  white         | "lip: white"
+  vague         | "lip: unknown"
+  flat          | "leaf: flat"
+  named         | "name: Aus n"
+  variety       | "name: Aus n var. v"
+  other_variety | "name: Aus m var. v"
+  other_form    | "name: Aus m f. v"
+}
+
+type Lines = List<Line> where it.size <= 3
+
+fn Found.relabeled(self, role: Role, lines: [Line]) -> Found {
+  Found { ..self, label: label_of(role, lines.map(line => copy line.text)) }
+}
+
+test "whatever its label has said before, lists leave a plant the same together or one at a time" (
+  role: Role,
+  labels: [Lines; 3],
+  is_withdrawn: Bool,
+  lists: [Listed; 6],
+) {
+  var found = filed("Aus a var. v", role, [])
+  for lines in labels[..2] {
+    found = planned(Listed.split.text, found.relabeled(role, lines)).moved()
+  }
+
+  start = found.relabeled(role, labels[2])
+  var loaded: List<Listed> = if is_withdrawn { [] } else { [:split] }
+  found = start
+  for listed in lists {
+    loaded.push(listed)
+    found = planned(list_of(loaded), found).moved()
+    expect found == planned(list_of(loaded), start).moved()
+  }
+}
+
+test "a lost line counts again at its split, unless any run has found the label against it" {
+  role = each(Role.all)
+  cases: List<(List<Line>, List<Line>, Bool)> = [
+    ([:borneo], [], true),
+    ([:borneo], [:named], true),
+    ([:variety], [:borneo], true),
+    ([:white, :flat], [:white, :vague], true),
+    ([:borneo], [:java], false),
+    ([:borneo], [:red], false),
+    ([:borneo], [:red, :named], false),
+    ([:named], [:other_variety], false),
+    ([:white, :flat], [:vague], false),
+  ]
+  (settling, meanwhile, still_counts) = each(cases)
+  split = Listed.split.text
+  detour = each(copy split, "", list_of([:away, :split]), list_of([:older_split, :split]))
+  var found = planned(split, filed("Aus a var. v", role, []).relabeled(role, settling)).moved()
+  if each(false, true) { found = planned(detour, found.relabeled(role, [])).moved() }
+  found = planned(detour, found.relabeled(role, meanwhile)).moved()
+
+  // A label can't point to another name of a split that's withdrawn.
+  is_unopposed = detour.is_empty() and not (meanwhile is [:java] | [:vague])
+  expect planned(split, found.relabeled(role, [])).outcome(role)
+    == if still_counts or is_unopposed { "Aus n var. v" } else { "Aus a var. v?" }
+}
+
+test "correcting the line that last settled a split reopens it, though another once agreed" {
+  var found = filed("Aus a", :plant, [])
+  labels: List<List<Line>> = [[:named], [:borneo], [:java], []]
+  expect labels.map(lines => {
+    plant = planned(Listed.split.text, found.relabeled(:plant, lines))
+    found = plant.moved()
+    plant.outcome(:plant)
+  }) == ["Aus n", "Aus n", "Aus a?", "Aus a?"]
+}

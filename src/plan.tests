@@ -103,21 +103,21 @@ test "a parent in brackets may be a natural hybrid of a known genus" {
 const older_split = "1990-01-01\nAus a -> Aus a | Aus z\n"
 const sided_split = "2000-01-01\nAus a -> Aus east [origin: east] | Aus west [origin: west]\n"
 
-test "only what its label says now takes a plant past a split, and it stays if that's removed" {
-  var found = fresh("Aus/a/1")
+test "a line that settled a split counts once it's removed, until the label speaks again" {
+  var found = fresh("Aus/a/1"), side: Text = "a"
   for _ in 0..3 {
     list = each("", sided_split, older_split + sided_split)
     origin = Origin { east: each(false, true), west: each(false, true) }
-    expected: Text = match (list == sided_split, origin.east, origin.west) {
+    side = match (list == sided_split, origin.east, origin.west) {
       (true, true, false) => "east"
       (true, false, true) => "west"
-      (true, false, false) => found.place.species
+      (_, false, false) => side
       else => "a"
     }
 
     found.label = Label.parse(origin.lines("origin"))
     plant = Plan(register_of(list), [found]).plants[0]
-    expect plant.destination.species == expected
+    expect plant.destination.species == if list == sided_split { side } else { "a" }
     found = Found {
       place: plant.destination,
       record: Record { ..plant.record, whereabouts: [plant.destination] },
