@@ -2,7 +2,8 @@
 
 ## Open questions
 
-None.
+- Should remembered facts also outlast a corrected label line, answer or cutoff that takes a plant back
+  before their split? They do, as after a load or a withdrawal, since the label hasn't contradicted them.
 
 ## Rules that must always hold
 
@@ -11,7 +12,7 @@ None.
 3. A plant in a split species moves only on evidence from its own label file, or on my answer. It
    stays past a split only on my answer, or on evidence that its own label hasn't since contradicted.
 4. Loading lists together or one at a time, in any order, gives the same tree, wherever the formulas
-   and abbreviations come.
+   and abbreviations come, and even if I edited labels beforehand.
 5. Each plant, and each parent of a cross that can be read, ends up at the end of its chain of names,
    or I'm asked. Only a genus that its parents decide outranks that. A cross that can't be read is
    reported.
@@ -45,8 +46,12 @@ None.
 - A question that's asked again, because the answer no longer tells which name, is worded as if the label
   were silent.
 - If a label that settled a split comes to point another way the plant follows it, and if it points two
-  ways the question is reopened. Once the plant is taken back before that split, as by a corrected line,
-  a withdrawal or an older split, the lines that its label has lost are forgotten.
+  ways the question is reopened. Either ends the facts that were remembered, wherever the plant is, so long
+  as the split is loaded. So does correcting the line that last settled it.
+- Facts that are all still on the label are remembered only while they settle their split. So a line that's
+  removed after the plant was taken back no longer counts.
+- A plant whose name can't be read keeps its record as it is, whatever its label comes to say.
+- A `name` line with a variety, remembered or not, counts only if the plant arrives with that variety.
 - What's remembered of a `not` clue is the clue, and not the line that fitted it. So that line may be
   removed, or changed to any other that fits. A `name` line may be rewritten freely, even after `name: not`,
   which only a value that's no evidence ends.

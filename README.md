@@ -195,6 +195,10 @@ it on a line of its own. A remembered `origin: not Borneo` stops counting once t
 lines that don't fit it, as when they're all vague. Each parent's lines count separately, and your answer
 overrules the label.
 
+If a load or a withdrawal takes a plant back before its split, the facts whose lines you had already removed
+stay remembered, and count if it meets that split again. Once a run finds the label contradicting them,
+wherever the plant is, they're gone for good.
+
 ## Crosses
 
 A species folder may name a cross, with `x` or `×`. A cross that can't be read is reported and left
@@ -288,7 +292,9 @@ or move plants during one, even while `ask` is waiting. A run first makes a plan
   in the plant's own folder count, and one parent's don't count for the other.
 - **Remembered facts.** If the label now points to no name, the facts that settled the split earlier
   count in its place. They stop counting if the label still gives one of their fields, other than `name`,
-  but no longer fits that fact. They're kept only while the plant is past that split.
+  but no longer fits that fact. A vague `name` line also ends a `name: not`. Wherever a planned plant is,
+  its record keeps no fact that has stopped counting. It keeps every other whose line is gone, unless the
+  label has corrected another fact about that split, or is found to point to another of its names.
 - **Clues with `not`.** `origin: not Borneo` fits just when the label has that very line, or else has
   an `origin` line that isn't vague, and none that has `Borneo` as a word of its own. The same goes for any
   field and phrase. With nothing remembered, no label settles a split by a field that it doesn't give. If a

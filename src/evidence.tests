@@ -199,8 +199,15 @@ test "a lost line counts again at its split, unless any run has found the label 
 
   // A label can't point to another name of a split that's withdrawn.
   is_unopposed = detour.is_empty() and not (meanwhile is [:java] | [:vague])
-  expect planned(split, found.relabeled(role, [])).outcome(role)
-    == if still_counts or is_unopposed { "Aus n var. v" } else { "Aus a var. v?" }
+  expected = if still_counts or is_unopposed {
+    "Aus n var. v"
+  } else if detour == split and meanwhile is [:red] | [:other_variety] {
+    "Aus m var. v"
+  } else {
+    "Aus a var. v?"
+  }
+
+  expect planned(split, found.relabeled(role, [])).outcome(role) == expected
 }
 
 test "correcting the line that last settled a split reopens it, though another once agreed" {

@@ -141,7 +141,7 @@ spec fn picks(answer: Answer, event: Event, name: Name) -> Bool {
 
 // If the label still speaks of this fact's field, it still fits this. A name may be brought up to
 // date, though one that tells nothing ends a `not`.
-spec fn is_borne_out(cited: Fact, label: [Fact]) -> Bool {
+pub spec fn is_borne_out(cited: Fact, label: [Fact]) -> Bool {
   clues.agrees_with(label, cited) or every line in label {
     line.field != cited.field
       or (cited.field == "name"
@@ -200,14 +200,16 @@ fn Evidence.verdict_on(self, event: Event) -> Verdict {
   citation = @citations.first_where(
     cited => cited.choice.is_about(@role, change.date, change.old_name)
   ) else return verdict
-  if citation.facts.any(fact => @has_corrected(fact)) { return verdict }
+  if citation.facts.any(fact => is_corrected(fact, @facts)) { return verdict }
 
   // These are one clue's facts, and not the whole label, so they can't show another clue's `not`.
   splits.settle(event.choices(), citation.facts, none)
 }
 
-fn Evidence.has_corrected(self, cited: Fact) -> Bool {
-  not clues.fits(@facts, cited) and @facts.any(line => {
+pub fn is_corrected(cited: Fact, label: [Fact]) -> Bool {
+  claim result == not is_borne_out(cited, label)
+
+  not clues.fits(label, cited) and label.any(line => {
     line.field == cited.field
       and (cited.field != "name"
         or (cited.value.starts_with("not ") and clues.is_vague(line.value)))

@@ -3,7 +3,8 @@ import time { Date }
 import ./glossary { Glossary, Offspring }
 import ./history
 import ./labels { Label, Role }
-import ./lineage { Answer, Evidence, Lineage }
+import ./lineage { Answer, Citation, Evidence, Lineage }
+import ./memory
 import ./names { Name }
 import ./parentage
 import ./places { Place, Wish }
@@ -108,12 +109,16 @@ spec fn later_of(one: Date?, other: Date?) -> Date? {
   if one is some(a) and other is some(b) and a < b { other } else { one else other }
 }
 
-spec fn Found.evidence(self, role: Role, record: Record) -> Evidence {
+spec fn Found.recalled(self, register: Register) -> List<Citation> {
+  memory.recall(@saved()?.citations else [], @label, register)
+}
+
+spec fn Found.evidence(self, role: Role, record: Record, register: Register) -> Evidence {
   Evidence {
     role,
     facts: @label.facts_about(role),
     answers: record.answers,
-    citations: @saved()?.citations else [],
+    citations: @recalled(register),
     ignores_changes_before: later_of(@label.ignores_changes_before, record.ignores_changes_before),
   }
 }
@@ -129,7 +134,7 @@ spec fn follows_each_name(
   opaque
   names = taxon?.names() else []
   lineages.size == names.size and every at, (role, name) in names {
-    lineages[at] == lineage.follow(register, name, found.evidence(role, record))
+    lineages[at] == lineage.follow(register, name, found.evidence(role, record, register))
   }
 }
 
@@ -167,8 +172,8 @@ spec fn Plant.is_bound_for_its_name(
     )
 }
 
-spec fn Plant.remembers_just_what_it_cites(self) -> Bool {
-  @record.citations == @lineages.flat_map(followed => followed.citations())
+spec fn Plant.remembers_its_label(self, register: Register) -> Bool {
+  @record.citations == memory.cite(@lineages, @found.label) + @found.recalled(register)
 }
 
 // `files` are the things beside the plants' folders, whose names a plant can't have.
@@ -200,8 +205,8 @@ pub fn Plan.new(
       and plant.is_bound_for_its_name(register, glossary, plant.found.first_taxon(result.genera))
   }
 
-  // A label's facts are remembered only for the splits that the plant is past.
-  claim every plant in result.plants { plant.remembers_just_what_it_cites() }
+  // Each remembers what its label settles now, and the lost lines that it doesn't contradict.
+  claim every plant in result.plants { plant.remembers_its_label(register) }
 
   // None is sent to another's folder, or to where something stays.
   claim are_apart(result.plants)
@@ -227,7 +232,7 @@ pub fn Plan.new(
     }
 
     invariant every plant in plants { all_found.has(plant.found) and plant.waiting_room is none }
-    invariant every plant in plants { plant.remembers_just_what_it_cites() }
+    invariant every plant in plants { plant.remembers_its_label(register) }
     invariant every place in strangers {
       any stranger in all_found {
         stranger.place == place and stranger.first_taxon(all_genera) is none
@@ -293,14 +298,15 @@ fn identify(
   claim result.record
     == Record { ..record, reached: result.record.reached, citations: result.record.citations }
   claim result.is_bound_for_its_name(register, glossary, taxon)
-  claim result.remembers_just_what_it_cites()
+  claim result.remembers_its_label(register)
 
   filed_as = record.filed_as
+  record.citations = memory.recall(record.citations, found.label, register)
   lineages = follow_each_name(register, taxon, found, record)
   offspring = parentage.decide(glossary, filed_as.genus, lineages)
   (genus, species) = folders_after(lineages, offspring, taxon, filed_as)
   record.reached = day_reached(lineages) else record.ignores_changes_before
-  record.citations = lineages.flat_map(followed => followed.citations())
+  record.citations = memory.cite(lineages, found.label) + record.citations
   destination = Place { genus, species, plant: filed_as.plant }
   Plant { found, record, lineages, offspring, destination }
 }
@@ -311,7 +317,7 @@ fn follow_each_name(
   found: Found,
   record: Record,
 ) -> List<Lineage> {
-  proved require record.citations == (found.saved()?.citations else [])
+  proved require record.citations == found.recalled(register)
   claim follows_each_name(result, taxon, register, found, record)
 
   cutoff = [found.label.ignores_changes_before, record.ignores_changes_before]

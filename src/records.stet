@@ -22,7 +22,7 @@ pub data Record {
 
   answers: List<Answer> = [],
 
-  // Only those of the splits that it's past, so they can keep it there but never take it there.
+  // What its label has settled, newest first. memory.stet says which are kept.
   citations: List<Citation> = [],
 
   // The plant has passed every change before this day. If the owner refiles it by hand, this

@@ -54,7 +54,7 @@ pub spec fn points_only_to(facts: [Fact], choices: [Branch], name: Name) -> Bool
     and every choice in choices { choice.name == name or not points_to(facts, choice) }
 }
 
-fn matching_clue(facts: [Fact], choice: Branch) -> List<Fact>? {
+pub fn matching_clue(facts: [Fact], choice: Branch) -> List<Fact>? {
   claim (result is not none) == points_to(facts, choice)
 
   choice.clues.first_where(clue => not clue.is_empty() and clue.all(fact => facts.has(fact)))
