@@ -1824,3 +1824,29 @@ test "a remembered line outlasts older lists that come one at a time" with scena
         + ["moved 3 of 3 plants; 1 open question"]
   })
 }
+
+test "no parent is invented" with scenarios {
+  reported = [
+    "Aranda/×Aranda Noorah/1",
+    "Vanda/teres x Unknown/1",
+    "Vanda/teres x ×Aranda Noorah/1",
+    "Vanda/×Aranda Noorah x teres/1",
+  ]
+  moving = [
+    "Vanda/teres x self 'Alba'/1",
+    "Vanda/teres x ×boumaniae/1",
+    "Vanda/teres × Aranda Noorah/1",
+  ]
+  with_plants(reported[..] + moving, () => {
+    expect load("2000-01-01\nVanda teres -> Papilionanthe teres\nAranda Noorah -> Aranda Nora") == [
+      "moved Vanda/teres x self 'Alba'/1 -> Papilionanthe/teres x self 'Alba'/1",
+      "moved Vanda/teres x ×boumaniae/1 -> Papilionanthe/teres x Vanda ×boumaniae/1",
+      "moved Vanda/teres × Aranda Noorah/1 -> Papilionanthe/teres × Aranda Nora/1",
+      unread(reported[0]),
+      unread(reported[1]),
+      unread(reported[2]),
+      unread(reported[3]),
+      "moved 3 of 3 plants; 0 open questions",
+    ]
+  })
+}
