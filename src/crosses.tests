@@ -19,6 +19,9 @@ table Ending    | text: Str {
   bracketed     | " ('A' x 'B')"
   only_self     | "(x self)"
   squared       | " [ 'A'×sib ]"
+  named_self    | " x self 'Alba'"
+  named_sib     | " 'A' × SIB  “Blue Moon”"
+  named_within  | " ('A' x Self ‘Kay’s Choice’)"
 }
 
 // A small word may be part of a grex, but it may also be an epithet or a rank.
@@ -386,4 +389,25 @@ test "an abbreviation may make a cross readable or unreadable, and may come in a
   first = declaring_lists.filter(_ => each(false, true)).join("")
   all = declaring_lists.join("")
   expect after_loading(all, after_loading(first, filed)) == after_loading(all, filed)
+}
+
+test "a name that begins with a signed genus is reported, wherever it's used" {
+  signed = each("×", "× ", "x ", "X ") + each("Aranda", "Bus", "Vanda", "Ascda.")
+  folder = each(uses_of_a_name + ["_ (a x b)", "_ ('A' x 'B')", "Bus Ivy x _"])
+  for style in Style.all {
+    expect destinations(transfers, "Vanda/{folder.replace("_", "{signed} {style.a}")}").is_empty()
+  }
+}
+
+test "a parent that's unknown is reported, whatever the other is" {
+  cross = each("_ x #", "# x _", "Ivy (_ × #)", "Ivy [# X _]")
+    .replace("_", each("unknown", "Unknown", "UNKNOWN"))
+    .replace("#", each("teres", "Pukele", "Bus rex", "Bus Ivy", "×boumaniae", "unknown"))
+  expect destinations(transfers, "Vanda/{cross}").is_empty()
+}
+
+test "a name that only looks like one of those still follows its genus" {
+  similar = each("×boumaniae 'Big'", "×Boumaniae", "Unknown Soldier", "Self Portrait 'A'")
+  folder = each(uses_of_a_name + ["unknown", "unknown x self"]).replace("_", similar)
+  expect destinations(transfers, "Vanda/{folder}") == ["Cus/{folder}"]
 }
