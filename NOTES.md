@@ -77,8 +77,8 @@
 - Names match without regard to case, but a genus has to begin with a capital. In a respelled name, a
   repeat of the folder's genus is spelled as the folder is.
 - Some misread names aren't reported, and miss their changes: another genus's species in a genus folder,
-  both parents of `Sanderiana alba x teres`, and the second of `teres ✕ dearei`. `teres x unknown` and
-  `teres 'A x B'` are respelled as hybrids.
+  both parents of `Sanderiana alba x teres`, and the second of `teres ✕ dearei`. `teres 'A x B'` is
+  respelled as a hybrid.
 - A respelled hybrid keeps its `×` or `x` and its order of parents. Abbreviations are written out,
   the sign between its parents gets a space on each side, and a natural hybrid is written `×boumaniae`.
 - In a `name` line or a `name` clue, every sign is read, saved and shown as a `×` joined to the next word.

@@ -220,11 +220,21 @@ If they would decide but no formula fits, every run says so, as in
 `no hybrid genus for Arachnis x Papilionanthe: 2 plants`. Such a plant is filed as if there were no
 formulas. So is one whose parents have both kept their genus, even if you filed it under the wrong one.
 
-**Selfings.** If all that follows the sign is `self` or `sib`, in any case, or a quoted clone name,
-the plant isn't a hybrid: `teres x self`, `teres 'A' x 'B'`, `teres ('A' x 'B')`. It follows the name
-before the sign, or before the brackets, and the rest stays as you wrote it. At a split it's a plant
-of that species, so its label says `origin: Borneo` and names no parent. With anything more after the
-sign, as in `teres x self 'Alba'`, it's taken for a hybrid: write `teres 'Alba' x self`.
+**Selfings.** If all that follows the sign is `self` or `sib`, in any case, or a quoted clone name, or one
+and then the other, the plant isn't a hybrid: `teres x self`, `teres x sib 'Alba'`, `teres 'A' x 'B'`,
+`teres ('A' x 'B')`. It follows the name before the sign, or before the brackets, and the rest stays as you
+wrote it. At a split it's a plant of that species, so its label says `origin: Borneo` and names no parent.
+With anything else after the sign, as in `self Alba`, `self 'Alba' AM` or `self'Alba'` with no space, it's
+taken for a hybrid, and may gain a `Vanda self`.
+
+**Unknown parents.** A cross is reported if a parent is just `unknown`, in any case. Other ways to say so,
+such as `unknown hybrid`, `Vanda unknown`, `sp.` or `NOID`, are taken for names, and so is an `unknown` that
+isn't a parent, as in `Vanda/unknown` or `unknown x self`.
+
+**A sign before a genus.** A name or a parent is reported if it begins with a sign and a capitalized word
+with more after it, as `×Aranda Noorah` does. Leave that sign out. This also catches a natural hybrid such as
+`×Boumaniae 'Alba'`, so write its epithet in lower case. It doesn't catch `×Aranda` alone, or
+`Vanda ×Aranda Noorah`, which are read as natural hybrids.
 
 **Parents in brackets.** A grex may be followed by its two parents: `Miss Joaquim (hookeriana × teres)`.
 The grex follows the changes as it would alone, and that decides the genus folder unless the parents

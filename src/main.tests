@@ -835,6 +835,11 @@ test "tidy puts right a cross that was misfiled" with scenarios {
   (filed, wrong, right) = each(
     ("Vanda/teres x self", "Papilionanthe/teres x Vanda self", "Papilionanthe/teres x self"),
     (
+      "Vanda/teres x sib 'A'",
+      "Papilionanthe/teres x Vanda sib 'A'",
+      "Papilionanthe/teres x sib 'A'",
+    ),
+    (
       "Vanda/teres ('A' x 'B')",
       "Papilionanthe/teres ('A' x Vanda 'B')",
       "Papilionanthe/teres ('A' x 'B')",
@@ -1848,5 +1853,13 @@ test "no parent is invented" with scenarios {
       unread(reported[3]),
       "moved 3 of 3 plants; 0 open questions",
     ]
+  })
+}
+
+test "tidy reports a cross that was given an invented parent" with scenarios {
+  parent = each("×Aranda Noorah", "unknown")
+  with_plants([], () => {
+    misfile("Vanda/teres x {parent}", "Papilionanthe/teres x Vanda {parent}")
+    expect output_of("tidy c").starts_with(unread("Papilionanthe/teres x Vanda {parent}/1"))
   })
 }

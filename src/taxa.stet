@@ -138,8 +138,14 @@ fn parse_bracketed(folder: Str, brackets: Brackets, genus: Str, genera: Genera) 
 // Returns the words before the last sign, if what follows it makes the cross a selfing.
 fn before_selfing_sign(words: [Str]) -> List<Str>? {
   sign_at = try words.find_last_where(word => names.is_cross_sign(word))
-  partner = words[sign_at + 1..].join(" ").lower_ascii()
-  if partner is "self" | "sib" or wording.is_quoted(partner) { copy words[..sign_at] } else { none }
+  partner = words[sign_at + 1..].map(word => word.lower_ascii())
+  is_selfing = match partner {
+    ["self" | "sib"] => true
+    ["self" | "sib", ..] => wording.is_quoted(partner[1..].join(" "))
+    else => wording.is_quoted(partner.join(" "))
+  }
+
+  if is_selfing { copy words[..sign_at] } else { none }
 }
 
 // The name is read like any species', unless it begins with a known genus.
@@ -157,6 +163,7 @@ fn parse_selfing(folder: Str, name: [Str], genus: Str, genera: Genera) -> Taxon?
 fn parse_parents(words: [Str], genus: Str, genera: Genera, is_bracketed: Bool) -> Parents? {
   for at, sign in words {
     if not names.is_cross_sign(sign) { continue }
+    if is_unknown(words[..at]) or is_unknown(words[at + 1..]) { continue }
     seed = parse_parent(genera.written_out(words[..at]), genus, genera) else continue
     second = genera.written_out(words[at + 1..])
     var pollen = parse_parent(second, seed.name.genus(), genera) else continue
@@ -174,6 +181,8 @@ fn parse_parents(words: [Str], genus: Str, genera: Genera, is_bracketed: Bool) -
 
   none
 }
+
+fn is_unknown(parent: [Str]) -> Bool { parent is [only] and only.equals_no_case_ascii("unknown") }
 
 fn Parents.owner_of(self, genus: Str) -> Role {
   if names.is_same_genus(@seed.name.genus(), genus) {
@@ -227,6 +236,12 @@ fn parse_own_name(words: [Str], genus: Str, genera: Genera) -> Mention? {
 fn parse_in_genus(written: [Str], genus: Str) -> Mention? {
   words = wording.with_abbreviation_apart(written)
   first = try words.first()
+
+  // In ×Aranda Noorah the sign marks a hybrid genus, and not a natural hybrid of this one.
+  if names.is_cross_sign(first) and words.size > 2 and names.is_capitalized(words[1]) {
+    return none
+  }
+
   is_abbreviation = names.is_capitalized(first) and first.ends_with(".")
   repeats_genus = names.is_same_genus(first, genus)
     or (is_abbreviation
