@@ -1863,3 +1863,12 @@ test "tidy reports a cross that was given an invented parent" with scenarios {
     expect output_of("tidy c").starts_with(unread("Papilionanthe/teres x Vanda {parent}/1"))
   })
 }
+
+test "a circle is blamed on a rename, and not on a split of the same day" with scenarios {
+  // The second is a circle only for the name that's split.
+  (back, blamed) = each(("Bus a -> Aus a", "Bus a -> Aus a"), ("Bus a -> Aus b", "Aus -> Bus"))
+  with_plants(["Aus/a/1"], () => {
+    write_file("x", "2000-01-01\nAus -> Bus\n{back}\nAus a -> Cus a | Cus b")
+    expect_refusal("load c x", "on 2000-01-01, \"{blamed}\" leads round in a circle")
+  })
+}
