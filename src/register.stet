@@ -136,6 +136,8 @@ fn Register.changes_under(self, key: Str) -> List<Change> {
 
 // Finds a rename that the renames of its own day lead back to. Such a chain has no end.
 pub fn Register.find_circle(self) -> Change? {
+  claim if result is some(blamed) { blamed.outcome is :rename(_) and @holds(blamed) }
+
   @changes().first_where(change => @goes_in_circle(change.old_name, change.date))
 }
 
