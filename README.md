@@ -326,7 +326,7 @@ or move plants during one, even while `ask` is waiting. A run first makes a plan
 - **Files.** Nothing is deleted but empty folders. The only files written are those called
   `name-history.txt`, `.refile.json` and `loaded-name-changes.txt`. A dry run changes nothing.
 - **Loading.** Adding a change to those loaded, or withdrawing one, affects no other. A second fate for
-  one name on one day is refused.
+  one name on one day is refused. The line that's blamed for a circle is always a rename.
 
 The proofs stop at reading and writing. These jobs feed them or use their results, and are only tested:
 

@@ -138,18 +138,34 @@ fn Register.changes_under(self, key: Str) -> List<Change> {
 pub fn Register.find_circle(self) -> Change? {
   claim if result is some(blamed) { blamed.outcome is :rename(_) and @holds(blamed) }
 
-  @changes().first_where(change => @goes_in_circle(change.old_name, change.date))
+  changes = @changes()
+  for change in changes {
+    if change.outcome is :rename(_) and @repeated_rename(change.old_name, change.date) is not none {
+      return change
+    }
+  }
+
+  // The renames may go round only for a name that's split.
+  for change in changes {
+    if change.outcome is :split(_)
+        and @repeated_rename(change.old_name, change.date) is some(rename) {
+      return rename
+    }
+  }
+
+  none
 }
 
-fn Register.goes_in_circle(self, start: Name, date: Date) -> Bool {
+// Follows a name through one day's renames, until it meets one for the second time.
+fn Register.repeated_rename(self, start: Name, date: Date) -> Change? {
   var name = start, followed = List<Change>()
   while @rename_on(date, name) is some(change) and change.outcome is :rename(renamed) {
-    if followed.has(change) { return true }
+    if followed.has(change) { return change }
     name = name.with_rank_renamed(change.old_name, renamed)
     followed.push(change)
   }
 
-  false
+  none
 }
 
 fn Register.rename_on(self, date: Date, name: Name) -> Change? {
