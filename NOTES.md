@@ -53,8 +53,8 @@
 - A plant whose name can't be read keeps its record as it is, whatever its label comes to say.
 - A `name` line with a variety, remembered or not, counts only if the plant arrives with that variety.
 - What's remembered of a `not` clue is the clue, and not the line that fitted it. So that line may be
-  removed, or changed to any other that fits. A `name` line may be rewritten freely, even after `name: not`,
-  which only a value that's no evidence ends.
+  removed, or changed to any other that fits. A `name` line may be rewritten freely, even after
+  `name: not`, unless it becomes vague.
 - A remembered clue keeps a plant only under the name that has that clue. It isn't tried against another
   name's `not`.
 - Chains go on within a day, and a plant meets each change at most once. Renames that go round in a

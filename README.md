@@ -289,22 +289,23 @@ it's part of the grex's name. So:
 
 ## What's proved, and what's tested
 
-These rules are proved of the plants and lists as they were read at the start of a run. So don't rename
-or move plants during one, even while `ask` is waiting. A run first makes a plan of where each plant goes.
+These rules are proved of the plants and lists as they were read at the start of a run. A run first
+makes a plan of where each plant goes.
 
 - **Chains.** Following a name always ends. It takes its changes oldest first, and never goes back in
   time. Within a day, a variety's change comes before its species', and a species' before its genus's.
   Changes before the plant's cutoff, such as its `ignore changes before`, are skipped. A rename gives its
   new name, and keeps any variety. A chain stops only when no change is left, or at a split that nothing
   settles, which becomes a question.
-- **Splits.** A name passes a split just when your answer about that very split names one of its
-  choices, or else the plant's own label points to one name and no other. Only the label and the answers
-  in the plant's own folder count, and one parent's don't count for the other.
-- **Remembered facts.** If the label now points to no name, the facts that settled the split earlier
-  count in its place. They stop counting if the label still gives one of their fields, other than `name`,
-  but no longer fits that fact. A vague `name` line also ends a `name: not`. Wherever a planned plant is,
-  its record keeps no fact that has stopped counting. It keeps every other whose line is gone, unless the
-  label has corrected another fact about that split, or is found to point to another of its names.
+- **Splits.** If you've answered a split, the label never decides it. The plant takes the name that you
+  picked, with whatever variety or epithet it arrives with, and waits if the split has no such name.
+  Otherwise it passes just when its own label points to one name and no other. Only the label and the
+  answers in the plant's own folder count, and one parent's don't count for the other.
+- **Remembered facts.** If the label now points to no name, one remembered clue counts in its place. A
+  clue is contradicted if the label still gives one of its fields, other than `name`, but no longer fits
+  that fact. A vague `name` line also contradicts a `name: not` that no line fits. Wherever a planned plant
+  is, a contradicted clue neither counts nor stays in its record. One that's only remembered does stay,
+  unless a clue of that split is contradicted, or the label is found to point to another of its names.
 - **Clues with `not`.** `origin: not Borneo` fits just when the label has that very line, or else has
   an `origin` line that isn't vague, and none that has `Borneo` as a word of its own. The same goes for any
   field and phrase. With nothing remembered, no label settles a split by a field that it doesn't give. If a
@@ -343,7 +344,10 @@ The proofs stop at reading and writing. These jobs feed them or use their result
 - Finding an author in a list, and reading back what an earlier version saved, which includes setting
   aside a line that differs from another only in its quotes.
 - Giving your answer to the plant and the question that you meant, so that it replaces an earlier answer
-  to that question and leaves your others alone.
+  to that question and leaves your others alone, and noting which of the split's names it picks. That
+  includes working it out for an answer that an earlier version saved.
+- Finding that a label points away from a remembered clue, and using the newest of several such clues.
+- Telling a plant's folder from another that has taken its path.
 - Printing questions and reports, including the formulas that are missing.
 - What a history says, which plant keeps a contested folder name, and the cutoff of a plant that you
   refile by hand.
@@ -352,7 +356,8 @@ Also only tested:
 
 - Loading lists together or one at a time, in any order, gives the same tree to the byte, even with
   answers given between one year's list and the next, with empty folders on the way, and wherever the
-  formulas and abbreviations come.
+  formulas and abbreviations come. A plant's place and record are the same even if its label was edited
+  beforehand.
 - Plants and hybrids get the places, questions and histories that a simple model gives them. It draws
   renames and splits of genera, species and varieties, several on one day, with labels, answers, clues
   with `not` and `ignore changes before`. It also says which lists have to be refused, as contradictions
@@ -366,5 +371,7 @@ Also only tested:
 - 2,000 plants, 60,000 changes, and 20,000 each of formulas, abbreviations and splits with `not`, which
   take a few seconds.
 
-Checked at run time: a move fails, and stops the run, if something has appeared at its destination since
+Checked at run time: a plant's folder has to be the one that was read before `ask` saves an answer there,
+and so has every plant's before the moves begin. They aren't checked again, so don't rearrange folders while
+plants are being moved. A move fails, and stops the run, if something has appeared at its destination since
 the plan was made.
