@@ -1467,9 +1467,15 @@ test "it's the same tree to the byte, wherever the formulas and abbreviations co
   seed: u64,
 ) with scenarios {
   set_time_limit(120s)
-  var lines: List<(Text, Formula?)> = [("Ausx. = Aus", none), ("Busx. = Bus", none)]
-  for entry in model.loadable(drawn_revisions, model.with_grex) { lines.push((entry.text(), none)) }
-  for formula in drawn_formulas { lines.push((formula.text(), formula)) }
+  var lines: List<(Text, List<Entry>, List<Formula>)> = [
+    ("Ausx. = Aus", [], []),
+    ("Busx. = Bus", [], []),
+  ]
+  for entry in model.loadable(drawn_revisions, model.with_grex) {
+    lines.push((entry.text(), [entry], []))
+  }
+
+  for formula in drawn_formulas { lines.push((formula.text(), [], [formula])) }
   var rng = random.new(seed)
   rng.shuffle(edit lines)
   with_plants([], () => {
@@ -1478,15 +1484,16 @@ test "it's the same tree to the byte, wherever the formulas and abbreviations co
       for top in ["c", "d"] { write_file("{top}/{path}/1/label.txt", hybrid.label()) }
     }
 
-    var accepted = List<Text>(), formulas = List<Formula>()
-    for at, (line, formula) in lines {
+    var accepted = List<Text>(), entries = List<Entry>(), formulas = List<Formula>()
+    for at, (line, new_entries, new_formulas) in lines {
       write_file("list{at}", line)
-      offered = if formula is some(one) { formulas + [one] } else { formulas }
-      expect run_command("load c list{at}").exit_code
-        == if model.are_refused(offered) { 1 } else { 0 }
-      if not model.are_refused(offered) {
+      is_refused = model.are_refused(formulas + new_formulas)
+        or model.objection(entries + new_entries) is not none
+      expect run_command("load c list{at}").exit_code == if is_refused { 1 } else { 0 }
+      if not is_refused {
         accepted.push("list{at}")
-        formulas = offered
+        entries += new_entries
+        formulas += new_formulas
       }
     }
 
@@ -1870,5 +1877,14 @@ test "a circle is blamed on a rename, and not on a split of the same day" with s
   with_plants(["Aus/a/1"], () => {
     write_file("x", "2000-01-01\nAus -> Bus\n{back}\nAus a -> Cus a | Cus b")
     expect_refusal("load c x", "on 2000-01-01, \"{blamed}\" leads round in a circle")
+  })
+}
+
+test "a circle is refused until the narrower rename that breaks it is loaded" with scenarios {
+  with_plants(["Aus/Ivy/1"], () => {
+    write_file("x", "2000-01-01\nAus Ivy -> Aus Ivy 'V'")
+    expect_refusal("load c x", `on 2000-01-01, "Aus Ivy -> Aus Ivy 'V'" leads round in a circle`)
+    _ = load("2000-01-01\nAus Ivy 'V' -> Bus a")
+    expect output_of("load c x").starts_with("moved Aus/Ivy/1 -> Bus/a/1\n")
   })
 }
