@@ -1,10 +1,5 @@
 # Notes
 
-## Open questions
-
-- Should remembered facts also outlast a corrected label line, answer or cutoff that takes a plant back
-  before their split? They do, as after a load or a withdrawal, since the label hasn't contradicted them.
-
 ## Rules that must always hold
 
 1. Two plants' folders are never blended, even when their species merge.
@@ -48,6 +43,8 @@
 - If a label that settled a split comes to point another way the plant follows it, and if it points two
   ways the question is reopened. Either ends the facts that were remembered, wherever the plant is, so long
   as the split is loaded. So does correcting the line that last settled it.
+- Remembered facts outlast a corrected label line, answer or cutoff that takes a plant back before their
+  split, just as they outlast a load or a withdrawal.
 - Facts that are all still on the label are remembered only while they settle their split. So a line that's
   removed after the plant was taken back no longer counts.
 - A plant whose name can't be read keeps its record as it is, whatever its label comes to say.
