@@ -5,7 +5,7 @@ import server/scenarios {
   CommandResult, becomes_true, main_host, read_file, remove_file, run_command, start_command,
   write_file,
 }
-import ./helpers { place }
+import ./helpers { date, place }
 import ./model { Entry, Formula, Formulas, Given, Hybrid, Orchid, Revisions }
 import ./places { Place }
 import ./records { Record }
@@ -204,6 +204,40 @@ test "ask goes on to later splits, repeats after a typo, and lets a question be 
     output = output_of("ask c", "3\n2\n\n2\n")
     expect output.count("Type 1 to 2") == 4
     expect output.contains("moved Bus/a/1 -> Bus/e/1\nquestion about Bus/a/2\n")
+  })
+}
+
+test "ask comes back to a plant's later split after the other plants' questions" with scenarios {
+  with_plants(["Bus/a/1", "Bus/a/2"], () => {
+    write_file(
+      "c/loaded-name-changes.txt",
+      "2005-01-01\nBus a -> Bus a | Bus b\n2020-01-01\nBus b -> Bus d | Bus e\n",
+    )
+    prompt = "Type 1 to 2, nothing to skip, or q to stop:"
+    expect output_of("ask c", "3\n2\n\n1\n").lines() == [
+      "question about Bus/a/1",
+      "  Bus a was split on 2005-01-01, and the label doesn't say which:",
+      "    1. Bus a",
+      "    2. Bus b",
+      prompt,
+      prompt,
+      "question about Bus/a/2",
+      "  Bus a was split on 2005-01-01, and the label doesn't say which:",
+      "    1. Bus a",
+      "    2. Bus b",
+      prompt,
+      "question about Bus/a/1",
+      "  Bus b was split on 2020-01-01, and the label doesn't say which:",
+      "    1. Bus d",
+      "    2. Bus e",
+      prompt,
+      "moved Bus/a/1 -> Bus/d/1",
+      "question about Bus/a/2",
+      "  Bus a was split on 2005-01-01, and the label doesn't say which:",
+      "    1. Bus a",
+      "    2. Bus b",
+      "moved 1 of 2 plants; 1 open question",
+    ]
   })
 }
 
@@ -517,6 +551,28 @@ test "an empty folder stays if it's a plant's, or isn't under a known genus" wit
 const shuffled: List<Text> = ["Aus/a/1", "Bus/a/1", "Dus/a/1"]
 const shuffle = "2000-01-01\nAus -> Cus\n2001-01-01\nBus, Dus -> Aus\n2002-01-01\nCus -> Bus"
 
+test "plants trade places around those whose label or record has a cutoff" with scenarios {
+  with_plants(shuffled.map(plant => plant[..]), () => {
+    write_file("c/loaded-name-changes.txt", "")
+    write_file("c/Aus/a/2/label.txt", "ignore changes before: 2000-01-02\n")
+    first = place("Eus/a/3")
+    refiled = Record {
+      filed_as: first,
+      serial: 1,
+      whereabouts: [first],
+      reached: date("2000-01-02"),
+    }
+
+    write_file("c/Aus/a/3/.refile.json", json.encode(refiled))
+    expect load(shuffle) == [
+      "moved Aus/a/1 -> Bus/a/1",
+      "moved Bus/a/1 -> Aus/a/1",
+      "moved Dus/a/1 -> Aus/a/1 (was Dus a)",
+      "moved 3 of 5 plants; 0 open questions",
+    ]
+  })
+}
+
 fn photographs() -> List<Text> {
   tree()
     .filter_map(((path, contents)) => if path.ends_with("/photo.jpg") { contents } else { none })
@@ -689,6 +745,30 @@ test "a grex's change reaches a clone in double quotes" with scenarios {
   })
 }
 
+test "a double quote can begin a clone, but not a species' folder" with scenarios {
+  plants = [
+    "Vanda/'Blue Moon'/1",
+    `Vanda/"Blue Moon"/1`,
+    "Vanda/Miss Joaquim “Blue Moon”/1",
+    `Vanda/teres x "B"/1`,
+  ]
+  list = """
+    2000-01-01
+    Vanda Miss Joaquim -> Papilionanthe Miss Joaquim
+    Vanda teres -> Papilionanthe teres
+    Vanda -> Bus
+    """
+  with_plants(plants, () => {
+    expect load(list) == [
+      "moved Vanda/'Blue Moon'/1 -> Bus/'Blue Moon'/1",
+      "moved Vanda/Miss Joaquim “Blue Moon”/1 -> Papilionanthe/Miss Joaquim “Blue Moon”/1",
+      `moved Vanda/teres x "B"/1 -> Papilionanthe/teres x "B"/1`,
+      unread(`Vanda/"Blue Moon"/1`),
+      "moved 3 of 3 plants; 0 open questions",
+    ]
+  })
+}
+
 test "a cross that abbreviates another genus before a grex is reported" with scenarios {
   with_plants(["Vanda/teres x Ascda. Yip Sum Wah/1"], () => {
     expect load(vandas) == [
@@ -788,6 +868,25 @@ test "any other cross in brackets is reported and left alone" with scenarios {
     expect load(vandas) == [
       "left alone: Vanda/{folder}/1 isn't under a species, or a cross of two that can be read",
       "moved 0 of 0 plants; 0 open questions",
+    ]
+  })
+}
+
+test "a plant that only a list makes unreadable is put back and counted, unlike any other"
+    with scenarios {
+  (filed, moved) =
+    ("Vanda/teres x Arachnis (red)/1", "Papilionanthe/teres x Vanda Arachnis (red)/1")
+  with_plants([filed, "Vanda/2019/1"], () => {
+    expect load("1974-01-01\nVanda teres -> Papilionanthe teres\n") == [
+      "moved {filed} -> {moved}",
+      unread("Vanda/2019/1"),
+      "moved 1 of 1 plant; 0 open questions",
+    ]
+    expect load("2020-01-01\nArachnis a -> Arachnis b\n") == [
+      "moved {moved} -> {filed}",
+      unread("Vanda/2019/1"),
+      unread(filed),
+      "moved 1 of 1 plant; 0 open questions",
     ]
   })
 }
@@ -1011,6 +1110,34 @@ test "an answer or a label's name still counts if an earlier version took it as 
   })
 }
 
+test "an answer that an earlier version saved is asked again only if it could mean either name"
+    with scenarios {
+  with_plants([], () => {
+    write_file(
+      "c/loaded-name-changes.txt",
+      "2000-01-01\nAus a -> Aus a [origin: Java] | Aus a var. v\nBus a -> Bus a | Bus n [origin: Borneo]\n",
+    )
+    record = `{"filed_as":{"genus":"#","species":"a var. v","plant":"1"},"serial":1,`
+      + `"whereabouts":[{"genus":"#","species":"a var. v","plant":"1"}],`
+      + `"answers":[{"role":"plant","date":"2000-01-01","split_name":{"words":["#","a"]},`
+      + `"choice":{"words":["#","a","var.","v"]}}]}`
+    for (genus, origin) in [("Aus", "Java"), ("Bus", "Borneo")] {
+      write_file("c/{genus}/a var. v/1/label.txt", "origin: {origin}\n")
+      write_file("c/{genus}/a var. v/1/.refile.json", record.replace("#", genus))
+    }
+
+    expect load("1990-01-01\nAus a var. v -> Aus a f. v\nBus a var. v -> Bus a f. v\n") == [
+      "moved Aus/a var. v/1 -> Aus/a f. v/1",
+      "moved Bus/a var. v/1 -> Bus/a f. v/1",
+      "question about Aus/a f. v/1",
+      "  Aus a f. v was split on 2000-01-01, and the label doesn't say which:",
+      "    1. Aus a f. v",
+      "    2. Aus a var. v f. v",
+      "moved 2 of 2 plants; 1 open question",
+    ]
+  })
+}
+
 test "a list with an author after a species is refused" with scenarios {
   with_plants(
     [
@@ -1099,8 +1226,10 @@ test "two fates that were loaded under different quotes are refused until one is
     write_file("c/loaded-name-changes.txt", "{ransom}{other}\n")
     write_file("ransom", ransom)
     expect_refusal("tidy c", "on 2012-05-31, \"{other}\" contradicts \"{ransom.lines()[1]}\"")
-    expect output_of("withdraw c ransom")
-      .starts_with("moved Vanda/King's Ransom/1 -> Aranda/King’s Ransom/1\n")
+    expect output_of("withdraw c ransom").lines() == [
+      "moved Vanda/King's Ransom/1 -> Aranda/King’s Ransom/1",
+      "moved 1 of 1 plant; 0 open questions",
+    ]
   })
 }
 
