@@ -188,12 +188,11 @@ fn Evidence.verdict_on(self, event: Event) -> Verdict {
   change = event.change
   if @answers.first_where(given => given.is_about(@role, change.date, change.old_name))
       is some(answer) {
-    // The label gets no say, even if the answer no longer tells which name she meant.
     branch = (copy answer.branch) else event.branch_behind(answer.choice)
-    return splits.settle(event.choices(), [], branch.map(picked => event.name_under(picked)))
+    return splits.settle_by_answer(event.choices(), branch.map(picked => event.name_under(picked)))
   }
 
-  verdict = splits.settle(event.choices(), event.facts_shown_by(@facts), none)
+  verdict = splits.settle_by_label(event.choices(), event.facts_shown_by(@facts))
   if verdict is not :unsettled(:no_evidence) { return verdict }
 
   // Bringing a label up to date, as with the plant's newest name, mustn't send the plant back.
@@ -203,7 +202,7 @@ fn Evidence.verdict_on(self, event: Event) -> Verdict {
   if citation.facts.any(fact => is_corrected(fact, @facts)) { return verdict }
 
   // These are one clue's facts, and not the whole label, so they can't show another clue's `not`.
-  splits.settle(event.choices(), citation.facts, none)
+  splits.settle_by_label(event.choices(), citation.facts)
 }
 
 pub fn is_corrected(cited: Fact, label: [Fact]) -> Bool {

@@ -52,6 +52,12 @@ test "later changes wait for a split, and an answer settles only its own" {
   expect chain(split_twice, "Aus a", answered("Aus b", :seed)) == "Aus a?"
 }
 
+test "an answer overrules the label" {
+  list = "1990-01-01\nAus a -> Aus a [origin: Malaya] | Aus b [origin: Borneo]"
+  evidence = Evidence { ..answered("Aus a alba"), facts: [Fact("origin", "Borneo")] }
+  expect chain(list, "Aus a alba", evidence) == "Aus a alba > Aus a alba"
+}
+
 test "changes before the cutoff are ignored" {
   evidence = Evidence { role: :plant, ignores_changes_before: date("2010-01-01") }
   expect chain(split_twice, "Aus a", evidence) == "Aus a > Bus a"

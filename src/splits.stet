@@ -60,10 +60,18 @@ pub fn matching_clue(facts: [Fact], choice: Branch) -> List<Fact>? {
   choice.clues.first_where(clue => not clue.is_empty() and clue.all(fact => facts.has(fact)))
 }
 
-pub fn settle(choices: [Branch], facts: [Fact], answer: Name?) -> Verdict {
+// The label gets no say, even if the answer is none of the choices.
+pub fn settle_by_answer(choices: [Branch], answer: Name?) -> Verdict {
   // The owner's answer decides whenever it's one of the choices, and no answer is made up.
   claim (result is :answered(_)) == any choice in choices { answer == choice.name }
-  claim if result is :answered(name) { answer == name }
+  claim if result is :answered(name) { answer == name } else { result == :unsettled(:no_evidence) }
+
+  if answer is some(name) and choices.any(choice => choice.name == name) { return :answered(name) }
+  :unsettled(:no_evidence)
+}
+
+pub fn settle_by_label(choices: [Branch], facts: [Fact]) -> Verdict {
+  claim result is not :answered(_)
 
   // The label decides only if it points to that choice and to no other.
   claim if result is :labeled(name, _) { points_only_to(facts, choices, name) }
@@ -87,9 +95,8 @@ pub fn settle(choices: [Branch], facts: [Fact], answer: Name?) -> Verdict {
   }
 
   // Whatever the list says, it can't move a plant that nobody has said anything about.
-  claim if facts.is_empty() and answer is none { result is :unsettled(_) }
+  claim if facts.is_empty() { result is :unsettled(_) }
 
-  if answer is some(name) and choices.any(choice => choice.name == name) { return :answered(name) }
   for choice in choices {
     clue = matching_clue(facts, choice) else continue
     if choices.any(other => other.name != choice.name and matching_clue(facts, other) is not none) {

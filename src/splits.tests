@@ -1,12 +1,15 @@
 import ./helpers { name }
 import ./labels { Label }
 
-fn verdict(label: Str, answer: Name? = none) -> Text {
+fn choices() -> List<Branch> {
   list =
     "2000-01-01\nAus a -> Aus a [origin: Malaya] | Aus b [origin: Borneo] [lip: red; scent: yes]"
   :split(branches) = changes.parse_list(list).changes[0].outcome else panic("not a split")
-  choices = choices_for(name("Aus a alba"), name("Aus a"), branches)
-  match settle(choices, Label.parse(label).facts_about(:plant), answer) {
+  choices_for(name("Aus a alba"), name("Aus a"), branches)
+}
+
+fn verdict(label: Str) -> Text {
+  match settle_by_label(choices(), Label.parse(label).facts_about(:plant)) {
     :answered(chosen) => "answered {chosen}"
     :labeled(chosen, _) => chosen.text()
     :unsettled(doubt) => doubt.name
@@ -37,7 +40,7 @@ test "a label that points both ways settles nothing" {
   expect verdict("origin: Malaya\nname: Aus b") == "mixed_evidence"
 }
 
-test "an answer overrules the label, if it's one of the choices" {
-  expect verdict("origin: Borneo", name("Aus a alba")) == "answered Aus a alba"
-  expect verdict("", name("Aus z")) == "no_evidence"
+test "an answer settles a split, if it's one of the choices" {
+  expect settle_by_answer(choices(), name("Aus a alba")) == :answered(name("Aus a alba"))
+  expect settle_by_answer(choices(), name("Aus z")) == :unsettled(:no_evidence)
 }
