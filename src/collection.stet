@@ -1,6 +1,6 @@
 // An open collection: its lock, its plants and the changes that it has loaded.
 import io { Folder }
-import ./answers { Reply }
+import ./replies { Reply }
 import ./changes { Change, Listing }
 import ./declarations { Declaration }
 import ./glossary { Glossary }

@@ -1,5 +1,5 @@
 // Takes one plant through several runs, to see which of its evidence still counts.
-import ./answers { Reply }
+import ./replies { Reply }
 import ./helpers { date, name, place, register_of }
 import ./labels { Label, Role }
 import ./lineage { Answer, Lineage }

@@ -3,7 +3,7 @@ import cli
 import io
 import printf
 import time { Date }
-import ./answers { Reply }
+import ./replies { Reply }
 import ./asking
 import ./changes { Listing }
 import ./collection { Collection, parse_list }
