@@ -2,9 +2,10 @@
 import io
 import printf
 import system
+import ./answers { Answer }
 import ./collection { Collection }
 import ./labels { Role }
-import ./lineage { Answer, Question }
+import ./lineage { Question }
 import ./places { Place }
 import ./report
 
@@ -43,7 +44,7 @@ fn ask(place: Place, role: Role, question: Question) -> Response {
     Console.print(printf.replace_control_chars(line))
   }
 
-  possible = question.event.possible_answers(role)
+  possible = answers.possible_at(question.event, role)
   loop {
     Console.print("Type 1 to {possible.size}, nothing to skip, or q to stop:")
     line = io.read_stdin_line(system.no_limit) else return :finished

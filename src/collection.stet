@@ -1,11 +1,11 @@
 // An open collection: its lock, its plants and the changes that it has loaded.
 import io { Folder }
+import ./answers { Answer }
 import ./replies { Reply }
 import ./changes { Change, Listing }
 import ./declarations { Declaration }
 import ./glossary { Glossary }
 import ./identity { Identity }
-import ./lineage { Answer }
 import ./moving
 import ./names
 import ./places { Place }

@@ -1,8 +1,8 @@
 // Takes one plant through several runs, to see which of its evidence still counts.
+import ./answers { Answer }
 import ./replies { Reply }
 import ./helpers { date, name, place, register_of }
 import ./labels { Label, Role }
-import ./lineage { Answer, Lineage }
 import ./plan { Found, Plan, Plant }
 import ./records { Record }
 

@@ -1,27 +1,14 @@
 // Follows one name through the changes, from the oldest to the newest.
 import json { Json }
 import time { Date }
-import ./changes { Branch, Change, Fact }
+import ./answers { Answer, concerns, picks }
+import ./changes { Change, Fact }
 import ./clues
+import ./events { Event }
 import ./labels { Role }
 import ./names { Name }
 import ./register { Register, is_no_later, reaches }
 import ./splits { Doubt, Verdict, points_only_to, points_to }
-
-// The owner's choice at the split of `split_name` on `date`.
-pub data Answer {
-  role: Role,
-  date: Date,
-  split_name: Name,
-
-  // The name as it was offered, with any variety or epithet that the plant had then.
-  choice: Name,
-
-  // The name as the split lists it. Earlier versions didn't save this.
-  branch: Name? = none,
-}
-
-pub Answer is Json
 
 // The facts on a label that once settled a split, and the choice that they made.
 pub data Citation { choice: Answer, facts: List<Fact> }
@@ -37,9 +24,6 @@ pub data Evidence {
   ignores_changes_before: Date? = none,
 }
 
-// A change, the name that the plant had when it met it, and the one that it set out with.
-pub data Event { name: Name, change: Change, first_name: Name }
-
 pub type Reason = renamed | answered | labeled(List<Fact>)
 pub data Step { event: Event, new_name: Name, reason: Reason }
 pub data Question { event: Event, doubt: Doubt }
@@ -49,94 +33,8 @@ pub data Lineage { role: Role, name: Name, steps: List<Step>, question: Question
 
 pub fn Lineage.first_name(self) -> Name { @steps.first()?.event.name else @name }
 
-// Returns the names to choose among, which is none unless the change is a split.
-pub fn Event.choices(self) -> List<Branch> {
-  claim match @change.outcome {
-    :rename(_) => result.is_empty()
-    :split(branches) => result == splits.choices_for(@name, @change.old_name, branches)
-  }
-
-  :split(branches) = @change.outcome else return []
-  splits.choices_for(@name, @change.old_name, branches)
-}
-
-// The names that point to a choice by themselves aren't looked at, since a genus may be called Not.
-fn Event.facts_shown_by(self, label: [Fact]) -> List<Fact> {
-  claim match @change.outcome {
-    :rename(_) => result == label
-    :split(branches) => result == clues.facts_shown(label, branches)
-  }
-
-  :split(branches) = @change.outcome else return copy label
-  clues.facts_shown(label, branches)
-}
-
-fn Event.answer(self, role: Role, choice: Name) -> Answer {
-  Answer { role, date: @change.date, split_name: @change.old_name, choice }
-}
-
-pub fn Event.possible_answers(self, role: Role) -> List<Answer> {
-  :split(branches) = @change.outcome else return []
-  branches.map(branch => Answer { ..@answer(role, @name_under(branch.name)), branch: branch.name })
-}
-
-fn Event.name_under(self, branch: Name) -> Name {
-  @name.with_rank_renamed(@change.old_name, branch)
-}
-
-// Works out the branch of an answer that was saved without one. It may not tell which, if one of
-// the split's names is a variety of another.
-fn Event.branch_behind(self, choice: Name) -> Name? {
-  claim if result is some(branch) { branch.words.is_prefix_of(choice.words) }
-
-  listed = @change.outcome.names()
-  meant = if listed.any(branch => @would_offer(@name, branch, choice)) {
-    // She may have answered before a list changed the plant's variety.
-    listed.filter(branch => {
-      @would_offer(@name, branch, choice) or @would_offer(@first_name, branch, choice)
-    })
-  } else {
-    listed.filter(branch => choice.ranks().has(branch))
-  }
-
-  if meant is [only] { only } else { none }
-}
-
-fn Event.would_offer(self, arriving: Name, branch: Name, choice: Name) -> Bool {
-  @change.old_name.words.size <= arriving.words.size
-    and arriving.with_rank_renamed(@change.old_name, branch) == choice
-}
-
-pub spec fn is_same_split(one: Answer, other: Answer) -> Bool {
-  one.role == other.role
-    and one.date == other.date
-    and one.split_name.key() == other.split_name.key()
-}
-
-pub fn Answer.is_about_same_split(self, other: Answer) -> Bool {
-  @is_about(other.role, other.date, other.split_name)
-}
-
-fn Answer.is_about(self, role: Role, date: Date, split_name: Name) -> Bool {
-  @role == role and @date == date and @split_name.key() == split_name.key()
-}
-
-spec fn concerns(answer: Answer, role: Role, change: Change) -> Bool {
-  answer.role == role
-    and answer.date == change.date
-    and answer.split_name.key() == change.old_name.key()
-}
-
 spec fn answer_about(evidence: Evidence, event: Event) -> Answer? {
   evidence.answers.first_where(answer => concerns(answer, evidence.role, event.change))
-}
-
-// An answer picks one of the split's names, and the plant keeps whatever it arrives with.
-spec fn picks(answer: Answer, event: Event, name: Name) -> Bool {
-  (answer.branch else event.branch_behind(answer.choice)) is some(branch)
-    and event.change.old_name.words.size <= event.name.words.size
-    and name.words == branch.words + event.name.words[event.change.old_name.words.size..]
-    and any choice in event.choices() { choice.name == name }
 }
 
 // If the label still speaks of this fact's field, it still fits this. A name may be brought up to
@@ -188,8 +86,7 @@ fn Evidence.verdict_on(self, event: Event) -> Verdict {
   change = event.change
   if @answers.first_where(given => given.is_about(@role, change.date, change.old_name))
       is some(answer) {
-    branch = (copy answer.branch) else event.branch_behind(answer.choice)
-    return splits.settle_by_answer(event.choices(), branch.map(picked => event.name_under(picked)))
+    return answer.verdict_on(event)
   }
 
   verdict = splits.settle_by_label(event.choices(), event.facts_shown_by(@facts))
@@ -234,7 +131,15 @@ pub fn Lineage.citations(self) -> List<Citation> {
 
   @steps.filter_map(step => {
     :labeled(facts) = step.reason else return none
-    Citation { choice: step.event.answer(@role, step.new_name), facts }
+    change = step.event.change
+    choice = Answer {
+      role: @role,
+      date: change.date,
+      split_name: change.old_name,
+      choice: step.new_name,
+    }
+
+    Citation { choice, facts }
   })
 }
 

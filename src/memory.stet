@@ -1,8 +1,9 @@
 // Decides what a plant's record remembers of its label. What's kept of the lines that are gone
 // mustn't depend on where the plant is, since that depends on which lists were loaded first.
+import ./answers { is_same_split }
 import ./clues
 import ./labels { Label }
-import ./lineage { Citation, Lineage, is_borne_out, is_same_split }
+import ./lineage { Citation, Lineage, is_borne_out }
 import ./register { Register }
 import ./splits
 

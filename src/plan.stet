@@ -1,9 +1,10 @@
 // Works out where every plant belongs, without touching the disk.
 import time { Date }
+import ./answers { Answer }
 import ./glossary { Glossary, Offspring }
 import ./history
 import ./labels { Label, Role }
-import ./lineage { Answer, Citation, Evidence, Lineage }
+import ./lineage { Citation, Evidence, Lineage }
 import ./memory
 import ./names { Name }
 import ./parentage

@@ -1,9 +1,10 @@
 // What the program remembers about a plant. It's kept in the plant's folder, so it moves with it.
 import json { Json }
 import time { Date }
+import ./answers { Answer, is_same_split }
 import ./changes { Fact }
 import ./history
-import ./lineage { Answer, Citation, is_same_split }
+import ./lineage { Citation }
 import ./names { Name }
 import ./places { Place }
 

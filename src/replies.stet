@@ -1,7 +1,8 @@
 // Works out which split an answer on the command line is meant for.
 import time { Date }
+import ./answers { Answer }
 import ./labels { Role }
-import ./lineage { Answer, Lineage }
+import ./lineage { Lineage }
 import ./names { Name }
 import ./refusal { Refusal }
 
@@ -46,5 +47,5 @@ fn options_for(answer: Answer, all: [Answer]) -> Text {
 fn possible_answers(followed: Lineage) -> List<Answer> {
   var events = followed.steps.map(step => step.event)
   if followed.question is some(question) { events.push(question.event) }
-  events.flat_map(event => event.possible_answers(followed.role))
+  events.flat_map(event => answers.possible_at(event, followed.role))
 }
