@@ -1,19 +1,13 @@
 // Follows one name through the changes, from the oldest to the newest.
-import json { Json }
 import time { Date }
 import ./answers { Answer, concerns, picks }
 import ./changes { Change, Fact }
-import ./clues
 import ./events { Event }
 import ./labels { Role }
+import ./memory { Citation, contradicts, is_cited_at }
 import ./names { Name }
 import ./register { Register, is_no_later, reaches }
 import ./splits { Doubt, Verdict, points_only_to, points_to }
-
-// The facts on a label that once settled a split, and the choice that they made.
-pub data Citation { choice: Answer, facts: List<Fact> }
-
-pub Citation is Json
 
 // All that's known about one plant, or about one parent of a hybrid.
 pub data Evidence {
@@ -22,6 +16,14 @@ pub data Evidence {
   answers: List<Answer> = [],
   citations: List<Citation> = [],
   ignores_changes_before: Date? = none,
+}
+
+// The label contradicts none of the citations. `memory.recall` sees to that, so nothing here has to
+// check it again.
+pub spec fn Evidence.is_consistent(self) -> Bool {
+  every cited in @citations {
+    cited.settled.role != @role or every fact in cited.facts { not contradicts(@facts, fact) }
+  }
 }
 
 pub type Reason = renamed | answered | labeled(List<Fact>)
@@ -37,25 +39,15 @@ spec fn answer_about(evidence: Evidence, event: Event) -> Answer? {
   evidence.answers.first_where(answer => concerns(answer, evidence.role, event.change))
 }
 
-// If the label still speaks of this fact's field, it still fits this. A name may be brought up to
-// date, though one that tells nothing ends a `not`.
-pub spec fn is_borne_out(cited: Fact, label: [Fact]) -> Bool {
-  clues.agrees_with(label, cited) or every line in label {
-    line.field != cited.field
-      or (cited.field == "name"
-        and not (cited.value.starts_with("not ") and clues.tells_nothing(line.value)))
-  }
-}
-
 // What the label once said about this very split counts only while it points to no choice now, and
 // contradicts none of it.
 spec fn standing_facts(evidence: Evidence, event: Event) -> [Fact] {
   shown = event.facts_shown_by(evidence.facts)
   if any choice in event.choices() { points_to(shown, choice) } { return shown }
   cited = evidence.citations.first_where(
-    citation => concerns(citation.choice, evidence.role, event.change)
+    citation => is_cited_at(citation, evidence.role, event.change.date, event.change.old_name)
   ) else return []
-  if every fact in cited.facts { is_borne_out(fact, evidence.facts) } { cited.facts } else { [] }
+  if any fact in cited.facts { contradicts(evidence.facts, fact) } { [] } else { cited.facts }
 }
 
 spec fn settles_as(evidence: Evidence, event: Event, name: Name) -> Bool {
@@ -72,6 +64,7 @@ spec fn is_fair_citation(cited: [Fact], evidence: Evidence, event: Event, name: 
 }
 
 fn Evidence.verdict_on(self, event: Event) -> Verdict {
+  proved require @is_consistent()
   claim if result is :labeled(name, cited) { is_fair_citation(cited, self, event, name) }
   claim if result is :answered(_) { answer_about(self, event) is not none }
   claim match result {
@@ -93,54 +86,11 @@ fn Evidence.verdict_on(self, event: Event) -> Verdict {
   if verdict is not :unsettled(:no_evidence) { return verdict }
 
   // Bringing a label up to date, as with the plant's newest name, mustn't send the plant back.
-  citation = @citations.first_where(
-    cited => cited.choice.is_about(@role, change.date, change.old_name)
-  ) else return verdict
-  if citation.facts.any(fact => is_corrected(fact, @facts)) { return verdict }
+  citation = @citations.first_where(cited => cited.is_about(@role, change.date, change.old_name))
+    else return verdict
 
   // These are one clue's facts, and not the whole label, so they can't show another clue's `not`.
   splits.settle_by_label(event.choices(), citation.facts)
-}
-
-pub fn is_corrected(cited: Fact, label: [Fact]) -> Bool {
-  claim result == not is_borne_out(cited, label)
-
-  not clues.fits(label, cited) and label.any(line => {
-    line.field == cited.field
-      and (cited.field != "name"
-        or (cited.value.starts_with("not ") and clues.is_vague(line.value)))
-  })
-}
-
-spec fn is_citation_of(cited: Citation, step: Step, role: Role) -> Bool {
-  change = step.event.change
-  step.reason == :labeled(cited.facts)
-    and cited.choice
-      == Answer { role, date: change.date, split_name: change.old_name, choice: step.new_name }
-}
-
-pub fn Lineage.citations(self) -> List<Citation> {
-  // All that a label settled is remembered, and only for the split that it settled.
-  claim every cited in result {
-    any step in @steps { is_citation_of(cited, step, @role) }
-  }
-
-  claim every step in @steps {
-    step.reason is not :labeled(_) or any cited in result { is_citation_of(cited, step, @role) }
-  }
-
-  @steps.filter_map(step => {
-    :labeled(facts) = step.reason else return none
-    change = step.event.change
-    choice = Answer {
-      role: @role,
-      date: change.date,
-      split_name: change.old_name,
-      choice: step.new_name,
-    }
-
-    Citation { choice, facts }
-  })
 }
 
 // A chain may go on within a day. Meeting each change only once is what ends it, since a split can
@@ -217,6 +167,7 @@ spec fn name_after(first: Name, steps: [Step]) -> Name {
 pub fn follow(register: Register, first: Name, evidence: Evidence) -> Lineage {
   spec cutoff = evidence.ignores_changes_before
 
+  proved require evidence.is_consistent()
   claim terminates
 
   // The steps are an unbroken chain from the first name to the last.
@@ -245,7 +196,7 @@ pub fn follow(register: Register, first: Name, evidence: Evidence) -> Lineage {
   // No split is passed on a fact that the label has since contradicted.
   claim every step in result.steps {
     if step.reason is :labeled(cited) {
-      every fact in cited { is_borne_out(fact, evidence.facts) }
+      every fact in cited { not contradicts(evidence.facts, fact) }
     }
   }
 

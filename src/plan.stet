@@ -4,8 +4,8 @@ import ./answers { Answer }
 import ./glossary { Glossary, Offspring }
 import ./history
 import ./labels { Label, Role }
-import ./lineage { Citation, Evidence, Lineage }
-import ./memory
+import ./lineage { Evidence, Lineage }
+import ./memory { Citation }
 import ./names { Name }
 import ./parentage
 import ./places { Place, Wish }

@@ -4,7 +4,7 @@ import time { Date }
 import ./answers { Answer, is_same_split }
 import ./changes { Fact }
 import ./history
-import ./lineage { Citation }
+import ./memory { Citation }
 import ./names { Name }
 import ./places { Place }
 
