@@ -1,30 +1,14 @@
 // Follows one name through the changes, from the oldest to the newest.
 import time { Date }
-import ./answers { Answer, concerns, picks }
+import ./answers { concerns }
 import ./changes { Change, Fact }
 import ./events { Event }
+import ./evidence { Evidence, answer_about, is_fair_citation, settles_as }
 import ./labels { Role }
-import ./memory { Citation, contradicts, is_cited_at }
+import ./memory { contradicts }
 import ./names { Name }
 import ./register { Register, is_no_later, reaches }
-import ./splits { Doubt, Verdict, points_only_to, points_to }
-
-// All that's known about one plant, or about one parent of a hybrid.
-pub data Evidence {
-  role: Role,
-  facts: List<Fact> = [],
-  answers: List<Answer> = [],
-  citations: List<Citation> = [],
-  ignores_changes_before: Date? = none,
-}
-
-// The label contradicts none of the citations. `memory.recall` sees to that, so nothing here has to
-// check it again.
-pub spec fn Evidence.is_consistent(self) -> Bool {
-  every cited in @citations {
-    cited.settled.role != @role or every fact in cited.facts { not contradicts(@facts, fact) }
-  }
-}
+import ./splits { Doubt }
 
 pub type Reason = renamed | answered | labeled(List<Fact>)
 pub data Step { event: Event, new_name: Name, reason: Reason }
@@ -34,64 +18,6 @@ pub data Question { event: Event, doubt: Doubt }
 pub data Lineage { role: Role, name: Name, steps: List<Step>, question: Question? }
 
 pub fn Lineage.first_name(self) -> Name { @steps.first()?.event.name else @name }
-
-spec fn answer_about(evidence: Evidence, event: Event) -> Answer? {
-  evidence.answers.first_where(answer => concerns(answer, evidence.role, event.change))
-}
-
-// What the label once said about this very split counts only while it points to no choice now, and
-// contradicts none of it.
-spec fn standing_facts(evidence: Evidence, event: Event) -> [Fact] {
-  shown = event.facts_shown_by(evidence.facts)
-  if any choice in event.choices() { points_to(shown, choice) } { return shown }
-  cited = evidence.citations.first_where(
-    citation => is_cited_at(citation, evidence.role, event.change.date, event.change.old_name)
-  ) else return []
-  if any fact in cited.facts { contradicts(evidence.facts, fact) } { [] } else { cited.facts }
-}
-
-spec fn settles_as(evidence: Evidence, event: Event, name: Name) -> Bool {
-  match answer_about(evidence, event) {
-    some(answer) => picks(answer, event, name)
-    none => points_only_to(standing_facts(evidence, event), event.choices(), name)
-  }
-}
-
-spec fn is_fair_citation(cited: [Fact], evidence: Evidence, event: Event, name: Name) -> Bool {
-  answer_about(evidence, event) is none
-    and points_only_to(cited, event.choices(), name)
-    and every fact in cited { standing_facts(evidence, event).has(fact) }
-}
-
-fn Evidence.verdict_on(self, event: Event) -> Verdict {
-  proved require @is_consistent()
-  claim if result is :labeled(name, cited) { is_fair_citation(cited, self, event, name) }
-  claim if result is :answered(_) { answer_about(self, event) is not none }
-  claim match result {
-    :answered(name) | :labeled(name, _) => settles_as(self, event, name)
-    :unsettled(_) => every name: Name { not settles_as(self, event, name) }
-  }
-
-  claim if @facts.is_empty() and @answers.is_empty() and @citations.is_empty() {
-    result is :unsettled(_)
-  }
-
-  change = event.change
-  if @answers.first_where(given => given.is_about(@role, change.date, change.old_name))
-      is some(answer) {
-    return answer.verdict_on(event)
-  }
-
-  verdict = splits.settle_by_label(event.choices(), event.facts_shown_by(@facts))
-  if verdict is not :unsettled(:no_evidence) { return verdict }
-
-  // Bringing a label up to date, as with the plant's newest name, mustn't send the plant back.
-  citation = @citations.first_where(cited => cited.is_about(@role, change.date, change.old_name))
-    else return verdict
-
-  // These are one clue's facts, and not the whole label, so they can't show another clue's `not`.
-  splits.settle_by_label(event.choices(), citation.facts)
-}
 
 // A chain may go on within a day. Meeting each change only once is what ends it, since a split can
 // leave a plant under the name that was split.

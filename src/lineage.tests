@@ -1,3 +1,4 @@
+import ./answers { Answer }
 import ./helpers { date, name, register_of }
 
 // Returns the names along the way, and then a question mark if it stops at a split.

@@ -1,10 +1,11 @@
 // Works out where every plant belongs, without touching the disk.
 import time { Date }
 import ./answers { Answer }
+import ./evidence { Evidence }
 import ./glossary { Glossary, Offspring }
 import ./history
 import ./labels { Label, Role }
-import ./lineage { Evidence, Lineage }
+import ./lineage { Lineage }
 import ./memory { Citation }
 import ./names { Name }
 import ./parentage
