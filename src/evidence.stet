@@ -14,14 +14,14 @@ pub data Evidence {
   role: Role,
   facts: List<Fact> = [],
   answers: List<Answer> = [],
-  citations: List<Citation> = [],
+  recalled: List<Citation> = [],
   ignores_changes_before: Date? = none,
 }
 
-// The label contradicts none of the citations. `memory.recall` sees to that, so nothing here has to
-// check it again.
+// The label contradicts none of what's recalled. `memory.recall` sees to that, so nothing here has
+// to check it again.
 pub spec fn Evidence.is_consistent(self) -> Bool {
-  every cited in @citations {
+  every cited in @recalled {
     cited.settled.role != @role or every fact in cited.facts { not contradicts(@facts, fact) }
   }
 }
@@ -35,7 +35,7 @@ pub spec fn answer_about(evidence: Evidence, event: Event) -> Answer? {
 spec fn standing_facts(evidence: Evidence, event: Event) -> [Fact] {
   shown = event.facts_shown_by(evidence.facts)
   if any choice in event.choices() { points_to(shown, choice) } { return shown }
-  cited = evidence.citations.first_where(
+  cited = evidence.recalled.first_where(
     citation => is_cited_at(citation, evidence.role, event.change.date, event.change.old_name)
   ) else return []
   if any fact in cited.facts { contradicts(evidence.facts, fact) } { [] } else { cited.facts }
@@ -63,7 +63,7 @@ pub fn Evidence.verdict_on(self, event: Event) -> Verdict {
     :unsettled(_) => every name: Name { not settles_as(self, event, name) }
   }
 
-  claim if @facts.is_empty() and @answers.is_empty() and @citations.is_empty() {
+  claim if @facts.is_empty() and @answers.is_empty() and @recalled.is_empty() {
     result is :unsettled(_)
   }
 
@@ -77,7 +77,7 @@ pub fn Evidence.verdict_on(self, event: Event) -> Verdict {
   if verdict is not :unsettled(:no_evidence) { return verdict }
 
   // Bringing a label up to date, as with the plant's newest name, mustn't send the plant back.
-  citation = @citations.first_where(cited => cited.is_about(@role, change.date, change.old_name))
+  citation = @recalled.first_where(cited => cited.is_about(@role, change.date, change.old_name))
     else return verdict
 
   // These are one clue's facts, and not the whole label, so they can't show another clue's `not`.

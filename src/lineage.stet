@@ -128,7 +128,7 @@ pub fn follow(register: Register, first: Name, evidence: Evidence) -> Lineage {
 
   // Silence is no evidence: a split is first passed only on fields that the label gives.
   claim every step in result.steps {
-    if evidence.citations.is_empty() and step.reason is :labeled(cited) {
+    if evidence.recalled.is_empty() and step.reason is :labeled(cited) {
       every fact in cited {
         any line in evidence.facts { line.field == fact.field }
       }
@@ -152,7 +152,7 @@ pub fn follow(register: Register, first: Name, evidence: Evidence) -> Lineage {
   // So a plant that nobody has said anything about passes no split at all.
   claim if evidence.facts.is_empty()
       and evidence.answers.is_empty()
-      and evidence.citations.is_empty() {
+      and evidence.recalled.is_empty() {
     every step in result.steps { step.event.change.outcome is :rename(_) }
   }
 

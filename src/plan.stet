@@ -120,7 +120,7 @@ spec fn Found.evidence(self, role: Role, record: Record, register: Register) -> 
     role,
     facts: @label.facts_about(role),
     answers: record.answers,
-    citations: @recalled(register),
+    recalled: @recalled(register),
     ignores_changes_before: later_of(@label.ignores_changes_before, record.ignores_changes_before),
   }
 }
@@ -303,12 +303,12 @@ fn identify(
   claim result.remembers_its_label(register)
 
   filed_as = record.filed_as
-  record.citations = memory.recall(record.citations, found.label, register)
-  lineages = follow_each_name(register, taxon, found, record)
+  recalled = memory.recall(record.citations, found.label, register)
+  lineages = follow_each_name(register, taxon, found, record, recalled)
   offspring = parentage.decide(glossary, filed_as.genus, lineages)
   (genus, species) = folders_after(lineages, offspring, taxon, filed_as)
   record.reached = day_reached(lineages) else record.ignores_changes_before
-  record.citations = memory.cite(lineages, found.label) + record.citations
+  record.citations = memory.cite(lineages, found.label) + recalled
   destination = Place { genus, species, plant: filed_as.plant }
   Plant { found, record, lineages, offspring, destination }
 }
@@ -318,8 +318,9 @@ fn follow_each_name(
   taxon: Taxon?,
   found: Found,
   record: Record,
+  recalled: [Citation],
 ) -> List<Lineage> {
-  proved require record.citations == found.recalled(register)
+  proved require recalled == found.recalled(register)
   claim follows_each_name(result, taxon, register, found, record)
 
   cutoff = [found.label.ignores_changes_before, record.ignores_changes_before]
@@ -330,7 +331,7 @@ fn follow_each_name(
       role,
       facts: found.label.facts_about(role),
       answers: copy record.answers,
-      citations: copy record.citations,
+      recalled: copy recalled,
       ignores_changes_before: cutoff,
     })
   })
