@@ -9,6 +9,10 @@ import ./helpers { date, place }
 import ./model { Entry, Formula, Formulas, Given, Hybrid, Orchid, Revisions }
 import ./places { Place }
 import ./records { Record }
+import ./runs/samples {
+  Split, aus_a_split, borneo, bus_a_split, shuffle, shuffled, two_ways, unread, vandas, violacea,
+  violacea_split,
+}
 
 // Runs a test on a collection of these plants. Each has a photograph that holds its first path.
 fn with_plants(plants: [Str], scene: fn()) {
@@ -45,20 +49,61 @@ fn expect_refusal(command: Str, message: Str) {
   expect tree() == before
 }
 
+fn lines_of(command: Str, input: Str = "") -> List<Text> {
+  output_of(command, input).lines().map(line => copy line)
+}
+
+fn load(list: Str) -> List<Text> {
+  write_file("list", list)
+  lines_of("load c list")
+}
+
+fn history_of(plant: Str) -> List<Text> {
+  text = read_file("c/{plant}/name-history.txt") else panic("no history")
+  text.cut_text("\n\n---").0.lines().map(line => copy line)
+}
+
+fn write_labels(species: Str, labels: [(Str, Str)]) {
+  for (plant, label) in labels { write_file("c/{species}/{plant}/label.txt", label) }
+}
+
+fn make_folder(top: Str, path: Str) {
+  main_host().run_function(() => {
+    io.Folder.open_to_edit("./{top}").make_folders(path) catch _ { panic("couldn't make it") }
+  })
+}
+
+fn move_by_hand(from: Str, to: Str) {
+  main_host().run_function(() => {
+    {
+      root = io.Folder.open_to_edit("c")
+      root.make_folders(to.cut_last('/').0)
+      root.rename_new(from, to)
+    } catch _ {
+      panic("couldn't move the plant")
+    }
+  })
+}
+
+// Leaves a plant under `kept`, with a record that says that it was first filed under `filed`.
+fn misfile(filed: Str, kept: Str) {
+  record = Record { filed_as: place("{filed}/1"), serial: 1, whereabouts: [place("{kept}/1")] }
+  write_file("c/{kept}/1/.refile.json", json.encode(record))
+  write_file("c/loaded-name-changes.txt", vandas)
+}
+
 test "a load follows the chains, keeps plants apart, respells hybrids and asks" with scenarios {
   with_plants(["Aus/a/1", "Aus/a/2", "Aus/c/1", "Aus/z × c/1"], () => {
     write_file("c/Aus/a/1/label.txt", "origin: Borneo")
-    expect output_of("load c lump move split").lines() == [
-      "moved Aus/a/1 -> Bus/c/1",
-      "moved Aus/a/2 -> Bus/a/2",
-      "moved Aus/c/1 -> Bus/c/1 (was Aus c)",
-      "moved Aus/z × c/1 -> Aus/z × Bus c/1",
-      "question about Bus/a/2",
-      "  Bus a was split on 2005-01-01, and the label doesn't say which:",
-      "    1. Bus a",
-      "    2. Bus b",
-      "moved 4 of 4 plants; 1 open question",
-    ]
+    expect lines_of("load c lump move split")
+      == [
+        "moved Aus/a/1 -> Bus/c/1",
+        "moved Aus/a/2 -> Bus/a/2",
+        "moved Aus/c/1 -> Bus/c/1 (was Aus c)",
+        "moved Aus/z × c/1 -> Aus/z × Bus c/1",
+      ]
+        + bus_a_split.question("Bus/a/2")
+        + ["moved 4 of 4 plants; 1 open question"]
     expect read_file("c/Bus/c/1 (was Aus c)/photo.jpg") == "Aus/c/1"
 
     write_file("c/Bus/a/2/label.txt", "name: Bus b")
@@ -112,11 +157,6 @@ test "a reader that goes away ends the tool with 141, once the work is done" wit
     expect process.wait_for_exit(1m) == 141
     expect read_file("c/Bus/a/1/photo.jpg") == "Aus/a/1"
   })
-}
-
-fn history_of(plant: Str) -> List<Text> {
-  text = read_file("c/{plant}/name-history.txt") else panic("no history")
-  text.cut_text("\n\n---").0.lines().map(line => copy line)
 }
 
 test "every plant is left a history of its names" with scenarios {
@@ -213,31 +253,17 @@ test "ask comes back to a plant's later split after the other plants' questions"
       "c/loaded-name-changes.txt",
       "2005-01-01\nBus a -> Bus a | Bus b\n2020-01-01\nBus b -> Bus d | Bus e\n",
     )
+    bus_b_split = Split { name: "Bus b", date: "2020-01-01", choices: ["Bus d", "Bus e"] }
     prompt = "Type 1 to 2, nothing to skip, or q to stop:"
-    expect output_of("ask c", "3\n2\n\n1\n").lines() == [
-      "question about Bus/a/1",
-      "  Bus a was split on 2005-01-01, and the label doesn't say which:",
-      "    1. Bus a",
-      "    2. Bus b",
-      prompt,
-      prompt,
-      "question about Bus/a/2",
-      "  Bus a was split on 2005-01-01, and the label doesn't say which:",
-      "    1. Bus a",
-      "    2. Bus b",
-      prompt,
-      "question about Bus/a/1",
-      "  Bus b was split on 2020-01-01, and the label doesn't say which:",
-      "    1. Bus d",
-      "    2. Bus e",
-      prompt,
-      "moved Bus/a/1 -> Bus/d/1",
-      "question about Bus/a/2",
-      "  Bus a was split on 2005-01-01, and the label doesn't say which:",
-      "    1. Bus a",
-      "    2. Bus b",
-      "moved 1 of 2 plants; 1 open question",
-    ]
+    expect lines_of("ask c", "3\n2\n\n1\n")
+      == bus_a_split.question("Bus/a/1")
+        + [prompt, prompt]
+        + bus_a_split.question("Bus/a/2")
+        + [prompt]
+        + bus_b_split.question("Bus/a/1")
+        + [prompt, "moved Bus/a/1 -> Bus/d/1"]
+        + bus_a_split.question("Bus/a/2")
+        + ["moved 1 of 2 plants; 1 open question"]
   })
 }
 
@@ -257,18 +283,6 @@ test "an answer is kept if ask is killed at the next question" with scenarios {
     expect becomes_true(1m, () => process.terminal_output().contains("question about Bus/a/2"))
     process.signal(:kill)
     expect output_of("tidy c").starts_with("moved Bus/a/1 -> Bus/b/1\n")
-  })
-}
-
-fn move_by_hand(from: Str, to: Str) {
-  main_host().run_function(() => {
-    {
-      root = io.Folder.open_to_edit("c")
-      root.make_folders(to.cut_last('/').0)
-      root.rename_new(from, to)
-    } catch _ {
-      panic("couldn't move the plant")
-    }
   })
 }
 
@@ -515,12 +529,6 @@ test "together, or one at a time in any order, gives the same tree to the byte" 
   })
 }
 
-fn make_folder(top: Str, path: Str) {
-  main_host().run_function(() => {
-    io.Folder.open_to_edit("./{top}").make_folders(path) catch _ { panic("couldn't make it") }
-  })
-}
-
 test "an empty folder doesn't show whether a plant passed through it" with scenarios {
   (plant, empty) = each(
     ("Aus/a/1", "Bus"),
@@ -546,10 +554,6 @@ test "an empty folder stays if it's a plant's, or isn't under a known genus" wit
     for path in kept { expect tree().has((path, none)) }
   })
 }
-
-// Two plants trade places, and a third is lumped in with one of them, which empties its genus.
-const shuffled: List<Text> = ["Aus/a/1", "Bus/a/1", "Dus/a/1"]
-const shuffle = "2000-01-01\nAus -> Cus\n2001-01-01\nBus, Dus -> Aus\n2002-01-01\nCus -> Bus"
 
 test "plants trade places around those whose label or record has a cutoff" with scenarios {
   with_plants(shuffled.map(plant => plant[..]), () => {
@@ -652,25 +656,6 @@ test "two commands at once act as if one ran after the other" (
   })
 }
 
-const vandas = """
-  1974-01-01
-  Vanda teres -> Papilionanthe teres
-  Vanda hookeriana -> Papilionanthe hookeriana
-  2012-05-31
-  Ascocenda -> Vanda
-  Ascocentrum curvifolium -> Vanda curvifolia
-  """
-
-const violacea = """
-  1995-01-01
-  Phalaenopsis violacea -> Phalaenopsis bellina [origin: Borneo] | Phalaenopsis violacea [origin: Malaya]
-  """
-
-fn load(list: Str) -> List<Text> {
-  write_file("list", list)
-  output_of("load c list").lines().map(line => copy line)
-}
-
 test "a selfing follows its one name" with scenarios {
   with_plants(
     [
@@ -694,14 +679,10 @@ test "a selfing follows its one name" with scenarios {
 test "at a split, a selfing is a plant of its species" with scenarios {
   with_plants(["Phalaenopsis/violacea x self/big", "Phalaenopsis/violacea x sib/small"], () => {
     write_file("c/Phalaenopsis/violacea x self/big/label.txt", "origin: Borneo\n")
-    expect load(violacea) == [
-      "moved Phalaenopsis/violacea x self/big -> Phalaenopsis/bellina x self/big",
-      "question about Phalaenopsis/violacea x sib/small",
-      "  Phalaenopsis violacea was split on 1995-01-01, and the label doesn't say which:",
-      "    1. Phalaenopsis bellina",
-      "    2. Phalaenopsis violacea",
-      "moved 1 of 2 plants; 1 open question",
-    ]
+    expect load(violacea)
+      == ["moved Phalaenopsis/violacea x self/big -> Phalaenopsis/bellina x self/big"]
+        + violacea_split.question("Phalaenopsis/violacea x sib/small")
+        + ["moved 1 of 2 plants; 1 open question"]
     expect output_of("answer c 'Phalaenopsis/violacea x sib/small' 'Phalaenopsis bellina'").lines()
       == [
         "moved Phalaenopsis/violacea x sib/small -> Phalaenopsis/bellina x sib/small",
@@ -771,10 +752,8 @@ test "a double quote can begin a clone, but not a species' folder" with scenario
 
 test "a cross that abbreviates another genus before a grex is reported" with scenarios {
   with_plants(["Vanda/teres x Ascda. Yip Sum Wah/1"], () => {
-    expect load(vandas) == [
-      "left alone: Vanda/teres x Ascda. Yip Sum Wah/1 isn't under a species, or a cross of two that can be read",
-      "moved 0 of 0 plants; 0 open questions",
-    ]
+    expect load(vandas)
+      == [unread("Vanda/teres x Ascda. Yip Sum Wah/1"), "moved 0 of 0 plants; 0 open questions"]
   })
 }
 
@@ -836,14 +815,10 @@ test "a parent in brackets has its own label lines and questions" with scenarios
   with_plants([], () => {
     write_file("c/{filed}/1/label.txt", "seed parent origin: Borneo\n")
     write_file("c/{filed}/2/label.txt", "origin: Borneo\n")
-    expect load(violacea) == [
-      "moved {filed}/1 -> {settled}/1",
-      "question about {filed}/2",
-      "  seed parent Phalaenopsis violacea was split on 1995-01-01, and the label doesn't say which:",
-      "    1. Phalaenopsis bellina",
-      "    2. Phalaenopsis violacea",
-      "moved 1 of 2 plants; 1 open question",
-    ]
+    expect load(violacea)
+      == ["moved {filed}/1 -> {settled}/1"]
+        + violacea_split.question("{filed}/2", whose: "seed parent ")
+        + ["moved 1 of 2 plants; 1 open question"]
     expect output_of("answer c '{filed}/2' 'Phalaenopsis bellina' --for seed")
       .starts_with("moved {filed}/2 -> {settled}/2\n")
   })
@@ -865,10 +840,7 @@ test "any other cross in brackets is reported and left alone" with scenarios {
     "teres ('A' x 'B') 'C'",
   )
   with_plants(["Vanda/{folder}/1"], () => {
-    expect load(vandas) == [
-      "left alone: Vanda/{folder}/1 isn't under a species, or a cross of two that can be read",
-      "moved 0 of 0 plants; 0 open questions",
-    ]
+    expect load(vandas) == [unread("Vanda/{folder}/1"), "moved 0 of 0 plants; 0 open questions"]
   })
 }
 
@@ -900,7 +872,7 @@ test "a cross that a later list makes unreadable is where it would be if they ca
     write_file("arachnis", "2020-01-01\nArachnis a -> Arachnis b")
     _ = output_of("load c vandas")
     for command in ["load c arachnis", "load d vandas arachnis"] {
-      expect output_of(command).contains("left alone: {plant} isn't under a species")
+      expect output_of(command).contains(unread(plant))
     }
 
     expect tree("c") == tree("d")
@@ -921,13 +893,6 @@ test "a cross that one list makes readable and the next doesn't is where it was 
     expect read_file("c/{plant}/photo.jpg") == plant
     expect tree("c") == tree("d")
   })
-}
-
-// Leaves a plant under `kept`, with a record that says that it was first filed under `filed`.
-fn misfile(filed: Str, kept: Str) {
-  record = Record { filed_as: place("{filed}/1"), serial: 1, whereabouts: [place("{kept}/1")] }
-  write_file("c/{kept}/1/.refile.json", json.encode(record))
-  write_file("c/loaded-name-changes.txt", vandas)
 }
 
 test "tidy puts right a cross that was misfiled" with scenarios {
@@ -992,28 +957,22 @@ test "a plant goes back if the line that settled its split is corrected" with sc
       write_file("c/Phalaenopsis/{plant}/label.txt", label)
     }
 
-    expect output_of("tidy c").lines() == [
-      "moved Phalaenopsis/bellina x amboinensis/corrected -> Phalaenopsis/violacea x amboinensis/corrected",
-      "moved Phalaenopsis/bellina/corrected -> Phalaenopsis/violacea/corrected",
-      "question about Phalaenopsis/violacea x amboinensis/corrected",
-      "  seed parent Phalaenopsis violacea was split on 1995-01-01, and the label doesn't say which:",
-      "    1. Phalaenopsis bellina",
-      "    2. Phalaenopsis violacea",
-      "question about Phalaenopsis/violacea/corrected",
-      "  Phalaenopsis violacea was split on 1995-01-01, and the label doesn't say which:",
-      "    1. Phalaenopsis bellina",
-      "    2. Phalaenopsis violacea",
-      "moved 2 of 5 plants; 2 open questions",
-    ]
+    expect lines_of("tidy c")
+      == [
+        "moved Phalaenopsis/bellina x amboinensis/corrected -> Phalaenopsis/violacea x amboinensis/corrected",
+        "moved Phalaenopsis/bellina/corrected -> Phalaenopsis/violacea/corrected",
+      ]
+        + violacea_split.question(
+          "Phalaenopsis/violacea x amboinensis/corrected",
+          whose: "seed parent ",
+        )
+        + violacea_split.question("Phalaenopsis/violacea/corrected")
+        + ["moved 2 of 5 plants; 2 open questions"]
     expect not history_of("Phalaenopsis/violacea/corrected").any(line => line.contains("borneo"))
 
     _ = output_of("answer c Phalaenopsis/violacea/corrected 'Phalaenopsis bellina'")
     expect output_of("tidy c").ends_with("moved 0 of 5 plants; 1 open question\n")
   })
-}
-
-fn unread(plant: Str) -> Text {
-  "left alone: {plant} isn't under a species, or a cross of two that can be read"
 }
 
 test "three parents don't pass for two" with scenarios {
@@ -1126,15 +1085,16 @@ test "an answer that an earlier version saved is asked again only if it could me
       write_file("c/{genus}/a var. v/1/.refile.json", record.replace("#", genus))
     }
 
-    expect load("1990-01-01\nAus a var. v -> Aus a f. v\nBus a var. v -> Bus a f. v\n") == [
-      "moved Aus/a var. v/1 -> Aus/a f. v/1",
-      "moved Bus/a var. v/1 -> Bus/a f. v/1",
-      "question about Aus/a f. v/1",
-      "  Aus a f. v was split on 2000-01-01, and the label doesn't say which:",
-      "    1. Aus a f. v",
-      "    2. Aus a var. v f. v",
-      "moved 2 of 2 plants; 1 open question",
-    ]
+    split = Split {
+      name: "Aus a f. v",
+      date: "2000-01-01",
+      choices: ["Aus a f. v", "Aus a var. v f. v"],
+    }
+
+    expect load("1990-01-01\nAus a var. v -> Aus a f. v\nBus a var. v -> Bus a f. v\n")
+      == ["moved Aus/a var. v/1 -> Aus/a f. v/1", "moved Bus/a var. v/1 -> Bus/a f. v/1"]
+        + split.question("Aus/a f. v/1")
+        + ["moved 2 of 2 plants; 1 open question"]
   })
 }
 
@@ -1525,18 +1485,19 @@ test "a grex's own change and an open question come before the parents" with sce
   with_plants(plants, () => {
     write_file("genera", hybrid_genera)
     write_file("list", list)
-    expect output_of("load c list genera").lines() == [
-      "moved Ascocenda/Sunrise (Vanda teres x Ascocentrum curvifolium)/1 -> Papilionanda/Sunrise (Papilionanthe teres x Vanda curvifolia)/1",
-      "moved Ascocenda/Sunset (Vanda Josephine van Brero x Ascocentrum curvifolium)/1 -> Papilionanda/Sunset (Vanda Josephine van Brero x Vanda curvifolia)/1",
-      "moved Doritaenopsis/Phalaenopsis violacea x Doritis pulcherrima/1 -> Doritaenopsis/Phalaenopsis violacea x Phalaenopsis pulcherrima/1",
-      "moved Vanda/teres x Renanthera storiei/1 -> Papilionanthe/teres x Renanthera storiei/1",
-      "no hybrid genus for Papilionanthe x Renanthera: 1 plant",
-      "question about Doritaenopsis/Phalaenopsis violacea x Phalaenopsis pulcherrima/1",
-      "  seed parent Phalaenopsis violacea was split on 1995-01-01, and the label doesn't say which:",
-      "    1. Phalaenopsis bellina",
-      "    2. Phalaenopsis violacea",
-      "moved 4 of 4 plants; 1 open question",
-    ]
+    expect lines_of("load c list genera")
+      == [
+        "moved Ascocenda/Sunrise (Vanda teres x Ascocentrum curvifolium)/1 -> Papilionanda/Sunrise (Papilionanthe teres x Vanda curvifolia)/1",
+        "moved Ascocenda/Sunset (Vanda Josephine van Brero x Ascocentrum curvifolium)/1 -> Papilionanda/Sunset (Vanda Josephine van Brero x Vanda curvifolia)/1",
+        "moved Doritaenopsis/Phalaenopsis violacea x Doritis pulcherrima/1 -> Doritaenopsis/Phalaenopsis violacea x Phalaenopsis pulcherrima/1",
+        "moved Vanda/teres x Renanthera storiei/1 -> Papilionanthe/teres x Renanthera storiei/1",
+        "no hybrid genus for Papilionanthe x Renanthera: 1 plant",
+      ]
+        + violacea_split.question(
+          "Doritaenopsis/Phalaenopsis violacea x Phalaenopsis pulcherrima/1",
+          whose: "seed parent ",
+        )
+        + ["moved 4 of 4 plants; 1 open question"]
 
     waiting = "Doritaenopsis/Phalaenopsis violacea x Phalaenopsis pulcherrima/1"
     expect output_of("answer c '{waiting}' 'Phalaenopsis bellina'").lines() == [
@@ -1582,8 +1543,8 @@ test "names from nursery tags are read by the abbreviations that are declared" w
       "moved Doritaenopsis/Dor. pulcherrima x Phal. equestris/1 -> Phalaenopsis/pulcherrima x equestris/1",
       "moved Vanda/Arachnis Maggie Oei x V. teres/1 -> Papilachnis/Arachnis Maggie Oei x Papilionanthe teres/1",
       "moved Vandopsis/V. parishii/1 -> Phalaenopsis/Phalaenopsis hygrochila/1",
-      "left alone: Vanda/Ascda. Yip Sum Wah/1 isn't under a species, or a cross of two that can be read",
-      "left alone: Vanda/coerulea x Rhy. coelestis/1 isn't under a species, or a cross of two that can be read",
+      unread("Vanda/Ascda. Yip Sum Wah/1"),
+      unread("Vanda/coerulea x Rhy. coelestis/1"),
       "moved 5 of 6 plants; 0 open questions",
     ]
   })
@@ -1636,10 +1597,6 @@ const not_borneo = """
   Phalaenopsis violacea -> Phalaenopsis bellina [origin: Borneo] | Phalaenopsis violacea [origin: not Borneo]
   """
 
-fn write_labels(species: Str, labels: [(Str, Str)]) {
-  for (plant, label) in labels { write_file("c/{species}/{plant}/label.txt", label) }
-}
-
 test "the old name keeps every plant that's from somewhere else" with scenarios {
   with_plants([], () => {
     write_labels("Phalaenopsis/violacea", [
@@ -1661,15 +1618,6 @@ test "the old name keeps every plant that's from somewhere else" with scenarios 
   })
 }
 
-fn violacea_question(plant: Str, reason: Str = "doesn't say which") -> List<Text> {
-  [
-    "question about Phalaenopsis/violacea/{plant}",
-    "  Phalaenopsis violacea was split on 1995-01-01, and the label {reason}:",
-    "    1. Phalaenopsis bellina",
-    "    2. Phalaenopsis violacea",
-  ]
-}
-
 test "a label that only mentions what's ruled out fits neither clue" with scenarios {
   with_plants([], () => {
     write_labels("Phalaenopsis/violacea", [
@@ -1679,7 +1627,9 @@ test "a label that only mentions what's ruled out fits neither clue" with scenar
       ("d", "origin: Perak, Malaya\n"),
     ])
     expect load(not_borneo)
-      == violacea_question("a") + violacea_question("b") + ["moved 0 of 4 plants; 2 open questions"]
+      == violacea_split.question("Phalaenopsis/violacea/a")
+        + violacea_split.question("Phalaenopsis/violacea/b")
+        + ["moved 0 of 4 plants; 2 open questions"]
   })
 }
 
@@ -1690,9 +1640,9 @@ test "a label that's silent, or says both, is asked about" with scenarios {
       ("c", "origin: Borneo\norigin: not Borneo\n"),
     ])
     expect load(not_borneo)
-      == violacea_question("a")
-        + violacea_question("b")
-        + violacea_question("c", "points to more than one")
+      == violacea_split.question("Phalaenopsis/violacea/a")
+        + violacea_split.question("Phalaenopsis/violacea/b")
+        + violacea_split.question("Phalaenopsis/violacea/c", label: two_ways)
         + ["moved 0 of 3 plants; 3 open questions"]
   })
 }
@@ -1708,34 +1658,22 @@ test "every fact that shares a clue's brackets has to fit" with scenarios {
     ])
     split =
       "Aus lata -> Aus nova [lip: not red; lip: NOT  pink; scent: none] | Aus rubra [lip: red]"
-    expect load("2012-05-31\n{split}") == [
-      "moved Aus/lata/a -> Aus/nova/a",
-      "moved Aus/lata/c -> Aus/nova/c",
-      "moved Aus/lata/d -> Aus/rubra/d",
-      "question about Aus/lata/b",
-      "  Aus lata was split on 2012-05-31, and the label doesn't say which:",
-      "    1. Aus nova",
-      "    2. Aus rubra",
-      "question about Aus/lata/e",
-      "  Aus lata was split on 2012-05-31, and the label doesn't say which:",
-      "    1. Aus nova",
-      "    2. Aus rubra",
-      "moved 3 of 5 plants; 2 open questions",
-    ]
+    lata_split = Split { name: "Aus lata", date: "2012-05-31", choices: ["Aus nova", "Aus rubra"] }
+    expect load("2012-05-31\n{split}")
+      == [
+        "moved Aus/lata/a -> Aus/nova/a",
+        "moved Aus/lata/c -> Aus/nova/c",
+        "moved Aus/lata/d -> Aus/rubra/d",
+      ]
+        + lata_split.question("Aus/lata/b")
+        + lata_split.question("Aus/lata/e")
+        + ["moved 3 of 5 plants; 2 open questions"]
   })
 }
 
 test "a clue with not may make a label point two ways, and an answer overrules it" with scenarios {
-  questions: List<Text> = [
-    "question about Aus/lata/a",
-    "  Aus lata was split on 2012-05-31, and the label points to more than one:",
-    "    1. Aus fissa",
-    "    2. Aus nova",
-    "question about Aus/lata/c",
-    "  Aus lata was split on 2012-05-31, and the label doesn't say which:",
-    "    1. Aus fissa",
-    "    2. Aus nova",
-  ]
+  lata_split = Split { name: "Aus lata", date: "2012-05-31", choices: ["Aus fissa", "Aus nova"] }
+  questions = lata_split.question("Aus/lata/a", label: two_ways) + lata_split.question("Aus/lata/c")
   with_plants([], () => {
     write_labels("Aus/lata", [
       ("a", "origin: Bali\nlip: notched\n"),
@@ -1780,8 +1718,6 @@ test "a list that an earlier version loaded is read the new way" with scenarios 
   })
 }
 
-const borneo = "2000-01-01\nAus a -> Aus a | Aus n [origin: Borneo]\n"
-
 test "an older list doesn't override an answer" with scenarios {
   with_plants([], () => {
     write_file("c/loaded-name-changes.txt", borneo)
@@ -1794,15 +1730,6 @@ test "an older list doesn't override an answer" with scenarios {
       "moved 2 of 2 plants; 0 open questions",
     ]
   })
-}
-
-fn aus_question(plant: Str) -> List<Text> {
-  [
-    "question about Aus/a/{plant}",
-    "  Aus a was split on 2000-01-01, and the label doesn't say which:",
-    "    1. Aus a",
-    "    2. Aus n",
-  ]
 }
 
 const borneo_or_not = "2000-01-01\nAus a -> Aus a [origin: Borneo] | Aus n [origin: not Borneo]\n"
@@ -1821,7 +1748,7 @@ test "an origin that isn't known doesn't pass for somewhere else" with scenarios
     ])
     expect load(borneo_or_not)
       == ["6", "7", "8"].map(plant => "moved Aus/a/{plant} -> Aus/n/{plant}")
-        + ["1", "2", "3", "4", "5"].flat_map(plant => aus_question(plant))
+        + ["1", "2", "3", "4", "5"].flat_map(plant => aus_a_split.question("Aus/a/{plant}"))
         + ["moved 3 of 8 plants; 5 open questions"]
   })
 }
@@ -1836,16 +1763,20 @@ test "a name line may write a natural hybrid as the list does" with scenarios {
       ("teres/c", "Name: vanda x boumaniae\n"),
       ("teres x dearei/d", "seed parent name: Vanda x boumaniae\n"),
     ])
-    expect load(boumaniae) == [
-      "moved Vanda/teres x dearei/d -> Vanda/×boumaniae x dearei/d",
-      "moved Vanda/teres/a -> Vanda/×boumaniae/a",
-      "moved Vanda/teres/c -> Vanda/×boumaniae/c",
-      "question about Vanda/teres/b",
-      "  Vanda teres was split on 2000-01-01, and the label points to more than one:",
-      "    1. Vanda insignis",
-      "    2. Vanda ×boumaniae",
-      "moved 3 of 4 plants; 1 open question",
-    ]
+    split = Split {
+      name: "Vanda teres",
+      date: "2000-01-01",
+      choices: ["Vanda insignis", "Vanda ×boumaniae"],
+    }
+
+    expect load(boumaniae)
+      == [
+        "moved Vanda/teres x dearei/d -> Vanda/×boumaniae x dearei/d",
+        "moved Vanda/teres/a -> Vanda/×boumaniae/a",
+        "moved Vanda/teres/c -> Vanda/×boumaniae/c",
+      ]
+        + split.question("Vanda/teres/b", label: two_ways)
+        + ["moved 3 of 4 plants; 1 open question"]
   })
 }
 
@@ -1961,7 +1892,7 @@ test "a remembered line outlasts older lists that come one at a time" with scena
     write_labels("Bus/a", [("3", "origin: Sumatra\n")])
     expect load("1980-01-01\nBus a -> Aus a\n")
       == ["moved Bus/a/1 -> Aus/n/1", "moved Bus/a/2 -> Aus/n/2", "moved Bus/a/3 -> Aus/a/3"]
-        + aus_question("3")
+        + aus_a_split.question("Aus/a/3")
         + ["moved 3 of 3 plants; 1 open question"]
   })
 }
