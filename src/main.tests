@@ -42,7 +42,7 @@ pub fn tree(top: Str = "c") -> List<(Text, Text?)> {
   })
 }
 
-fn expect_refusal(command: Str, message: Str) {
+pub fn expect_refusal(command: Str, message: Str) {
   before = tree()
   expect run_command(command) == CommandResult { exit_code: 1, stderr: "refile: {message}\n" }
   expect tree() == before
@@ -57,12 +57,12 @@ pub fn load(list: Str) -> List<Text> {
   lines_of("load c list")
 }
 
-fn history_of(plant: Str) -> List<Text> {
+pub fn history_of(plant: Str) -> List<Text> {
   text = read_file("c/{plant}/name-history.txt") else panic("no history")
   text.cut_text("\n\n---").0.lines().map(line => copy line)
 }
 
-fn write_labels(species: Str, labels: [(Str, Str)]) {
+pub fn write_labels(species: Str, labels: [(Str, Str)]) {
   for (plant, label) in labels { write_file("c/{species}/{plant}/label.txt", label) }
 }
 
@@ -158,78 +158,6 @@ test "a reader that goes away ends the tool with 141, once the work is done" wit
   })
 }
 
-test "every plant is left a history of its names" with scenarios {
-  with_plants(["Aus/a/1", "Aus/c x a/1", "Aus/z/1"], () => {
-    for plant in ["Aus/a/1", "Aus/c x a/1"] { write_file("c/{plant}/label.txt", "origin: Borneo") }
-    _ = output_of("load c move split lump")
-    expect history_of("Aus/z/1") == ["Filed under Aus/z", "Kept under Aus/z"]
-    expect history_of("Bus/c/1") == [
-      "Filed under Aus/a",
-      "2000-01-01  Aus a became Bus a",
-      "2005-01-01  Bus a was split: it's Bus b, by the label (origin: borneo)",
-      "2010-01-01  Bus b became Bus c",
-      "Kept under Bus/c",
-    ]
-
-    // Where a hybrid came from says nothing about its parents.
-    expect history_of("Bus/c x a/1") == [
-      "Filed under Aus/c x a",
-      "2000-01-01  pollen parent Aus a became Bus a",
-      "2005-01-01  pollen parent Bus a was split: is it Bus a or Bus b?",
-      "2010-01-01  seed parent Aus c became Bus c",
-      "Kept under Bus/c x a",
-    ]
-  })
-}
-
-test "an answer moves one plant, lasts, and can be corrected" with scenarios {
-  with_plants(["Aus/a/1", "Aus/a/2"], () => {
-    _ = output_of("load c move split")
-    expect_refusal("answer c Aus/a/1 'Bus b'", "there's no plant at Aus/a/1")
-    expect_refusal("answer c Bus/a/1 'Bus z'", "no such split offers this plant the name Bus z")
-    expect output_of("answer c c/Bus/a/1/ 'Bus b'")
-      .starts_with("moved Bus/a/1 -> Bus/b/1\nquestion about Bus/a/2\n")
-    expect output_of("load c lump").starts_with("moved Bus/b/1 -> Bus/c/1\nquestion")
-    expect output_of("answer c Bus/c/1 'Bus a'").starts_with("moved Bus/c/1 -> Bus/a/1\nquestion")
-    expect history_of("Bus/a/1")[2..]
-      == ["2005-01-01  Bus a was split: it's Bus a, by the owner's answer", "Kept under Bus/a"]
-  })
-}
-
-test "an answer that could be about either parent has to say which" with scenarios {
-  with_plants(["Bus/a x a/1"], () => {
-    _ = output_of("load c split")
-    expect_refusal(
-      "answer c 'Bus/a x a/1' 'Bus b'",
-      "several splits offer Bus b, so add --date 2005-01-01 --for seed or --date 2005-01-01 --for pollen",
-    )
-    expect output_of("answer c 'Bus/a x a/1' 'Bus b' --for pollen")
-      .contains("question about Bus/a x b/1\n  seed parent Bus a")
-  })
-}
-
-test "an answer that two splits of one day offer has to say which" with scenarios {
-  with_plants(["Bus/a/1"], () => {
-    write_file("again", "2005-01-01\nBus b -> Bus b | Bus d")
-    _ = output_of("load c split again")
-    _ = output_of("answer c Bus/a/1 'Bus b'")
-    that_day = "--date 2005-01-01 --for plant"
-    expect_refusal(
-      "answer c Bus/b/1 'Bus b' {that_day}",
-      "several splits offer Bus b, so add {that_day} --split \"Bus a\" or {that_day} --split \"Bus b\"",
-    )
-    for wrong in ["--split 'Bus d'", "--split b", "--date 2005-01-02", "--for seed"] {
-      expect_refusal(
-        "answer c Bus/b/1 'Bus b' {wrong}",
-        "no such split offers this plant the name Bus b",
-      )
-    }
-
-    expect output_of("answer c Bus/b/1 'Bus b' --split 'Bus B'")
-      == "moved 0 of 1 plant; 0 open questions\n"
-  })
-}
-
 test "a folder that the owner renames keeps its new name, its answers and its history"
     with scenarios {
   with_plants(["Aus/a/1"], () => {
@@ -297,35 +225,6 @@ test "a plant goes beside a loose file that has its name" with scenarios {
     write_file("c/Bus/a/1", "a note")
     expect output_of("load c move").starts_with("moved Aus/a/1 -> Bus/a/1 (was Aus a)\n")
     expect read_file("c/Bus/a/1") == "a note"
-  })
-}
-
-test "the owner's notes in a history stay with the plant, and what's passed over is reported"
-    with scenarios {
-  with_plants(["Aus/a/1"], () => {
-    write_file("c/Aus/a/1/name-history.txt", "Bought as Aus z.\n")
-    write_file("c/Aus/z/care.txt", "")
-    expect output_of("load c move").lines() == [
-      "moved Aus/a/1 -> Bus/a/1",
-      "left alone: Aus/z has files but no plant's folder",
-      "moved 1 of 1 plant; 0 open questions",
-    ]
-
-    path = "c/Bus/a/1/name-history.txt"
-    written = read_file(path) else panic("no history")
-    write_file(path, "{written}Flowered in May.\n")
-    _ = output_of("load c split")
-    expect read_file(path)?.ends_with("below it ---\nBought as Aus z.\nFlowered in May.\n") == true
-  })
-}
-
-test "a plant that has lost its record keeps its history" with scenarios {
-  with_plants(["Aus/a/1"], () => {
-    _ = output_of("load c move")
-    before = history_of("Bus/a/1")
-    remove_file("c/Bus/a/1/.refile.json")
-    _ = output_of("tidy c")
-    expect history_of("Bus/a/1") == before + ["Filed under Bus/a", "Kept under Bus/a"]
   })
 }
 
@@ -1659,20 +1558,6 @@ test "a list that an earlier version loaded is read the new way" with scenarios 
     write_file("c/loaded-name-changes.txt", "2012-05-31\nAus a -> Aus a | Aus b [lip: not red]\n")
     write_file("c/Aus/a/1/label.txt", "lip: white")
     expect output_of("tidy c") == "moved Aus/a/1 -> Aus/b/1\nmoved 1 of 1 plant; 0 open questions\n"
-  })
-}
-
-test "an older list doesn't override an answer" with scenarios {
-  with_plants([], () => {
-    write_file("c/loaded-name-changes.txt", borneo)
-    write_labels("Aus/a var. alba", [("1", "origin: Borneo\n"), ("2", "origin: Borneo\n")])
-    expect output_of("answer c 'Aus/a var. alba/1' 'Aus a var. alba'").lines()
-      == ["moved Aus/a var. alba/2 -> Aus/n var. alba/2", "moved 1 of 2 plants; 0 open questions"]
-    expect load("1990-01-01\nAus a var. alba -> Aus a f. alba\n") == [
-      "moved Aus/a var. alba/1 -> Aus/a f. alba/1",
-      "moved Aus/n var. alba/2 -> Aus/n f. alba/2",
-      "moved 2 of 2 plants; 0 open questions",
-    ]
   })
 }
 
