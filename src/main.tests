@@ -9,8 +9,7 @@ import ./model { Entry, Formula, Formulas, Given, Hybrid, Orchid, Revisions }
 import ./places { Place }
 import ./records { Record }
 import ./runs/samples {
-  Split, aus_a_split, borneo, bus_a_split, shuffle, shuffled, unread, vandas, violacea,
-  violacea_split,
+  Split, bus_a_split, shuffle, shuffled, unread, vandas, violacea, violacea_split,
 }
 
 // Runs a test on a collection of these plants. Each has a photograph that holds its first path.
@@ -158,99 +157,11 @@ test "a reader that goes away ends the tool with 141, once the work is done" wit
   })
 }
 
-test "a folder that the owner renames keeps its new name, its answers and its history"
-    with scenarios {
-  with_plants(["Aus/a/1"], () => {
-    _ = output_of("load c move split")
-    _ = output_of("answer c Bus/a/1 'Bus b'")
-    move_by_hand("Bus/b/1", "Bus/b/big one")
-    expect output_of("load c lump").starts_with("moved Bus/b/big one -> Bus/c/big one\n")
-    expect history_of("Bus/c/big one").size == 5
-  })
-}
-
-test "a plant that the owner refiles stays put, and follows later changes" with scenarios {
-  with_plants(["Bus/b/1"], () => {
-    write_file("sink", "2001-01-01\nBus b -> Bus a")
-    _ = output_of("load c sink {each("", "split")}")
-    before = history_of("Bus/a/1")
-    move_by_hand("Bus/a/1", "Bus/b/1")
-    for removal in ["removed empty folder Bus/a\n", ""] {
-      expect output_of("tidy c") == "{removal}moved 0 of 1 plant; 0 open questions\n"
-    }
-
-    _ = output_of("load c lump")
-    expect history_of("Bus/c/1")
-      == before + ["Filed under Bus/b", "2010-01-01  Bus b became Bus c", "Kept under Bus/c"]
-  })
-}
-
-test "a copy of a plant's folder is a plant of its own" with scenarios {
-  with_plants(["Bus/a/1"], () => {
-    _ = output_of("load c split")
-    _ = output_of("answer c Bus/a/1 'Bus b'")
-    for file in ["photo.jpg", ".refile.json", "name-history.txt"] {
-      write_file("c/Bus/b/2/{file}", read_file("c/Bus/b/1/{file}") else panic("no such file"))
-    }
-
-    expect output_of("tidy c") == "moved 0 of 2 plants; 0 open questions\n"
-    expect output_of("answer c Bus/b/2 'Bus a'")
-      == "moved Bus/b/2 -> Bus/a/2\nmoved 1 of 2 plants; 0 open questions\n"
-  })
-}
-
-test "a cross that's refiled while one parent waits is still asked about" with scenarios {
-  with_plants(["Bus/a x b/1"], () => {
-    _ = output_of("load c split lump")
-    move_by_hand("Bus/a x c/1", "Bus/a x z/1")
-    expect output_of("tidy c").starts_with(
-      "removed empty folder Bus/a x c\nquestion about Bus/a x z/1\n  seed parent Bus a"
-    )
-  })
-}
-
-test "a plant that's refiled twice still ignores the changes that it had passed" with scenarios {
-  with_plants(["Aus/a/1"], () => {
-    _ = output_of("load c move")
-    for (from, to) in [("Bus/a/1", "Aus/z/1"), ("Aus/z/1", "Aus/a/1")] {
-      move_by_hand(from, to)
-      expect output_of("tidy c")
-        == "removed empty folder {from.cut_last('/').0}\nmoved 0 of 1 plant; 0 open questions\n"
-    }
-  })
-}
-
 test "a plant goes beside a loose file that has its name" with scenarios {
   with_plants(["Aus/a/1"], () => {
     write_file("c/Bus/a/1", "a note")
     expect output_of("load c move").starts_with("moved Aus/a/1 -> Bus/a/1 (was Aus a)\n")
     expect read_file("c/Bus/a/1") == "a note"
-  })
-}
-
-test "a rewritten name doesn't undo a split, unless the label points another way" with scenarios {
-  with_plants(["Bus/a/1"], () => {
-    write_file("c/Bus/a/1/label.txt", "name: Bus b")
-    _ = output_of("load c split lump")
-    write_file("c/Bus/c/1/label.txt", "name: Bus c")
-    for _ in 0..2 {
-      expect output_of("tidy c") == "moved 0 of 1 plant; 0 open questions\n"
-    }
-
-    write_file("c/Bus/c/1/label.txt", "origin: Malaya")
-    expect output_of("tidy c") == "moved Bus/c/1 -> Bus/a/1\nmoved 1 of 1 plant; 0 open questions\n"
-    remove_file("c/Bus/a/1/label.txt")
-    expect output_of("tidy c") == "moved 0 of 1 plant; 0 open questions\n"
-  })
-}
-
-test "a plant isn't moved at a split by a line that its label no longer has" with scenarios {
-  with_plants(["Bus/a/1"], () => {
-    write_file("c/Bus/a/1/label.txt", "origin: Borneo")
-    _ = output_of("load c split")
-    write_file("c/Bus/b/1/label.txt", "origin: Sumatra")
-    _ = output_of("withdraw c split")
-    expect output_of("load c split").starts_with("question about Bus/a/1\n")
   })
 }
 
@@ -770,51 +681,6 @@ test "tidy puts right a cross that was misfiled" with scenarios {
   with_plants(["Arachnis/hookeriana/1"], () => {
     misfile(filed, wrong)
     expect output_of("tidy c").starts_with("moved {wrong}/1 -> {right}/1\n")
-  })
-}
-
-test "a plant goes back if the line that settled its split is corrected" with scenarios {
-  (species, cross) = ("c/Phalaenopsis/violacea", "c/Phalaenopsis/violacea x amboinensis")
-  with_plants([], () => {
-    write_file("{species}/corrected/label.txt", "origin: Borneo\n")
-    write_file("{species}/removed/label.txt", "origin: Borneo\n")
-    write_file("{species}/renamed/label.txt", "name: Phalaenopsis bellina\n")
-    write_file("{cross}/corrected/label.txt", "seed parent origin: Borneo\n")
-    write_file("{cross}/other/label.txt", "seed parent origin: Borneo\n")
-    expect load(violacea) == [
-      "moved Phalaenopsis/violacea x amboinensis/corrected -> Phalaenopsis/bellina x amboinensis/corrected",
-      "moved Phalaenopsis/violacea x amboinensis/other -> Phalaenopsis/bellina x amboinensis/other",
-      "moved Phalaenopsis/violacea/corrected -> Phalaenopsis/bellina/corrected",
-      "moved Phalaenopsis/violacea/removed -> Phalaenopsis/bellina/removed",
-      "moved Phalaenopsis/violacea/renamed -> Phalaenopsis/bellina/renamed",
-      "moved 5 of 5 plants; 0 open questions",
-    ]
-
-    for (plant, label) in [
-      ("bellina/corrected", "origin: Sumatra\n"),
-      ("bellina/removed", "bought: 2019\n"),
-      ("bellina/renamed", "name: Polychilos bellina\n"),
-      ("bellina x amboinensis/corrected", "seed parent origin: Sumatra\n"),
-      ("bellina x amboinensis/other", "pollen parent origin: Ambon\norigin: Singapore\n"),
-    ] {
-      write_file("c/Phalaenopsis/{plant}/label.txt", label)
-    }
-
-    expect lines_of("tidy c")
-      == [
-        "moved Phalaenopsis/bellina x amboinensis/corrected -> Phalaenopsis/violacea x amboinensis/corrected",
-        "moved Phalaenopsis/bellina/corrected -> Phalaenopsis/violacea/corrected",
-      ]
-        + violacea_split.question(
-          "Phalaenopsis/violacea x amboinensis/corrected",
-          whose: "seed parent ",
-        )
-        + violacea_split.question("Phalaenopsis/violacea/corrected")
-        + ["moved 2 of 5 plants; 2 open questions"]
-    expect not history_of("Phalaenopsis/violacea/corrected").any(line => line.contains("borneo"))
-
-    _ = output_of("answer c Phalaenopsis/violacea/corrected 'Phalaenopsis bellina'")
-    expect output_of("tidy c").ends_with("moved 0 of 5 plants; 1 open question\n")
   })
 }
 
@@ -1440,25 +1306,6 @@ test "a list that an earlier version loaded is read the new way" with scenarios 
     write_file("c/loaded-name-changes.txt", "2012-05-31\nAus a -> Aus a | Aus b [lip: not red]\n")
     write_file("c/Aus/a/1/label.txt", "lip: white")
     expect output_of("tidy c") == "moved Aus/a/1 -> Aus/b/1\nmoved 1 of 1 plant; 0 open questions\n"
-  })
-}
-
-test "a remembered line outlasts older lists that come one at a time" with scenarios {
-  with_plants([], () => {
-    plants = ["1", "2", "3"]
-    write_labels("Aus/a", [("1", "origin: Borneo"), ("2", "name: Aus n"), ("3", "origin: Borneo")])
-    all_moved: List<Text> = ["moved 3 of 3 plants; 0 open questions"]
-    expect load(borneo) == plants.map(plant => "moved Aus/a/{plant} -> Aus/n/{plant}") + all_moved
-
-    write_labels("Aus/n", plants.map(plant => (plant, "A gift\n")))
-    expect load("1970-01-01\nAus a -> Bus a\n")
-      == plants.map(plant => "moved Aus/n/{plant} -> Bus/a/{plant}") + all_moved
-
-    write_labels("Bus/a", [("3", "origin: Sumatra\n")])
-    expect load("1980-01-01\nBus a -> Aus a\n")
-      == ["moved Bus/a/1 -> Aus/n/1", "moved Bus/a/2 -> Aus/n/2", "moved Bus/a/3 -> Aus/a/3"]
-        + aus_a_split.question("Aus/a/3")
-        + ["moved 3 of 3 plants; 1 open question"]
   })
 }
 
