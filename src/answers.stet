@@ -4,6 +4,7 @@ import time { Date }
 import ./changes { Change }
 import ./events { Event }
 import ./labels { Role }
+import ./legacy
 import ./names { Name }
 import ./splits { Verdict }
 
@@ -55,39 +56,15 @@ pub spec fn concerns(answer: Answer, role: Role, change: Change) -> Bool {
 }
 
 // An answer picks one of the split's names, and the plant keeps whatever it arrives with.
-pub spec fn picks(answer: Answer, event: Event, name: Name) -> Bool {
-  (answer.branch else branch_behind(answer.choice, event)) is some(branch)
+pub spec fn picks(answer: Answer, event: Event, first_name: Name, name: Name) -> Bool {
+  (answer.branch else legacy.branch_behind(answer.choice, event, first_name)) is some(branch)
     and event.change.old_name.words.size <= event.name.words.size
     and name.words == branch.words + event.name.words[event.change.old_name.words.size..]
     and any choice in event.choices() { choice.name == name }
 }
 
-pub fn Answer.verdict_on(self, event: Event) -> Verdict {
-  branch = (copy @branch) else branch_behind(@choice, event)
+// The name that the plant set out with matters only if the answer was saved without its branch.
+pub fn Answer.verdict_on(self, event: Event, first_name: Name) -> Verdict {
+  branch = (copy @branch) else legacy.branch_behind(@choice, event, first_name)
   splits.settle_by_answer(event.choices(), branch.map(picked => event.name_under(picked)))
-}
-
-// Works out the branch of an answer that was saved without one. It may not tell which, if one of
-// the split's names is a variety of another.
-fn branch_behind(choice: Name, event: Event) -> Name? {
-  claim if result is some(branch) { branch.words.is_prefix_of(choice.words) }
-
-  change = event.change
-  listed = change.outcome.names()
-  meant = if listed.any(branch => would_offer(change, event.name, branch, choice)) {
-    // She may have answered before a list changed the plant's variety.
-    listed.filter(branch => {
-      would_offer(change, event.name, branch, choice)
-        or would_offer(change, event.first_name, branch, choice)
-    })
-  } else {
-    listed.filter(branch => choice.ranks().has(branch))
-  }
-
-  if meant is [only] { only } else { none }
-}
-
-fn would_offer(split: Change, arriving: Name, branch: Name, choice: Name) -> Bool {
-  split.old_name.words.size <= arriving.words.size
-    and arriving.with_rank_renamed(split.old_name, branch) == choice
 }

@@ -4,8 +4,8 @@ import ./clues
 import ./names { Name }
 import ./splits
 
-// A change, the name that the plant had when it met it, and the one that it set out with.
-pub data Event { name: Name, change: Change, first_name: Name }
+// A change, and the name that the plant had when it met it.
+pub data Event { name: Name, change: Change }
 
 // Returns the names to choose among, which is none unless the change is a split.
 pub fn Event.choices(self) -> List<Branch> {

@@ -9,9 +9,11 @@ import ./memory { Citation, contradicts, is_cited_at }
 import ./names { Name }
 import ./splits { Verdict, points_only_to, points_to }
 
-// All that's known about one plant, or about one parent of a hybrid.
+// All that's known about one plant, or about one parent of a hybrid, whose chain begins at
+// `first_name`.
 pub data Evidence {
   role: Role,
+  first_name: Name,
   facts: List<Fact> = [],
   answers: List<Answer> = [],
   recalled: List<Citation> = [],
@@ -43,7 +45,7 @@ spec fn standing_facts(evidence: Evidence, event: Event) -> [Fact] {
 
 pub spec fn settles_as(evidence: Evidence, event: Event, name: Name) -> Bool {
   match answer_about(evidence, event) {
-    some(answer) => picks(answer, event, name)
+    some(answer) => picks(answer, event, evidence.first_name, name)
     none => points_only_to(standing_facts(evidence, event), event.choices(), name)
   }
 }
@@ -70,7 +72,7 @@ pub fn Evidence.verdict_on(self, event: Event) -> Verdict {
   change = event.change
   if @answers.first_where(given => given.is_about(@role, change.date, change.old_name))
       is some(answer) {
-    return answer.verdict_on(event)
+    return answer.verdict_on(event, @first_name)
   }
 
   verdict = splits.settle_by_label(event.choices(), event.facts_shown_by(@facts))

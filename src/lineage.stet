@@ -90,7 +90,8 @@ spec fn name_after(first: Name, steps: [Step]) -> Name {
   if steps.size == 0 { first } else { steps[steps.size - 1].new_name }
 }
 
-pub fn follow(register: Register, first: Name, evidence: Evidence) -> Lineage {
+pub fn follow(register: Register, evidence: Evidence) -> Lineage {
+  spec first = evidence.first_name
   spec cutoff = evidence.ignores_changes_before
 
   proved require evidence.is_consistent()
@@ -156,13 +157,13 @@ pub fn follow(register: Register, first: Name, evidence: Evidence) -> Lineage {
     every step in result.steps { step.event.change.outcome is :rename(_) }
   }
 
-  var name = first, steps = List<Step>()
+  var name = evidence.first_name, steps = List<Step>()
   while next_change(register, name, steps, evidence.ignores_changes_before) is some(change) {
     // This is why only the last step's date has to be looked at.
     invariant runs_forward(steps, cutoff)
     decreases register.held().count(held => every step in steps { step.event.change != held })
 
-    event = Event { name, change, first_name: first }
+    event = Event { name, change }
     step = match change.outcome {
       :rename(renamed) => Step {
         event,

@@ -1,9 +1,23 @@
 import ./answers { Answer }
+import ./changes { Fact }
 import ./helpers { date, name, register_of }
 
 // Returns the names along the way, and then a question mark if it stops at a split.
-fn chain(list: Str, first: Str, evidence: Evidence = Evidence { role: :plant }) -> Text {
-  lineage = follow(register_of(list), name(first), evidence)
+fn chain(
+  list: Str,
+  first: Str,
+  facts: List<Fact> = [],
+  answers: List<Answer> = [],
+  cutoff: Date? = none,
+) -> Text {
+  lineage = follow(register_of(list), Evidence {
+    role: :plant,
+    first_name: name(first),
+    facts,
+    answers,
+    ignores_changes_before: cutoff,
+  })
+
   passed = lineage.steps.map(step => " > {step.new_name}").join("")
   "{first}{passed}{if lineage.question is none { "" } else { "?" }}"
 }
@@ -35,33 +49,25 @@ const split_twice = """
   Aus -> Bus
   """
 
-fn answered(choice: Str, role: Role = :plant) -> Evidence {
-  answer = Answer {
-    role,
-    date: date("1990-01-01"),
-    split_name: name("Aus a"),
-    choice: name(choice),
-  }
-
-  Evidence { role: :plant, answers: [answer] }
+fn answered(choice: Str, role: Role = :plant) -> List<Answer> {
+  [Answer { role, date: date("1990-01-01"), split_name: name("Aus a"), choice: name(choice) }]
 }
 
 test "later changes wait for a split, and an answer settles only its own" {
   expect chain(split_twice, "Aus a") == "Aus a?"
-  expect chain(split_twice, "Aus a", answered("Aus b")) == "Aus a > Aus b > Bus b"
-  expect chain(split_twice, "Aus a", answered("Aus a")) == "Aus a > Aus a?"
-  expect chain(split_twice, "Aus a", answered("Aus b", :seed)) == "Aus a?"
+  expect chain(split_twice, "Aus a", answers: answered("Aus b")) == "Aus a > Aus b > Bus b"
+  expect chain(split_twice, "Aus a", answers: answered("Aus a")) == "Aus a > Aus a?"
+  expect chain(split_twice, "Aus a", answers: answered("Aus b", :seed)) == "Aus a?"
 }
 
 test "an answer overrules the label" {
   list = "1990-01-01\nAus a -> Aus a [origin: Malaya] | Aus b [origin: Borneo]"
-  evidence = Evidence { ..answered("Aus a alba"), facts: [Fact("origin", "Borneo")] }
-  expect chain(list, "Aus a alba", evidence) == "Aus a alba > Aus a alba"
+  expect chain(list, "Aus a alba", [Fact("origin", "Borneo")], answered("Aus a alba"))
+    == "Aus a alba > Aus a alba"
 }
 
 test "changes before the cutoff are ignored" {
-  evidence = Evidence { role: :plant, ignores_changes_before: date("2010-01-01") }
-  expect chain(split_twice, "Aus a", evidence) == "Aus a > Bus a"
+  expect chain(split_twice, "Aus a", cutoff: date("2010-01-01")) == "Aus a > Bus a"
 }
 
 test "a plant meets each change once, even if that day's others bring it back under one" {
@@ -71,6 +77,5 @@ test "a plant meets each change once, even if that day's others bring it back un
 }
 
 test "a genus that's called Not makes no clue of what a plant is not" {
-  evidence = Evidence { role: :plant, facts: [Fact("name", "Aus a")] }
-  expect chain("2000-01-01\nAus a -> Not b | Aus c", "Aus a", evidence) == "Aus a?"
+  expect chain("2000-01-01\nAus a -> Not b | Aus c", "Aus a", [Fact("name", "Aus a")]) == "Aus a?"
 }

@@ -115,9 +115,16 @@ spec fn Found.recalled(self, register: Register) -> List<Citation> {
   memory.recall(@saved()?.citations else [], @label, register)
 }
 
-spec fn Found.evidence(self, role: Role, record: Record, register: Register) -> Evidence {
+spec fn Found.evidence(
+  self,
+  role: Role,
+  first_name: Name,
+  record: Record,
+  register: Register,
+) -> Evidence {
   Evidence {
     role,
+    first_name,
     facts: @label.facts_about(role),
     answers: record.answers,
     recalled: @recalled(register),
@@ -136,7 +143,7 @@ spec fn follows_each_name(
   opaque
   names = taxon?.names() else []
   lineages.size == names.size and every at, (role, name) in names {
-    lineages[at] == lineage.follow(register, name, found.evidence(role, record, register))
+    lineages[at] == lineage.follow(register, found.evidence(role, name, record, register))
   }
 }
 
@@ -327,8 +334,9 @@ fn follow_each_name(
     .filter_map(date => date)
     .max()
   (taxon?.names() else []).map(((role, name)) => {
-    lineage.follow(register, name, Evidence {
+    lineage.follow(register, Evidence {
       role,
+      first_name: name,
       facts: found.label.facts_about(role),
       answers: copy record.answers,
       recalled: copy recalled,

@@ -2,10 +2,8 @@
 import json { Json }
 import time { Date }
 import ./answers { Answer, is_same_split }
-import ./changes { Fact }
 import ./history
 import ./memory { Citation }
-import ./names { Name }
 import ./places { Place }
 
 pub const file_name = ".refile.json"
@@ -36,21 +34,6 @@ pub data Record {
 }
 
 pub Record is Json { is_saved = true }
-
-// Earlier versions saved names just as they were typed. They have to match the names that are read
-// now.
-pub fn Record.with_names_reread(take self) -> Record {
-  var record = self
-  for edit answer in record.answers {
-    if Name.parse(answer.choice.text()) is some(choice) { answer.choice = choice }
-  }
-
-  for edit citation in record.citations {
-    citation.facts = citation.facts.map(fact => Fact.new(fact.field, fact.value))
-  }
-
-  record
-}
 
 pub fn Record.add_answers(edit self, given: [Answer]) {
   claim every answer in @answers { (old @answers).has(answer) or given.has(answer) }

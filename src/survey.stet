@@ -4,6 +4,7 @@ import json
 import ./history
 import ./identity { Identity }
 import ./labels { Label }
+import ./legacy
 import ./names
 import ./places { Place }
 import ./plan { Found }
@@ -93,7 +94,7 @@ fn Survey.read_label(edit self, root: Folder, path: Str) -> Label {
 }
 
 fn parse_record(bytes: List<u8>?, path: Str) -> Record? {
-  json.decode_saved<Record>(try bytes).with_names_reread() catch e {
+  legacy.with_names_reread(json.decode_saved<Record>(try bytes)) catch e {
     fail Refusal { message: "{path} is damaged ({e}). Restore it, or remove it to start afresh" }
   }
 }
