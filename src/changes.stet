@@ -56,32 +56,34 @@ pub fn Fact.parse(text: Str) -> Fact? {
 
 fn comparable(text: Str) -> Text { unicode.name_key(unicode.words(text).join(" ")) }
 
-// Earlier versions loaded some lines that a new list may not have. Those still have to be read back
-// and withdrawn.
-pub fn parse_list(text: Str, is_new: Bool = true) -> Listing {
-  var listing = Listing {}, date: Date? = none
+// Which lines a list may have. Earlier versions let a name have an author, and a split have the
+// same name twice. Such a line can't be loaded now, but still has to be read back and withdrawn.
+pub type Syntax = current | any_version
+
+// `date` is the last one that has been read.
+type Parser { syntax: Syntax, date: Date? = none, listing: Listing = Listing {} }
+
+pub fn parse_list(text: Str, syntax: Syntax = :current) -> Listing {
+  var parser = Parser { syntax }
   for index, whole_line in text.trim_prefix("\u{feff}").lines() {
     // It's saved in this form, so a character that turns into punctuation has to do so now.
     line = unicode.nfc(unicode.trim(whole_line.cut('#').0))
-    if Date.parse(line) is some(heading) {
-      date = heading
-    } else if not line.is_empty() {
-      listing.add_line(line, date, is_new) catch mistake {
-        fail BadLine { number: index + 1, mistake }
-      }
-    }
+    parser.add_line(line) catch mistake { fail BadLine { number: index + 1, mistake } }
   }
 
-  listing
+  take parser.listing
 }
 
-// The arrow is looked for first, since a split's clue may have an equals sign in it.
-fn Listing.add_line(edit self, line: Str, heading: Date?, is_new: Bool) {
-  if line.cut_text("->") is (old_names, some(new_names)) {
-    @changes += parse_changes(old_names, new_names, heading, is_new)
-  } else {
+// The arrow is looked for before the equals sign, since a split's clue may have one in it.
+fn Parser.add_line(edit self, line: Str) {
+  if Date.parse(line) is some(heading) {
+    @date = heading
+  } else if line.cut_text("->") is (old_names, some(new_names)) {
+    changes = @parse_changes(old_names, new_names)
+    @listing.changes += changes
+  } else if not line.is_empty() {
     (left, some(right)) = line.cut('=') else fail Mistake.not_a_change
-    @declarations.push(parse_declaration(unicode.trim(left), right))
+    @listing.declarations.push(parse_declaration(unicode.trim(left), right))
   }
 }
 
@@ -112,9 +114,10 @@ fn parse_genus(text: Str) -> Name? {
   if name.is_genus() { name } else { none }
 }
 
-fn parse_changes(old_names: Str, new_names: Str, heading: Date?, is_new: Bool) -> List<Change> {
-  date = heading else fail Mistake.undated
-  outcome = parse_outcome(new_names, is_new)
+fn Parser.parse_changes(self, old_names: Str, new_names: Str) -> List<Change> {
+  date = @date else fail Mistake.undated
+  outcome = parse_outcome(new_names)
+  if @syntax is :current and outcome.repeats_name() { fail Mistake.repeated_branch }
   var listed = old_names.split(',').map(text => parse_name(text))
 
   // A lump may list the name that survives it, which doesn't change.
@@ -128,7 +131,7 @@ fn parse_changes(old_names: Str, new_names: Str, heading: Date?, is_new: Bool) -
     }
 
     change = Change { date, old_name, outcome }
-    if is_new and change.has_author() { fail Mistake.bad_name }
+    if @syntax is :current and change.has_author() { fail Mistake.bad_name }
     change
   })
 }
@@ -141,15 +144,11 @@ pub fn Change.has_author(self) -> Bool {
   @old_name.has_author() or @outcome.names().any(name => name.has_author())
 }
 
-fn parse_outcome(text: Str, is_new: Bool) -> Outcome {
+fn parse_outcome(text: Str) -> Outcome {
   branches = text.split('|').map(part => parse_branch(part))
   if branches is [only] {
     if not only.clues.is_empty() { fail Mistake.clue_on_rename }
     return :rename(only.name)
-  }
-
-  if is_new and Set.of(branches.map(branch => branch.name.key())).size < branches.size {
-    fail Mistake.repeated_branch
   }
 
   // Sorting makes it the same split, in whichever order two lists give its names.
@@ -181,6 +180,11 @@ pub fn Outcome.names(self) -> List<Name> {
     :rename(name) => [name]
     :split(branches) => branches.map(branch => branch.name)
   }
+}
+
+fn Outcome.repeats_name(self) -> Bool {
+  self is :split(branches)
+    and Set.of(branches.map(branch => branch.name.key())).size < branches.size
 }
 
 // Writes a list that `parse_list` reads back.

@@ -118,6 +118,12 @@ test "an author is refused after any species or natural hybrid, wherever it stan
   }
 }
 
+test "a line that only an earlier version could load is read in any version's syntax" {
+  list = "2000-01-01\n" + each("Aus a Lindl. -> Aus b", "Aus a -> Aus b | Aus B")
+  expect parse_list(list, :current) fails BadLine { number: 2, .. }
+  expect parse_list(list, :any_version).changes.size == 1
+}
+
 test "a damaged list is refused, or reads back the same once written" (edits: List<(u8, Char)>) {
   var chars = sample.char_list()
   for (position, new_char) in edits.first_items(3) { chars[Int(position) % chars.size] = new_char }

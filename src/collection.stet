@@ -2,7 +2,7 @@
 import io { Folder }
 import ./answers { Answer }
 import ./replies { Reply }
-import ./changes { Change, Listing }
+import ./changes { Change, Listing, Syntax }
 import ./declarations { Declaration }
 import ./glossary { Glossary }
 import ./identity { Identity }
@@ -64,7 +64,7 @@ pub fn Collection.open(path: Path, is_dry_run: Bool) -> Collection {
   }
 
   if saved_register is some(text) {
-    saved = parse_list(register_file, text, is_new: false)
+    saved = parse_list(register_file, text, :any_version)
     collection.restore(saved.changes)
     collection.declarations = Set.of(saved.declarations)
     collection.changes_with_authors = saved.changes.filter(change => change.has_author())
@@ -90,8 +90,8 @@ fn check_not_above_collection(root: Folder) {
   }
 }
 
-pub fn parse_list(file_name: Str, text: Str, is_new: Bool) -> Listing {
-  changes.parse_list(text, is_new) catch bad {
+pub fn parse_list(file_name: Str, text: Str, syntax: Syntax) -> Listing {
+  changes.parse_list(text, syntax) catch bad {
     fail Refusal { message: "{file_name}:{bad.number}: {bad.mistake.message}" }
   }
 }

@@ -13,12 +13,12 @@ pub fn date(text: Str) -> Date { Date.parse(text) else panic("not a date") }
 
 pub fn register_of(list: Str) -> Register {
   var register = Register.new()
-  for change in changes.parse_list(list, is_new: false).changes { register.add(change) }
+  for change in changes.parse_list(list, :any_version).changes { register.add(change) }
   register
 }
 
 pub fn glossary_of(list: Str) -> Glossary {
-  Glossary(changes.parse_list(list, is_new: false).declarations)
+  Glossary(changes.parse_list(list, :any_version).declarations)
 }
 
 pub fn plan_of(list: Str, all_found: [Found]) -> Plan {

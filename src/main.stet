@@ -5,7 +5,7 @@ import printf
 import time { Date }
 import ./replies { Reply }
 import ./asking
-import ./changes { Listing }
+import ./changes { Listing, Syntax }
 import ./collection { Collection, parse_list }
 import ./labels { Role }
 import ./moving
@@ -72,8 +72,8 @@ fn Command.collection_path(self) -> Path {
   }
 }
 
-fn read_lists(files: [cli.File], is_new: Bool) -> Listing {
-  lists = files.map(file => parse_list(file.text(), io.read_text(file.path()), is_new))
+fn read_lists(files: [cli.File], syntax: Syntax) -> Listing {
+  lists = files.map(file => parse_list(file.text(), io.read_text(file.path()), syntax))
   Listing {
     changes: lists.flat_map(list => list.changes),
     declarations: lists.flat_map(list => list.declarations),
@@ -105,8 +105,8 @@ fn run(options: Options) {
 
   var collection = Collection.open(options.command.collection_path(), options.dry_run)
   match options.command {
-    :load(_, lists) => collection.load(read_lists(lists, is_new: true))
-    :withdraw(_, lists) => collection.withdraw(read_lists(lists, is_new: false))
+    :load(_, lists) => collection.load(read_lists(lists, :current))
+    :withdraw(_, lists) => collection.withdraw(read_lists(lists, :any_version))
     :tidy(_) => {}
     :ask(_) => asking.ask_all(edit collection, options.dry_run)
     :answer(folder, plant, name, which) => collection.answer(path_within(folder, plant), Reply {
