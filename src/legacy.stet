@@ -3,6 +3,59 @@ import ./changes { Change, Fact }
 import ./events { Event }
 import ./names { Name }
 import ./records { Record }
+import ./register { Conflict, Register }
+
+// The lines that an earlier version loaded, and that this one wouldn't.
+pub type OldLines {
+  // Curly quotes were told from straight ones, so a line may now rename a name to itself, or give
+  // it a second fate. These stay in the file, with no effect.
+  pub readonly set_aside: List<Change>,
+
+  // These stay in force until they're withdrawn, and each run names them.
+  pub readonly with_authors: List<Change>,
+}
+
+// Adds the saved changes to the register, but for those that have to be set aside.
+pub fn OldLines.restore(saved: [Change], edit register: Register) -> OldLines {
+  OldLines {
+    set_aside: add_or_set_aside(saved, edit register),
+    with_authors: saved.filter(change => change.has_author()),
+  }
+}
+
+// A line that was set aside comes into force once the one that it clashed with has left the
+// register.
+pub fn OldLines.withdraw(edit self, withdrawn: [Change], edit register: Register) {
+  @with_authors.retain(change => not withdrawn.has(change))
+  @set_aside =
+    add_or_set_aside(@set_aside.filter(change => not withdrawn.has(change)), edit register)
+}
+
+fn add_or_set_aside(saved: [Change], edit register: Register) -> List<Change> {
+  var set_aside = List<Change>()
+  for change in saved {
+    if change.keeps_name() {
+      set_aside.push(change)
+    } else {
+      register.add(change) catch _ { set_aside.push(change) }
+    }
+  }
+
+  set_aside
+}
+
+// Finds a line that was set aside, and differs from the one in force by more than quotes and case.
+pub fn OldLines.find_conflict(self, register: Register) -> Conflict? {
+  for change in @set_aside {
+    if not change.keeps_name()
+        and register.change_on(change.date, change.old_name.key()) is some(held)
+        and names.key_of(held.line()) != names.key_of(change.line()) {
+      return Conflict { held, offered: change }
+    }
+  }
+
+  none
+}
 
 // Earlier versions saved names just as they were typed. They have to match the names that are read
 // now.

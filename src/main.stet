@@ -6,8 +6,9 @@ import time { Date }
 import ./replies { Reply }
 import ./asking
 import ./changes { Listing, Syntax }
-import ./collection { Collection, parse_list }
+import ./collection { Collection }
 import ./labels { Role }
+import ./loaded
 import ./moving
 import ./places { Place }
 import ./refusal { Refusal }
@@ -73,7 +74,7 @@ fn Command.collection_path(self) -> Path {
 }
 
 fn read_lists(files: [cli.File], syntax: Syntax) -> Listing {
-  lists = files.map(file => parse_list(file.text(), io.read_text(file.path()), syntax))
+  lists = files.map(file => loaded.parse_list(file.text(), io.read_text(file.path()), syntax))
   Listing {
     changes: lists.flat_map(list => list.changes),
     declarations: lists.flat_map(list => list.declarations),
@@ -105,8 +106,8 @@ fn run(options: Options) {
 
   var collection = Collection.open(options.command.collection_path(), options.dry_run)
   match options.command {
-    :load(_, lists) => collection.load(read_lists(lists, :current))
-    :withdraw(_, lists) => collection.withdraw(read_lists(lists, :any_version))
+    :load(_, lists) => collection.loaded.add(read_lists(lists, :current))
+    :withdraw(_, lists) => collection.loaded.withdraw(read_lists(lists, :any_version))
     :tidy(_) => {}
     :ask(_) => asking.ask_all(edit collection, options.dry_run)
     :answer(folder, plant, name, which) => collection.answer(path_within(folder, plant), Reply {
@@ -129,7 +130,7 @@ fn run(options: Options) {
     Console.print(printf.replace_control_chars(line))
   }
 
-  for change in collection.changes_with_authors {
+  for change in collection.loaded.old_lines.with_authors {
     io.print_error(
       "refile: on {change.date}, \"{change.line()}\" has an author. Withdraw it, and load it without"
     )
