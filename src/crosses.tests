@@ -1,7 +1,7 @@
 // Draws crosses as their parts, and writes them as a collector would. Where each one belongs is
 // worked out from its parts, so the program passes only if it reads the same parts back.
 import unicode
-import ./helpers { place, plan_of, register_of }
+import ./helpers { after_run, place, plan_of, register_of }
 import ./labels { Label, Role }
 import ./model { Entry, Genus, Orchid, Parent, Revisions, Spelling }
 import ./plan { Found, Plan }
@@ -234,11 +234,7 @@ test "however oddly a cross is written, a change of genus changes nothing else i
 // Returns the plants as the next run would find them.
 fn after_loading(list: Str, all_found: [Found]) -> List<Found> {
   plan = plan_of(list, all_found)
-  kept = plan.plants.map(plant => {
-    record = Record { ..plant.record, whereabouts: [plant.destination] }
-    Found { place: plant.destination, record }
-  })
-
+  kept = plan.plants.map(plant => after_run(plant))
   (kept + all_found.filter(found => plan.strangers.has(found.place))).sorted_by(
     found => found.place.text()
   )

@@ -1,19 +1,9 @@
 // Takes one plant through several runs, to see which of its evidence still counts.
 import ./answers { Answer }
 import ./replies { Reply }
-import ./helpers { date, name, place, register_of }
+import ./helpers { after_run, date, name, place, planned }
 import ./labels { Label, Role }
-import ./plan { Found, Plan, Plant }
-import ./records { Record }
-
-fn planned(list: Str, found: Found, given: List<Answer> = []) -> Plant {
-  Plan(register_of(list), [found], new_answers: Map.of_pairs([(found.place, given)])).plants[0]
-}
-
-// Returns the plant as the next run would find it.
-fn Plant.moved(self) -> Found {
-  Found { ..@found, place: @destination, record: Record { ..@record, whereabouts: [@destination] } }
-}
+import ./plan { Found, Plant }
 
 // A new plant that has this name, or that has a parent with it. `lines` are about that name.
 fn filed(first: Str, role: Role, lines: [Text]) -> Found {
@@ -65,7 +55,7 @@ test "an answer picks the same one of a split's names, however the plant comes t
   answer = Reply { name: "{picked}{tail}" }.resolve(planned(list, found).lineages)
 
   (later_list, later_tail) = each(ways)
-  expect planned(later_list, planned(list, found, [answer]).moved()).outcome(role)
+  expect planned(later_list, after_run(planned(list, found, [answer]))).outcome(role)
     == "{picked}{later_tail}"
 }
 
@@ -82,7 +72,7 @@ test "so does one that an earlier version saved, unless it could mean either" {
   found = filed("{arrival.split}{arrival.tail}", role, [each(origins)])
   answered = planned(arrival.list(), found, [saved])
   expect answered.outcome(role) == "{picked}{arrival.tail}"
-  expect planned(arrival.list() + arrival.older_list(), answered.moved()).outcome(role)
+  expect planned(arrival.list() + arrival.older_list(), after_run(answered)).outcome(role)
     == if arrival is :nested | :nested_sunk {
       "{arrival.split}{arrival.new_tail}?"
     } else {
@@ -96,7 +86,7 @@ test "if a corrected split lacks the name that was answered, the label still doe
   misspelled = list.replace("Aus n", "Aus m")
   found = filed("Aus a", role, [each(origins)])
   answer = Reply { name: "Aus m" }.resolve(planned(misspelled, found).lineages)
-  expect planned(list, planned(misspelled, found, [answer]).moved()).outcome(role) == "Aus a?"
+  expect planned(list, after_run(planned(misspelled, found, [answer]))).outcome(role) == "Aus a?"
 }
 
 // Each _ is a space, of any kind.
@@ -164,7 +154,7 @@ test "whatever its label has said before, lists leave a plant the same together 
 ) {
   var found = filed("Aus a var. v", role, [])
   for lines in labels[..2] {
-    found = planned(Listed.split.text, found.relabeled(role, lines)).moved()
+    found = after_run(planned(Listed.split.text, found.relabeled(role, lines)))
   }
 
   start = found.relabeled(role, labels[2])
@@ -172,8 +162,8 @@ test "whatever its label has said before, lists leave a plant the same together 
   found = start
   for listed in lists {
     loaded.push(listed)
-    found = planned(list_of(loaded), found).moved()
-    expect found == planned(list_of(loaded), start).moved()
+    found = after_run(planned(list_of(loaded), found))
+    expect found == after_run(planned(list_of(loaded), start))
   }
 }
 
@@ -193,9 +183,12 @@ test "a lost line counts again at its split, unless any run has found the label 
   (settling, meanwhile, still_counts) = each(cases)
   split = Listed.split.text
   detour = each(copy split, "", list_of([:away, :split]), list_of([:older_split, :split]))
-  var found = planned(split, filed("Aus a var. v", role, []).relabeled(role, settling)).moved()
-  if each(false, true) { found = planned(detour, found.relabeled(role, [])).moved() }
-  found = planned(detour, found.relabeled(role, meanwhile)).moved()
+  var found = after_run(planned(split, filed("Aus a var. v", role, []).relabeled(role, settling)))
+  if each(false, true) {
+    found = after_run(planned(detour, found.relabeled(role, [])))
+  }
+
+  found = after_run(planned(detour, found.relabeled(role, meanwhile)))
 
   // A label can't point to another name of a split that's withdrawn.
   is_unopposed = detour.is_empty() and not (meanwhile is [:java] | [:vague])
@@ -215,7 +208,7 @@ test "correcting the line that last settled a split reopens it, though another o
   labels: List<List<Line>> = [[:named], [:borneo], [:java], []]
   expect labels.map(lines => {
     plant = planned(Listed.split.text, found.relabeled(:plant, lines))
-    found = plant.moved()
+    found = after_run(plant)
     plant.outcome(:plant)
   }) == ["Aus n", "Aus n", "Aus a?", "Aus a?"]
 }

@@ -1,7 +1,5 @@
-import ./helpers { place, plan_of }
-import ./labels { Label }
+import ./helpers { fresh, plan_of, planned }
 import ./model { AnyGenus, Formulas, Hybrid, Revisions }
-import ./plan { Found, Plant }
 import ./report
 
 const formulas = """
@@ -13,19 +11,15 @@ const formulas = """
 
 const teres = "1974-01-01\nVanda teres -> Papilionanthe teres"
 
-fn planned(lines: [Str], path: Str, label: Str = "") -> Plant {
-  found = Found { place: place("{path}/1"), label: Label.parse(label) }
-  plan_of(lines.join("\n"), [found]).plants[0]
-}
-
 // The extra lines are dated after the move of Vanda teres.
 fn path_after(extra: Str, path: Str, label: Str = "") -> Text {
-  planned([formulas, teres, "2000-01-01", extra], path, label).destination.species_path()
+  planned("{formulas}\n{teres}\n2000-01-01\n{extra}", fresh("{path}/1", label)).destination
+    .species_path()
 }
 
 fn is_filed_as_without_formulas(extra: Str, path: Str, label: Str = "") -> Bool {
-  planned([formulas, teres, "2000-01-01", extra], path, label)
-    == planned([teres, "2000-01-01", extra], path, label)
+  (list, found) = ("{teres}\n2000-01-01\n{extra}", fresh("{path}/1", label))
+  planned("{formulas}\n{list}", found) == planned(list, found)
 }
 
 test "a hybrid goes to the genus that its parents make, and is spelled for it" {
@@ -98,7 +92,8 @@ test "a parent's split, once it's settled, doesn't stop the parents from decidin
 }
 
 test "the history says what the parents make it" {
-  plant = planned([formulas, teres, "Ascocenda -> Vanda"], "Ascocenda/Ivy (Vanda teres x a)")
+  found = fresh("Ascocenda/Ivy (Vanda teres x a)/1")
+  plant = planned("{formulas}\n{teres}\nAscocenda -> Vanda", found)
   expect plant.history_lines() == [
     "Filed under Ascocenda/Ivy (Vanda teres x a)",
     "1974-01-01  seed parent Vanda teres became Papilionanthe teres",
@@ -109,8 +104,7 @@ test "the history says what the parents make it" {
 }
 
 test "a rename that the parents outrank doesn't cost a plant its folder's name" {
-  filed =
-    ["Ascocenda/Vanda teres x a/1", "Vanda/teres x a/1"].map(path => Found { place: place(path) })
+  filed = ["Ascocenda/Vanda teres x a/1", "Vanda/teres x a/1"].map(path => fresh(path))
   list = "{formulas}\n{teres}\n{each("", "2000-01-01\nAscocenda -> Vanda")}"
   expect plan_of(list, filed).plants.map(plant => plant.destination.plant)
     == ["1", "1 (was Vanda teres x a)"]
@@ -132,7 +126,7 @@ test "each hybrid's genus, and what's said of it, are the model's" (
         hybrid = Hybrid { ..drawn, folder, is_grex }
         expected = hybrid.filing(revisions, loaded)
         plan = plan_of(list, ["_", "_."].map(style => {
-          Found { place: place("{hybrid.path(style)}/{style}"), label: Label.parse(hybrid.label()) }
+          fresh("{hybrid.path(style)}/{style}", hybrid.label())
         }))
 
         expect plan.plants.map(plant => plant.destination.genus) == [expected.genus, expected.genus]

@@ -1,4 +1,4 @@
-import ./helpers { date, name, place, register_of }
+import ./helpers { after_run, date, fresh, name, place, planned, register_of }
 import ./labels { Role }
 import ./model { Epithet, Genus, Given, Orchid, Origin, Parent, Revisions, Species }
 
@@ -10,8 +10,6 @@ fn routes(list: Str, all_found: [Found]) -> List<Text> {
     })
     .sorted()
 }
-
-fn fresh(path: Str) -> Found { Found { place: place(path) } }
 
 test "in a lump, the plant that was there first keeps its folder's name" {
   list = "2000-01-01\nAus b -> Aus c\n2010-01-01\nAus a -> Aus c"
@@ -25,7 +23,7 @@ test "in a lump, the plant that was there first keeps its folder's name" {
 
 test "a plant has had its name since the last change that altered it" {
   list = "2000-01-01\nAus a -> Aus z\n2001-01-01\nAus b -> Aus c\n2002-01-01\nAus z -> Aus c"
-  stayed = Found { place: place("Aus/b/1"), label: Label.parse("origin: Java") }
+  stayed = fresh("Aus/b/1", "origin: Java")
   split = "\n2003-01-01\nAus c -> Aus c [origin: Java] | Aus d"
   expect routes(list + each("", split), [fresh("Aus/a/1"), stayed])
     == ["Aus/a/1 > Aus/c/1 (was Aus a)", "Aus/b/1 > Aus/c/1"]
@@ -116,12 +114,9 @@ test "a line that settled a split counts once it's removed, until the label spea
     }
 
     found.label = Label.parse(origin.lines("origin"))
-    plant = Plan(register_of(list), [found]).plants[0]
+    plant = planned(list, found)
     expect plant.destination.species == if list == sided_split { side } else { "a" }
-    found = Found {
-      place: plant.destination,
-      record: Record { ..plant.record, whereabouts: [plant.destination] },
-    }
+    found = after_run(plant)
   }
 }
 
@@ -177,8 +172,8 @@ test "each plant's place, questions and history are the model's" (
 test "a split stays settled just while each field that settled it is unchanged or gone" {
   list = "2000-01-01\nAus a -> Aus a | Aus b [lip: red; scent: none]"
   (folder, role) = each(("a", Role.plant), ("a x z", Role.seed), ("z x a", Role.pollen))
-  label = Label.parse("{role.prefix}lip: red\n{role.prefix}scent: none")
-  settled = Plan(register_of(list), [Found { place: place("Aus/{folder}/1"), label }]).plants[0]
+  settled =
+    planned(list, fresh("Aus/{folder}/1", "{role.prefix}lip: red\n{role.prefix}scent: none"))
 
   var rewritten = "", is_contradicted = false
   writer = each(Role.all)
@@ -189,13 +184,7 @@ test "a split stays settled just while each field that settled it is unchanged o
     if writer == role and has_new and not has_old { is_contradicted = true }
   }
 
-  plant = Plan(register_of(list), [
-    Found {
-      place: settled.destination,
-      record: Record { ..settled.record, whereabouts: [settled.destination] },
-      label: Label.parse(rewritten),
-    },
-  ]).plants[0]
+  plant = planned(list, Found { ..after_run(settled), label: Label.parse(rewritten) })
   expect plant.destination.species
     == if is_contradicted { folder } else { folder.replace("a", "b") }
   expect plant.lineages.any(followed => followed.question is not none) == is_contradicted
@@ -206,11 +195,8 @@ fn folders_with(list: Str, first: Str, labels: [Text]) -> List<Text> {
   var found = fresh("Aus/{first}/1")
   labels.map(label => {
     found.label = Label.parse(label)
-    plant = Plan(register_of(list), [found]).plants[0]
-    found = Found {
-      place: plant.destination,
-      record: Record { ..plant.record, whereabouts: [plant.destination] },
-    }
+    plant = planned(list, found)
+    found = after_run(plant)
 
     is_asked = plant.lineages.any(followed => followed.question is not none)
     "{plant.destination.species}{if is_asked { "?" } else { "" }}"
