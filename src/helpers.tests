@@ -3,7 +3,7 @@ import time { Date }
 import ./answers { Answer }
 import ./changes
 import ./glossary { Glossary }
-import ./labels { Label }
+import ./labels { Label, Role }
 import ./names { Name }
 import ./places { Place }
 import ./plan { Found, Plan, Plant }
@@ -48,4 +48,25 @@ pub fn fresh(path: Str, label: Str = "") -> Found {
 pub fn after_run(plant: Plant) -> Found {
   record = Record { ..plant.record, whereabouts: [plant.destination] }
   Found { ..plant.found, place: plant.destination, record }
+}
+
+// A new plant that has this name, or that has a parent with it. `lines` are about that name.
+pub fn filed(first: Str, role: Role, lines: [Text]) -> Found {
+  species: Text = match role {
+    :plant => first
+    :seed => "{first} x Zus z"
+    :pollen => "Zus z x {first}"
+  }
+
+  Found { place: place("Aus/{species}/1"), label: label_of(role, lines) }
+}
+
+pub fn label_of(role: Role, lines: [Text]) -> Label {
+  Label.parse(lines.map(line => "{role.prefix}{line}\n").join(""))
+}
+
+// Returns the name that the chain ends at, and a ? if the owner is asked.
+pub fn outcome(plant: Plant, role: Role) -> Text {
+  chain = plant.lineages.first_where(followed => followed.role == role) else panic("no such role")
+  "{chain.name}{if chain.question is none { "" } else { "?" }}"
 }

@@ -1,6 +1,6 @@
-import ./helpers { after_run, date, fresh, name, place, planned, register_of }
+import ./helpers { date, fresh, name, place, register_of }
 import ./labels { Role }
-import ./model { Epithet, Genus, Given, Orchid, Origin, Parent, Revisions, Species }
+import ./model { Epithet, Genus, Given, Orchid, Parent, Revisions, Species }
 
 fn routes(list: Str, all_found: [Found]) -> List<Text> {
   Plan(register_of(list), all_found).plants
@@ -98,28 +98,6 @@ test "a parent in brackets may be a natural hybrid of a known genus" {
     == ["Aus/Noorita (x a x Bus x b)/1 > Aus/Noorita (×a x Cus ×b)/1"]
 }
 
-const older_split = "1990-01-01\nAus a -> Aus a | Aus z\n"
-const sided_split = "2000-01-01\nAus a -> Aus east [origin: east] | Aus west [origin: west]\n"
-
-test "a line that settled a split counts once it's removed, until the label speaks again" {
-  var found = fresh("Aus/a/1"), side: Text = "a"
-  for _ in 0..3 {
-    list = each("", sided_split, older_split + sided_split)
-    origin = Origin { east: each(false, true), west: each(false, true) }
-    side = match (list == sided_split, origin.east, origin.west) {
-      (true, true, false) => "east"
-      (true, false, true) => "west"
-      (_, false, false) => side
-      else => "a"
-    }
-
-    found.label = Label.parse(origin.lines("origin"))
-    plant = planned(list, found)
-    expect plant.destination.species == if list == sided_split { side } else { "a" }
-    found = after_run(plant)
-  }
-}
-
 fn answer_of(given: Given) -> Answer {
   Answer {
     role: Role.from_name(given.whose.name) else panic("not a role"),
@@ -167,79 +145,4 @@ test "each plant's place, questions and history are the model's" (
       == orchid.trails(revisions).map(trail => trail.waits)
     expect plant.history_lines() == orchid.history(revisions)
   }
-}
-
-test "a split stays settled just while each field that settled it is unchanged or gone" {
-  list = "2000-01-01\nAus a -> Aus a | Aus b [lip: red; scent: none]"
-  (folder, role) = each(("a", Role.plant), ("a x z", Role.seed), ("z x a", Role.pollen))
-  settled =
-    planned(list, fresh("Aus/{folder}/1", "{role.prefix}lip: red\n{role.prefix}scent: none"))
-
-  var rewritten = "", is_contradicted = false
-  writer = each(Role.all)
-  for (field, value) in [("lip", "red"), ("scent", "none")] {
-    (has_old, has_new) = (each(false, true), each(false, true))
-    if has_new { rewritten.add("{writer.prefix}{field}: other\n") }
-    if has_old { rewritten.add("{writer.prefix}{field}: {value}\n") }
-    if writer == role and has_new and not has_old { is_contradicted = true }
-  }
-
-  plant = planned(list, Found { ..after_run(settled), label: Label.parse(rewritten) })
-  expect plant.destination.species
-    == if is_contradicted { folder } else { folder.replace("a", "b") }
-  expect plant.lineages.any(followed => followed.question is not none) == is_contradicted
-}
-
-// Returns the species folder that a plant is in after each label, and a ? if it's asked about.
-fn folders_with(list: Str, first: Str, labels: [Text]) -> List<Text> {
-  var found = fresh("Aus/{first}/1")
-  labels.map(label => {
-    found.label = Label.parse(label)
-    plant = planned(list, found)
-    found = after_run(plant)
-
-    is_asked = plant.lineages.any(followed => followed.question is not none)
-    "{plant.destination.species}{if is_asked { "?" } else { "" }}"
-  })
-}
-
-test "a split that not settled stays settled until a line has what it rules out" {
-  list = "2000-01-01\nAus a -> Aus a | Aus b [lip: not red; scent: none]"
-  (folder, role) = each(("a", Role.plant), ("a x z", Role.seed), ("z x a", Role.pollen))
-  (lip, scent) = ("{role.prefix}lip", "{role.prefix}scent")
-  settling = "{lip}: white\n{scent}: none"
-  edited = each("", "{lip}: white", "{lip}: green", "{lip}: not red", "{scent}: none")
-  contradicting = each("{lip}: red", "{lip}: white\n{lip}: dark red\n{scent}: none")
-  settled = folder.replace("a", "b")
-  expect folders_with(list, folder, [settling, edited, edited, contradicting, ""])
-    == [settled, settled, settled, "{folder}?", "{folder}?"]
-}
-
-test "a plant follows its label from one side of a not to the other" {
-  list = "2000-01-01\nAus a -> Aus b [origin: Borneo] | Aus c [origin: not Borneo]"
-  expect folders_with(list, "a", ["origin: Borneo", "origin: Java", "", "origin: Borneo"])
-    == ["b", "c", "c", "b"]
-}
-
-test "a remembered clue isn't taken to fit another name's not" {
-  clue = each("origin: not Borneo", "origin: Bali")
-  list = "2000-01-01\nAus a -> Aus b [{clue}] | Aus c [origin: not Java]"
-  expect folders_with(list, "a", ["origin: Java\norigin: Bali", "", ""]) == ["b", "b", "b"]
-}
-
-test "a name line may be rewritten after a not has settled a split by it" {
-  list = "2000-01-01\nAus a -> Aus a | Aus b [name: not alba]\n2010-01-01\nAus b -> Aus alba"
-  expect folders_with(list, "a", ["name: Aus a alba", "name: Aus a", "name: Aus alba"])
-    == ["a?", "alba", "alba"]
-}
-
-test "a vague line ends a remembered not for good, unless another line fits" {
-  field = each("lip", "name")
-  list = "2000-01-01\nAus a -> Aus a | Aus b [{field}: not red]"
-  (folder, role) = each(("a", Role.plant), ("a x z", Role.seed), ("z x a", Role.pollen))
-  fitting = "{role.prefix}{field}: white\n"
-  vague = "{role.prefix}{field}: {each("unknown", "n/a", "white?", "-", "not pink")}\n"
-  settled = folder.replace("a", "b")
-  expect folders_with(list, folder, [fitting, vague + fitting, "", vague, ""])
-    == [settled, settled, settled, "{folder}?", "{folder}?"]
 }
