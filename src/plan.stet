@@ -2,6 +2,7 @@
 import time { Date }
 import ./answers { Answer }
 import ./evidence { Evidence }
+import ./genera { Genera }
 import ./glossary { Glossary, Offspring }
 import ./history
 import ./labels { Label, Role }
@@ -12,7 +13,7 @@ import ./parentage
 import ./places { Place, Wish }
 import ./records { Record, Serials, standing_record }
 import ./register { Register }
-import ./taxa { Genera, Taxon }
+import ./taxa { Taxon }
 
 // A plant's folder, as it was found.
 pub data Found {

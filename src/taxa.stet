@@ -1,6 +1,6 @@
 // What a species folder's name means, and how it's spelled once its names have changed.
 import unicode
-import ./declarations { Abbreviation }
+import ./genera { Genera }
 import ./labels { Role }
 import ./names { Name }
 import ./wording { Brackets, words_of }
@@ -23,47 +23,6 @@ pub type Taxon =
   | selfing(Mention, rest: Text)
   | hybrid(Hybrid)
   | pedigree(Pedigree)
-
-// The genera that are known. They tell Arachnis Maggie Oei, which begins with a genus, from Tan
-// Chay Yan, which doesn't. The abbreviations are those that the owner has declared.
-pub type Genera { keys: Set<Text>, abbreviations: Map<Text, Name> }
-
-pub fn Genera.of(genera: [Text], abbreviations: [Abbreviation] = []) -> Genera {
-  Genera {
-    keys: Set.of(genera.map(genus => unicode.name_key(genus))),
-    abbreviations: Map.of(abbreviations, short => (unicode.name_key(short.word), short.genus)),
-  }
-}
-
-pub fn Genera.has(self, word: Str) -> Bool { @keys.has(unicode.name_key(word)) }
-
-// Each key is that of a genus or an abbreviation in `most`.
-fn Genera.plus(self, keys: [Text], most: Genera) -> Genera {
-  var more = self
-  for key in keys {
-    if most.abbreviations.get(key) is some(genus) {
-      more.abbreviations[key] = genus
-      more.keys.add(unicode.name_key(genus.genus()))
-    } else {
-      more.keys.add(key)
-    }
-  }
-
-  more
-}
-
-// Writes out a declared abbreviation that begins a name. One that stands alone isn't a name, and
-// mustn't pass for a one-word grex.
-fn Genera.written_out(self, words: [Str]) -> List<Str> {
-  apart = wording.with_abbreviation_apart(words)
-  if apart is [first, _, ..]
-      and names.is_capitalized(first)
-      and @abbreviations.get(unicode.name_key(first)) is some(genus) {
-    return [genus.genus()] + apart[1..]
-  }
-
-  copy words
-}
 
 pub fn Taxon.parse(genus_folder: Str, species_folder: Str, genera: Genera) -> Taxon? {
   if not names.is_genus(genus_folder) { return none }
@@ -91,29 +50,10 @@ pub fn is_readable_between(
   fewest: Genera,
   most: Genera,
 ) -> Bool {
-  // Only the name's own words can matter.
-  written = Set.of(
-    unicode
-      .split_where(unicode.nfc(species_folder), c => not names.is_genus_char(c))
-      .map(word => unicode.name_key(word))
-  )
-  known = Genera { keys: written.intersection(fewest.keys), abbreviations: Map() }
-  keys = written.intersection(most.keys).difference(known.keys).keys()
-    + written.map(key => "{key}.").filter(key => most.abbreviations.has(key))
-
   // A grex and each of its parents turn on one word, so more than three never have to be added.
-  choices_of(keys, at_most: 3).any(chosen => {
-    Taxon.parse(genus_folder, species_folder, known.plus(chosen, most)) is not none
+  genera.any_between(fewest, most, species_folder, max_added: 3, known => {
+    Taxon.parse(genus_folder, species_folder, known) is not none
   })
-}
-
-fn choices_of(keys: [Text], at_most: Int) -> List<List<Text>> {
-  var choices: List<List<Text>> = [[]]
-  for key in keys {
-    choices += choices.filter(chosen => chosen.size < at_most).map(chosen => chosen + [key])
-  }
-
-  choices
 }
 
 // With a sign in brackets, it can only be a selfing, or a grex and its two parents.
