@@ -11,6 +11,7 @@ import ./memory { Citation }
 import ./names { Name }
 import ./parentage
 import ./places { Place, Wish }
+import ./reading
 import ./records { Record, Serials, standing_record }
 import ./register { Register }
 import ./taxa { Taxon }
@@ -83,7 +84,7 @@ spec fn Found.saved(self) -> Record? { standing_record(@record, @place) }
 
 spec fn Found.first_taxon(self, genera: Genera) -> Taxon? {
   first = @saved()?.filed_as else @place
-  Taxon.parse(first.genus, first.species, genera)
+  reading.parse_taxon(first.genus, first.species, genera)
 }
 
 // It has the plant's own first name and cutoff, and no answers but those saved with it or just
@@ -256,12 +257,12 @@ pub fn Plan.new(
 
     record = recognized[at]
     filed_as = record.filed_as
-    taxon = Taxon.parse(filed_as.genus, filed_as.species, all_genera)
+    taxon = reading.parse_taxon(filed_as.genus, filed_as.species, all_genera)
 
     // If it's only the lists that make a name unreadable, a run with fewer may have moved the
     // plant.
     if taxon is not none
-        or taxa.is_readable_between(filed_as.genus, filed_as.species, filed_genera, all_genera) {
+        or reading.is_readable_between(filed_as.genus, filed_as.species, filed_genera, all_genera) {
       plants.push(identify(register, glossary, taxon, found, record))
     } else {
       strangers.push(found.place)

@@ -1,9 +1,11 @@
+import ./genera { Genera }
 import ./helpers { name }
+import ./reading
 
 // Respells a folder for Vanda teres and Arachnis Maggie Oei moving to Papilionanthe.
 fn respelled(path: Str) -> Text? {
   (genus, species) = path.cut('/')
-  taxon = try Taxon.parse(genus, try species, Genera.of(["Arachnis"]))
+  taxon = try reading.parse_taxon(genus, try species, Genera.of(["Arachnis"]))
   new_names = taxon.names().map(((_, old_name)) => {
     is_moved = old_name.text() is "Vanda teres" | "Arachnis Maggie Oei"
     if is_moved { name("Papilionanthe {old_name.epithet()}") } else { old_name }
