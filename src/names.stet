@@ -1,6 +1,7 @@
 // Botanical names, and how a change to one name reaches the names below it.
 import json { Json }
 import unicode
+import ./quotes
 import ./wording
 
 // A genus, or a genus followed by an epithet or a grex, and then any variety, form or cultivar.
@@ -32,10 +33,8 @@ pub fn is_same_genus(word: Str, genus: Str) -> Bool {
 // An epithet begins a folder's name, so this also keeps out `..` and hidden folders.
 fn is_epithet(word: Str) -> Bool {
   word.trim_prefix("×").char_list().first() is some(first)
-    and (unicode.is_letter(first) or is_quote(first))
+    and (unicode.is_letter(first) or quotes.can_begin_epithet(first))
 }
-
-fn is_quote(c: Char) -> Bool { c is '\'' | '‘' | '’' }
 
 fn is_plain_word(word: Str) -> Bool {
   not is_cross_sign(word) and not word.char_list().any(c => c == '/' or c.is_unsafe_to_print())
@@ -125,7 +124,7 @@ fn Name.has_rank_of(self, word_count: Size) -> Bool {
 // A clone in quotes, a remark in brackets or a rank such as var. is no part of a grex's name.
 fn is_past_grex(word: Str) -> Bool {
   first = word.char_list()[0]
-  is_quote(first) or first is '"' | '“' | '(' | '[' | '{' or is_abbreviated_rank(word)
+  quotes.can_begin_clone(first) or first is '(' | '[' | '{' or is_abbreviated_rank(word)
 }
 
 fn is_abbreviated_rank(word: Str) -> Bool {

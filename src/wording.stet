@@ -1,6 +1,7 @@
 // The words, cross signs, brackets and quotes that a name is written in.
 import unicode
 import ./names
+import ./quotes
 
 // A × is a word even if there's no space around it.
 pub fn words_of(text: Str) -> List<Str> {
@@ -104,7 +105,7 @@ fn begins_word(text: Str, at: Size) -> Bool {
 pub fn mark_quotations(text: Str) -> List<Bool> {
   var marks = List.filled(text.size, false), opened_at: Int? = none
   for (at, c) in unicode.char_indices(text) {
-    if not is_quote(c) { continue }
+    if not quotes.is_any(c) { continue }
     end = at + c.utf8_size()
     is_inside_word = text[end..].char_list().first() is some(next) and unicode.is_letter(next)
     if begins_word(text, at) {
@@ -133,10 +134,8 @@ pub fn with_abbreviation_apart(words: [Str]) -> List<Str> {
 fn is_initial(word: Str) -> Bool { word.char_count() == 1 and names.is_capitalized(word) }
 
 pub fn is_quoted(text: Str) -> Bool {
-  text.char_list() is [first, _, .., last] and is_quote(first) and is_quote(last)
+  text.char_list() is [first, _, .., last] and quotes.is_any(first) and quotes.is_any(last)
 }
-
-fn is_quote(c: Char) -> Bool { c is '\'' | '‘' | '’' | '"' | '“' | '”' }
 
 test "what follows some words keeps its spacing, and has the other words" (text: Text) {
   words = words_of(text)
