@@ -168,7 +168,7 @@ const uses_of_a_name: List<Text> = [
 test "an abbreviation that isn't a start of the folder's genus is never guessed at" {
   written_name = "{each("B.", "Arach.", "Ascda.", "Vnd.")} {each(Style.all).a}"
   found = Found { place: place("Vanda/{each(uses_of_a_name).replace("_", written_name)}/1") }
-  expect Plan(register_of("2000-01-01\nVanda -> Cus"), [found]).strangers == [found.place]
+  expect Plan(register_of("2000-01-01\nVanda -> Cus"), [found]).left_alone == [found.place]
 }
 
 // The last is how a Mac may store the first.
@@ -223,7 +223,7 @@ test "however oddly a cross is written, a change of genus changes nothing else i
   found = Found { place: place("Aus/{written(before)}{cross} {written(after)}/1") }
   plan = Plan(register_of("2000-01-01\nAus, Bus -> Cus\nAus dearei -> Dus dearei"), [found])
   [plant] = plan.plants else {
-    expect plan.strangers == [found.place]
+    expect plan.left_alone == [found.place]
     return
   }
 
@@ -235,7 +235,7 @@ test "however oddly a cross is written, a change of genus changes nothing else i
 fn after_loading(list: Str, all_found: [Found]) -> List<Found> {
   plan = plan_of(list, all_found)
   kept = plan.plants.map(plant => after_run(plant))
-  (kept + all_found.filter(found => plan.strangers.has(found.place))).sorted_by(
+  (kept + all_found.filter(found => plan.left_alone.has(found.place))).sorted_by(
     found => found.place.text()
   )
 }
@@ -271,7 +271,7 @@ test "a cross of three is reported, whatever its parents and signs, in brackets 
     place: place("Vanda/{opening}{first_two}{sign}{third}{closing}/1"),
   })
 
-  expect Plan(register_of("2000-01-01\nVanda, Bus -> Cus"), filed).strangers
+  expect Plan(register_of("2000-01-01\nVanda, Bus -> Cus"), filed).left_alone
     == filed.map(found => found.place)
 }
 

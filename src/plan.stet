@@ -15,6 +15,7 @@ import ./reading
 import ./records { Record, Serials, standing_record }
 import ./register { Register }
 import ./taxa { Taxon }
+import ./unreadable
 
 // A plant's folder, as it was found.
 pub data Found {
@@ -35,10 +36,14 @@ pub data Plant {
   waiting_room: Place? = none,
 }
 
-// `strangers` are in a species folder whose name couldn't be read, and are left alone.
-pub data Plan { plants: List<Plant>, strangers: List<Place>, genera: Genera }
+// A plant whose name can't be read is either `left_alone`, or is among the `plants` and is put
+// back. unreadable.stet says why.
+pub data Plan { plants: List<Plant>, left_alone: List<Place>, genera: Genera }
 
 pub fn Plant.moves(self) -> Bool { @destination != @found.place }
+
+// Its name can't be read, so it has no chain to follow.
+fn Plant.is_put_back(self) -> Bool { @lineages.is_empty() }
 
 fn Plant.genus_by_parents(self) -> Name? {
   if @offspring is some(:named(genus)) { genus } else { none }
@@ -48,15 +53,15 @@ pub fn Plant.history_lines(self) -> List<Text> {
   history.lines(@record, @lineages, @genus_by_parents(), @destination)
 }
 
-// Returns the places of all the plants whose names couldn't be read.
+// Returns where the run leaves each plant whose name can't be read.
 pub fn Plan.unread(self) -> List<Place> {
   claim every place: Place {
     result.has(place)
-      == (@strangers.has(place)
+      == (@left_alone.has(place)
         or any plant in @plants { plant.lineages.is_empty() and plant.destination == place })
   }
 
-  @strangers + @plants.filter(plant => plant.lineages.is_empty()).map(plant => plant.destination)
+  @left_alone + @plants.filter(plant => plant.is_put_back()).map(plant => plant.destination)
 }
 
 // No two plants are bound for the same folder.
@@ -195,16 +200,16 @@ pub fn Plan.new(
   new_answers: Map<Place, List<Answer>> = Map(),
   glossary: Glossary = Glossary(),
 ) -> Plan {
-  // Each plant that was found is either planned or reported, and only once.
+  // Each plant that was found is either planned or left alone, and only once.
   claim every place: Place {
-    result.plants.count(plant => plant.found.place == place) + result.strangers.count_of(place)
+    result.plants.count(plant => plant.found.place == place) + result.left_alone.count_of(place)
       == all_found.count(found => found.place == place)
   }
 
   claim every plant in result.plants { all_found.has(plant.found) }
 
-  // It's reported only if its name can't be read.
-  claim every place in result.strangers {
+  // It's left alone only if its name can't be read.
+  claim every place in result.left_alone {
     any found in all_found {
       found.place == place and found.first_taxon(result.genera) is none
     }
@@ -223,7 +228,7 @@ pub fn Plan.new(
   claim are_apart(result.plants)
   claim have_room(result.plants)
   claim every plant in result.plants {
-    every place in result.strangers + files {
+    every place in result.left_alone + files {
       plant.destination != place and plant.waiting_room != place
     }
   }
@@ -235,18 +240,18 @@ pub fn Plan.new(
   filed_genera = Genera.of(filed_under)
   listed = register.genera().keys() + glossary.genera()
   all_genera = Genera.of(filed_under + listed, glossary.abbreviations())
-  var plants = List<Plant>(), strangers = List<Place>()
+  var plants = List<Plant>(), left_alone = List<Place>()
   for at, found in all_found {
     invariant every place: Place {
-      plants.count(plant => plant.found.place == place) + strangers.count_of(place)
+      plants.count(plant => plant.found.place == place) + left_alone.count_of(place)
         == all_found[..at].count(done => done.place == place)
     }
 
     invariant every plant in plants { all_found.has(plant.found) and plant.waiting_room is none }
     invariant every plant in plants { plant.remembers_its_label(register) }
-    invariant every place in strangers {
-      any stranger in all_found {
-        stranger.place == place and stranger.first_taxon(all_genera) is none
+    invariant every place in left_alone {
+      any unread in all_found {
+        unread.place == place and unread.first_taxon(all_genera) is none
       }
     }
 
@@ -258,22 +263,19 @@ pub fn Plan.new(
     record = recognized[at]
     filed_as = record.filed_as
     taxon = reading.parse_taxon(filed_as.genus, filed_as.species, all_genera)
-
-    // If it's only the lists that make a name unreadable, a run with fewer may have moved the
-    // plant.
-    if taxon is not none
-        or reading.is_readable_between(filed_as.genus, filed_as.species, filed_genera, all_genera) {
-      plants.push(identify(register, glossary, taxon, found, record))
+    if taxon is none
+        and unreadable.treatment_of(filed_as, filed_genera, all_genera) is :left_alone {
+      left_alone.push(found.place)
     } else {
-      strangers.push(found.place)
+      plants.push(identify(register, glossary, taxon, found, record))
     }
   }
 
   plants.sort_by(plant => plant.seniority())
-  occupied = Set.of(strangers + files)
+  occupied = Set.of(left_alone + files)
   separate(edit plants, occupied)
   find_waiting_rooms(edit plants, occupied)
-  Plan { plants, strangers, genera: all_genera }
+  Plan { plants, left_alone, genera: all_genera }
 }
 
 // Returns each plant's record, with the answers that have just been given for it.
@@ -295,8 +297,8 @@ fn recognize_all(all_found: [Found], new_answers: Map<Place, List<Answer>>) -> L
   recognized
 }
 
-// The destination that this gives may be another plant's too. With no taxon, it's where the plant
-// was first filed.
+// The destination that this gives may be another plant's too. With no taxon, the plant is put back
+// where it was first filed.
 fn identify(
   register: Register,
   glossary: Glossary,

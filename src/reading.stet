@@ -24,20 +24,6 @@ pub fn parse_taxon(genus_folder: Str, species_folder: Str, genera: Genera) -> Ta
   :hybrid(Hybrid { genus, genus_owner: owner_of(parents, genus.genus()), parents })
 }
 
-// Says whether the name can be read with the `fewest` genera, or with any more genera and
-// abbreviations from `most`. Knowing one may make a cross readable, and knowing another undo that.
-pub fn is_readable_between(
-  genus_folder: Str,
-  species_folder: Str,
-  fewest: Genera,
-  most: Genera,
-) -> Bool {
-  // A grex and each of its parents turn on one word, so more than three never have to be added.
-  genera.any_between(fewest, most, species_folder, max_added: 3, known => {
-    parse_taxon(genus_folder, species_folder, known) is not none
-  })
-}
-
 // With a sign in brackets, it can only be a selfing, or a grex and its two parents.
 fn parse_bracketed(folder: Str, brackets: Brackets, genus: Str, genera: Genera) -> Taxon? {
   if not brackets.is_last or Brackets.around_sign(brackets.inside) is not none { return none }
