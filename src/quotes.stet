@@ -4,8 +4,7 @@
 pub fn is_any(c: Char) -> Bool { c is '\'' | '‘' | '’' | '"' | '“' | '”' }
 
 // A word that begins with one of these is a clone's name, and no part of the grex before it. A
-// closing double quote begins nothing, but a closing single one may be an apostrophe, as in ’t
-// Hart.
+// closing double quote begins nothing, but a closing single one may be an apostrophe.
 pub fn can_begin_clone(c: Char) -> Bool { c is '\'' | '‘' | '’' | '"' | '“' }
 
 // Only a single quote may follow the genus directly. So Vanda 'Blue Moon' is a name, and Vanda
