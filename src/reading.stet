@@ -1,4 +1,4 @@
-// Reads a species folder's name. README.md gives the rules, under Crosses and Odd spellings.
+// Reads a species folder's name. README.md gives the rules, under Odd spellings.
 import unicode
 import ./genera { Genera }
 import ./labels { Role }
